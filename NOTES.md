@@ -1,0 +1,26 @@
+# Notes
+
+## Open questions about the spec
+- **When two instructions overlap, which one counts?** The one with the higher number, however wide
+  or narrow each is. So an embargo on a whole item everywhere replaces an older, later one on one
+  paragraph or in one region. The desk should give the general rule first, and then the exceptions.
+- **What does a correction do to stories that used the old text?** Their paragraphs have to be
+  removed, or filed again from the corrected text. They still hold the old words, so a correction
+  upstream never frees them.
+- **Does an item with no embargo need the desk's permission?** No, it may run once it's filed. So
+  the desk has to send an item's embargoes in the same datagram as the item, or have them confirmed
+  first.
+- **Does one region contain another?** No. Regions are a flat list, which the operator gives.
+- **Can a withdrawal be taken back?** Yes, but only by an instruction that says so. A lift or a new
+  revision doesn't do it.
+
+## Rules that must always hold
+1. An item is never cleared while any source that it still uses is restricted, however indirectly
+   it uses it. A source that the server hasn't heard of counts as restricted.
+2. Nothing is held back for no reason. The release time that I'm given is the earliest one, and the
+   paragraphs that I'm told to remove are exactly the restricted ones.
+3. Lifting an embargo in one region, or for one outlet, leaves the others untouched.
+4. A delayed or repeated instruction never undoes a newer one from the desk.
+5. An instruction that was confirmed is never lost, and those that were sent together are saved
+   together or not at all.
+6. Only the desk can give instructions.
