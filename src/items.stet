@@ -1,0 +1,23 @@
+// News items, as the desk files them. The server never sees their text.
+
+const max_name_size = 64
+
+// An answer that names every paragraph still fits in a datagram.
+pub const max_paragraphs = 500
+
+// There are no capitals, so that one thing can't have two spellings.
+const name_bytes = ascii_set("abcdefghijklmnopqrstuvwxyz0123456789-_.:")
+
+// Names an item, a paragraph, a region or an outlet.
+pub type Name = Text where 1 <= it.size <= max_name_size and it.bytes.all(b => name_bytes.has(b))
+
+// The desk numbers its instructions in the order that it gives them. A revision is known by the
+// number of the instruction that filed it.
+pub type Number = Int where it >= 1
+
+pub data RevisionId { item: Name, number: Number }
+
+// A paragraph keeps its name from one revision to the next.
+pub data Paragraph { name: Name }
+
+pub data Revision { paragraphs: List<Paragraph> }

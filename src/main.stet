@@ -1,0 +1,42 @@
+// may-run --listen HOST:PORT --data FOLDER
+//
+// A UDP server that says whether a news item may be published. README.md has the protocol.
+import cli
+import net
+import serving
+import system
+import tasks
+import server/config
+import server/saved_state
+import server/saved_state_disk
+import ./state { database }
+import ./talk
+
+data Options is cli.Cli {
+  listen: net.Address,  // where to receive datagrams
+  data: cli.File,       // the folder that holds the desk's instructions
+}
+
+fn serve_until_stopped(address: net.Address) {
+  _serving = serving.begin()
+  socket = net.listen_udp(address.host, address.port)
+  Console.line("ready")
+  was_told_to_stop = tasks.cancel_when(
+    () => {
+      talk.serve(socket)
+      tasks.is_canceled()
+    },
+    () => { _ = Signal.wait_for_term() },
+  )
+  if not was_told_to_stop { fail config.exit_error(1, "the socket failed") }
+}
+
+// The exit code is 2 for a bad setting, 3 if the data is in use, 4 if it's damaged, and 1 for any
+// other failure.
+fn main() {
+  system.private_file_modes()  // Even the name of an embargoed item may be news.
+  options = cli.read<Options>("may-run")
+  with saved_state.Store = saved_state_disk.open_in(database, options.data.path()) {
+    database.upkeep().run(() => serve_until_stopped(options.listen))
+  }
+}

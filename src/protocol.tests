@@ -1,0 +1,45 @@
+fn refusal_of(request: Str) -> Text {
+  _ = parse(request) catch refusal { return refusal_text(refusal) }
+  "accepted"
+}
+
+fn fault_in(instruction: Str) -> Fault? {
+  _ = parse_instruction(instruction) catch fault { return fault }
+  none
+}
+
+test "a tag is a short word" {
+  expect cut_tag("Q-1 ASK a uk post") == ("Q-1", "ASK a uk post")
+  expect cut_tag(each("", " ASK", "a\nb ASK", "é ASK")) is none
+  expect cut_tag("{"t".repeat(32)} ASK") is not none and cut_tag("{"t".repeat(33)} ASK") is none
+  expect cut_tag(['t', ' ', 0xff]) is none
+}
+
+test "a request is one question, or DESK and at least one instruction" {
+  expect refusal_of(each("ASK a uk post", "ASK a@1 uk post\r\n", "DESK\r\n1 FILE a p\r\n"))
+    == "accepted"
+  expect refusal_of(each("", "HELLO", "ASK a uk", "ASK a uk post x", "ASK a uk post\nx", "DESK\n"))
+    == "REFUSED syntax line 1"
+  expect refusal_of("DESK\n1 FILE a p\n\n2 FILE b p") == "REFUSED syntax line 3"
+}
+
+test "a name has one spelling, and at most 64 bytes" {
+  expect refusal_of(each("ASK A uk post", "ASK a uk Post", "ASK a uk *", "ASK @1 uk post"))
+    == "REFUSED name line 1"
+  expect fault_in("1 FILE urn:wire:a_1.b-2 {"p".repeat(64)}") is none
+  expect fault_in("1 FILE a {"p".repeat(65)}") == :name
+}
+
+test "a number is a positive Int" {
+  digits = each("0", "-1", "+1", "x", "9223372036854775808")
+  expect fault_in("{digits} FILE a p") == :number
+  expect refusal_of("ASK a@{digits} uk post") == "REFUSED number line 1"
+  expect fault_in("9223372036854775807 FILE a p") is none
+}
+
+test "a revision has from 1 to 500 paragraphs, with different names" {
+  most = List.filled_by(500, i => "p{i}").join(" ")
+  expect fault_in("1 FILE a {most}") is none
+  expect fault_in("1 FILE a {most} extra") == :paragraphs
+  expect fault_in(each("1 FILE a", "1 FILE a p q p")) == :paragraphs
+}

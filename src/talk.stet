@@ -1,0 +1,76 @@
+// Receives datagrams and replies to each. An instruction is confirmed only once it's on disk, and
+// an answer comes from the instructions that were on disk at one moment.
+import error
+import net
+import tasks
+import server/rules
+import server/store
+import ./clearance { Question }
+import ./protocol { Refusal }
+import ./state { Instruction, database }
+
+const max_datagram_size = 65_507  // The most that UDP carries over IPv4.
+
+data Datagram { sender: net.Peer, bytes: List<u8> }
+
+// Gives each datagram a task of its own, until it's canceled or the socket fails.
+pub fn serve(socket: net.Socket) {
+  tasks.workers<Datagram>(
+    limits: tasks.request_limits,
+    () => next_datagram(socket),
+    datagram => handle_datagram(socket, datagram),
+  )
+}
+
+fn next_datagram(socket: net.Socket) -> tasks.Next<Datagram> {
+  var bytes = List<u8>()
+  match Udp.receive(socket, edit bytes, max_datagram_size) {
+    :ok(_, sender) => :ok(Datagram { sender, bytes })
+    :refused | :timed_out => :not_yet
+    :closed | :canceled | :malformed => :done
+  }
+}
+
+fn handle_datagram(socket: net.Socket, datagram: Datagram) {
+  (tag, request) = protocol.cut_tag(datagram.bytes) else return
+
+  // A client that gets no reply sends its request again.
+  _ = Udp.reply(socket, datagram.sender, "{tag} {reply_to(request)}\n")
+}
+
+fn reply_to(request: Str) -> Text {
+  carry_out(request) catch e {
+    match e {
+      Refusal(refusal) => protocol.refusal_text(refusal)
+      error.Error(failure) => {
+        Log.line("a request failed: {failure}")
+        "RETRY"
+      }
+    }
+  }
+}
+
+fn carry_out(request: Str) -> Text {
+  match protocol.parse(request) {
+    :ask(question) => protocol.answer_text(ask(question))
+    :desk(instructions) => {
+      save(instructions)
+      "SAVED"
+    }
+  }
+}
+
+fn ask(question: Question) -> clearance.Answer {
+  store.read_state(database.state(), state => clearance.answer(state, question))
+}
+
+// Saves all of the instructions, or none of them.
+fn save(instructions: [Instruction]) {
+  database.change(rules.no_caller(), (state, _) => {
+    for index, instruction in instructions {
+      if not state.record(instruction) {
+        fail Refusal { fault: :conflict, line: protocol.line_of_instruction(index) }
+      }
+    }
+  })
+}
