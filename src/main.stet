@@ -1,4 +1,4 @@
-// may-run --listen HOST:PORT --data FOLDER
+// DESK_KEY=… PUBLISHER_KEY=… may-run --listen HOST:PORT --data FOLDER
 //
 // A UDP server that says whether a news item may be published. README.md has the protocol.
 import cli
@@ -9,6 +9,7 @@ import tasks
 import server/config
 import server/saved_state
 import server/saved_state_disk
+import ./signatures { Keyring }
 import ./state { database }
 import ./talk
 
@@ -17,13 +18,13 @@ data Options is cli.Cli {
   data: cli.File,       // the folder that holds the desk's instructions
 }
 
-fn serve_until_stopped(address: net.Address) {
+fn serve_until_stopped(address: net.Address, keyring: Keyring) {
   _serving = serving.begin()
   socket = net.listen_udp(address.host, address.port)
   Console.line("ready")
   was_told_to_stop = tasks.cancel_when(
     () => {
-      talk.serve(socket)
+      talk.serve(socket, keyring)
       tasks.is_canceled()
     },
     () => { _ = Signal.wait_for_term() },
@@ -36,7 +37,8 @@ fn serve_until_stopped(address: net.Address) {
 fn main() {
   system.private_file_modes()  // Even the name of an embargoed item may be news.
   options = cli.read<Options>("may-run")
+  keyring = Keyring.from_settings()
   with saved_state.Store = saved_state_disk.open_in(database, options.data.path()) {
-    database.upkeep().run(() => serve_until_stopped(options.listen))
+    database.upkeep().run(() => serve_until_stopped(options.listen, keyring))
   }
 }

@@ -1,25 +1,47 @@
 // These tests run the real main on a simulated network, disk and clock. Each begins just after
 // 09:00 UTC on 2027-03-01.
-import server/scenarios { power_loss, start, udp_connect_to, write_bytes }
+import codec
+import sha256
+import server/scenarios { power_loss, start, start_command, udp_connect_to, write_bytes }
 
 with scenarios
 
+const desk_key = "the desk's secret key"
+const publisher_key = "the publishers' secret key"
+const flags = "--listen 127.0.0.1:8090 --data data"
+
 fn with_server(scene: fn()) {
-  scenarios.run(main, settings: ["--listen", "127.0.0.1:8090", "--data", "data"], scene)
+  var settings: List<Str> = [
+    "DESK_KEY=the desk's secret key",
+    "PUBLISHER_KEY=the publishers' secret key",
+  ]
+  settings.append(flags.words().list())
+  scenarios.run(main, settings: settings, scene)
 }
 
-// Sends a request, and returns the reply without its tag. That's empty if none came.
-fn send(client: Str, request: Str) -> Text {
+fn signature(key: Str, message: Str) -> Text { codec.hex(sha256.hmac(key, message).to_send()) }
+
+// Sends a datagram, and returns the one that comes back, or "" if none does.
+fn exchange(client: Str, datagram: Str) -> Text {
   udp_connect_to(client, 8090)
-  reply = write_bytes(client, "t1 {request}", 10s).bytes().utf8_lossy()
-  if reply.is_empty() { return "" }
+  write_bytes(client, datagram, 10s).bytes().utf8_lossy()
+}
+
+// Sends a request, and returns the reply without its signature and tag, or "" if none comes.
+fn send(client: Str, key: Str, request: Str) -> Text {
+  request_signature = signature(key, "t1 {request}")
+  datagram = exchange(client, "{request_signature} t1 {request}")
+  if datagram.is_empty() { return "" }
+  (reply_signature, rest) = datagram.cut(' ')
+  reply = rest else panic("the reply has no signature")
+  expect reply_signature == signature(key, "{request_signature} {reply}")
   expect reply.starts_with("t1 ") and reply.ends_with("\n")
   reply[3..].trim_end()
 }
 
-fn ask(question: Str) -> Text { send("publisher", "ASK {question}") }
+fn ask(question: Str) -> Text { send("publisher", publisher_key, "ASK {question}") }
 
-fn instruct(lines: [Str]) -> Text { send("desk", "DESK\n{lines.join("\n")}") }
+fn instruct(lines: [Str]) -> Text { send("desk", desk_key, "DESK\n{lines.join("\n")}") }
 
 fn given(lines: [Str]) { expect instruct(lines) == "SAVED" }
 
@@ -53,5 +75,54 @@ test "a repeat is confirmed again, but a number that's reused saves nothing of i
     given(["1 FILE story lead"])
     expect instruct(["2 FILE alert lead", "1 FILE story body"]) == "REFUSED conflict line 3"
     expect ask("alert uk post") == "UNKNOWN"
+  })
+}
+
+// ## Signatures
+
+test "the desk may ask, but a publisher may not give instructions" {
+  with_server(() => {
+    expect send("publisher", publisher_key, "DESK\n1 FILE story lead") == "REFUSED denied line 1"
+    expect send("desk", desk_key, "ASK story uk post") == "UNKNOWN"
+  })
+}
+
+test "a datagram that's unsigned, forged or altered gets no reply and does nothing" {
+  with_server(() => {
+    message = "t1 DESK\n1 FILE story lead"
+    good = signature(desk_key, message)
+    for datagram in [
+      "{message}",
+      " {message}",
+      "{good}",
+      "{good[..32]} {message}",
+      "{good} {message} body",
+      "{signature("some stranger's key", message)} {message}",
+    ] {
+      expect exchange("stranger", datagram) == ""
+    }
+
+    expect ask("story uk post") == "UNKNOWN"
+  })
+}
+
+test "a reply can't be sent back as a request" {
+  with_server(() => {
+    message = "t1 ASK story uk post"
+    request_signature = signature(desk_key, message)
+    reply = exchange("desk", "{request_signature} {message}")
+    expect exchange("stranger", reply) == ""
+    expect exchange("stranger", "{reply[..64]} {request_signature}{reply[64..]}") == ""
+  })
+}
+
+test "the server won't start with a key that's missing or shared" {
+  settings: List<Str> = each(
+    ["DESK_KEY=0123456789abcdef"],
+    ["PUBLISHER_KEY=0123456789abcdef"],
+    ["DESK_KEY=0123456789abcdef", "PUBLISHER_KEY=0123456789abcdef"],
+  )
+  scenarios.run(main, autostart: false, settings: settings, () => {
+    expect start_command(flags).wait_for_exit(5s) == 2
   })
 }

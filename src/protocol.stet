@@ -14,6 +14,7 @@ pub type Fault =
   | name        // A name is empty or too long, or has a character that isn't allowed.
   | number      // An instruction's or a revision's number isn't a positive integer.
   | paragraphs  // A revision has no paragraphs, too many, or two with the same name.
+  | denied      // Instructions weren't signed with the desk's key.
   | conflict    // A different instruction about this item already has that number.
 
 // Lines are counted from 1.

@@ -7,6 +7,7 @@ import server/rules
 import server/store
 import ./clearance { Question }
 import ./protocol { Refusal }
+import ./signatures { Keyring, Role }
 import ./state { Instruction, database }
 
 const max_datagram_size = 65_507  // The most that UDP carries over IPv4.
@@ -14,11 +15,11 @@ const max_datagram_size = 65_507  // The most that UDP carries over IPv4.
 data Datagram { sender: net.Peer, bytes: List<u8> }
 
 // Gives each datagram a task of its own, until it's canceled or the socket fails.
-pub fn serve(socket: net.Socket) {
+pub fn serve(socket: net.Socket, keyring: Keyring) {
   tasks.workers<Datagram>(
     limits: tasks.request_limits,
     () => next_datagram(socket),
-    datagram => handle_datagram(socket, datagram),
+    datagram => handle_datagram(socket, keyring, datagram),
   )
 }
 
@@ -31,15 +32,20 @@ fn next_datagram(socket: net.Socket) -> tasks.Next<Datagram> {
   }
 }
 
-fn handle_datagram(socket: net.Socket, datagram: Datagram) {
-  (tag, request) = protocol.cut_tag(datagram.bytes) else return
+// A client that gets no reply sends its request again. A stranger gets none, since the address may
+// be forged.
+fn handle_datagram(socket: net.Socket, keyring: Keyring, datagram: Datagram) {
+  signed = (keyring.verify(datagram.bytes) catch e {
+    return Log.line("can't check a signature: {e}")
+  }) else return
 
-  // A client that gets no reply sends its request again.
-  _ = Udp.reply(socket, datagram.sender, "{tag} {reply_to(request)}\n")
+  (tag, request) = protocol.cut_tag(signed.message) else return
+  reply = keyring.sign_reply(signed, "{tag} {reply_to(signed.role, request)}\n") else return
+  _ = Udp.reply(socket, datagram.sender, reply)
 }
 
-fn reply_to(request: Str) -> Text {
-  carry_out(request) catch e {
+fn reply_to(role: Role, request: Str) -> Text {
+  carry_out(role, request) catch e {
     match e {
       Refusal(refusal) => protocol.refusal_text(refusal)
       error.Error(failure) => {
@@ -50,10 +56,11 @@ fn reply_to(request: Str) -> Text {
   }
 }
 
-fn carry_out(request: Str) -> Text {
+fn carry_out(role: Role, request: Str) -> Text {
   match protocol.parse(request) {
     :ask(question) => protocol.answer_text(ask(question))
     :desk(instructions) => {
+      if role is not :desk { fail Refusal { fault: :denied, line: 1 } }
       save(instructions)
       "SAVED"
     }
