@@ -1,4 +1,4 @@
-// DESK_KEY=… PUBLISHER_KEY=… may-run --listen HOST:PORT --data FOLDER
+// DESK_KEY=… PUBLISHER_KEY=… may-run --listen HOST:PORT --data FOLDER --regions uk,us
 //
 // A UDP server that says whether a news item may be published. README.md has the protocol.
 import cli
@@ -9,6 +9,7 @@ import tasks
 import server/config
 import server/saved_state
 import server/saved_state_disk
+import ./items { Name }
 import ./signatures { Keyring }
 import ./state { database }
 import ./talk
@@ -16,15 +17,22 @@ import ./talk
 data Options is cli.Cli {
   listen: net.Address,  // where to receive datagrams
   data: cli.File,       // the folder that holds the desk's instructions
+  regions: Text,        // the regions' names, with commas between them
 }
 
-fn serve_until_stopped(address: net.Address, keyring: Keyring) {
+fn parse_regions(list: Str) -> List<Name> {
+  list.split(',')
+    .list()
+    .map(word => Name.of(word) else fail config.invalid("--regions", "it isn't a list of names"))
+}
+
+fn serve_until_stopped(address: net.Address, settings: talk.Settings) {
   _serving = serving.begin()
   socket = net.listen_udp(address.host, address.port)
   Console.line("ready")
   was_told_to_stop = tasks.cancel_when(
     () => {
-      talk.serve(socket, keyring)
+      talk.serve(socket, settings)
       tasks.is_canceled()
     },
     () => { _ = Signal.wait_for_term() },
@@ -37,8 +45,12 @@ fn serve_until_stopped(address: net.Address, keyring: Keyring) {
 fn main() {
   system.private_file_modes()  // Even the name of an embargoed item may be news.
   options = cli.read<Options>("may-run")
-  keyring = Keyring.from_settings()
+  settings = talk.Settings {
+    keyring: Keyring.from_settings(),
+    regions: parse_regions(options.regions),
+  }
+
   with saved_state.Store = saved_state_disk.open_in(database, options.data.path()) {
-    database.upkeep().run(() => serve_until_stopped(options.listen, keyring))
+    database.upkeep().run(() => serve_until_stopped(options.listen, settings))
   }
 }

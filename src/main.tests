@@ -2,13 +2,15 @@
 // 09:00 UTC on 2027-03-01.
 import codec
 import sha256
-import server/scenarios { power_loss, start, start_command, udp_connect_to, write_bytes }
+import server/scenarios {
+  move_clock, power_loss, start, start_command, udp_connect_to, wait, write_bytes,
+}
 
 with scenarios
 
 const desk_key = "the desk's secret key"
 const publisher_key = "the publishers' secret key"
-const flags = "--listen 127.0.0.1:8090 --data data"
+const flags = "--listen 127.0.0.1:8090 --data data --regions uk,us,jp"
 
 fn with_server(scene: fn()) {
   var settings: List<Str> = [
@@ -75,6 +77,68 @@ test "a repeat is confirmed again, but a number that's reused saves nothing of i
     given(["1 FILE story lead"])
     expect instruct(["2 FILE alert lead", "1 FILE story body"]) == "REFUSED conflict line 3"
     expect ask("alert uk post") == "UNKNOWN"
+  })
+}
+
+// ## Embargoes
+
+const noon = "2027-03-01T12:00:00.000Z"
+const evening = "2027-03-01T18:00:00.000Z"
+
+test "an embargo holds an item until its time" {
+  with_server(() => {
+    given(["1 FILE report summary figures", "2 EMBARGO report * * 2027-03-01T13:00:00+01:00"])
+    move_clock(2h + 59m)
+    expect ask("report uk post") == "WAIT report@1 {noon} summary={noon} figures={noon}"
+    wait(1m)
+    expect ask("report uk post") == "CLEAR report@1"
+  })
+}
+
+test "only the embargoed paragraphs are listed, and the item waits for the last of them" {
+  with_server(() => {
+    given([
+      "1 EMBARGO report/figures * * {evening}",
+      "2 EMBARGO report/quote * * {noon}",
+      "3 EMBARGO report/summary * * 2027-03-01T08:00:00Z",
+      "4 FILE report summary figures quote notes",
+    ])
+    expect ask("report uk post") == "WAIT report@4 {evening} figures={evening} quote={noon}"
+  })
+}
+
+test "a lift frees only its own region and outlet" {
+  with_server(() => {
+    given(["1 FILE report p", "2 EMBARGO report * * {noon}"])
+    given(["3 LIFT report uk *", "4 LIFT report us times"])
+    for audience in ["uk post", "uk times", "us times"] {
+      expect ask("report {audience}") == "CLEAR report@1"
+    }
+
+    for audience in ["us post", "jp post", "jp times"] {
+      expect ask("report {audience}") == "WAIT report@1 {noon} p={noon}"
+    }
+  })
+}
+
+test "a delayed or repeated lift doesn't undo a newer embargo, nor an embargo a newer lift" {
+  with_server(() => {
+    given(["1 FILE report p", "4 EMBARGO report * * {evening}", "5 LIFT report us *"])
+    for _ in 0..2 {
+      given(["3 LIFT report uk *"])
+      given(["2 EMBARGO report us * {noon}"])
+      expect ask("report uk post") == "WAIT report@1 {evening} p={evening}"
+      expect ask("report us post") == "CLEAR report@1"
+    }
+  })
+}
+
+test "a ruling can't have the number of another instruction about its item" {
+  with_server(() => {
+    given(["1 FILE report p", "2 EMBARGO report * * {noon}"])
+    for line in ["1 LIFT report * *", "2 LIFT report * *", "2 FILE report p"] {
+      expect instruct([line]) == "REFUSED conflict line 2"
+    }
   })
 }
 

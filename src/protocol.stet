@@ -1,6 +1,8 @@
 // Reads requests and writes replies. README.md describes them.
+import time
 import ./clearance { Answer, Question }
-import ./items { Name, Number, Paragraph, Revision, RevisionId }
+import ./items { Name, Number, Paragraph, Revision }
+import ./rulings { Action, Audience, Restriction, Ruling }
 import ./state { Instruction }
 
 const max_tag_size = 32
@@ -13,6 +15,8 @@ pub type Fault =
   | syntax      // There's no such request or instruction, or it has too many or too few words.
   | name        // A name is empty or too long, or has a character that isn't allowed.
   | number      // An instruction's or a revision's number isn't a positive integer.
+  | region      // The region isn't one of the server's.
+  | time        // A time isn't in RFC 3339's form.
   | paragraphs  // A revision has no paragraphs, too many, or two with the same name.
   | denied      // Instructions weren't signed with the desk's key.
   | conflict    // A different instruction about this item already has that number.
@@ -30,30 +34,30 @@ pub fn cut_tag(message: [u8]) -> (Str, Str)? {
   (tag, request else "")
 }
 
-pub fn parse(request: Str) -> Request fails Refusal {
+pub fn parse(request: Str, regions: [Name]) -> Request fails Refusal {
   lines = request.trim_end().lines()
   match (lines.first() else "").words().list() {
-    ["ASK", item, region, outlet] if lines.size == 1 =>
-      :ask(parse_question(item, region, outlet) catch fault { fail Refusal { fault, line: 1 } })
-    ["DESK"] if lines.size > 1 => :desk(parse_instructions(lines[1..]))
+    ["ASK", item, region, outlet] if lines.size == 1 => :ask(
+      parse_question(item, region, outlet, regions) catch fault { fail Refusal { fault, line: 1 } }
+    )
+    ["DESK"] if lines.size > 1 => :desk(parse_instructions(lines[1..], regions))
     else => fail Refusal { fault: :syntax, line: 1 }
   }
 }
 
-fn parse_question(subject: Str, region: Str, outlet: Str) -> Question fails Fault {
+fn parse_question(subject: Str, region: Str, outlet: Str, regions: [Name]) -> Question fails Fault {
   (item, number) = subject.cut('@')
   Question {
     item: parse_name(item),
     number: number.map(digits => parse_number(digits)),
-    region: parse_name(region),
-    outlet: parse_name(outlet),
+    audience: Audience { region: parse_region(region, regions), outlet: parse_name(outlet) },
   }
 }
 
-fn parse_instructions(lines: [Str]) -> List<Instruction> fails Refusal {
+fn parse_instructions(lines: [Str], regions: [Name]) -> List<Instruction> fails Refusal {
   var instructions = List<Instruction>()
   for index, line in lines {
-    instruction = parse_instruction(line) catch fault {
+    instruction = parse_instruction(line, regions) catch fault {
       fail Refusal { fault, line: line_of_instruction(index) }
     }
 
@@ -63,11 +67,34 @@ fn parse_instructions(lines: [Str]) -> List<Instruction> fails Refusal {
   instructions
 }
 
-fn parse_instruction(line: Str) -> Instruction fails Fault {
+fn parse_instruction(line: Str, regions: [Name]) -> Instruction fails Fault {
   words = line.words().list()
-  [digits, "FILE", item, ..] = words[..] else fail :syntax
+  [digits, verb, subject, ..] = words[..] else fail :syntax
   number = parse_number(digits)
-  Instruction { number, item: parse_name(item), order: :file(parse_revision(words[3..])) }
+  if verb == "FILE" {
+    return Instruction {
+      number,
+      item: parse_name(subject),
+      order: :file(parse_revision(words[3..])),
+    }
+  }
+
+  (action, region, outlet) = match (verb, words[3..]) {
+    ("EMBARGO", [region, outlet, end]) =>
+      (Action.embargo(time.parse(end) else fail :time), region, outlet)
+    ("LIFT", [region, outlet]) => (Action.lift, region, outlet)
+    else => fail :syntax
+  }
+
+  (item, paragraph) = subject.cut('/')
+  ruling = Ruling {
+    paragraph: paragraph.map(word => parse_name(word)),
+    region: if region == "*" { none } else { parse_region(region, regions) },
+    outlet: if outlet == "*" { none } else { parse_name(outlet) },
+    action,
+  }
+
+  Instruction { number, item: parse_name(item), order: :rule(ruling) }
 }
 
 fn parse_revision(words: [Str]) -> Revision fails Fault {
@@ -75,6 +102,11 @@ fn parse_revision(words: [Str]) -> Revision fails Fault {
   paragraphs = words.map(word => Paragraph { name: parse_name(word) })
   if Set.of(paragraphs.map(paragraph => paragraph.name)).size < paragraphs.size { fail :paragraphs }
   Revision { paragraphs }
+}
+
+// If any name would do, an embargo on "gb" wouldn't stop a publisher who asks about "uk".
+fn parse_region(word: Str, regions: [Name]) -> Name fails Fault {
+  regions.first_where(region => region == word) else fail :region
 }
 
 fn parse_name(word: Str) -> Name fails Fault { Name.of(word) else fail :name }
@@ -86,12 +118,24 @@ fn parse_number(digits: Str) -> Number fails Fault {
 // ## Replies
 
 pub fn answer_text(answer: Answer) -> Text {
-  match answer {
-    :unknown => "UNKNOWN"
-    :clear(id) => "CLEAR {revision_text(id)}"
+  subject = "{answer.revision.item}@{answer.revision.number}"
+  var text = match answer.restriction {
+    :free => "CLEAR {subject}"
+    :until(end) => "WAIT {subject} {time.format(end)}"
+  }
+
+  for held in answer.held {
+    text.add(" {held.paragraph}={restriction_text(held.restriction)}")
+  }
+
+  text
+}
+
+fn restriction_text(restriction: Restriction) -> Text {
+  match restriction {
+    :free => panic("a paragraph that's free isn't held")
+    :until(end) => time.format(end)
   }
 }
 
 pub fn refusal_text(refusal: Refusal) -> Text { "REFUSED {refusal.fault.name} line {refusal.line}" }
-
-fn revision_text(id: RevisionId) -> Text { "{id.item}@{id.number}" }

@@ -1,10 +1,12 @@
+const test_regions: List<Name> = ["uk", "us"]
+
 fn refusal_of(request: Str) -> Text {
-  _ = parse(request) catch refusal { return refusal_text(refusal) }
+  _ = parse(request, test_regions) catch refusal { return refusal_text(refusal) }
   "accepted"
 }
 
 fn fault_in(instruction: Str) -> Fault? {
-  _ = parse_instruction(instruction) catch fault { return fault }
+  _ = parse_instruction(instruction, test_regions) catch fault { return fault }
   none
 }
 
@@ -42,4 +44,17 @@ test "a revision has from 1 to 500 paragraphs, with different names" {
   expect fault_in("1 FILE a {most}") is none
   expect fault_in("1 FILE a {most} extra") == :paragraphs
   expect fault_in(each("1 FILE a", "1 FILE a p q p")) == :paragraphs
+}
+
+test "a region has to be one of the server's, and a question names just one" {
+  expect refusal_of("ASK a {each("gb", "UK", "*")} post") == "REFUSED region line 1"
+  expect fault_in("1 LIFT a gb *") == :region
+}
+
+test "an embargo has a time with a zone, and a lift has none" {
+  expect fault_in("1 EMBARGO a * * {each("noon", "2027-03-01T12:00:00", "2027-02-30T12:00:00Z")}")
+    == :time
+  expect fault_in(each("1 EMBARGO a * *", "1 LIFT a * * 2027-03-01T12:00:00Z", "1 LIFT a"))
+    == :syntax
+  expect fault_in(each("1 LIFT a@1 * *", "1 LIFT a/ * *", "1 LIFT a/p/q * *")) == :name
 }

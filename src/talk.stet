@@ -6,20 +6,23 @@ import tasks
 import server/rules
 import server/store
 import ./clearance { Question }
+import ./items { Name }
 import ./protocol { Refusal }
 import ./signatures { Keyring, Role }
 import ./state { Instruction, database }
 
 const max_datagram_size = 65_507  // The most that UDP carries over IPv4.
 
+pub data Settings { keyring: Keyring, regions: List<Name> }
+
 data Datagram { sender: net.Peer, bytes: List<u8> }
 
 // Gives each datagram a task of its own, until it's canceled or the socket fails.
-pub fn serve(socket: net.Socket, keyring: Keyring) {
+pub fn serve(socket: net.Socket, settings: Settings) {
   tasks.workers<Datagram>(
     limits: tasks.request_limits,
     () => next_datagram(socket),
-    datagram => handle_datagram(socket, keyring, datagram),
+    datagram => handle_datagram(socket, settings, datagram),
   )
 }
 
@@ -34,18 +37,19 @@ fn next_datagram(socket: net.Socket) -> tasks.Next<Datagram> {
 
 // A client that gets no reply sends its request again. A stranger gets none, since the address may
 // be forged.
-fn handle_datagram(socket: net.Socket, keyring: Keyring, datagram: Datagram) {
-  signed = (keyring.verify(datagram.bytes) catch e {
+fn handle_datagram(socket: net.Socket, settings: Settings, datagram: Datagram) {
+  signed = (settings.keyring.verify(datagram.bytes) catch e {
     return Log.line("can't check a signature: {e}")
   }) else return
 
   (tag, request) = protocol.cut_tag(signed.message) else return
-  reply = keyring.sign_reply(signed, "{tag} {reply_to(signed.role, request)}\n") else return
+  text = reply_to(signed.role, request, settings.regions)
+  reply = settings.keyring.sign_reply(signed, "{tag} {text}\n") else return
   _ = Udp.reply(socket, datagram.sender, reply)
 }
 
-fn reply_to(role: Role, request: Str) -> Text {
-  carry_out(role, request) catch e {
+fn reply_to(role: Role, request: Str, regions: [Name]) -> Text {
+  carry_out(role, request, regions) catch e {
     match e {
       Refusal(refusal) => protocol.refusal_text(refusal)
       error.Error(failure) => {
@@ -56,9 +60,9 @@ fn reply_to(role: Role, request: Str) -> Text {
   }
 }
 
-fn carry_out(role: Role, request: Str) -> Text {
-  match protocol.parse(request) {
-    :ask(question) => protocol.answer_text(ask(question))
+fn carry_out(role: Role, request: Str, regions: [Name]) -> Text {
+  match protocol.parse(request, regions) {
+    :ask(question) => protocol.answer_text(ask(question) else return "UNKNOWN")
     :desk(instructions) => {
       if role is not :desk { fail Refusal { fault: :denied, line: 1 } }
       save(instructions)
@@ -67,8 +71,9 @@ fn carry_out(role: Role, request: Str) -> Text {
   }
 }
 
-fn ask(question: Question) -> clearance.Answer {
-  store.read_state(database.state(), state => clearance.answer(state, question))
+fn ask(question: Question) -> clearance.Answer? {
+  now = Clock.now()
+  store.read_state(database.state(), state => clearance.answer(state, question, now))
 }
 
 // Saves all of the instructions, or none of them.
