@@ -1,6 +1,7 @@
 // Works out whether an item may run.
-import ./items { Name, Number, RevisionId }
+import ./items { Name, Number, ParagraphId, RevisionId }
 import ./rulings { Audience, Restriction }
+import ./sources { Search }
 import ./state { State }
 
 // With no `number`, the question is about the item's latest revision.
@@ -17,10 +18,10 @@ pub fn answer(state: State, question: Question, now: Moment) -> Answer? {
   number = try (question.number else state.latest_number(question.item))
   id = RevisionId { item: question.item, number }
   revision = try state.revision(id)
-  item_rulings = state.rulings_on(id.item)
+  var search = Search.new(question.audience)
   var whole = Restriction.free, held = List<Held>()
   for paragraph in revision.paragraphs {
-    restriction = rulings.restriction_on(item_rulings, paragraph.name, question.audience)
+    restriction = search.restriction_of(state, ParagraphId { revision: id, name: paragraph.name })
     if restriction.applies_at(now) {
       whole = rulings.stricter(whole, restriction)
       held.push(Held { paragraph: paragraph.name, restriction })

@@ -17,7 +17,11 @@ pub type Number = Int where it >= 1
 
 pub data RevisionId { item: Name, number: Number }
 
-// A paragraph keeps its name from one revision to the next.
-pub data Paragraph { name: Name }
+// One paragraph as it stood in one revision.
+pub data ParagraphId { revision: RevisionId, name: Name }
+
+// A paragraph keeps its name from one revision to the next. Its sources are in revisions that were
+// filed before its own, so nothing can draw on itself.
+pub data Paragraph { name: Name, sources: List<ParagraphId> }
 
 pub data Revision { paragraphs: List<Paragraph> }

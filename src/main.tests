@@ -142,6 +142,54 @@ test "a ruling can't have the number of another instruction about its item" {
   })
 }
 
+// ## Sources
+
+test "an embargo reaches just the paragraphs that draw on it, however indirectly" {
+  with_server(() => {
+    given(["1 FILE report summary figures", "2 EMBARGO report/figures * * {noon}"])
+    given(["3 FILE alert lead=report@1/figures context=report@1/summary"])
+    given(["4 FILE story lead=alert@3/lead context=alert@3/context quote"])
+    given(["5 FILE caption text=story@4/context,story@4/quote"])
+    expect ask("story uk post") == "WAIT story@4 {noon} lead={noon}"
+    expect ask("caption uk post") == "CLEAR caption@5"
+
+    given(["6 LIFT report uk *"])
+    expect ask("story uk post") == "CLEAR story@4"
+    expect ask("story us post") == "WAIT story@4 {noon} lead={noon}"
+  })
+}
+
+test "a paragraph waits for the last of its sources, and lifting its own embargo lifts none of theirs" {
+  with_server(() => {
+    given(["1 FILE report p", "2 EMBARGO report * * {evening}"])
+    given(["3 FILE speech p", "4 EMBARGO speech * * {noon}"])
+    given(["5 FILE story p=report@1/p,speech@3/p", "6 LIFT story * *"])
+    expect ask("story uk post") == "WAIT story@5 {evening} p={evening}"
+    given(["7 LIFT report * *"])
+    expect ask("story uk post") == "WAIT story@5 {noon} p={noon}"
+  })
+}
+
+test "a paragraph whose source hasn't arrived has to be removed" {
+  with_server(() => {
+    given(["2 FILE story a=report@1/summary b=report@1/typo c"])
+    expect ask("story uk post") == "CUT story@2 a=missing b=missing"
+    given(["1 FILE report summary"])
+    expect ask("story uk post") == "CUT story@2 b=missing"
+  })
+}
+
+test "a revision that drops a source is free of it, but copies of the old text aren't" {
+  with_server(() => {
+    given(["1 FILE report p", "2 EMBARGO report * * {noon}"])
+    given(["3 FILE alert lead=report@1/p", "4 FILE story lead=alert@3/lead"])
+    given(["5 FILE alert lead"])
+    expect ask("alert uk post") == "CLEAR alert@5"
+    expect ask("alert@3 uk post") == "WAIT alert@3 {noon} lead={noon}"
+    expect ask("story uk post") == "WAIT story@4 {noon} lead={noon}"
+  })
+}
+
 // ## Signatures
 
 test "the desk may ask, but a publisher may not give instructions" {

@@ -1,7 +1,7 @@
 // Reads requests and writes replies. README.md describes them.
 import time
 import ./clearance { Answer, Question }
-import ./items { Name, Number, Paragraph, Revision }
+import ./items { Name, Number, Paragraph, ParagraphId, Revision, RevisionId }
 import ./rulings { Action, Audience, Restriction, Ruling }
 import ./state { Instruction }
 
@@ -18,6 +18,7 @@ pub type Fault =
   | region      // The region isn't one of the server's.
   | time        // A time isn't in RFC 3339's form.
   | paragraphs  // A revision has no paragraphs, too many, or two with the same name.
+  | source      // A source isn't ITEM@NUMBER/PARAGRAPH, with a number below the instruction's.
   | denied      // Instructions weren't signed with the desk's key.
   | conflict    // A different instruction about this item already has that number.
 
@@ -75,7 +76,7 @@ fn parse_instruction(line: Str, regions: [Name]) -> Instruction fails Fault {
     return Instruction {
       number,
       item: parse_name(subject),
-      order: :file(parse_revision(words[3..])),
+      order: :file(parse_revision(words[3..], number)),
     }
   }
 
@@ -97,11 +98,25 @@ fn parse_instruction(line: Str, regions: [Name]) -> Instruction fails Fault {
   Instruction { number, item: parse_name(item), order: :rule(ruling) }
 }
 
-fn parse_revision(words: [Str]) -> Revision fails Fault {
+fn parse_revision(words: [Str], number: Number) -> Revision fails Fault {
   if not (1 <= words.size <= items.max_paragraphs) { fail :paragraphs }
-  paragraphs = words.map(word => Paragraph { name: parse_name(word) })
+  paragraphs = words.map(word => parse_paragraph(word, number))
   if Set.of(paragraphs.map(paragraph => paragraph.name)).size < paragraphs.size { fail :paragraphs }
   Revision { paragraphs }
+}
+
+fn parse_paragraph(word: Str, number: Number) -> Paragraph fails Fault {
+  (name, list) = word.cut('=')
+  sources = list.map(text => text.split(',').map(source => parse_source(source))) else []
+  if sources.any(source => source.revision.number >= number) { fail :source }
+  Paragraph { name: parse_name(name), sources }
+}
+
+fn parse_source(word: Str) -> ParagraphId fails Fault {
+  (item, some(rest)) = word.cut('@') else fail :source
+  (digits, some(name)) = rest.cut('/') else fail :source
+  revision = RevisionId { item: parse_name(item), number: parse_number(digits) }
+  ParagraphId { revision, name: parse_name(name) }
 }
 
 // If any name would do, an embargo on "gb" wouldn't stop a publisher who asks about "uk".
@@ -122,6 +137,7 @@ pub fn answer_text(answer: Answer) -> Text {
   var text = match answer.restriction {
     :free => "CLEAR {subject}"
     :until(end) => "WAIT {subject} {time.format(end)}"
+    :barred(_) => "CUT {subject}"
   }
 
   for held in answer.held {
@@ -135,6 +151,7 @@ fn restriction_text(restriction: Restriction) -> Text {
   match restriction {
     :free => panic("a paragraph that's free isn't held")
     :until(end) => time.format(end)
+    :barred(bar) => bar.name
   }
 }
 

@@ -58,3 +58,8 @@ test "an embargo has a time with a zone, and a lift has none" {
     == :syntax
   expect fault_in(each("1 LIFT a@1 * *", "1 LIFT a/ * *", "1 LIFT a/p/q * *")) == :name
 }
+
+test "a source is a paragraph of an earlier revision" {
+  expect fault_in("5 FILE a p=b@4/p,a@1/q") is none
+  expect fault_in("5 FILE a p={each("", "b", "b@4", "b/p", "b@4/p,", "a@5/q", "b@6/p")}") == :source
+}

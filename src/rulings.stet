@@ -10,13 +10,18 @@ pub type Action = embargo(Moment) | lift
 // region or outlet.
 pub data Ruling { paragraph: Name?, region: Name?, outlet: Name?, action: Action }
 
-pub type Restriction = free | until(Moment)
+// Why a paragraph can't run however long it waits.
+pub type Bar =
+  | missing  // It draws on a paragraph that the server hasn't been told of.
+
+pub type Restriction = free | until(Moment) | barred(Bar)
 
 // An embargo is over at the moment that it names.
 pub fn Restriction.applies_at(self, time: Moment) -> Bool {
   match self {
     :free => false
     :until(end) => time < end
+    :barred(_) => true
   }
 }
 
@@ -24,8 +29,8 @@ pub fn Restriction.applies_at(self, time: Moment) -> Bool {
 pub fn stricter(a: Restriction, b: Restriction) -> Restriction {
   match (a, b) {
     (:until(a_end), :until(b_end)) => :until(max(a_end, b_end))
-    (_, :free) => a
-    (:free, _) => b
+    (:barred(_), _) | (_, :free) => a
+    (_, :barred(_)) | (:free, _) => b
   }
 }
 
