@@ -190,6 +190,31 @@ test "a revision that drops a source is free of it, but copies of the old text a
   })
 }
 
+// ## Withdrawals
+
+test "a withdrawal cuts what draws on it, in its own region, until it's restored" {
+  with_server(() => {
+    given(["1 FILE report quote figures", "2 EMBARGO report/figures * * {noon}"])
+    given(["3 FILE story a=report@1/quote b=report@1/figures c"])
+    given(["4 WITHDRAW report/quote uk *"])
+    expect ask("story uk post") == "CUT story@3 a=withdrawn b={noon}"
+    expect ask("story us post") == "WAIT story@3 {noon} b={noon}"
+
+    given(["5 RESTORE report * *"])
+    given(["4 WITHDRAW report/quote uk *"])
+    expect ask("story uk post") == "WAIT story@3 {noon} b={noon}"
+  })
+}
+
+test "a withdrawal outlasts a lift, a new revision, an older restoration and any wait" {
+  with_server(() => {
+    given(["1 FILE report p", "3 WITHDRAW report * *"])
+    given(["4 LIFT report * *", "5 FILE report p q", "2 RESTORE report * *"])
+    move_clock(24h * 3650)
+    expect ask("report uk post") == "CUT report@5 p=withdrawn q=withdrawn"
+  })
+}
+
 // ## Signatures
 
 test "the desk may ask, but a publisher may not give instructions" {

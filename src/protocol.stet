@@ -84,6 +84,8 @@ fn parse_instruction(line: Str, regions: [Name]) -> Instruction fails Fault {
     ("EMBARGO", [region, outlet, end]) =>
       (Action.embargo(time.parse(end) else fail :time), region, outlet)
     ("LIFT", [region, outlet]) => (Action.lift, region, outlet)
+    ("WITHDRAW", [region, outlet]) => (Action.withdraw, region, outlet)
+    ("RESTORE", [region, outlet]) => (Action.restore, region, outlet)
     else => fail :syntax
   }
 

@@ -4,7 +4,17 @@ import ./items { Name, Number }
 // Who wants to publish, and where.
 pub data Audience { region: Name, outlet: Name }
 
-pub type Action = embargo(Moment) | lift
+pub type Action = embargo(Moment) | lift | withdraw | restore
+
+// A ruling overrides only older ones on the same topic, so a lift never undoes a withdrawal.
+pub type Topic = embargo | withdrawal
+
+pub fn Action.topic(self) -> Topic {
+  match self {
+    :embargo(_) | :lift => :embargo
+    :withdraw | :restore => :withdrawal
+  }
+}
 
 // A ruling applies to every revision of its item. A field that's none covers every paragraph,
 // region or outlet.
@@ -12,7 +22,8 @@ pub data Ruling { paragraph: Name?, region: Name?, outlet: Name?, action: Action
 
 // Why a paragraph can't run however long it waits.
 pub type Bar =
-  | missing  // It draws on a paragraph that the server hasn't been told of.
+  | withdrawn  // It, or something that it draws on, has been withdrawn.
+  | missing    // It draws on a paragraph that the server hasn't been told of.
 
 pub type Restriction = free | until(Moment) | barred(Bar)
 
@@ -40,21 +51,33 @@ fn Ruling.covers(self, paragraph: Name, audience: Audience) -> Bool {
     and (@outlet is none or @outlet == audience.outlet)
 }
 
+// Returns the ruling on this topic with the highest number, of those that cover the paragraph.
+fn newest(
+  rulings: [(Number, Ruling)],
+  topic: Topic,
+  paragraph: Name,
+  audience: Audience,
+) -> (Number, Ruling)? {
+  rulings
+    .filter(((_, ruling)) => ruling.action.topic() == topic and ruling.covers(paragraph, audience))
+    .max_by(((number, _)) => number)
+}
+
 // Returns what an item's rulings put on one paragraph, leaving its sources aside.
 pub fn restriction_on(
   rulings: [(Number, Ruling)],
   paragraph: Name,
   audience: Audience,
 ) -> Restriction {
-  var restriction = Restriction.free, newest = 0
-  for (number, ruling) in rulings {
-    if number < newest or not ruling.covers(paragraph, audience) { continue }
-    newest = number
-    restriction = match ruling.action {
-      :embargo(end) => :until(end)
-      :lift => :free
-    }
+  if newest(rulings, :withdrawal, paragraph, audience) is some((_, ruling))
+      and ruling.action is :withdraw {
+    return :barred(:withdrawn)
   }
 
-  restriction
+  if newest(rulings, :embargo, paragraph, audience) is some((_, ruling))
+      and ruling.action is :embargo(end) {
+    return :until(end)
+  }
+
+  :free
 }

@@ -78,7 +78,10 @@ fn ask(question: Question) -> clearance.Answer? {
 
 // Saves all of the instructions, or none of them.
 fn save(instructions: [Instruction]) {
-  database.change(rules.no_caller(), (state, _) => {
+  database.change(rules.no_caller(), (state, tx) => {
+    // The desk has to be able to stop a story even when there's no room for new ones.
+    if instructions.all(instruction => instruction.order is :rule(_)) { tx.allow_when_full() }
+
     for index, instruction in instructions {
       if not state.record(instruction) {
         fail Refusal { fault: :conflict, line: protocol.line_of_instruction(index) }
