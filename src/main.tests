@@ -215,6 +215,42 @@ test "a withdrawal outlasts a lift, a new revision, an older restoration and any
   })
 }
 
+// ## Corrections
+
+test "a correction cuts what used the old text, until that's filed again from the new" {
+  with_server(() => {
+    given(["1 FILE report summary figures", "2 FILE story a=report@1/summary b=report@1/figures"])
+    given(["3 CORRECT report/figures", "4 FILE report summary figures"])
+    expect ask("report uk post") == "CLEAR report@4"
+    expect ask("report@1 uk post") == "CUT report@1 figures=corrected"
+    expect ask("story uk post") == "CUT story@2 b=corrected"
+
+    given(["5 RESTORE report * *", "6 LIFT report * *"])
+    expect ask("story uk post") == "CUT story@2 b=corrected"
+
+    given(["7 FILE story a=report@1/summary b=report@4/figures"])
+    given(["3 CORRECT report/figures"])
+    expect ask("story uk post") == "CLEAR story@7"
+  })
+}
+
+test "a correction also covers an older revision that arrives after it" {
+  with_server(() => {
+    given(["4 CORRECT report"])
+    given(["3 FILE report p q"])
+    given(["2 CORRECT report"])
+    expect ask("report uk post") == "CUT report@3 p=corrected q=corrected"
+  })
+}
+
+test "corrected text is still under its embargo" {
+  with_server(() => {
+    given(["1 FILE report p", "2 EMBARGO report/p * * {noon}"])
+    given(["3 CORRECT report/p", "4 FILE report p"])
+    expect ask("report uk post") == "WAIT report@4 {noon} p={noon}"
+  })
+}
+
 // ## Signatures
 
 test "the desk may ask, but a publisher may not give instructions" {

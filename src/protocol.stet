@@ -86,6 +86,7 @@ fn parse_instruction(line: Str, regions: [Name]) -> Instruction fails Fault {
     ("LIFT", [region, outlet]) => (Action.lift, region, outlet)
     ("WITHDRAW", [region, outlet]) => (Action.withdraw, region, outlet)
     ("RESTORE", [region, outlet]) => (Action.restore, region, outlet)
+    ("CORRECT", []) => (Action.correct, "*", "*")
     else => fail :syntax
   }
 

@@ -63,3 +63,7 @@ test "a source is a paragraph of an earlier revision" {
   expect fault_in("5 FILE a p=b@4/p,a@1/q") is none
   expect fault_in("5 FILE a p={each("", "b", "b@4", "b/p", "b@4/p,", "a@5/q", "b@6/p")}") == :source
 }
+
+test "a correction is for every region and outlet" {
+  expect fault_in("1 CORRECT a/p") is none and fault_in("1 CORRECT a/p uk *") == :syntax
+}

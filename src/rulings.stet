@@ -1,28 +1,35 @@
 // What the desk has ruled about an item, and what that means for one of its paragraphs.
-import ./items { Name, Number }
+import ./items { Name, Number, ParagraphId }
 
 // Who wants to publish, and where.
 pub data Audience { region: Name, outlet: Name }
 
-pub type Action = embargo(Moment) | lift | withdraw | restore
+pub type Action =
+  | embargo(Moment)
+  | lift
+  | withdraw
+  | restore
+  | correct  // The text in the revisions before this ruling is wrong.
 
 // A ruling overrides only older ones on the same topic, so a lift never undoes a withdrawal.
-pub type Topic = embargo | withdrawal
+pub type Topic = embargo | withdrawal | correction
 
 pub fn Action.topic(self) -> Topic {
   match self {
     :embargo(_) | :lift => :embargo
     :withdraw | :restore => :withdrawal
+    :correct => :correction
   }
 }
 
-// A ruling applies to every revision of its item. A field that's none covers every paragraph,
-// region or outlet.
+// A ruling applies to every revision of its item, unless it's a correction. A field that's none
+// covers every paragraph, region or outlet.
 pub data Ruling { paragraph: Name?, region: Name?, outlet: Name?, action: Action }
 
 // Why a paragraph can't run however long it waits.
 pub type Bar =
   | withdrawn  // It, or something that it draws on, has been withdrawn.
+  | corrected  // It, or something that it draws on, has been corrected since.
   | missing    // It draws on a paragraph that the server hasn't been told of.
 
 pub type Restriction = free | until(Moment) | barred(Bar)
@@ -66,15 +73,20 @@ fn newest(
 // Returns what an item's rulings put on one paragraph, leaving its sources aside.
 pub fn restriction_on(
   rulings: [(Number, Ruling)],
-  paragraph: Name,
+  paragraph: ParagraphId,
   audience: Audience,
 ) -> Restriction {
-  if newest(rulings, :withdrawal, paragraph, audience) is some((_, ruling))
+  if newest(rulings, :withdrawal, paragraph.name, audience) is some((_, ruling))
       and ruling.action is :withdraw {
     return :barred(:withdrawn)
   }
 
-  if newest(rulings, :embargo, paragraph, audience) is some((_, ruling))
+  if newest(rulings, :correction, paragraph.name, audience) is some((number, _))
+      and number > paragraph.revision.number {
+    return :barred(:corrected)
+  }
+
+  if newest(rulings, :embargo, paragraph.name, audience) is some((_, ruling))
       and ruling.action is :embargo(end) {
     return :until(end)
   }

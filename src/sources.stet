@@ -56,5 +56,5 @@ fn Search.look_up(edit self, state: State, id: ParagraphId) -> (Restriction, Lis
     panic("a source that isn't older is refused when it's filed")
   }
 
-  (rulings.restriction_on(folder.rulings, id.name, @audience), paragraph.sources)
+  (rulings.restriction_on(folder.rulings, id, @audience), paragraph.sources)
 }
