@@ -2,8 +2,10 @@
 // 09:00 UTC on 2027-03-01.
 import codec
 import sha256
+import tasks
 import server/scenarios {
-  move_clock, power_loss, start, start_command, udp_connect_to, wait, write_bytes,
+  becomes_true, checkpoint, move_clock, power_loss, send_sigterm, set_disk_fault, start,
+  start_command, udp_connect_to, wait, write_bytes,
 }
 
 with scenarios
@@ -297,5 +299,125 @@ test "the server won't start with a key that's missing or shared" {
   )
   scenarios.run(main, autostart: false, settings: settings, () => {
     expect start_command(flags).wait_for_exit(5s) == 2
+  })
+}
+
+// ## Races and failures
+
+test "instructions that arrive together, in any order and more than once, end as the newest says" {
+  with_server(() => {
+    given(["1 FILE report p", "2 FILE story p=report@1/p"])
+    lines: List<Text> = ["3 LIFT report * *", "4 EMBARGO report * * {noon}", "5 LIFT report uk *"]
+    simulate(only: [], () => {
+      replies = tasks.map_index(6, i => send("desk-{i}", desk_key, "DESK\n{lines[i % 3]}"))
+      expect replies.all(reply => reply == "SAVED")
+    })
+
+    expect ask("story uk post") == "CLEAR story@2"
+    expect ask("story us post") == "WAIT story@2 {noon} p={noon}"
+  })
+}
+
+test "when two instructions take the same number at once, only one is saved" {
+  with_server(() => {
+    replies = simulate(only: [], () => {
+      tasks.map_index(2, i => send("desk-{i}", desk_key, "DESK\n1 FILE report p{i}"))
+    })
+
+    expect replies.sorted() == ["REFUSED conflict line 2", "SAVED"]
+    saved = replies.find("SAVED") else panic("one was saved")
+    given(["2 WITHDRAW report * *"])
+    expect ask("report uk post") == "CUT report@1 p{saved}=withdrawn"
+  })
+}
+
+test "a publisher never sees an item without the embargo that was sent with it" {
+  with_server(() => {
+    (_, answer) = simulate(only: [], () => {
+      tasks.all(
+        () => given(["1 FILE report p", "2 EMBARGO report * * {noon}"]),
+        () => ask("report uk post"),
+      )
+    })
+
+    expect answer == "UNKNOWN" or answer == "WAIT report@1 {noon} p={noon}"
+  })
+}
+
+// This runs many times, with a crash, a power loss, a full disk or a failed sync at each write.
+test "whatever fails, a datagram is saved whole or not at all, and a confirmed one is kept" {
+  with_server(() => {
+    lines = "1 FILE report p\n2 EMBARGO report * * {noon}"
+    embargoed = "WAIT report@1 {noon} p={noon}"
+    reply = simulate(() => instruct([lines]))
+    answer = ask("report uk post")
+    expect answer == embargoed or (answer == "UNKNOWN" and reply != "SAVED")
+
+    given([lines])
+    power_loss()
+    start([])
+    expect ask("report uk post") == embargoed
+  })
+}
+
+test "a repeat isn't confirmed before the first copy is on disk" {
+  with_server(() => {
+    given(["1 FILE report p"])
+    set_disk_fault(:slow(2s))
+    tasks.all(
+      () => { _ = send("first", desk_key, "DESK\n2 WITHDRAW report * *") },
+      () => {
+        wait(100ms)
+        given(["2 WITHDRAW report * *"])
+        power_loss()
+      },
+    )
+
+    set_disk_fault(:ok)
+    start([])
+    expect ask("report uk post") == "CUT report@1 p=withdrawn"
+  })
+}
+
+test "with a full disk, the desk is told to try again, and publishers still get answers" {
+  with_server(() => {
+    given(["1 FILE report p", "2 EMBARGO report * * {noon}"])
+    set_disk_fault(:full)
+    expect instruct(["3 LIFT report * *"]) == "RETRY"
+    expect ask("report uk post") == "WAIT report@1 {noon} p={noon}"
+
+    set_disk_fault(:ok)
+    expect becomes_true(1m, () => instruct(["3 LIFT report * *"]) == "SAVED")
+    expect ask("report uk post") == "CLEAR report@1"
+  })
+}
+
+// A sync can't be interrupted, so the desk hears nothing.
+test "a stalled disk confirms nothing, and doesn't hold up publishers" {
+  with_server(() => {
+    given(["1 FILE report p"])
+    set_disk_fault(:slow(20s))
+    expect instruct(["2 WITHDRAW report * *"]) == ""
+    expect ask("report uk post") == "CLEAR report@1"
+
+    set_disk_fault(:ok)
+    expect becomes_true(1m, () => instruct(["2 WITHDRAW report * *"]) == "SAVED")
+    expect ask("report uk post") == "CUT report@1 p=withdrawn"
+  })
+}
+
+test "a shutdown waits for an instruction that's being saved" {
+  with_server(() => {
+    given(["1 FILE report p"])
+    since = checkpoint()
+    set_disk_fault(:slow(1s))
+    tasks.all(
+      () => given(["2 WITHDRAW report * *"]),
+      () => {
+        wait(100ms)
+        send_sigterm()
+      },
+    )
+    expect since.exit_codes() == [0]
   })
 }

@@ -13,6 +13,11 @@ import ./state { Instruction, database }
 
 const max_datagram_size = 65_507  // The most that UDP carries over IPv4.
 
+// A request that takes longer gets RETRY, or no reply if it's stuck in a sync. A shutdown waits for
+// those that have begun.
+const work_limit = 5s
+const reply_limit = 1s
+
 pub data Settings { keyring: Keyring, regions: List<Name> }
 
 data Datagram { sender: net.Peer, bytes: List<u8> }
@@ -22,7 +27,10 @@ pub fn serve(socket: net.Socket, settings: Settings) {
   tasks.workers<Datagram>(
     limits: tasks.request_limits,
     () => next_datagram(socket),
-    datagram => handle_datagram(socket, settings, datagram),
+    datagram => tasks.uncanceled(
+      work_limit + reply_limit,
+      () => handle_datagram(socket, settings, datagram),
+    ),
   )
 }
 
@@ -49,7 +57,7 @@ fn handle_datagram(socket: net.Socket, settings: Settings, datagram: Datagram) {
 }
 
 fn reply_to(role: Role, request: Str, regions: [Name]) -> Text {
-  carry_out(role, request, regions) catch e {
+  tasks.limit_waits(work_limit, () => carry_out(role, request, regions)) catch e {
     match e {
       Refusal(refusal) => protocol.refusal_text(refusal)
       error.Error(failure) => {
