@@ -67,3 +67,9 @@ test "a source is a paragraph of an earlier revision" {
 test "a correction is for every region and outlet" {
   expect fault_in("1 CORRECT a/p") is none and fault_in("1 CORRECT a/p uk *") == :syntax
 }
+
+test "no message makes the parser panic" (bytes: List<u8>, verb: Text, words: List<Text>) {
+  _ = cut_tag(bytes)
+  _ = refusal_of("ASK {words.join(" ")}")
+  _ = refusal_of("DESK\n9 {each(verb, "FILE", "EMBARGO", "CORRECT")} {words.join(" ")}")
+}

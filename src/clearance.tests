@@ -1,0 +1,196 @@
+// Compares the server's answers with a slow model's, for random desks and random deliveries. The
+// model is written from README.md, calls none of the server's code, and reads the instructions in
+// the order that the desk gave them.
+import sim
+import ./protocol
+
+const all_items: List<Text> = ["report", "alert", "story"]
+const all_paragraphs: List<Text> = ["a", "b", "c"]
+const all_regions: List<Name> = ["uk", "us"]
+const all_outlets: List<Text> = ["post", "times"]
+const last_hour = 4  // Times are whole hours of 1970-01-01.
+
+data Citation { item: Text, number: Int, paragraph: Text }
+
+// "*" stands for all.
+data Scope { item: Text, paragraph: Text, region: Text, outlet: Text }
+
+// The desk's instructions are numbered from 1.
+type Step =
+  | file(item: Text, paragraphs: List<(Text, List<Citation>)>)
+  | embargo(Scope, hour: Int)
+  | lift(Scope)
+  | withdraw(Scope)
+  | restore(Scope)
+  | correct(Scope)
+
+// ## The model
+
+data Publisher { region: Text, outlet: Text }
+
+fn Scope.includes(self, cited: Citation, publisher: Publisher) -> Bool {
+  @item == cited.item
+    and (@paragraph == "*" or @paragraph == cited.paragraph)
+    and (@region == "*" or @region == publisher.region)
+    and (@outlet == "*" or @outlet == publisher.outlet)
+}
+
+fn may_run(steps: [Step], cited: Citation, publisher: Publisher, hour: Int) -> Bool {
+  :file(item, paragraphs) = steps[cited.number - 1] else return false
+  if item != cited.item { return false }
+  (_, sources) = paragraphs.first_where(((name, _)) => name == cited.paragraph) else return false
+
+  var release_hour = 0, is_withdrawn = false
+  for index, step in steps {
+    match step {
+      :embargo(scope, end) if scope.includes(cited, publisher) => release_hour = end
+      :lift(scope) if scope.includes(cited, publisher) => release_hour = 0
+      :withdraw(scope) if scope.includes(cited, publisher) => is_withdrawn = true
+      :restore(scope) if scope.includes(cited, publisher) => is_withdrawn = false
+      :correct(scope) if scope.includes(cited, publisher) and index >= cited.number => return false
+      else => {}
+    }
+  }
+
+  not is_withdrawn
+    and hour >= release_hour
+    and sources.all(source => may_run(steps, source, publisher, hour))
+}
+
+// Returns the first hour from `now` on at which all of the paragraphs may run.
+fn release_hour(steps: [Step], all: [Citation], publisher: Publisher, now: Int) -> Int? {
+  for hour in now..=last_hour {
+    if all.all(cited => may_run(steps, cited, publisher, hour)) { return hour }
+  }
+
+  none
+}
+
+// A paragraph can be barred for several reasons, so the model says only "never".
+fn expected_reply(steps: [Step], number: Int, publisher: Publisher, now: Int) -> Text {
+  :file(item, paragraphs) = steps[number - 1] else panic("only a revision is asked about")
+  all = paragraphs.map(((paragraph, _)) => Citation { item, number, paragraph })
+  var reply = match release_hour(steps, all, publisher, now) {
+    none => "CUT {item}@{number}"
+    some(hour) if hour == now => "CLEAR {item}@{number}"
+    some(hour) => "WAIT {item}@{number} {hour_text(hour)}"
+  }
+
+  for cited in all {
+    match release_hour(steps, [cited], publisher, now) {
+      none => reply.add(" {cited.paragraph}=never")
+      some(hour) => if hour > now { reply.add(" {cited.paragraph}={hour_text(hour)}") }
+    }
+  }
+
+  reply
+}
+
+// ## A random desk
+
+fn random_scope() -> Scope {
+  Scope {
+    item: sim.one_of(all_items),
+    paragraph: if Sim.below(3) == 0 { "*" } else { sim.one_of(all_paragraphs) },
+    region: sim.one_of(["*", "uk", "us"]),
+    outlet: sim.one_of(["*", "*", "post", "times"]),
+  }
+}
+
+// Most sources are real, but some name a number that no revision has.
+fn random_sources(earlier: [Step]) -> List<Citation> {
+  var sources = List<Citation>()
+  for _ in 0..min(Sim.below(4), earlier.size) {
+    index = Sim.below(earlier.size)
+    paragraph = sim.one_of(all_paragraphs)
+    if earlier[index] is :file(item, _) {
+      sources.push(Citation { item, number: index + 1, paragraph })
+    } else if Sim.below(20) == 0 {
+      sources.push(Citation { item: "report", number: index + 1, paragraph })
+    }
+  }
+
+  sources
+}
+
+fn random_step(earlier: [Step]) -> Step {
+  match Sim.below(16) {
+    0..=3 => :embargo(random_scope(), Sim.below(last_hour + 1))
+    4 | 5 => :lift(random_scope())
+    6 => :withdraw(random_scope())
+    7 => :restore(random_scope())
+    8 => :correct(Scope { ..random_scope(), region: "*", outlet: "*" })
+    else => {
+      names = all_paragraphs.first_items(if Sim.below(8) == 0 { 2 } else { 3 })
+      :file(sim.one_of(all_items), names.map(name => (copy name, random_sources(earlier))))
+    }
+  }
+}
+
+fn hour_text(hour: Int) -> Text { "1970-01-01T0{hour}:00:00.000Z" }
+
+fn Scope.subject(self) -> Text {
+  if @paragraph == "*" { @item } else { "{@item}/{@paragraph}" }
+}
+
+fn Scope.words(self) -> Text { "{@subject()} {@region} {@outlet}" }
+
+fn Step.words(self) -> Text {
+  match self {
+    :file(item, paragraphs) => {
+      words = paragraphs.map(((name, sources)) => {
+        cited = sources.map(source => "{source.item}@{source.number}/{source.paragraph}")
+        if cited.is_empty() { copy name } else { "{name}={cited.join(",")}" }
+      })
+
+      "FILE {item} {words.join(" ")}"
+    }
+    :embargo(scope, hour) => "EMBARGO {scope.words()} {hour_text(hour)}"
+    :lift(scope) => "LIFT {scope.words()}"
+    :withdraw(scope) => "WITHDRAW {scope.words()}"
+    :restore(scope) => "RESTORE {scope.words()}"
+    :correct(scope) => "CORRECT {scope.subject()}"
+  }
+}
+
+// ## The comparison
+
+fn deliver(edit state: State, line: Str) {
+  :desk([instruction]) = protocol.parse("DESK\n{line}", all_regions) else panic("it's one line")
+  expect state.record(instruction)
+}
+
+fn actual_reply(state: State, request: Str, hour: Int) -> Text {
+  :ask(question) = protocol.parse(request, all_regions) else panic("it's a question")
+  found = answer(state, question, Moment.epoch() + 1h * hour) else return "UNKNOWN"
+  protocol.answer_text(found)
+    .replace("withdrawn", "never")
+    .replace("corrected", "never")
+    .replace("missing", "never")
+}
+
+test "answers agree with the model, however instructions are delayed or repeated" (_seed: Int) {
+  var steps = List<Step>()
+  for _ in 0..Sim.below(30) { steps.push(random_step(steps)) }
+
+  var in_flight = List<Text>()
+  for index, step in steps { in_flight.push("{index + 1} {step.words()}") }
+
+  var state = State.new()
+  while not in_flight.is_empty() {
+    at = Sim.below(in_flight.size)
+    deliver(edit state, in_flight[at])
+    if Sim.below(4) < 3 { _ = in_flight.swap_remove(at) }
+  }
+
+  now = Sim.below(last_hour + 1)
+  for index, step in steps {
+    :file(item, _) = step else continue
+    for region in all_regions {
+      for outlet in all_outlets {
+        expect actual_reply(state, "ASK {item}@{index + 1} {region} {outlet}", now)
+          == expected_reply(steps, index + 1, Publisher { region, outlet }, now)
+      }
+    }
+  }
+}
