@@ -1,0 +1,110 @@
+#!/usr/bin/env python3
+# Runs the built server with the largest messages, long and tangled chains of sources, many clients
+# and a kill. The test runner sets PROGRAM and PORT.
+import hmac, itertools, os, socket, subprocess, time
+from concurrent.futures import ThreadPoolExecutor
+
+ADDRESS = ("127.0.0.1", int(os.environ["PORT"]))
+KEYS = {"DESK_KEY": "the desk's secret key", "PUBLISHER_KEY": "the publishers' secret key"}
+MAX_DATAGRAM = 65507
+END = "9999-12-31T23:59:59.999999Z"
+tags = itertools.count()
+
+
+def start():
+    command = [os.environ["PROGRAM"], "--listen", "%s:%d" % ADDRESS, "--data", "data", "--regions", "uk,us"]
+    server = subprocess.Popen(command, env={**os.environ, **KEYS}, stdout=subprocess.PIPE)
+    assert server.stdout.readline() == b"ready\n"
+    return server
+
+
+def sign(key, message):
+    return hmac.new(KEYS[key].encode(), message.encode(), "sha256").hexdigest()
+
+
+def send(key, request):
+    tag = "%08d" % next(tags)
+    signature = sign(key, f"{tag} {request}")
+    with socket.socket(socket.AF_INET, socket.SOCK_DGRAM) as client:
+        client.settimeout(20)
+        client.sendto(f"{signature} {tag} {request}".encode(), ADDRESS)
+        reply_signature, reply = client.recv(MAX_DATAGRAM).decode().split(" ", 1)
+    assert reply_signature == sign(key, f"{signature} {reply}") and reply.startswith(tag)
+    return reply[9:-1]
+
+
+def expect(question, expected):
+    reply = send("PUBLISHER_KEY", f"ASK {question}")
+    assert reply == expected, f"{question} gave {reply[:200]}"
+
+
+def instruct(lines, pad=False):
+    """Sends the lines in as few datagrams as they fit in."""
+    room = MAX_DATAGRAM - 64 - 10
+    requests = ["DESK"]
+    for line in lines:
+        if len(requests[-1]) + 1 + len(line) > room:
+            requests.append("DESK")
+        requests[-1] += "\n" + line
+    for request in requests:
+        reply = send("DESK_KEY", request.ljust(room) if pad else request)
+        assert reply == "SAVED", reply
+
+
+def longest_answer():
+    item, names = "i" * 64, ["%064d" % i for i in range(500)]
+    number = 2**63 - 1
+    instruct([f"1 EMBARGO {item} * * {END}", f"{number} FILE {item} {' '.join(names)}"], pad=True)
+    held = " ".join(f"{name}={END}" for name in names)
+    expect(f"{item} uk post", f"WAIT {item}@{number} {END} {held}")
+
+
+def long_chain(length=50_000):
+    instruct(["1 FILE c1 p", f"2 EMBARGO c1 uk * {END}"])
+    instruct(f"{n} FILE c{n} p=c{n - 1}@{n - 1}/p" for n in range(2, length + 1))
+    expect(f"c{length} uk post", f"WAIT c{length}@{length} {END} p={END}")
+    expect(f"c{length} us post", f"CLEAR c{length}@{length}")
+
+
+def tangle(layers=40):
+    """Each paragraph draws on ten in the layer below, which makes 10 ** 39 paths to the bottom."""
+    instruct(["1 FILE t " + " ".join(str(p) for p in range(500))])
+    for n in range(2, layers + 1):
+        sources = lambda p: ",".join(f"t@{n - 1}/{(p * 10 + i) % 500}" for i in range(10))
+        instruct([f"{n} FILE t " + " ".join(f"{p}={sources(p)}" for p in range(500))])
+    expect("t uk post", f"CLEAR t@{layers}")
+    instruct([f"{layers + 1} WITHDRAW t/499 uk *"])
+    expect("t uk post", f"CUT t@{layers} " + " ".join(f"{p}=withdrawn" for p in range(500)))
+
+
+def many_rulings(count=20_000):
+    instruct(["1 FILE r " + " ".join(str(p) for p in range(500)), f"2 EMBARGO r/0 * * {END}"])
+    instruct(f"{n} LIFT r uk outlet-{n}" for n in range(3, count))
+    expect("r uk outlet-7", "CLEAR r@1")
+    expect("r us outlet-7", f"WAIT r@1 {END} 0={END}")
+
+
+def many_clients(count=1_000):
+    def client(n):
+        instruct([f"1 FILE s{n} p", f"2 WITHDRAW s{n} uk *"])
+        expect(f"s{n} uk post", f"CUT s{n}@1 p=withdrawn")
+
+    with ThreadPoolExecutor(32) as pool:
+        list(pool.map(client, range(count)))
+
+
+server = start()
+try:
+    for step in [longest_answer, long_chain, tangle, many_rulings, many_clients]:
+        began = time.time()
+        step()
+        print(f"{step.__name__}: {time.time() - began:.2f} s")
+
+    server.kill()
+    server.wait()
+    server = start()
+    expect("s999 uk post", "CUT s999@1 p=withdrawn")
+    server.terminate()
+    assert server.wait(20) == 0
+finally:
+    server.kill()
