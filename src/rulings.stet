@@ -45,6 +45,10 @@ pub fn Restriction.applies_at(self, time: Moment) -> Bool {
 
 // Returns whichever lasts longer.
 pub fn stricter(a: Restriction, b: Restriction) -> Restriction {
+  claim every time: Moment {
+    result.applies_at(time) == (a.applies_at(time) or b.applies_at(time))
+  }
+
   match (a, b) {
     (:until(a_end), :until(b_end)) => :until(max(a_end, b_end))
     (:barred(_), _) | (_, :free) => a

@@ -30,9 +30,29 @@ pub State is saved_state.Stored {
   }
 }
 
+pub spec fn State.instruction_at(self, key: (Name, Number)) -> Order? {
+  if @revisions.row(key) is some(revision) { return :file(revision) }
+  if @rulings.row(key) is some(ruling) { :rule(ruling) } else { none }
+}
+
 // Adds an instruction, unless it's a repeat. Returns false, and changes nothing, if a different one
 // has its place.
 pub fn State.record(edit self, instruction: Instruction) -> Bool {
+  spec place = (instruction.item, instruction.number)
+
+  // It's accepted exactly when its place is empty or already holds it, and then it's there.
+  claim result
+    == (old @instruction_at(place) is none or old @instruction_at(place) == instruction.order)
+  claim if result { @instruction_at(place) == instruction.order }
+
+  // Nothing else is added, and nothing that was there is changed.
+  claim @revisions.differs_only_at(old @revisions, place)
+    and @rulings.differs_only_at(old @rulings, place)
+  claim if old @instruction_at(place) is not none {
+    @revisions.row(place) == (old @revisions).row(place)
+      and @rulings.row(place) == (old @rulings).row(place)
+  }
+
   key = (instruction.item, instruction.number)
   match instruction.order {
     :file(revision) => {
@@ -41,8 +61,8 @@ pub fn State.record(edit self, instruction: Instruction) -> Bool {
       @revisions.insert(key, revision)
     }
     :rule(ruling) => {
-      if @rulings.get(key) is some(saved) { return saved == ruling }
       if @revisions.has(key) { return false }
+      if @rulings.get(key) is some(saved) { return saved == ruling }
       @rulings.insert(key, ruling)
     }
   }
@@ -50,13 +70,31 @@ pub fn State.record(edit self, instruction: Instruction) -> Bool {
   true
 }
 
-pub fn State.revision(self, id: RevisionId) -> Revision? { @revisions.get((id.item, id.number)) }
+pub fn State.revision(self, id: RevisionId) -> Revision? {
+  claim result == @revisions.row((id.item, id.number))
+
+  @revisions.get((id.item, id.number))
+}
 
 pub fn State.latest_number(self, item: Name) -> Number? {
+  claim if result is some(latest) { @revisions.row((item, latest)) is not none }
+  claim every number: Number {
+    if @revisions.row((item, number)) is not none { result is some(latest) and number <= latest }
+  }
+
   var newest_first = @revisions.all().under(item).reversed()
   (try newest_first.next()).key().1
 }
 
+pub spec fn State.has_just(self, item: Name, rulings: [(Number, Ruling)]) -> Bool {
+  (every (number, ruling) in rulings { @rulings.row((item, number)) == ruling })
+    and every number: Number {
+      if @rulings.row((item, number)) is some(ruling) { rulings.has((number, ruling)) }
+    }
+}
+
 pub fn State.rulings_on(self, item: Name) -> List<(Number, Ruling)> {
+  claim @has_just(item, result)
+
   @rulings.all().under(item).to_list().map(((key, ruling)) => (key.1, ruling))
 }
