@@ -1,5 +1,6 @@
 // Works out whether an item may run.
-import ./items { Name, Number, ParagraphId, RevisionId }
+import ./items { Name, Number, Paragraph, ParagraphId, Revision, RevisionId }
+import ./promises
 import ./rulings { Audience, Restriction }
 import ./sources { Search }
 import ./state { State }
@@ -13,14 +14,102 @@ pub data Held { paragraph: Name, restriction: Restriction }
 // The revision may run now without the paragraphs in `held`, or whole once `restriction` is over.
 pub data Answer { revision: RevisionId, restriction: Restriction, held: List<Held> }
 
+spec fn is_any_restricted(
+  state: State,
+  id: RevisionId,
+  paragraphs: [Paragraph],
+  audience: Audience,
+  time: Moment,
+) -> Bool {
+  any paragraph in paragraphs {
+    promises.is_restricted(
+      state,
+      ParagraphId { revision: id, name: paragraph.name },
+      audience,
+      time,
+    )
+  }
+}
+
+// Whether `held` lists just those of the paragraphs that are restricted now, each with its own
+// time.
+spec fn lists_restricted(
+  held: [Held],
+  state: State,
+  id: RevisionId,
+  paragraphs: [Paragraph],
+  audience: Audience,
+  now: Moment,
+) -> Bool {
+  (every paragraph in paragraphs {
+    if promises.is_restricted(
+      state,
+      ParagraphId { revision: id, name: paragraph.name },
+      audience,
+      now,
+    ) {
+      any each in held { each.paragraph == paragraph.name }
+    }
+  })
+    and every each in held {
+      (any paragraph in paragraphs { paragraph.name == each.paragraph })
+        and each.restriction.applies_at(now)
+        and sources.is_exact(
+          each.restriction,
+          state,
+          ParagraphId { revision: id, name: each.paragraph },
+          audience,
+        )
+    }
+}
+
 // Returns none if no such revision has been filed.
 pub fn answer(state: State, question: Question, now: Moment) -> Answer? {
+  // It's about the revision that was asked for, or else the latest, and is none only if there's
+  // none.
+  claim every number: Number {
+    if state.revisions.row((question.item, number)) is not none
+        and (question.number else number) == number {
+      result is some(found) and number <= found.revision.number
+    }
+  }
+
+  claim if result is some(found) {
+    found.revision.item == question.item
+      and (question.number else found.revision.number) == found.revision.number
+  }
+
+  // **Clearance.** It's cleared exactly when no paragraph is restricted now. Otherwise it's told to
+  // wait for exactly as long as one is, and is told which they are.
+  claim if result is some(Answer { revision: id, restriction, held }) {
+    state.revisions.row((id.item, id.number)) is some(Revision { paragraphs })
+      and (restriction is :free)
+        == not is_any_restricted(state, id, paragraphs, question.audience, now)
+      and lists_restricted(held, state, id, paragraphs, question.audience, now)
+      and every time: Moment {
+        if time >= now {
+          restriction.applies_at(time)
+            == is_any_restricted(state, id, paragraphs, question.audience, time)
+        }
+      }
+  }
+
   number = try (question.number else state.latest_number(question.item))
   id = RevisionId { item: question.item, number }
   revision = try state.revision(id)
   var search = Search.new(question.audience)
   var whole = Restriction.free, held = List<Held>()
-  for paragraph in revision.paragraphs {
+  for done, paragraph in revision.paragraphs {
+    invariant search.agrees_with(state) and search.audience == question.audience
+    invariant whole is :free or whole.applies_at(now)
+    invariant lists_restricted(held, state, id, revision.paragraphs[..done], question.audience, now)
+    invariant every time: Moment {
+      if time >= now {
+        whole.applies_at(time)
+          == is_any_restricted(state, id, revision.paragraphs[..done], question.audience, time)
+      }
+    }
+
     restriction = search.restriction_of(state, ParagraphId { revision: id, name: paragraph.name })
     if restriction.applies_at(now) {
       whole = rulings.stricter(whole, restriction)

@@ -36,6 +36,8 @@ pub type Restriction = free | until(Moment) | barred(Bar)
 
 // An embargo is over at the moment that it names.
 pub fn Restriction.applies_at(self, time: Moment) -> Bool {
+  claim result == (self is :barred(_) or (self is :until(end) and time < end))
+
   match self {
     :free => false
     :until(end) => time < end
@@ -69,6 +71,18 @@ fn newest(
   paragraph: Name,
   audience: Audience,
 ) -> (Number, Ruling)? {
+  claim if result is some((number, ruling)) {
+    rulings.has((number, ruling))
+      and ruling.action.topic() == topic
+      and ruling.covers(paragraph, audience)
+  }
+
+  claim every (number, ruling) in rulings {
+    if ruling.action.topic() == topic and ruling.covers(paragraph, audience) {
+      result is some((highest, _)) and number <= highest
+    }
+  }
+
   rulings
     .filter(((_, ruling)) => ruling.action.topic() == topic and ruling.covers(paragraph, audience))
     .max_by(((number, _)) => number)

@@ -1,0 +1,70 @@
+// Says what "restricted" means, in terms of the saved instructions alone. The claims on the code
+// are made in these terms, so nothing here may call the code that works out an answer.
+import ./items { Number, Paragraph, ParagraphId }
+import ./rulings { Action, Audience, Ruling }
+import ./state { State }
+
+pub spec fn concerns(ruling: Ruling, id: ParagraphId, audience: Audience) -> Bool {
+  (ruling.paragraph else id.name) == id.name
+    and (ruling.region else audience.region) == audience.region
+    and (ruling.outlet else audience.outlet) == audience.outlet
+}
+
+// What the desk's instruction with this number does to the paragraph, for this audience.
+pub spec fn action_of(
+  state: State,
+  number: Number,
+  id: ParagraphId,
+  audience: Audience,
+) -> Action? {
+  ruling = state.rulings.row((id.revision.item, number)) else return none
+  if concerns(ruling, id, audience) { ruling.action } else { none }
+}
+
+pub spec fn is_embargoed(state: State, id: ParagraphId, audience: Audience, time: Moment) -> Bool {
+  any number: Number {
+    action_of(state, number, id, audience) is some(:embargo(end))
+      and time < end
+      and every later: Number {
+        if later > number {
+          action_of(state, later, id, audience) is not some(:embargo(_) | :lift)
+        }
+      }
+  }
+}
+
+pub spec fn is_withdrawn(state: State, id: ParagraphId, audience: Audience) -> Bool {
+  any number: Number {
+    action_of(state, number, id, audience) is some(:withdraw) and every later: Number {
+      if later > number { action_of(state, later, id, audience) is not some(:restore) }
+    }
+  }
+}
+
+pub spec fn is_corrected(state: State, id: ParagraphId, audience: Audience) -> Bool {
+  any number: Number {
+    number > id.revision.number and action_of(state, number, id, audience) is some(:correct)
+  }
+}
+
+pub spec fn is_ruled_out(state: State, id: ParagraphId, audience: Audience, time: Moment) -> Bool {
+  is_embargoed(state, id, audience, time)
+    or is_withdrawn(state, id, audience)
+    or is_corrected(state, id, audience)
+}
+
+pub spec fn filed(state: State, id: ParagraphId) -> Paragraph? {
+  revision = state.revisions.row((id.revision.item, id.revision.number)) else return none
+  at = revision.paragraphs.find_where(paragraph => paragraph.name == id.name) else return none
+  revision.paragraphs[at]
+}
+
+// A paragraph is restricted if it's unknown, if a ruling stops it, or if a source is restricted.
+pub spec fn is_restricted(state: State, id: ParagraphId, audience: Audience, time: Moment) -> Bool {
+  decreases id.revision.number
+
+  paragraph = filed(state, id) else return true
+  is_ruled_out(state, id, audience, time) or any source in paragraph.sources {
+    source.revision.number >= id.revision.number or is_restricted(state, source, audience, time)
+  }
+}
