@@ -35,23 +35,27 @@ pub spec fn State.instruction_at(self, key: (Name, Number)) -> Order? {
   if @rulings.row(key) is some(ruling) { :rule(ruling) } else { none }
 }
 
+// Whether this is `before` with the instruction in its place, and nothing else added or changed.
+pub spec fn State.has_recorded(self, before: State, instruction: Instruction) -> Bool {
+  place = (instruction.item, instruction.number)
+  @instruction_at(place) == instruction.order
+    and @revisions.differs_only_at(before.revisions, place)
+    and @rulings.differs_only_at(before.rulings, place)
+    and if before.instruction_at(place) is none {
+      @revisions.row(place) is none or @rulings.row(place) is none
+    } else {
+      @revisions.row(place) == before.revisions.row(place)
+        and @rulings.row(place) == before.rulings.row(place)
+    }
+}
+
 // Adds an instruction, unless it's a repeat. Returns false, and changes nothing, if a different one
 // has its place.
 pub fn State.record(edit self, instruction: Instruction) -> Bool {
-  spec place = (instruction.item, instruction.number)
+  spec previous = old @instruction_at((instruction.item, instruction.number))
 
-  // It's accepted exactly when its place is empty or already holds it, and then it's there.
-  claim result
-    == (old @instruction_at(place) is none or old @instruction_at(place) == instruction.order)
-  claim if result { @instruction_at(place) == instruction.order }
-
-  // Nothing else is added, and nothing that was there is changed.
-  claim @revisions.differs_only_at(old @revisions, place)
-    and @rulings.differs_only_at(old @rulings, place)
-  claim if old @instruction_at(place) is not none {
-    @revisions.row(place) == (old @revisions).row(place)
-      and @rulings.row(place) == (old @rulings).row(place)
-  }
+  claim result == (previous is none or previous == instruction.order)
+  claim if result { @has_recorded(old self, instruction) } else { identical(self, old self) }
 
   key = (instruction.item, instruction.number)
   match instruction.order {

@@ -69,6 +69,8 @@ fn reply_to(role: Role, request: Str, regions: [Name]) -> Text {
 }
 
 fn carry_out(role: Role, request: Str, regions: [Name]) -> Text {
+  claim if role is :publisher { save never called }
+
   match protocol.parse(request, regions) {
     :ask(question) => protocol.answer_text(ask(question) else return "UNKNOWN")
     :desk(instructions) => {
