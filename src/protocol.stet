@@ -25,7 +25,7 @@ pub type Fault =
 // Lines are counted from 1.
 pub data Refusal { fault: Fault, line: Int }
 
-// An instruction is on the line after this many others, since DESK has the first.
+// DESK has the first line, so the instructions begin on the second.
 pub fn line_of_instruction(index: Size) -> Int { index + 2 }
 
 // Splits a message into the client's tag, which the reply repeats, and the request.

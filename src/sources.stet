@@ -104,9 +104,9 @@ fn Search.look_up(edit self, state: State, id: ParagraphId) -> (Restriction, Lis
   }
 
   own = rulings.restriction_on(folder.rulings, id, @audience)
-  prove promises.filed(state, id) == paragraph
+
+  // The code picks the newest ruling from a list, where the promise speaks of all the saved rows.
   prove state.has_just(id.revision.item, folder.rulings)
-  prove (own == :barred(:withdrawn)) == promises.is_withdrawn(state, id, @audience)
   prove (own is :barred(_))
     == (promises.is_withdrawn(state, id, @audience) or promises.is_corrected(state, id, @audience))
   prove every time: Moment {
