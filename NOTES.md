@@ -24,3 +24,15 @@
 5. An instruction that was confirmed is never lost, and those that were sent together are saved
    together or not at all.
 6. Only the desk can give instructions.
+
+## Other rules
+- An embargo is over at the moment that it names, by the server's clock.
+- A ruling may arrive before its item does, so one that misspells an item, a paragraph or an outlet
+  is saved and does nothing. The desk can ask about the item to see that it took effect.
+- A number is refused as a conflict only if another instruction about the same item has it.
+- An older revision may still run, unless the desk corrects it or something else restricts it.
+- A correction is final. If it was a mistake, file the item again, and then what draws on it.
+- A paragraph that's stopped for several reasons is given only one of them.
+- A request that takes over 5 seconds gets RETRY, as a question with a million sources might.
+- Instructions are kept for good. When room is short, new revisions are refused before rulings are.
+- Publishers share one key, and are trusted to name their own outlet and region.

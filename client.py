@@ -1,0 +1,42 @@
+#!/usr/bin/env python3
+"""Usage: KEY=... client.py HOST:PORT LINE...
+
+Sends the lines as one signed request, and prints the reply.
+"""
+import hmac, os, secrets, socket, sys, time
+
+
+def sign(message):
+    return hmac.new(os.fsencode(os.environ["KEY"]), message, "sha256").hexdigest().encode()
+
+
+def try_once(address, request):
+    """Returns the reply, or None if none came in time."""
+    tag = secrets.token_hex(8).encode()
+    message = tag + b" " + request
+    signature = sign(message)
+    family = socket.AF_INET6 if ":" in address[0] else socket.AF_INET
+    with socket.socket(family, socket.SOCK_DGRAM) as client:
+        client.settimeout(6)
+        client.sendto(signature + b" " + message, address)
+        try:
+            reply_signature, _, reply = client.recv(65535).partition(b" ")
+        except socket.timeout:
+            return None
+    if not hmac.compare_digest(reply_signature, sign(signature + b" " + reply)):
+        return None
+    return reply[len(tag) + 1 :].decode().rstrip()
+
+
+if len(sys.argv) < 3 or "KEY" not in os.environ:
+    sys.exit(__doc__)
+
+host, _, port = sys.argv[1].rpartition(":")
+for _ in range(3):
+    reply = try_once((host.strip("[]"), int(port)), "\n".join(sys.argv[2:]).encode())
+    if reply not in (None, "RETRY"):
+        print(reply)
+        sys.exit(1 if reply.startswith("REFUSED") else 0)
+    time.sleep(1)
+
+sys.exit("no answer: the server is down or busy, or the key is wrong")
