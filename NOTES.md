@@ -34,5 +34,6 @@
 - A correction is final. If it was a mistake, file the item again, and then what draws on it.
 - A paragraph that's stopped for several reasons is given only one of them.
 - A request that takes over 5 seconds gets RETRY, as a question with a million sources might.
-- Instructions are kept for good. When room is short, new revisions are refused before rulings are.
+- Instructions are kept for good. When room is short, a datagram with no FILE may use the store's
+  reserve. On a disk that's completely full it still gets RETRY, and answers stay as they were.
 - Publishers share one key, and are trusted to name their own outlet and region.
