@@ -1,5 +1,5 @@
-// What the desk has ruled about an item, and what that means for one of its paragraphs.
-import ./items { Name, Number, ParagraphId }
+// What the desk can rule about an item, and how that can restrict a paragraph.
+import ./items { Name }
 
 // Who wants to publish, and where.
 pub data Audience { region: Name, outlet: Name }
@@ -56,58 +56,4 @@ pub fn stricter(a: Restriction, b: Restriction) -> Restriction {
     (:barred(_), _) | (_, :free) => a
     (_, :barred(_)) | (:free, _) => b
   }
-}
-
-fn Ruling.covers(self, paragraph: Name, audience: Audience) -> Bool {
-  (@paragraph is none or @paragraph == paragraph)
-    and (@region is none or @region == audience.region)
-    and (@outlet is none or @outlet == audience.outlet)
-}
-
-// Returns the ruling on this topic with the highest number, of those that cover the paragraph.
-fn newest(
-  rulings: [(Number, Ruling)],
-  topic: Topic,
-  paragraph: Name,
-  audience: Audience,
-) -> (Number, Ruling)? {
-  claim if result is some((number, ruling)) {
-    rulings.has((number, ruling))
-      and ruling.action.topic() == topic
-      and ruling.covers(paragraph, audience)
-  }
-
-  claim every (number, ruling) in rulings {
-    if ruling.action.topic() == topic and ruling.covers(paragraph, audience) {
-      result is some((highest, _)) and number <= highest
-    }
-  }
-
-  rulings
-    .filter(((_, ruling)) => ruling.action.topic() == topic and ruling.covers(paragraph, audience))
-    .max_by(((number, _)) => number)
-}
-
-// Returns what an item's rulings put on one paragraph, leaving its sources aside.
-pub fn restriction_on(
-  rulings: [(Number, Ruling)],
-  paragraph: ParagraphId,
-  audience: Audience,
-) -> Restriction {
-  if newest(rulings, :withdrawal, paragraph.name, audience) is some((_, ruling))
-      and ruling.action is :withdraw {
-    return :barred(:withdrawn)
-  }
-
-  if newest(rulings, :correction, paragraph.name, audience) is some((number, _))
-      and number > paragraph.revision.number {
-    return :barred(:corrected)
-  }
-
-  if newest(rulings, :embargo, paragraph.name, audience) is some((_, ruling))
-      and ruling.action is :embargo(end) {
-    return :until(end)
-  }
-
-  :free
 }

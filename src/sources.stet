@@ -1,17 +1,16 @@
 // Follows a paragraph's sources, and theirs, to find what restricts it.
-import ./items { Number, Paragraph, ParagraphId, RevisionId }
+import ./items { Name, Paragraph, ParagraphId, RevisionId }
 import ./promises
-import ./rulings { Audience, Restriction, Ruling }
+import ./rulings { Audience, Restriction }
+import ./standing { Standing }
 import ./state { State }
 
-// What has been read from disk about one revision. If it hasn't been filed, it has no paragraphs.
-data Folder { paragraphs: List<Paragraph>, rulings: List<(Number, Ruling)> }
-
-// The work on one question. Each revision is read once and each paragraph is settled once, however
-// many paths lead to it.
+// The work on one question. Each revision and each item's rulings are read once, and each paragraph
+// is settled once, however many paths lead to it.
 pub type Search {
   pub readonly audience: Audience,
-  folders: Map<RevisionId, Folder> = Map(),
+  paragraphs: Map<RevisionId, List<Paragraph>> = Map(),  // Empty if it hasn't been filed.
+  standings: Map<Name, Standing> = Map(),
   settled: Map<ParagraphId, Restriction> = Map(),
 }
 
@@ -27,12 +26,13 @@ pub spec fn is_exact(
 }
 
 spec fn Search.has_read(self, state: State) -> Bool {
-  every id, folder in @folders {
-    state.has_just(id.item, folder.rulings) and match state.revisions.row((id.item, id.number)) {
-      some(revision) => folder.paragraphs == revision.paragraphs
-      none => folder.paragraphs.is_empty()
+  (every item, standing in @standings { standing.agrees_with(state, item, @audience) })
+    and every id, paragraphs in @paragraphs {
+      match state.revisions.row((id.item, id.number)) {
+        some(revision) => paragraphs == revision.paragraphs
+        none => paragraphs.is_empty()
+      }
     }
-  }
 }
 
 pub spec fn Search.agrees_with(self, state: State) -> Bool {
@@ -54,9 +54,14 @@ pub fn Search.restriction_of(edit self, state: State, target: ParagraphId) -> Re
     invariant @agrees_with(state) and @audience == old @audience
 
     if @settled.has(id) { continue }
-    (own, sources) = @look_up(state, id)
+    sources = @sources_of(state, id) else {
+      @settled[id] = :barred(:missing)
+      continue
+    }
+
     unsettled = sources.filter(source => not @settled.has(source))
     if unsettled.is_empty() {
+      own = @own_restriction(state, id)
       var restriction = own
       for done, source in sources {
         invariant every time: Moment {
@@ -79,39 +84,36 @@ pub fn Search.restriction_of(edit self, state: State, target: ParagraphId) -> Re
   @settled[target]
 }
 
-// Returns the restriction on the paragraph itself, and its sources.
-fn Search.look_up(edit self, state: State, id: ParagraphId) -> (Restriction, List<ParagraphId>) {
+// Returns none if the paragraph hasn't been filed.
+fn Search.sources_of(edit self, state: State, id: ParagraphId) -> List<ParagraphId>? {
   proved require @has_read(state)
   claim @has_read(state) and @audience == old @audience and identical(@settled, old @settled)
-  claim every time: Moment {
-    promises.is_restricted(state, id, @audience, time)
-      == (result.0.applies_at(time)
-        or any source in result.1 { promises.is_restricted(state, source, @audience, time) })
+  claim result == promises.filed(state, id)?.sources
+  claim if result is some(sources) {
+    every source in sources { source.revision.number < id.revision.number }
   }
 
-  if not @folders.has(id.revision) {
-    @folders[id.revision] = Folder {
-      paragraphs: state.revision(id.revision)?.paragraphs else [],
-      rulings: state.rulings_on(id.revision.item),
-    }
+  if not @paragraphs.has(id.revision) {
+    @paragraphs[id.revision] = state.revision(id.revision)?.paragraphs else []
   }
 
-  folder = @folders[id.revision]
-  paragraph =
-    folder.paragraphs.first_where(each => each.name == id.name) else return (:barred(:missing), [])
+  paragraph = try @paragraphs[id.revision].first_where(each => each.name == id.name)
   if paragraph.sources.any(source => source.revision.number >= id.revision.number) {
     panic("a source that isn't older is refused when it's filed")
   }
 
-  own = rulings.restriction_on(folder.rulings, id, @audience)
+  paragraph.sources
+}
 
-  // The code picks the newest ruling from a list, where the promise speaks of all the saved rows.
-  prove state.has_just(id.revision.item, folder.rulings)
-  prove (own is :barred(_))
-    == (promises.is_withdrawn(state, id, @audience) or promises.is_corrected(state, id, @audience))
-  prove every time: Moment {
-    own.applies_at(time) == promises.is_ruled_out(state, id, @audience, time)
+// Returns the restriction on the paragraph itself, leaving its sources aside.
+fn Search.own_restriction(edit self, state: State, id: ParagraphId) -> Restriction {
+  proved require @has_read(state)
+  claim @has_read(state) and @audience == old @audience and identical(@settled, old @settled)
+  claim every time: Moment {
+    result.applies_at(time) == promises.is_ruled_out(state, id, @audience, time)
   }
 
-  (own, paragraph.sources)
+  item = id.revision.item
+  if not @standings.has(item) { @standings[item] = Standing.read(state, item, @audience) }
+  @standings[item].restriction_on(id)
 }

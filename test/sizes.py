@@ -84,6 +84,19 @@ def many_rulings(count=20_000):
     expect("r us outlet-7", f"WAIT r@1 {END} 0={END}")
 
 
+def ruled_revisions(count=30_000):
+    """Each revision draws on the one before and has a ruling, so the work mustn't be their product."""
+    last = 2 * count + 1
+    for item, name in [("same", lambda n: "p"), ("renamed", lambda n: f"p{n}")]:
+        lines = [f"1 FILE {item} {name(1)}"]
+        for n in range(3, last + 1, 2):
+            lines.append(f"{n - 1} EMBARGO {item}/{name(n - 2)} uk * {END}")
+            lines.append(f"{n} FILE {item} {name(n)}={item}@{n - 2}/{name(n - 2)}")
+        instruct(lines)
+        expect(f"{item} uk post", f"WAIT {item}@{last} {END} {name(last)}={END}")
+        expect(f"{item} us post", f"CLEAR {item}@{last}")
+
+
 def many_clients(count=1_000):
     def client(n):
         instruct([f"1 FILE s{n} p", f"2 WITHDRAW s{n} uk *"])
@@ -95,7 +108,7 @@ def many_clients(count=1_000):
 
 server = start()
 try:
-    for step in [longest_answer, long_chain, tangle, many_rulings, many_clients]:
+    for step in [longest_answer, long_chain, tangle, many_rulings, ruled_revisions, many_clients]:
         began = time.time()
         step()
         print(f"{step.__name__}: {time.time() - began:.2f} s")
