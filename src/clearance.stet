@@ -32,7 +32,7 @@ spec fn is_any_restricted(
 }
 
 // Whether `held` lists just those of the paragraphs that are restricted now, each with its own
-// time.
+// time, or else a reason that's true of it.
 spec fn lists_restricted(
   held: [Held],
   state: State,
@@ -80,7 +80,7 @@ pub fn answer(state: State, question: Question, now: Moment) -> Answer? {
   }
 
   // **Clearance.** It's cleared exactly when no paragraph is restricted now. Otherwise it's told to
-  // wait for exactly as long as one is, and is told which they are.
+  // wait for exactly as long as one is, and is told which they are, and why.
   claim if result is some(Answer { revision: id, restriction, held }) {
     state.revisions.row((id.item, id.number)) is some(Revision { paragraphs })
       and (restriction is :free)

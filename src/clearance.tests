@@ -35,55 +35,59 @@ fn Scope.includes(self, cited: Citation, publisher: Publisher) -> Bool {
     and (@outlet == "*" or @outlet == publisher.outlet)
 }
 
-fn may_run(steps: [Step], cited: Citation, publisher: Publisher, hour: Int) -> Bool {
-  :file(item, paragraphs) = steps[cited.number - 1] else return false
-  if item != cited.item { return false }
-  (_, sources) = paragraphs.first_where(((name, _)) => name == cited.paragraph) else return false
+// All that stops a paragraph, or anything that it draws on.
+data Obstacles { release_hour: Int = 0, reasons: Set<Text> = Set() }
 
-  var release_hour = 0, is_withdrawn = false
+fn obstacles_to(steps: [Step], cited: Citation, publisher: Publisher) -> Obstacles {
+  missing = Obstacles { reasons: Set.of(["missing"]) }
+  :file(item, paragraphs) = steps[cited.number - 1] else return missing
+  if item != cited.item { return missing }
+  (_, sources) = paragraphs.first_where(((name, _)) => name == cited.paragraph) else return missing
+
+  var found = Obstacles {}
   for index, step in steps {
     match step {
-      :embargo(scope, end) if scope.includes(cited, publisher) => release_hour = end
-      :lift(scope) if scope.includes(cited, publisher) => release_hour = 0
-      :withdraw(scope) if scope.includes(cited, publisher) => is_withdrawn = true
-      :restore(scope) if scope.includes(cited, publisher) => is_withdrawn = false
-      :correct(scope) if scope.includes(cited, publisher) and index >= cited.number => return false
+      :embargo(scope, end) if scope.includes(cited, publisher) => found.release_hour = end
+      :lift(scope) if scope.includes(cited, publisher) => found.release_hour = 0
+      :withdraw(scope) if scope.includes(cited, publisher) => _ = found.reasons.add("withdrawn")
+      :restore(scope) if scope.includes(cited, publisher) =>
+        _ = found.reasons.swap_remove("withdrawn")
+      :correct(scope) if scope.includes(cited, publisher) and index >= cited.number =>
+        _ = found.reasons.add("corrected")
       else => {}
     }
   }
 
-  not is_withdrawn
-    and hour >= release_hour
-    and sources.all(source => may_run(steps, source, publisher, hour))
-}
-
-// Returns the first hour from `now` on at which all of the paragraphs may run.
-fn release_hour(steps: [Step], all: [Citation], publisher: Publisher, now: Int) -> Int? {
-  for hour in now..=last_hour {
-    if all.all(cited => may_run(steps, cited, publisher, hour)) { return hour }
+  for source in sources {
+    inherited = obstacles_to(steps, source, publisher)
+    found.release_hour = max(found.release_hour, inherited.release_hour)
+    found.reasons.add_all(inherited.reasons)
   }
 
-  none
+  found
 }
 
-// A paragraph can be barred for several reasons, so the model says only "never".
-fn expected_reply(steps: [Step], number: Int, publisher: Publisher, now: Int) -> Text {
-  :file(item, paragraphs) = steps[number - 1] else panic("only a revision is asked about")
-  all = paragraphs.map(((paragraph, _)) => Citation { item, number, paragraph })
-  var reply = match release_hour(steps, all, publisher, now) {
-    none => "CUT {item}@{number}"
-    some(hour) if hour == now => "CLEAR {item}@{number}"
-    some(hour) => "WAIT {item}@{number} {hour_text(hour)}"
-  }
-
-  for cited in all {
-    match release_hour(steps, [cited], publisher, now) {
-      none => reply.add(" {cited.paragraph}=never")
-      some(hour) => if hour > now { reply.add(" {cited.paragraph}={hour_text(hour)}") }
+// A paragraph that's stopped for several reasons may be given any one of them, so this returns
+// every reply that would be right.
+fn right_replies(steps: [Step], number: Int, publisher: Publisher, now: Int) -> List<Text> {
+  :file(item, paragraphs) = steps[number - 1] else return ["UNKNOWN"]
+  var endings: List<Text> = [""], release_hour = now, is_cut = false
+  for (paragraph, _) in paragraphs {
+    found = obstacles_to(steps, Citation { item, number, paragraph }, publisher)
+    if not found.reasons.is_empty() {
+      is_cut = true
+      endings = endings.flat_map(ending => found.reasons.map(why => "{ending} {paragraph}={why}"))
+    } else if found.release_hour > now {
+      release_hour = max(release_hour, found.release_hour)
+      endings = endings.map(ending => "{ending} {paragraph}={hour_text(found.release_hour)}")
     }
   }
 
-  reply
+  endings.map(ending => {
+    if is_cut { return "CUT {item}@{number}{ending}" }
+    if release_hour == now { return "CLEAR {item}@{number}" }
+    "WAIT {item}@{number} {hour_text(release_hour)}{ending}"
+  })
 }
 
 // ## A random desk
@@ -164,9 +168,6 @@ fn actual_reply(state: State, request: Str, hour: Int) -> Text {
   :ask(question) = protocol.parse(request, all_regions) else panic("it's a question")
   found = answer(state, question, Moment.epoch() + 1h * hour) else return "UNKNOWN"
   protocol.answer_text(found)
-    .replace("withdrawn", "never")
-    .replace("corrected", "never")
-    .replace("missing", "never")
 }
 
 test "answers agree with the model, however instructions are delayed or repeated" (_seed: Int) {
@@ -188,8 +189,8 @@ test "answers agree with the model, however instructions are delayed or repeated
     :file(item, _) = step else continue
     for region in all_regions {
       for outlet in all_outlets {
-        expect actual_reply(state, "ASK {item}@{index + 1} {region} {outlet}", now)
-          == expected_reply(steps, index + 1, Publisher { region, outlet }, now)
+        expect right_replies(steps, index + 1, Publisher { region, outlet }, now)
+          .has(actual_reply(state, "ASK {item}@{index + 1} {region} {outlet}", now))
       }
     }
   }

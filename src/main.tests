@@ -253,6 +253,17 @@ test "corrected text is still under its embargo" {
   })
 }
 
+test "a paragraph with several sources is given the reason of the one that stops it" {
+  with_server(() => {
+    given(["1 FILE report free pulled wrong", "2 WITHDRAW report/pulled * *"])
+    given(["3 CORRECT report/wrong"])
+    cite = each("report@1/free,report@1/#", "report@1/#,report@1/free")
+    paragraphs = ["pulled", "wrong", "typo"].map(name => "{name}={cite.replace("#", name)}")
+    given(["4 FILE story {paragraphs.join(" ")}"])
+    expect ask("story uk post") == "CUT story@4 pulled=withdrawn wrong=corrected typo=missing"
+  })
+}
+
 // ## Signatures
 
 test "the desk may ask, but a publisher may not give instructions" {

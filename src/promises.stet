@@ -1,7 +1,7 @@
 // Says what "restricted" means, in terms of the saved instructions alone. The claims on the code
 // are made in these terms, so nothing here may call the code that works out an answer.
 import ./items { Number, Paragraph, ParagraphId }
-import ./rulings { Action, Audience, Ruling }
+import ./rulings { Action, Audience, Bar, Ruling }
 import ./state { State }
 
 pub spec fn concerns(ruling: Ruling, id: ParagraphId, audience: Audience) -> Bool {
@@ -66,5 +66,25 @@ pub spec fn is_restricted(state: State, id: ParagraphId, audience: Audience, tim
   paragraph = filed(state, id) else return true
   is_ruled_out(state, id, audience, time) or any source in paragraph.sources {
     source.revision.number >= id.revision.number or is_restricted(state, source, audience, time)
+  }
+}
+
+// Whether the reason is true of the paragraph itself.
+pub spec fn has_own_bar(state: State, id: ParagraphId, audience: Audience, bar: Bar) -> Bool {
+  match bar {
+    :withdrawn => is_withdrawn(state, id, audience)
+    :corrected => is_corrected(state, id, audience)
+    :missing => filed(state, id) is none
+  }
+}
+
+// Whether the reason is true of the paragraph, or of something that it draws on.
+pub spec fn has_bar(state: State, id: ParagraphId, audience: Audience, bar: Bar) -> Bool {
+  decreases id.revision.number
+
+  if has_own_bar(state, id, audience, bar) { return true }
+  paragraph = filed(state, id) else return false
+  any source in paragraph.sources {
+    source.revision.number < id.revision.number and has_bar(state, source, audience, bar)
   }
 }

@@ -51,6 +51,8 @@ pub fn stricter(a: Restriction, b: Restriction) -> Restriction {
     result.applies_at(time) == (a.applies_at(time) or b.applies_at(time))
   }
 
+  claim result == a or result == b
+
   match (a, b) {
     (:until(a_end), :until(b_end)) => :until(max(a_end, b_end))
     (:barred(_), _) | (_, :free) => a

@@ -14,15 +14,17 @@ pub type Search {
   settled: Map<ParagraphId, Restriction> = Map(),
 }
 
+// Whether it lasts exactly as long as the paragraph is restricted, and any reason in it is true.
 pub spec fn is_exact(
   restriction: Restriction,
   state: State,
   id: ParagraphId,
   audience: Audience,
 ) -> Bool {
-  every time: Moment {
-    restriction.applies_at(time) == promises.is_restricted(state, id, audience, time)
-  }
+  (if restriction is :barred(bar) { promises.has_bar(state, id, audience, bar) })
+    and every time: Moment {
+      restriction.applies_at(time) == promises.is_restricted(state, id, audience, time)
+    }
 }
 
 spec fn Search.has_read(self, state: State) -> Bool {
@@ -64,6 +66,7 @@ pub fn Search.restriction_of(edit self, state: State, target: ParagraphId) -> Re
       own = @own_restriction(state, id)
       var restriction = own
       for done, source in sources {
+        invariant if restriction is :barred(bar) { promises.has_bar(state, id, @audience, bar) }
         invariant every time: Moment {
           restriction.applies_at(time)
             == (own.applies_at(time) or any earlier in sources[..done] {
@@ -109,6 +112,7 @@ fn Search.sources_of(edit self, state: State, id: ParagraphId) -> List<Paragraph
 fn Search.own_restriction(edit self, state: State, id: ParagraphId) -> Restriction {
   proved require @has_read(state)
   claim @has_read(state) and @audience == old @audience and identical(@settled, old @settled)
+  claim if result is :barred(bar) { promises.has_own_bar(state, id, @audience, bar) }
   claim every time: Moment {
     result.applies_at(time) == promises.is_ruled_out(state, id, @audience, time)
   }
