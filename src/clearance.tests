@@ -23,6 +23,7 @@ type Step =
   | withdraw(Scope)
   | restore(Scope)
   | correct(Scope)
+  | delayed  // The server hasn't had this one yet.
 
 // ## The model
 
@@ -90,6 +91,17 @@ fn right_replies(steps: [Step], number: Int, publisher: Publisher, now: Int) -> 
   })
 }
 
+fn right_replies_for_latest(
+  steps: [Step],
+  item: Str,
+  publisher: Publisher,
+  now: Int,
+) -> List<Text> {
+  index =
+    steps.find_last_where(step => step is :file(filed, _) and filed == item) else return ["UNKNOWN"]
+  right_replies(steps, index + 1, publisher, now)
+}
+
 // ## A random desk
 
 fn random_scope() -> Scope {
@@ -154,6 +166,7 @@ fn Step.words(self) -> Text {
     :withdraw(scope) => "WITHDRAW {scope.words()}"
     :restore(scope) => "RESTORE {scope.words()}"
     :correct(scope) => "CORRECT {scope.subject()}"
+    :delayed => panic("the desk gives no such instruction")
   }
 }
 
@@ -170,28 +183,42 @@ fn actual_reply(state: State, request: Str, hour: Int) -> Text {
   protocol.answer_text(found)
 }
 
+// Asks about every item and every revision that the desk has given, whether or not it has arrived.
+fn compare(state: State, steps: [Step], arrived: [Step], publisher: Publisher, now: Int) {
+  audience = "{publisher.region} {publisher.outlet}"
+  for item in all_items {
+    expect right_replies_for_latest(arrived, item, publisher, now)
+      .has(actual_reply(state, "ASK {item} {audience}", now))
+  }
+
+  for index, step in steps {
+    :file(item, _) = step else continue
+    expect right_replies(arrived, index + 1, publisher, now)
+      .has(actual_reply(state, "ASK {item}@{index + 1} {audience}", now))
+  }
+}
+
 test "answers agree with the model, however instructions are delayed or repeated" (_seed: Int) {
   var steps = List<Step>()
   for _ in 0..Sim.below(30) { steps.push(random_step(steps)) }
 
-  var in_flight = List<Text>()
-  for index, step in steps { in_flight.push("{index + 1} {step.words()}") }
-
-  var state = State.new()
+  var state = State.new(), arrived = List.filled(steps.size, Step.delayed)
+  var in_flight = List.filled_by(steps.size, index => index)
   while not in_flight.is_empty() {
     at = Sim.below(in_flight.size)
-    deliver(edit state, in_flight[at])
+    index = in_flight[at]
+    deliver(edit state, "{index + 1} {steps[index].words()}")
+    arrived[index] = steps[index]
     if Sim.below(4) < 3 { _ = in_flight.swap_remove(at) }
+
+    publisher = Publisher { region: sim.one_of(all_regions), outlet: sim.one_of(all_outlets) }
+    compare(state, steps, arrived, publisher, Sim.below(last_hour + 1))
   }
 
   now = Sim.below(last_hour + 1)
-  for index, step in steps {
-    :file(item, _) = step else continue
-    for region in all_regions {
-      for outlet in all_outlets {
-        expect right_replies(steps, index + 1, Publisher { region, outlet }, now)
-          .has(actual_reply(state, "ASK {item}@{index + 1} {region} {outlet}", now))
-      }
+  for region in all_regions {
+    for outlet in all_outlets {
+      compare(state, steps, steps, Publisher { region, outlet }, now)
     }
   }
 }
