@@ -1,7 +1,7 @@
 // Every answer is proved to follow `is_restricted`. These lemmas show that it keeps NOTES.md's
 // rules.
 import ./items { Name, Number, ParagraphId }
-import ./promises { action_of, filed, is_restricted, is_ruled_out }
+import ./promises { action_of, concerns, filed, is_restricted, is_ruled_out }
 import ./rulings { Action, Audience }
 import ./state { Instruction, State }
 
@@ -48,7 +48,8 @@ spec fn is_about_the_same(a: Action, b: Action) -> Bool {
   (a is :embargo(_) | :lift) == (b is :embargo(_) | :lift) and (a is :correct) == (b is :correct)
 }
 
-// **Delays.** Where the desk has ruled on the same matter since, a late ruling changes nothing.
+// **Delays.** Where the desk has ruled on the same matter since, a late ruling changes nothing
+// for a paragraph's own restriction.
 pub proof fn late_ruling_undoes_nothing(
   before: State,
   after: State,
@@ -64,6 +65,82 @@ pub proof fn late_ruling_undoes_nothing(
     and action_of(before, newer, id, audience) is some(action)
     and is_about_the_same(action, ruling.action)
   claim is_ruled_out(after, id, audience, time) == is_ruled_out(before, id, audience, time)
+}
+
+// Whether the desk has since ruled on the same matter wherever the late ruling touches the
+// paragraph, or anything that it draws on.
+spec fn is_overruled(state: State, late: Instruction, id: ParagraphId, audience: Audience) -> Bool {
+  decreases id.revision.number
+
+  :rule(ruling) = late.order else return false
+  paragraph = filed(state, id) else return true
+  (if late.item == id.revision.item and concerns(ruling, id, audience) {
+    any newer: Number {
+      newer > late.number
+        and action_of(state, newer, id, audience) is some(action)
+        and is_about_the_same(action, ruling.action)
+    }
+  })
+    and every source in paragraph.sources {
+      source.revision.number >= id.revision.number or is_overruled(state, late, source, audience)
+    }
+}
+
+// Nor does it change anything for a story that draws on what it touches, however indirectly.
+pub proof fn late_ruling_changes_no_story(
+  before: State,
+  after: State,
+  late: Instruction,
+  id: ParagraphId,
+  audience: Audience,
+  time: Moment,
+) {
+  require after.has_recorded(before, late) and is_overruled(before, late, id, audience)
+  claim is_restricted(after, id, audience, time) == is_restricted(before, id, audience, time)
+  decreases id.revision.number
+
+  prove filed(after, id) == filed(before, id)
+
+  paragraph = filed(before, id) else return
+  prove is_ruled_out(after, id, audience, time) == is_ruled_out(before, id, audience, time)
+  prove every source in paragraph.sources {
+    if source.revision.number < id.revision.number {
+      is_restricted(after, source, audience, time) == is_restricted(before, source, audience, time)
+    }
+  } by {
+    if source.revision.number < id.revision.number {
+      late_ruling_changes_no_story(before, after, late, source, audience, time)
+    }
+  }
+}
+
+// **The last word.** If the desk's newest ruling on a paragraph stops it, then no story that
+// draws on it may run. This holds whatever else has been saved, and in whatever order.
+pub proof fn last_word_holds(
+  state: State,
+  chain: [ParagraphId],
+  source: ParagraphId,
+  number: Number,
+  audience: Audience,
+  time: Moment,
+) {
+  require chain.has(source) and every i in 1..chain.size { draws_on(state, chain[i - 1], chain[i]) }
+  require every later: Number {
+    if later > number { action_of(state, later, source, audience) is none }
+  }
+
+  require match action_of(state, number, source, audience) {
+    some(:embargo(end)) => time < end
+    some(:withdraw) => true
+    some(:correct) => source.revision.number < number
+    else => false
+  }
+
+  claim is_restricted(state, chain[0], audience, time)
+
+  if not is_restricted(state, chain[0], audience, time) {
+    no_source_is_restricted(state, chain, audience, time)
+  }
 }
 
 // **Order.** Two instructions have the same effect whichever arrives first.
