@@ -82,6 +82,15 @@ test "a repeat is confirmed again, but a number that's reused saves nothing of i
   })
 }
 
+test "a datagram may repeat one of its own instructions, but not contradict it" {
+  with_server(() => {
+    expect instruct(["1 FILE story lead", "1 FILE story body"]) == "REFUSED conflict line 3"
+    expect ask("story uk post") == "UNKNOWN"
+    given(["1 FILE story lead", "1 FILE story lead", "2 WITHDRAW story * *"])
+    expect ask("story uk post") == "CUT story@1 lead=withdrawn"
+  })
+}
+
 // ## Embargoes
 
 const noon = "2027-03-01T12:00:00.000Z"

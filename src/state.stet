@@ -74,6 +74,50 @@ pub fn State.record(edit self, instruction: Instruction) -> Bool {
   true
 }
 
+pub spec fn Instruction.place(self) -> (Name, Number) { (@item, @number) }
+
+// Whether this is `before` with each of the instructions in its place, and nothing else added or
+// changed.
+pub spec fn State.has_recorded_all(self, before: State, instructions: [Instruction]) -> Bool {
+  (every each in instructions { @instruction_at(each.place()) == each.order })
+    and every place: (Name, Number) {
+      if before.instruction_at(place) is none
+          and any each in instructions { each.place() == place } {
+        @revisions.row(place) is none or @rulings.row(place) is none
+      } else {
+        @revisions.row(place) == before.revisions.row(place)
+          and @rulings.row(place) == before.rulings.row(place)
+      }
+    }
+}
+
+// Whether a different instruction has its place, either here or among the `earlier` ones.
+spec fn State.conflicts_with(self, earlier: [Instruction], instruction: Instruction) -> Bool {
+  (@instruction_at(instruction.place()) is some(order) and order != instruction.order)
+    or any each in earlier {
+      each.place() == instruction.place() and each.order != instruction.order
+    }
+}
+
+// The position of an instruction that couldn't be recorded.
+pub data Conflict { index: Size }
+
+// Records a datagram's instructions. It fails only at a real conflict, and the caller then has to
+// discard the change.
+pub fn State.record_all(edit self, instructions: [Instruction]) fails Conflict {
+  claim if succeeds { @has_recorded_all(old self, instructions) }
+  claim if fails Conflict { index } {
+    index < instructions.size
+      and (old self).conflicts_with(instructions[..index], instructions[index])
+  }
+
+  for index, instruction in instructions {
+    invariant @has_recorded_all(old self, instructions[..index])
+
+    if not @record(instruction) { fail Conflict { index } }
+  }
+}
+
 pub fn State.revision(self, id: RevisionId) -> Revision? {
   claim result == @revisions.row((id.item, id.number))
 

@@ -4,12 +4,13 @@ import error
 import net
 import tasks
 import server/rules
+import server/saved_state
 import server/store
 import ./clearance { Question }
 import ./items { Name }
 import ./protocol { Refusal }
 import ./signatures { Keyring, Role }
-import ./state { Instruction, database }
+import ./state { Instruction, State, database }
 
 const max_datagram_size = 65_507  // The most that UDP carries over IPv4.
 
@@ -86,16 +87,28 @@ fn ask(question: Question) -> clearance.Answer? {
   store.read_state(database.state(), state => clearance.answer(state, question, now))
 }
 
-// Saves all of the instructions, or none of them.
+// Saves all of the instructions, or none of them. The store returns once a change is on disk.
 fn save(instructions: [Instruction]) {
+  claim if succeeds {
+    saved_state.Database.change returned _
+      and any State.record_all(_, recorded) returned _ { recorded == instructions }
+  }
+
+  claim saved_state.Database.change.calls.size <= 1
+
   database.change(rules.no_caller(), (state, tx) => {
+    claim if succeeds {
+      state.has_recorded_all(old state, instructions)
+        and tx.saves_nothing() == (old tx).saves_nothing()
+    }
+
+    claim if fails { State.record_all failed _ }
+
     // The desk has to be able to stop a story even when there's no room for new ones.
     if instructions.all(instruction => instruction.order is :rule(_)) { tx.allow_when_full() }
 
-    for index, instruction in instructions {
-      if not state.record(instruction) {
-        fail Refusal { fault: :conflict, line: protocol.line_of_instruction(index) }
-      }
+    state.record_all(instructions) catch conflict {
+      fail Refusal { fault: :conflict, line: protocol.line_of_instruction(conflict.index) }
     }
   })
 }
