@@ -173,8 +173,8 @@ fn Step.words(self) -> Text {
 // ## The comparison
 
 fn deliver(edit state: State, line: Str) {
-  :desk([instruction]) = protocol.parse("DESK\n{line}", all_regions) else panic("it's one line")
-  expect state.record(instruction)
+  :desk(instructions) = protocol.parse("DESK\n{line}", all_regions) else panic("it's the desk's")
+  state.record_all(instructions)
 }
 
 fn actual_reply(state: State, request: Str, hour: Int) -> Text {

@@ -1,7 +1,9 @@
 // Every answer is proved to follow `is_restricted`. These lemmas show that it keeps NOTES.md's
-// rules.
+// rules. Each datagram is saved by one `State.record_all`, which leaves `has_recorded_all` true.
 import ./items { Name, Number, ParagraphId }
-import ./promises { action_of, concerns, filed, is_restricted, is_ruled_out }
+import ./promises {
+  action_of, concerns, filed, is_corrected, is_embargoed, is_restricted, is_ruled_out, is_withdrawn,
+}
 import ./rulings { Action, Audience }
 import ./state { Instruction, State }
 
@@ -26,19 +28,22 @@ pub proof fn no_source_is_restricted(
   if chain.size > 1 { no_source_is_restricted(state, chain[1..], audience, time) }
 }
 
-// **Regions.** A ruling for one region or outlet changes nothing for any other.
+// **Regions.** Rulings for some regions or outlets change nothing for any other.
 pub proof fn others_are_untouched(
   before: State,
   after: State,
-  instruction: Instruction,
+  datagram: [Instruction],
   id: ParagraphId,
   audience: Audience,
   time: Moment,
 ) {
-  require after.has_recorded(before, instruction)
-  require instruction.order is :rule(ruling)
-    and ((ruling.region is some(region) and region != audience.region)
-      or (ruling.outlet is some(outlet) and outlet != audience.outlet))
+  require after.has_recorded_all(before, datagram)
+  require every instruction in datagram {
+    instruction.order is :rule(ruling)
+      and ((ruling.region is some(region) and region != audience.region)
+        or (ruling.outlet is some(outlet) and outlet != audience.outlet))
+  }
+
   claim is_restricted(after, id, audience, time) == is_restricted(before, id, audience, time)
 
   same_restrictions(before, after, id, audience, time)
@@ -48,68 +53,143 @@ spec fn is_about_the_same(a: Action, b: Action) -> Bool {
   (a is :embargo(_) | :lift) == (b is :embargo(_) | :lift) and (a is :correct) == (b is :correct)
 }
 
-// **Delays.** Where the desk has ruled on the same matter since, a late ruling changes nothing
-// for a paragraph's own restriction.
+// Whether a ruling with a higher number than this covers the paragraph, on the same matter.
+spec fn has_newer(
+  state: State,
+  number: Number,
+  action: Action,
+  id: ParagraphId,
+  audience: Audience,
+) -> Bool {
+  any newer: Number {
+    newer > number
+      and action_of(state, newer, id, audience) is some(other)
+      and is_about_the_same(other, action)
+  }
+}
+
+// Whether it's a ruling that either doesn't touch the paragraph, or has been overruled there.
+spec fn is_overruled_at(
+  state: State,
+  late: Instruction,
+  id: ParagraphId,
+  audience: Audience,
+) -> Bool {
+  late.order is :rule(ruling)
+    and if late.item == id.revision.item and concerns(ruling, id, audience) {
+      has_newer(state, late.number, ruling.action, id, audience)
+    }
+}
+
+// **Delays.** Where the desk has ruled on the same matter since, a late ruling changes nothing for
+// a paragraph's own restriction.
 pub proof fn late_ruling_undoes_nothing(
   before: State,
   after: State,
-  late: Instruction,
-  newer: Number,
+  datagram: [Instruction],
   id: ParagraphId,
   audience: Audience,
   time: Moment,
 ) {
-  require after.has_recorded(before, late) and newer > late.number
-  require late.item == id.revision.item
-    and late.order is :rule(ruling)
-    and action_of(before, newer, id, audience) is some(action)
-    and is_about_the_same(action, ruling.action)
+  require after.has_recorded_all(before, datagram)
+  require every late in datagram { is_overruled_at(before, late, id, audience) }
   claim is_ruled_out(after, id, audience, time) == is_ruled_out(before, id, audience, time)
+
+  prove adds_only_overruled(before, after, id, audience)
+  prove every number: Number {
+    if is_standing_withdrawal(before, number, id, audience) { is_withdrawn(after, id, audience) }
+  } by {
+    withdrawal_stands(before, after, number, id, audience)
+  }
+
+  prove is_withdrawn(after, id, audience) == is_withdrawn(before, id, audience)
+  prove is_embargoed(after, id, audience, time) == is_embargoed(before, id, audience, time)
+  prove is_corrected(after, id, audience) == is_corrected(before, id, audience)
 }
 
-// Whether the desk has since ruled on the same matter wherever the late ruling touches the
-// paragraph, or anything that it draws on.
+spec fn adds_only_overruled(
+  before: State,
+  after: State,
+  id: ParagraphId,
+  audience: Audience,
+) -> Bool {
+  every number: Number {
+    action_of(after, number, id, audience) == action_of(before, number, id, audience)
+      or (action_of(before, number, id, audience) is none
+        and action_of(after, number, id, audience) is some(action)
+        and has_newer(before, number, action, id, audience))
+  }
+}
+
+spec fn is_standing_withdrawal(
+  state: State,
+  number: Number,
+  id: ParagraphId,
+  audience: Audience,
+) -> Bool {
+  action_of(state, number, id, audience) is some(:withdraw) and every later: Number {
+    if later > number { action_of(state, later, id, audience) is not some(:restore) }
+  }
+}
+
+// A late restoration may come after this withdrawal, but then a newer withdrawal comes after that.
+proof fn withdrawal_stands(
+  before: State,
+  after: State,
+  number: Number,
+  id: ParagraphId,
+  audience: Audience,
+) {
+  require adds_only_overruled(before, after, id, audience)
+  require is_standing_withdrawal(before, number, id, audience)
+  claim is_withdrawn(after, id, audience)
+  decreases Int.max_value() - number
+
+  prove every newer: Number {
+    if newer > number and action_of(before, newer, id, audience) is some(:withdraw) {
+      is_withdrawn(after, id, audience)
+    }
+  } by {
+    withdrawal_stands(before, after, newer, id, audience)
+  }
+}
+
+// The same, for the paragraph and for everything that it draws on.
 spec fn is_overruled(state: State, late: Instruction, id: ParagraphId, audience: Audience) -> Bool {
   decreases id.revision.number
 
-  :rule(ruling) = late.order else return false
-  paragraph = filed(state, id) else return true
-  (if late.item == id.revision.item and concerns(ruling, id, audience) {
-    any newer: Number {
-      newer > late.number
-        and action_of(state, newer, id, audience) is some(action)
-        and is_about_the_same(action, ruling.action)
-    }
-  })
-    and every source in paragraph.sources {
-      source.revision.number >= id.revision.number or is_overruled(state, late, source, audience)
-    }
+  paragraph = filed(state, id) else return late.order is :rule(_)
+  is_overruled_at(state, late, id, audience) and every source in paragraph.sources {
+    source.revision.number >= id.revision.number or is_overruled(state, late, source, audience)
+  }
 }
 
-// Nor does it change anything for a story that draws on what it touches, however indirectly.
+// So late rulings change nothing for a story either, however indirectly it draws on what they
+// touch.
 pub proof fn late_ruling_changes_no_story(
   before: State,
   after: State,
-  late: Instruction,
+  datagram: [Instruction],
   id: ParagraphId,
   audience: Audience,
   time: Moment,
 ) {
-  require after.has_recorded(before, late) and is_overruled(before, late, id, audience)
+  require after.has_recorded_all(before, datagram)
+  require every late in datagram { is_overruled(before, late, id, audience) }
   claim is_restricted(after, id, audience, time) == is_restricted(before, id, audience, time)
   decreases id.revision.number
 
   prove filed(after, id) == filed(before, id)
 
   paragraph = filed(before, id) else return
-  prove is_ruled_out(after, id, audience, time) == is_ruled_out(before, id, audience, time)
+  late_ruling_undoes_nothing(before, after, datagram, id, audience, time)
   prove every source in paragraph.sources {
     if source.revision.number < id.revision.number {
       is_restricted(after, source, audience, time) == is_restricted(before, source, audience, time)
     }
   } by {
     if source.revision.number < id.revision.number {
-      late_ruling_changes_no_story(before, after, late, source, audience, time)
+      late_ruling_changes_no_story(before, after, datagram, source, audience, time)
     }
   }
 }
@@ -143,11 +223,11 @@ pub proof fn last_word_holds(
   }
 }
 
-// **Order.** Two instructions have the same effect whichever arrives first.
+// **Order.** Two datagrams have the same effect whichever arrives first.
 pub proof fn order_is_ignored(
   start: State,
-  a: Instruction,
-  b: Instruction,
+  a: [Instruction],
+  b: [Instruction],
   after_a: State,
   after_a_b: State,
   after_b: State,
@@ -156,24 +236,24 @@ pub proof fn order_is_ignored(
   audience: Audience,
   time: Moment,
 ) {
-  require after_a.has_recorded(start, a) and after_a_b.has_recorded(after_a, b)
-  require after_b.has_recorded(start, b) and after_b_a.has_recorded(after_b, a)
+  require after_a.has_recorded_all(start, a) and after_a_b.has_recorded_all(after_a, b)
+  require after_b.has_recorded_all(start, b) and after_b_a.has_recorded_all(after_b, a)
   claim is_restricted(after_a_b, id, audience, time) == is_restricted(after_b_a, id, audience, time)
 
   same_restrictions(after_a_b, after_b_a, id, audience, time)
 }
 
-// **Repeats.** An instruction that's already saved changes nothing when it comes again.
+// **Repeats.** Instructions that are already saved change nothing when they come again.
 pub proof fn repeat_is_ignored(
   before: State,
   after: State,
-  repeat: Instruction,
+  repeats: [Instruction],
   id: ParagraphId,
   audience: Audience,
   time: Moment,
 ) {
-  require before.instruction_at((repeat.item, repeat.number)) == repeat.order
-  require after.has_recorded(before, repeat)
+  require every repeat in repeats { before.instruction_at(repeat.place()) == repeat.order }
+  require after.has_recorded_all(before, repeats)
   claim is_restricted(after, id, audience, time) == is_restricted(before, id, audience, time)
 
   same_restrictions(before, after, id, audience, time)

@@ -36,7 +36,7 @@ pub spec fn State.instruction_at(self, key: (Name, Number)) -> Order? {
 }
 
 // Whether this is `before` with the instruction in its place, and nothing else added or changed.
-pub spec fn State.has_recorded(self, before: State, instruction: Instruction) -> Bool {
+spec fn State.has_recorded(self, before: State, instruction: Instruction) -> Bool {
   place = (instruction.item, instruction.number)
   @instruction_at(place) == instruction.order
     and @revisions.differs_only_at(before.revisions, place)
@@ -51,7 +51,7 @@ pub spec fn State.has_recorded(self, before: State, instruction: Instruction) ->
 
 // Adds an instruction, unless it's a repeat. Returns false, and changes nothing, if a different one
 // has its place.
-pub fn State.record(edit self, instruction: Instruction) -> Bool {
+fn State.record(edit self, instruction: Instruction) -> Bool {
   spec previous = old @instruction_at((instruction.item, instruction.number))
 
   claim result == (previous is none or previous == instruction.order)
