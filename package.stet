@@ -5,3 +5,8 @@ limits src/main.stet
   may listen on $--listen
   may edit $--data
   may read $BACKUP_SENT
+
+  // These would let a change skip its proof, or return as if it had been saved.
+  nobody may use saved_state.Tx.skip_proof
+  nobody may use saved_state.Tx.rollback
+  nobody may use saved_state.Tx.dry_run

@@ -23,10 +23,14 @@ pub fn State.new() -> State { State {} }
 pub State is saved_state.Stored {
   fn rules(before: State, after: State, edit tx: saved_state.Tx) {
     revisions_are_fixed = after.revisions.all_old_rows(before.revisions, _ => false)
-    tx.guard_rule("a revision is never changed or removed", revisions_are_fixed)
+    kept_revisions_are_fixed =
+      tx.keeps_rule("a revision is never changed or removed", revisions_are_fixed)
+    proved require kept_revisions_are_fixed
 
     rulings_are_fixed = after.rulings.all_old_rows(before.rulings, _ => false)
-    tx.guard_rule("a ruling is never changed or removed", rulings_are_fixed)
+    kept_rulings_are_fixed =
+      tx.keeps_rule("a ruling is never changed or removed", rulings_are_fixed)
+    proved require kept_rulings_are_fixed
   }
 }
 
