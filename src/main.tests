@@ -412,6 +412,21 @@ test "with a full disk, the desk is told to try again, and publishers still get 
   })
 }
 
+test "when there's no room for items, the desk can still stop a story" {
+  with_server(() => {
+    given(["1 FILE report p q", "2 FILE story p=report@1/p q=report@1/q"])
+    scenarios.main_host().edit_disk(disk => { disk.free_bytes = 0 })
+    expect instruct(["3 FILE alert p"]) == "RETRY"
+    expect instruct(["4 WITHDRAW report * *", "5 FILE alert p"]) == "RETRY"
+    given(["6 WITHDRAW report/p * *", "7 EMBARGO report/q * * {noon}"])
+
+    power_loss()
+    start([])
+    expect ask("story uk post") == "CUT story@2 p=withdrawn q={noon}"
+    expect ask("alert uk post") == "UNKNOWN"
+  })
+}
+
 // A sync can't be interrupted, so the desk hears nothing.
 test "a stalled disk confirms nothing, and doesn't hold up publishers" {
   with_server(() => {
