@@ -427,17 +427,33 @@ test "when there's no room for items, the desk can still stop a story" {
   })
 }
 
-// A sync can't be interrupted, so the desk hears nothing.
 test "a stalled disk confirms nothing, and doesn't hold up publishers" {
   with_server(() => {
     given(["1 FILE report p"])
     set_disk_fault(:slow(20s))
-    expect instruct(["2 WITHDRAW report * *"]) == ""
+    expect instruct(["2 WITHDRAW report * *"]) == "RETRY"
     expect ask("report uk post") == "CLEAR report@1"
 
     set_disk_fault(:ok)
     expect becomes_true(1m, () => instruct(["2 WITHDRAW report * *"]) == "SAVED")
     expect ask("report uk post") == "CUT report@1 p=withdrawn"
+  })
+}
+
+test "a request has 5 seconds, and then gets RETRY and nothing more" {
+  with_server(() => {
+    given(["1 FILE report p"])
+    set_disk_fault(:slow(4.9s))
+    given(["2 WITHDRAW report uk *"])
+
+    // One of these is stuck in its sync, and the other waits for its turn.
+    set_disk_fault(:slow(each(5.1s, 1m)))
+    began = Clock.monotonic()
+    _ = tasks.map_index(2, i => {
+      expect send("desk-{i}", desk_key, "DESK\n{3 + i} WITHDRAW report us *") == "RETRY"
+      expect 5s <= Clock.monotonic() - began < 5.2s
+      expect write_bytes("desk-{i}", "", 2m).bytes().is_empty()
+    })
   })
 }
 

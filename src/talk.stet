@@ -9,13 +9,12 @@ import server/store
 import ./clearance { Question }
 import ./items { Name }
 import ./protocol { Refusal }
-import ./signatures { Keyring, Role }
+import ./signatures { Keyring, Role, Signed }
 import ./state { Instruction, State, database }
 
 const max_datagram_size = 65_507  // The most that UDP carries over IPv4.
 
-// A request that takes longer gets RETRY, or no reply if it's stuck in a sync. A shutdown waits for
-// those that have begun.
+// A request that takes longer gets RETRY. A shutdown waits for those that have begun.
 const work_limit = 5s
 const reply_limit = 1s
 
@@ -23,15 +22,21 @@ pub data Settings { keyring: Keyring, regions: List<Name> }
 
 data Datagram { sender: net.Peer, bytes: List<u8> }
 
+// All that it takes to reply to one request.
+data Client {
+  socket: read net.Socket,
+  address: net.Peer,
+  keyring: read Keyring,
+  signed: read Signed,
+  tag: Str,
+}
+
 // Gives each datagram a task of its own, until it's canceled or the socket fails.
 pub fn serve(socket: net.Socket, settings: Settings) {
   tasks.workers<Datagram>(
     limits: tasks.request_limits,
     () => next_datagram(socket),
-    datagram => tasks.uncanceled(
-      work_limit + reply_limit,
-      () => handle_datagram(socket, settings, datagram),
-    ),
+    datagram => tasks.uncanceled(work_limit, () => handle_datagram(socket, settings, datagram)),
   )
 }
 
@@ -52,13 +57,32 @@ fn handle_datagram(socket: net.Socket, settings: Settings, datagram: Datagram) {
   }) else return
 
   (tag, request) = protocol.cut_tag(signed.message) else return
-  text = reply_to(signed.role, request, settings.regions)
-  reply = settings.keyring.sign_reply(signed, "{tag} {text}\n") else return
-  _ = Udp.reply(socket, datagram.sender, reply)
+  client = Client { socket, address: datagram.sender, keyring: settings.keyring, signed, tag }
+
+  // A request that's stuck in a sync can't notice that its time is up, so a second task does.
+  (text, has_replied) = tasks.race(
+    () => reply_to(signed.role, request, settings.regions),
+    () => client.send_retry_at_deadline(),
+  )
+  if not has_replied { client.send(text) }
+}
+
+// Returns false, and sends nothing, if it's canceled first.
+fn Client.send_retry_at_deadline(self) -> Bool {
+  if tasks.sleep(forever) is not :timed_out { return false }
+  @send("RETRY")
+  true
+}
+
+fn Client.send(self, text: Str) {
+  tasks.uncanceled(reply_limit, () => {
+    reply = @keyring.sign_reply(@signed, "{@tag} {text}\n") else return
+    _ = Udp.reply(@socket, @address, reply)
+  })
 }
 
 fn reply_to(role: Role, request: Str, regions: [Name]) -> Text {
-  tasks.limit_waits(work_limit, () => carry_out(role, request, regions)) catch e {
+  carry_out(role, request, regions) catch e {
     match e {
       Refusal(refusal) => protocol.refusal_text(refusal)
       error.Error(failure) => {
