@@ -56,6 +56,8 @@ fn parse_question(subject: Str, region: Str, outlet: Str, regions: [Name]) -> Qu
 }
 
 fn parse_instructions(lines: [Str], regions: [Name]) -> List<Instruction> fails Refusal {
+  claim if succeeds { result.size == lines.size }  // No line is passed over.
+
   var instructions = List<Instruction>()
   for index, line in lines {
     instruction = parse_instruction(line, regions) catch fault {
@@ -136,6 +138,10 @@ fn parse_number(digits: Str) -> Number fails Fault {
 // ## Replies
 
 pub fn answer_text(answer: Answer) -> Text {
+  claim result.starts_with("CLEAR ") == (answer.restriction is :free)
+  claim result.starts_with("WAIT ") == (answer.restriction is :until(_))
+  claim result.starts_with("CUT ") == (answer.restriction is :barred(_))
+
   subject = "{answer.revision.item}@{answer.revision.number}"
   var text = match answer.restriction {
     :free => "CLEAR {subject}"

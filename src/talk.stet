@@ -82,6 +82,24 @@ fn Client.send(self, text: Str) {
 }
 
 fn reply_to(role: Role, request: Str, regions: [Name]) -> Text {
+  // **Confirmation.** It says SAVED exactly when the request's instructions have been saved.
+  claim (result == "SAVED") == (save returned _)
+  claim before save(instructions) {
+    any protocol.parse(text, _) returned :desk(parsed) {
+      text == request and parsed == instructions
+    }
+  }
+
+  // The desk's instructions aren't turned away before they reach the store.
+  claim if role is :desk { save called or not protocol.parse returned :desk(_) }
+
+  // **Permission.** It says CLEAR exactly when that's the answer to the request's question.
+  claim result.starts_with("CLEAR ")
+    == any ask(_) returned some(answer) { answer.restriction is :free }
+  claim before ask(question) {
+    any protocol.parse(text, _) returned :ask(parsed) { text == request and parsed == question }
+  }
+
   carry_out(role, request, regions) catch e {
     match e {
       Refusal(refusal) => protocol.refusal_text(refusal)
@@ -107,6 +125,11 @@ fn carry_out(role: Role, request: Str, regions: [Name]) -> Text {
 }
 
 fn ask(question: Question) -> clearance.Answer? {
+  claim before clearance.answer(_, asked, time) { asked == question and Clock.now returned time }
+  claim if succeeds {
+    any clearance.answer(_, _, _) returned found { identical(found, result) }
+  }
+
   now = Clock.now()
   store.read_state(database.state(), state => clearance.answer(state, question, now))
 }
