@@ -20,6 +20,18 @@ data Options is cli.Cli {
   regions: Text,        // the regions' names, with commas between them
 }
 
+// **Only the desk instructs.** Nothing is saved unless its datagram had the desk's signature.
+claim never uses saved_state.Database.change except [talk.save]
+
+claim before talk.save(_) inside talk.handle_datagram {
+  any Keyring.verify(_, _) returned some(signed) { signed.role is :desk }
+}
+
+// **Strangers learn nothing.** A datagram is only ever sent in reply to one that was signed.
+
+claim never uses Udp except [Udp.listen, Udp.receive, Udp.close, talk.Client.send]
+claim before Udp.reply(_, _, _) inside talk.handle_datagram { Keyring.verify returned some(_) }
+
 fn parse_regions(list: Str) -> List<Name> {
   list.split(',')
     .list()

@@ -37,6 +37,14 @@ fn Keyring.key(self, role: Role) -> read keys.Key {
 
 // Returns none unless the desk or a publisher signed the datagram.
 pub fn Keyring.verify(self, datagram: [u8]) -> Signed? {
+  // The whole message was checked, with the key of the role that it's given.
+  claim if succeeds and result is some(signed) {
+    any keys.verify(key, message, _) returned some(_) {
+      message == signed.message
+        and identical(key, if signed.role is :desk { @desk } else { @publisher })
+    }
+  }
+
   (signature, rest) = datagram.cut(' ')
   message = try rest
   code = try codec.from_hex(signature)

@@ -52,6 +52,21 @@ fn next_datagram(socket: net.Socket) -> tasks.Next<Datagram> {
 // A client that gets no reply sends its request again. A stranger gets none, since the address may
 // be forged.
 fn handle_datagram(socket: net.Socket, settings: Settings, datagram: Datagram) {
+  // The request is the one that was signed, and it has the signer's role.
+  claim before reply_to(role, request, _) {
+    any Keyring.verify(_, bytes) returned some(signed) {
+      bytes == datagram.bytes
+        and signed.role == role
+        and any protocol.cut_tag(message) returned some((_, rest)) {
+          message == signed.message and rest == request
+        }
+    }
+  }
+
+  claim before Client.send(_, text) {
+    text == "RETRY" or any reply_to(_, _, _) returned reply { reply == text }
+  }
+
   signed = (settings.keyring.verify(datagram.bytes) catch e {
     return Log.line("can't check a signature: {e}")
   }) else return
@@ -75,6 +90,12 @@ fn Client.send_retry_at_deadline(self) -> Bool {
 }
 
 fn Client.send(self, text: Str) {
+  claim before Udp.reply(_, _, bytes) {
+    any Keyring.sign_reply(_, _, line) returned some(reply) {
+      line == "{@tag} {text}\n" and bytes == reply.bytes
+    }
+  }
+
   tasks.uncanceled(reply_limit, () => {
     reply = @keyring.sign_reply(@signed, "{@tag} {text}\n") else return
     _ = Udp.reply(@socket, @address, reply)
