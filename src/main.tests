@@ -4,8 +4,8 @@ import codec
 import sha256
 import tasks
 import server/scenarios {
-  becomes_true, checkpoint, move_clock, power_loss, send_sigterm, set_disk_fault, start,
-  start_command, udp_connect_to, wait, write_bytes,
+  becomes_true, checkpoint, count_writes_containing, move_clock, power_loss, send_sigterm,
+  set_disk_fault, start, start_command, udp_connect_to, wait, write_bytes,
 }
 
 with scenarios
@@ -319,6 +319,32 @@ test "the server won't start with a key that's missing or shared" {
   )
   scenarios.run(main, autostart: false, settings: settings, () => {
     expect start_command(flags).wait_for_exit(5s) == 2
+  })
+}
+
+// ## Secrets
+
+// test/private.sh checks who can read the data folder.
+test "no name or key is logged, however a request ends, and no key is saved" {
+  with_server(() => {
+    since = checkpoint()
+    given(["1 FILE merger bid", "2 EMBARGO merger * * {noon}"])
+    expect ask("merger uk post") == "WAIT merger@1 {noon} bid={noon}"
+    expect instruct(["1 FILE merger price"]) == "REFUSED conflict line 2"
+    expect instruct(["3 LIFT merger gb *"]) == "REFUSED region line 2"
+    expect send("publisher", publisher_key, "DESK\n3 LIFT merger * *") == "REFUSED denied line 1"
+    expect send("stranger", "some stranger's key", "ASK merger uk post") == ""
+    set_disk_fault(each(:full, :error, :slow(8s)))
+    expect instruct(["3 FILE merger price"]) == "RETRY"
+    set_disk_fault(:ok)
+    wait(10s)
+
+    for secret in ["merger", desk_key, publisher_key] {
+      expect since.places_reached(secret).is_empty()
+    }
+
+    expect count_writes_containing("merger") > 0
+    expect count_writes_containing(desk_key) == 0 and count_writes_containing(publisher_key) == 0
   })
 }
 
