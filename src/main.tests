@@ -322,6 +322,13 @@ test "the server won't start with a key that's missing or shared" {
   })
 }
 
+test "the server won't start with a region that no request could name" {
+  settings: List<Str> = ["DESK_KEY=0123456789abcdef", "PUBLISHER_KEY=fedcba9876543210"]
+  scenarios.run(main, autostart: false, settings: settings, () => {
+    expect start_command("{flags},{each("", "UK", "*")}").wait_for_exit(5s) == 2
+  })
+}
+
 // ## Secrets
 
 // test/private.sh checks who can read the data folder.

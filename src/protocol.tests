@@ -1,3 +1,5 @@
+import sim
+
 const test_regions: List<Name> = ["uk", "us"]
 
 fn refusal_of(request: Str) -> Text {
@@ -47,7 +49,7 @@ test "a revision has from 1 to 500 paragraphs, with different names" {
 }
 
 test "a region has to be one of the server's, and a question names just one" {
-  expect refusal_of("ASK a {each("gb", "UK", "*")} post") == "REFUSED region line 1"
+  expect refusal_of("ASK a {each("gb", "UK", "*", "u", "uk2")} post") == "REFUSED region line 1"
   expect fault_in("1 LIFT a gb *") == :region
 }
 
@@ -72,4 +74,82 @@ test "no message makes the parser panic" (bytes: List<u8>, verb: Text, words: Li
   _ = cut_tag(bytes)
   _ = refusal_of("ASK {words.join(" ")}")
   _ = refusal_of("DESK\n9 {each(verb, "FILE", "EMBARGO", "CORRECT")} {words.join(" ")}")
+}
+
+// ## Round trips
+// The proofs begin with what the parser returns, so a source or a part of a name that it dropped
+// would clear a story unnoticed.
+
+fn random_name() -> Name {
+  letters = "abcdefghijklmnopqrstuvwxyz0123456789-_.:".char_list()
+  Name.of(List.filled_by(1 + Sim.below(64), _ => "{sim.one_of(letters)}").join(""))
+    else panic("it's a name")
+}
+
+fn random_number(below: Int) -> Number { 1 + Sim.below(below - 1) }
+
+// Returns a paragraph and how it's written.
+fn random_paragraph(name: Name, number: Number, max_sources: Int) -> (Paragraph, Text) {
+  sources = List.filled_by(Sim.below(max_sources + 1), _ => ParagraphId {
+    revision: RevisionId { item: random_name(), number: random_number(number) },
+    name: random_name(),
+  })
+
+  cited = sources.map(source => "{source.revision.item}@{source.revision.number}/{source.name}")
+  text = if cited.is_empty() { "{name}" } else { "{name}={cited.join(",")}" }
+  (Paragraph { name, sources }, text)
+}
+
+test "a revision is read as it was written" (_seed: Int) {
+  item = random_name()
+  number = 1 + random_number(sim.one_of([10, Int.max_value()]))
+  (count, max_sources) = sim.one_of([(1, 400), (5, 5), (100, 2)])
+  names = Set.of(List.filled_by(count, _ => random_name())).keys()
+  written = names.map(name => random_paragraph(name, number, max_sources))
+  line = "{number} FILE {item} {written.map(each => each.1).join(" ")}"
+  revision = Revision { paragraphs: written.map(each => each.0) }
+  expect parse("DESK\n{line}", test_regions)
+    == :desk([Instruction { number, item, order: :file(revision) }])
+}
+
+fn or_none(name: Name) -> Name? {
+  if Sim.below(3) == 0 { none } else { name }
+}
+
+test "a ruling is read as it was written" (number: Number, _seed: Int) {
+  item = random_name()
+  paragraph = or_none(random_name())
+  regions: List<Name> = [random_name(), random_name()]
+  region = or_none(sim.one_of(regions))
+  outlet = or_none(random_name())
+  subject = if paragraph is some(name) { "{item}/{name}" } else { "{item}" }
+  scope = "{subject} {region else "*"} {outlet else "*"}"
+
+  // That's nearly to the year 9999.
+  end = Moment.epoch() + 1us * Sim.below(250_000_000_000_000_000)
+  rulings = [
+    Ruling { paragraph, region, outlet, action: :embargo(end) },
+    Ruling { paragraph, region, outlet, action: :lift },
+    Ruling { paragraph, region, outlet, action: :withdraw },
+    Ruling { paragraph, region, outlet, action: :restore },
+    Ruling { paragraph, region: none, outlet: none, action: :correct },
+  ]
+  request = """
+    DESK
+    {number} EMBARGO {scope} {time.format(end)}
+    {number} LIFT {scope}
+    {number} WITHDRAW {scope}
+    {number} RESTORE {scope}
+    {number} CORRECT {subject}
+    """
+  expect parse(request, regions)
+    == :desk(rulings.map(ruling => Instruction { number, item, order: :rule(ruling) }))
+}
+
+test "a question is read as it was written" (number: Number?, _seed: Int) {
+  item = random_name()
+  audience = Audience { region: random_name(), outlet: random_name() }
+  subject = if number is some(revision) { "{item}@{revision}" } else { "{item}" }
+  expect parse("ASK {subject} {audience.region} {audience.outlet}", [audience.region])
+    == :ask(Question { item, number, audience })
 }
