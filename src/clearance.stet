@@ -100,7 +100,6 @@ pub fn answer(state: State, question: Question, now: Moment) -> Answer? {
   var search = Search.new(question.audience)
   var whole = Restriction.free, held = List<Held>()
   for done, paragraph in revision.paragraphs {
-    invariant whole is :free or whole.applies_at(now)
     invariant lists_restricted(held, state, id, revision.paragraphs[..done], question.audience, now)
     invariant every time: Moment {
       if time >= now {

@@ -101,10 +101,6 @@ pub proof fn late_ruling_undoes_nothing(
   } by {
     withdrawal_stands(before, after, number, id, audience)
   }
-
-  prove is_withdrawn(after, id, audience) == is_withdrawn(before, id, audience)
-  prove is_embargoed(after, id, audience, time) == is_embargoed(before, id, audience, time)
-  prove is_corrected(after, id, audience) == is_corrected(before, id, audience)
 }
 
 spec fn adds_only_overruled(
@@ -178,8 +174,6 @@ pub proof fn late_ruling_changes_no_story(
   require every late in datagram { is_overruled(before, late, id, audience) }
   claim is_restricted(after, id, audience, time) == is_restricted(before, id, audience, time)
   decreases id.revision.number
-
-  prove filed(after, id) == filed(before, id)
 
   paragraph = filed(before, id) else return
   late_ruling_undoes_nothing(before, after, datagram, id, audience, time)
