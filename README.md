@@ -67,12 +67,33 @@ Each begins with a number, which the desk makes higher for each instruction that
 A subject is `item` or `item/paragraph`, and `*` is every region or outlet. An embargo or a withdrawal covers every revision, so a paragraph has to keep its name from one to the next.
 
 ## What's proved
-A paragraph is *restricted* if it's unknown, embargoed, withdrawn or corrected, or if one of its sources is restricted. src/promises.stet defines that from the saved instructions. The proofs take the store's word for what its tables hold.
+A paragraph is *restricted* if it's unknown, embargoed, withdrawn or corrected, or if one of its sources is restricted. src/promises.stet defines that from the saved instructions.
+
+**Answers**
 - An item is cleared exactly when none of its paragraphs is restricted, so never while anything along any chain of its sources is. Otherwise the release time is the earliest one, and the paragraphs listed are exactly the restricted ones.
+- The reason given for cutting a paragraph is true of it, or of something that it draws on.
+- A reply begins with `CLEAR` only if that's the answer to the request's question, at the time on the server's clock.
+
+**Instructions**
+- `SAVED` is sent only once the store has accepted a single change that records every instruction of the datagram, and nothing else. A conflict is reported only if a different instruction about that item has the number.
+- No save changes or removes an earlier instruction. Each save checks that too.
 - A lift or any other ruling for one region or outlet changes nothing that's restricted for another.
-- A repeated instruction changes nothing, and two instructions restrict the same things whichever arrives first. Where a newer ruling on the same matter covers a paragraph, a late one makes no difference to that paragraph's own restriction.
-- A request that's been identified as a publisher's saves nothing.
+- Repeated instructions change nothing, and two datagrams that are both saved restrict the same things whichever arrives first.
+- Late rulings make no difference to whether a paragraph is restricted, if newer ones on the same matter cover all that they touch in it and in its sources, however deep. While the desk's newest ruling on a paragraph stops it, nothing that draws on it is cleared.
 
-Every save also checks that no earlier instruction has been changed or removed.
+**Signatures**
+- Instructions are saved only if their message passed the check against the desk's key. Nothing is sent except in reply to a datagram that passed with one of the two keys.
 
-The rest is only tested. That includes checking signatures, reading requests, wording replies and choosing their `why`, that the search for an answer ends, and that a datagram's instructions are saved together and survive crashes and power failures. The tests compare answers with a plain model under random delays and repeats, and run the built server on a chain of 50,000 sources and the largest datagrams.
+### Where the proofs stop
+- They take the libraries' word that tables hold what was put in them, that a change is on disk, whole, when the store accepts it, and that an HMAC is checked correctly.
+- They begin with a request as it was parsed, and cover only the first word of an answer's text.
+- They don't say that a reply comes at all. The search for an answer isn't proved to end, but it's stopped after 5 seconds, and checks as it runs that each source is older than what draws on it.
+
+### What's only tested
+- Reading requests, loading the keys, and the rest of a reply's wording and its signature. Random requests have to read back as they were written.
+- That a question sees every confirmed instruction, and that those survive races, crashes and power failures.
+- That a stuck save gets `RETRY` at 5 seconds, and that rulings are still saved when there's no room for items. A question has the same deadline, but one that long has only been tried by hand.
+- That the data folder is private, and that no name or key is logged.
+- Size: the built server is run on the largest datagrams, a chain of 50,000 sources, and an item with 30,000 revisions and as many rulings.
+
+The tests also compare answers and their reasons with a plain model, after each delivery of randomly delayed and repeated instructions.

@@ -55,7 +55,9 @@ fn serve_until_stopped(address: net.Address, settings: talk.Settings) {
 // The exit code is 2 for a bad setting, 3 if the data is in use, 4 if it's damaged, and 1 for any
 // other failure.
 fn main() {
-  system.private_file_modes()  // Even the name of an embargoed item may be news.
+  // Even the name of an embargoed item may be news. The store's own files are private anyway, and
+  // this covers any others.
+  system.private_file_modes()
   options = cli.read<Options>("may-run")
   settings = talk.Settings {
     keyring: Keyring.from_settings(),

@@ -103,7 +103,7 @@ fn Client.send(self, text: Str) {
 }
 
 fn reply_to(role: Role, request: Str, regions: [Name]) -> Text {
-  // **Confirmation.** It says SAVED exactly when the request's instructions have been saved.
+  // **Confirmation.** It says SAVED exactly when saving the request's instructions has succeeded.
   claim (result == "SAVED") == (save returned _)
   claim before save(instructions) {
     any protocol.parse(text, _) returned :desk(parsed) {
