@@ -75,7 +75,7 @@ A paragraph is *restricted* if it's unknown, embargoed, withdrawn or corrected, 
 - A reply begins with `CLEAR` only if that's the answer to the request's question, at the time on the server's clock.
 
 **Instructions**
-- `SAVED` is sent only once the store has accepted a single change that records every instruction of the datagram, and nothing else. A conflict is reported only if a different instruction about that item has the number.
+- `SAVED` is sent only once the store has accepted a single change that records every instruction of the datagram, and nothing else. Recording them fails only if a different instruction about the same item has one of their numbers.
 - No save changes or removes an earlier instruction. Each save checks that too.
 - A lift or any other ruling for one region or outlet changes nothing that's restricted for another.
 - Repeated instructions change nothing, and two datagrams that are both saved restrict the same things whichever arrives first.
