@@ -1,7 +1,7 @@
 #!/usr/bin/env python3
 # Runs the built server with the largest messages, long and tangled chains of sources, many clients
 # and a kill. The test runner sets PROGRAM and PORT.
-import hmac, itertools, os, socket, subprocess, time
+import hmac, itertools, os, socket, subprocess, time, uuid
 from concurrent.futures import ThreadPoolExecutor
 
 ADDRESS = ("127.0.0.1", int(os.environ["PORT"]))
@@ -97,6 +97,15 @@ def ruled_revisions(count=30_000):
         expect(f"{item} us post", f"CLEAR {item}@{last}")
 
 
+def live_blog(updates=1_200):
+    """Each update carries over all 500 entries, which are named by UUIDs, from the one before."""
+    names = [str(uuid.UUID(int=n)) for n in range(500)]
+    instruct([f"1 FILE blog {' '.join(names)}"])
+    for n in range(2, updates + 1):
+        instruct([f"{n} FILE blog " + " ".join(f"{name}=blog@{n - 1}/{name}" for name in names)])
+    expect("blog uk post", f"CLEAR blog@{updates}")
+
+
 def many_clients(count=1_000):
     def client(n):
         instruct([f"1 FILE s{n} p", f"2 WITHDRAW s{n} uk *"])
@@ -108,7 +117,7 @@ def many_clients(count=1_000):
 
 server = start()
 try:
-    for step in [longest_answer, long_chain, tangle, many_rulings, ruled_revisions, many_clients]:
+    for step in [longest_answer, long_chain, tangle, many_rulings, ruled_revisions, live_blog, many_clients]:
         began = time.time()
         step()
         print(f"{step.__name__}: {time.time() - began:.2f} s")
