@@ -106,6 +106,33 @@ def live_blog(updates=1_200):
     expect("blog uk post", f"CLEAR blog@{updates}")
 
 
+def file_layers(count, width, name_size, fan_in):
+    """Files about `count` sources, in revisions of `width` paragraphs, and returns the last."""
+    item, last = f"w{width}-{name_size}-{fan_in}", count // (width * fan_in)
+    names = [str(p).zfill(name_size) for p in range(width)]
+    sources = lambda n, p: ",".join(f"{item}@{n - 1}/{names[p - i]}" for i in range(fan_in))
+    paragraphs = lambda n: " ".join(f"{names[p]}={sources(n, p)}" for p in range(width))
+    instruct([f"1 FILE {item} {' '.join(names)}"])
+    instruct(f"{n} FILE {item} {paragraphs(n)}" for n in range(2, last + 1))
+    return f"{item}@{last}"
+
+
+def seconds_to_clear(revision):
+    began = time.monotonic()
+    expect(f"{revision} uk post", f"CLEAR {revision}")
+    return time.monotonic() - began
+
+
+def same_work_at_any_width(count=50_000):
+    """As many sources take about as long, however their paragraphs are grouped into revisions."""
+    for name_size, fan_in in [(3, 1), (3, 5), (20, 2), (50, 1)]:
+        revisions = [file_layers(count, width, name_size, fan_in) for width in [5, 50, 500]]
+        # They take turns, and the best time counts, since other scripts share the machine.
+        rounds = [[seconds_to_clear(revision) for revision in revisions] for _ in range(5)]
+        best = [min(times) for times in zip(*rounds)]
+        assert max(best) < 2.5 * min(best), f"{revisions} took {best} seconds"
+
+
 def many_clients(count=1_000):
     def client(n):
         instruct([f"1 FILE s{n} p", f"2 WITHDRAW s{n} uk *"])
@@ -117,7 +144,16 @@ def many_clients(count=1_000):
 
 server = start()
 try:
-    for step in [longest_answer, long_chain, tangle, many_rulings, ruled_revisions, live_blog, many_clients]:
+    for step in [
+        longest_answer,
+        long_chain,
+        tangle,
+        many_rulings,
+        ruled_revisions,
+        same_work_at_any_width,
+        live_blog,
+        many_clients,
+    ]:
         began = time.time()
         step()
         print(f"{step.__name__}: {time.time() - began:.2f} s")
