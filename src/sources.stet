@@ -5,11 +5,14 @@ import ./rulings { Audience, Restriction }
 import ./standing { Standing }
 import ./state { State }
 
+// The sources of each of a revision's paragraphs.
+type SourcesByName = Map<Name, List<ParagraphId>>
+
 // The work on one question. Each revision and each item's rulings are read once, and each paragraph
 // is settled once, however many paths lead to it.
 pub type Search {
   pub readonly audience: Audience,
-  paragraphs: Map<RevisionId, List<Paragraph>> = Map(),  // Empty if it hasn't been filed.
+  revisions: Map<RevisionId, SourcesByName> = Map(),
   standings: Map<Name, Standing> = Map(),
   settled: Map<ParagraphId, Restriction> = Map(),
 }
@@ -29,10 +32,9 @@ pub spec fn is_exact(
 
 spec fn Search.has_read(self, state: State) -> Bool {
   (every item, standing in @standings { standing.agrees_with(state, item, @audience) })
-    and every id, paragraphs in @paragraphs {
-      match state.revisions.row((id.item, id.number)) {
-        some(revision) => paragraphs == revision.paragraphs
-        none => paragraphs.is_empty()
+    and every revision, by_name in @revisions {
+      every name: Name {
+        by_name.get(name) == promises.filed(state, ParagraphId { revision, name })?.sources
       }
     }
 }
@@ -96,16 +98,28 @@ fn Search.sources_of(edit self, state: State, id: ParagraphId) -> List<Paragraph
     every source in sources { source.revision.number < id.revision.number }
   }
 
-  if not @paragraphs.has(id.revision) {
-    @paragraphs[id.revision] = state.revision(id.revision)?.paragraphs else []
-  }
-
-  paragraph = try @paragraphs[id.revision].first_where(each => each.name == id.name)
-  if paragraph.sources.any(source => source.revision.number >= id.revision.number) {
+  if not @revisions.has(id.revision) { @revisions[id.revision] = read_sources(state, id.revision) }
+  sources = try @revisions[id.revision].get(id.name)
+  if sources.any(source => source.revision.number >= id.revision.number) {
     panic("a source that isn't older is refused when it's filed")
   }
 
-  paragraph.sources
+  sources
+}
+
+// Returns an empty map if the revision hasn't been filed.
+fn read_sources(state: State, id: RevisionId) -> SourcesByName {
+  claim every name: Name {
+    result.get(name) == promises.filed(state, ParagraphId { revision: id, name })?.sources
+  }
+
+  var by_name = SourcesByName()
+  revision = state.revision(id) else return by_name
+  for paragraph in take revision.paragraphs {
+    if not by_name.has(paragraph.name) { by_name[paragraph.name] = take paragraph.sources }
+  }
+
+  by_name
 }
 
 // Returns the restriction on the paragraph itself, leaving its sources aside.
