@@ -1,7 +1,7 @@
 #!/usr/bin/env python3
-# Runs the built server with the largest messages, long and tangled chains of sources, many clients
-# and a kill. The test runner sets PROGRAM and PORT.
-import hmac, itertools, os, socket, subprocess, time, uuid
+# Runs the built server with the largest messages, long and tangled chains of sources, many clients,
+# a kill, too little memory and damaged files. The test runner sets PROGRAM and PORT.
+import glob, hmac, itertools, os, socket, subprocess, time, uuid
 from concurrent.futures import ThreadPoolExecutor
 
 ADDRESS = ("127.0.0.1", int(os.environ["PORT"]))
@@ -11,9 +11,9 @@ END = "9999-12-31T23:59:59.999999Z"
 tags = itertools.count()
 
 
-def start():
+def start(**settings):
     command = [os.environ["PROGRAM"], "--listen", "%s:%d" % ADDRESS, "--data", "data", "--regions", "uk,us"]
-    server = subprocess.Popen(command, env={**os.environ, **KEYS}, stdout=subprocess.PIPE)
+    server = subprocess.Popen(command, env={**os.environ, **KEYS, **settings}, stdout=subprocess.PIPE)
     assert server.stdout.readline() == b"ready\n"
     return server
 
@@ -142,6 +142,23 @@ def many_clients(count=1_000):
         list(pool.map(client, range(count)))
 
 
+def out_of_memory():
+    """The blog needs more than the server has. That question is stopped, and the others go on."""
+    expect("blog uk post", "RETRY")
+    instruct(["3 WITHDRAW s0 us *"])
+    expect("s0 us post", "CUT s0@1 p=withdrawn")
+
+
+def damaged_tables():
+    """The oldest rows are only in these files, and haven't been read since the server started."""
+    tables = glob.glob("data/store/*.table")
+    assert tables
+    for table in tables:
+        os.truncate(table, 0)
+    expect("c1 uk post", "RETRY")
+    assert send("DESK_KEY", "DESK\n1 FILE c1 p") == "RETRY"
+
+
 server = start()
 try:
     for step in [
@@ -160,8 +177,10 @@ try:
 
     server.kill()
     server.wait()
-    server = start()
+    server = start(STET_MEMORY="128M")
     expect("s999 uk post", "CUT s999@1 p=withdrawn")
+    out_of_memory()
+    damaged_tables()
     server.terminate()
     assert server.wait(20) == 0
 finally:
