@@ -63,6 +63,9 @@ fn handle_datagram(socket: net.Socket, settings: Settings, datagram: Datagram) {
     }
   }
 
+  // However its work ends, a request with a good signature and tag is sent a reply.
+  claim Client.send called or not protocol.cut_tag returned some(_)
+
   claim before Client.send(_, text) {
     text == "RETRY" or any reply_to(_, _, _) returned reply { reply == text }
   }
@@ -76,7 +79,7 @@ fn handle_datagram(socket: net.Socket, settings: Settings, datagram: Datagram) {
 
   // A request that's stuck in a sync can't notice that its time is up, so a second task does.
   (text, has_replied) = tasks.race(
-    () => reply_to(signed.role, request, settings.regions),
+    () => reply_unless_stopped(signed.role, request, settings.regions),
     () => client.send_retry_at_deadline(),
   )
   if not has_replied { client.send(text) }
@@ -100,6 +103,12 @@ fn Client.send(self, text: Str) {
     reply = @keyring.sign_reply(@signed, "{@tag} {text}\n") else return
     _ = Udp.reply(@socket, @address, reply)
   })
+}
+
+// The runtime stops work that runs out of memory, meets a damaged row or panics, and logs why. That
+// mustn't take with it the task that has to reply.
+fn reply_unless_stopped(role: Role, request: Str, regions: [Name]) -> Text {
+  tasks.isolated(() => reply_to(role, request, regions)) catch tasks.StopReport(_) { "RETRY" }
 }
 
 fn reply_to(role: Role, request: Str, regions: [Name]) -> Text {
