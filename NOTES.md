@@ -33,8 +33,8 @@
 - An older revision may still run, unless the desk corrects it or something else restricts it.
 - A correction is final. If it was a mistake, file the item again, and then what draws on it.
 - A paragraph that's stopped for several reasons is given only one of them.
-- A request that takes over 5 seconds gets RETRY, as a question with millions of sources or a save on
-  a slow disk might. Only a disk that hangs on a read, which stops the whole server, means silence.
+- A request gets RETRY if it takes over 5 seconds, runs out of memory or meets a damaged file. A disk
+  that hangs on a read stops the whole server, which means silence.
 - Instructions are kept for good. When room is short, a datagram with no FILE may use the store's
   reserve, and any other gets RETRY. If not even the reserve can be written, they all get RETRY, and
   answers stay as they were.

@@ -87,13 +87,14 @@ A paragraph is *restricted* if it's unknown, embargoed, withdrawn or corrected, 
 ### Where the proofs stop
 - They take the libraries' word that tables hold what was put in them, that a change is on disk, whole, when the store accepts it, and that an HMAC is checked correctly.
 - They begin with a request as it was parsed, and cover only the first word of an answer's text.
-- They don't say that a reply comes at all. The search for an answer isn't proved to end, but it's stopped after 5 seconds, and checks as it runs that each source is older than what draws on it.
+- They say that a signed request is given to the code that replies, but not that a reply arrives, or that it isn't `RETRY`. The search for an answer isn't proved to end, but it's stopped after 5 seconds, and checks as it runs that each source is older than what draws on it.
 
 ### What's only tested
 - Reading requests, loading the keys, and the rest of a reply's wording and its signature. Random requests have to read back as they were written.
 - That a question sees every confirmed instruction, and that those survive races, crashes and power failures.
 - That a stuck save gets `RETRY` at 5 seconds, and that rulings are still saved when there's no room for items. A question has the same deadline, but one that long has only been tried by hand.
+- That a request gets `RETRY` if it runs out of memory or meets a damaged file.
 - That the data folder is private, and that no name or key is logged.
-- Size: the built server is run on the largest datagrams, a chain of 50,000 sources, and an item with 30,000 revisions and as many rulings.
+- Size: the built server is run on the largest datagrams, a chain of 50,000 sources, an item with 30,000 revisions and as many rulings, and a live blog of 500 entries and 1,200 updates. Wide revisions mustn't take much longer than narrow ones with as many sources.
 
 The tests also compare answers and their reasons with a plain model, after each delivery of randomly delayed and repeated instructions.
