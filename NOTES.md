@@ -3,7 +3,24 @@
 ## Open questions about the spec
 - **When two instructions overlap, which one counts?** The one with the higher number, however wide
   or narrow each is. So an embargo on a whole item everywhere replaces an older, later one on one
-  paragraph or in one region. The desk should give the general rule first, and then the exceptions.
+  paragraph or in one region, and that paragraph is cleared early. Restoring a whole item likewise
+  ends an older withdrawal of one paragraph. The desk should give the general rule first, and then
+  the exceptions. The alternative is that a ruling ends only those on the same subject.
+- **Should the server catch the desk's slips?** It doesn't, and these all get SAVED. A ruling that
+  misspells a name stops nothing. A paragraph that's filed again under a new name escapes its own
+  embargo or withdrawal, unless it gives the old one as a source. A number that's far too high
+  overrules later instructions until the desk goes past it, which it can't after the largest. The
+  alternative is to warn of a ruling that names nothing on file, and to limit gaps in the numbers.
+- **Is the network trusted?** Yes. Without a key, someone who has captured a question can repeat it
+  to watch that item, to load the server, or to aim replies up to 500 times its size at a forged
+  address. A captured instruction that wasn't saved, as for a region that's since been added, can be
+  saved that way too. And one publisher can forge a CLEAR to another, since they share a key. The
+  alternative is a time in each request and a key for each publisher, which changes every client.
+- **How long can an item's history be?** Each question follows all of it afresh, at up to a million
+  sources a second between all the publishers who are asking. So an item with about 3 million or
+  more always gets RETRY, and so do most of 100 who ask at once about a blog that grew to 500
+  entries, one in each revision. Each question also takes about 400 bytes a source, so set
+  STET_MEMORY. The alternative is to keep answers from one question to the next.
 - **What does a correction do to stories that used the old text?** Their paragraphs have to be
   removed, or filed again from the corrected text. They still hold the old words, so a correction
   upstream never frees them.
@@ -33,10 +50,10 @@
 - An older revision may still run, unless the desk corrects it or something else restricts it.
 - A correction is final. If it was a mistake, file the item again, and then what draws on it.
 - A paragraph that's stopped for several reasons is given only one of them.
-- A request gets RETRY if it takes over 5 seconds, runs out of memory or meets a damaged file. A disk
-  that hangs on a read stops the whole server, which means silence.
+- A request gets RETRY if it takes over 5 seconds, runs out of memory or meets a damaged file. A
+  disk that hangs on a read stops the whole server, which means silence.
 - Instructions are kept for good. When room is short, a datagram with no FILE may use the store's
   reserve, and any other gets RETRY. If not even the reserve can be written, they all get RETRY, and
   answers stay as they were.
-- The machine's other users can't read the data folder, and no item's name or key is logged.
+- The machine's other users can't read the data folder's files, and no item's name or key is logged.
 - Publishers share one key, and are trusted to name their own outlet and region.

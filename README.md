@@ -29,10 +29,11 @@ Once it prints `ready`, client.py can talk to it:
     # CUT story@3 lead=2099-03-01T12:00:00.000Z context=corrected
 
 ## The protocol
-A request is one datagram of text, `SIGNATURE TAG REQUEST`, and its reply is `SIGNATURE TAG REPLY` and a newline.
+A request is one datagram of text, of up to 65,507 bytes, `SIGNATURE TAG REQUEST`, and its reply is `SIGNATURE TAG REPLY` and a newline.
 - The tag is up to 32 letters, digits, `-` or `_`. Use a fresh one for each question, so that an old answer can't be taken for a new one.
 - A request's signature is the HMAC-SHA-256, in hex, of everything after the first space. A reply's uses the same key, and covers the request's signature, a space, and everything after its own first space.
-- A datagram without a good signature and tag gets no reply. Nothing is encrypted.
+- A datagram without a good signature and tag gets no reply.
+- Nothing is encrypted, and a signature never expires. Anyone who has captured a request can send it again and be answered, so keep the server on a network that you trust.
 - After `RETRY` or silence, send the request again. That's always safe, though instructions may already have been saved.
 - `REFUSED reason line N` means that nothing was done. The reasons are `syntax`, `name`, `number`, `region`, `time`, `paragraphs`, `source`, `denied` and `conflict`, which src/protocol.stet explains.
 
@@ -67,7 +68,7 @@ Each begins with a number, which the desk makes higher for each instruction that
 A subject is `item` or `item/paragraph`, and `*` is every region or outlet. An embargo or a withdrawal covers every revision, so a paragraph has to keep its name from one to the next.
 
 ## What's proved
-A paragraph is *restricted* if it's unknown, embargoed, withdrawn or corrected, or if one of its sources is restricted. src/promises.stet defines that from the saved instructions.
+A paragraph is *restricted* if it's unknown, embargoed, withdrawn or corrected, or if one of its sources is restricted. src/promises.stet defines that from the saved instructions. Where rulings overlap, the newest counts, so an embargo or a lift on a whole item can free a paragraph that had a longer one of its own.
 
 **Answers**
 - An item is cleared exactly when none of its paragraphs is restricted, so never while anything along any chain of its sources is. Otherwise the release time is the earliest one, and the paragraphs listed are exactly the restricted ones.
@@ -94,7 +95,7 @@ A paragraph is *restricted* if it's unknown, embargoed, withdrawn or corrected, 
 - That a question sees every confirmed instruction, and that those survive races, crashes and power failures.
 - That a stuck save gets `RETRY` at 5 seconds, and that rulings are still saved when there's no room for items. A question has the same deadline, but one that long has only been tried by hand.
 - That a request gets `RETRY` if it runs out of memory or meets a damaged file.
-- That the data folder is private, and that no name or key is logged.
+- That the saved files are private, and that no name or key is logged.
 - Size: the built server is run on the largest datagrams, a chain of 50,000 sources, an item with 30,000 revisions and as many rulings, and a live blog of 500 entries and 1,200 updates. Wide revisions mustn't take much longer than narrow ones with as many sources.
 
 The tests also compare answers and their reasons with a plain model, after each delivery of randomly delayed and repeated instructions.

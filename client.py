@@ -1,7 +1,8 @@
 #!/usr/bin/env python3
 """Usage: KEY=... client.py HOST:PORT LINE...
 
-Sends the lines as one signed request, and prints the reply.
+Sends the lines as one signed request, and prints the reply. The exit code is 0 for any answer,
+WAIT and CUT included, so it isn't permission to publish.
 """
 import hmac, os, secrets, socket, sys, time
 

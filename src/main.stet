@@ -27,7 +27,7 @@ claim before talk.save(_) inside talk.handle_datagram {
   any Keyring.verify(_, _) returned some(signed) { signed.role is :desk }
 }
 
-// **Strangers learn nothing.** A datagram is only ever sent in reply to one that was signed.
+// **No signature, no reply.** A datagram is only ever sent in reply to one that was signed.
 
 claim never uses Udp except [Udp.listen, Udp.receive, Udp.close, talk.Client.send]
 claim before Udp.reply(_, _, _) inside talk.handle_datagram { Keyring.verify returned some(_) }

@@ -1,6 +1,5 @@
 // Signs and checks datagrams. A sender's address proves nothing in UDP, so each datagram begins
-// with an HMAC of its message. A copy that's sent again is harmless, as any repeated instruction
-// is.
+// with an HMAC of its message. That shows who wrote it, and not who sent this copy or when.
 import codec
 import keys
 import server/config

@@ -49,8 +49,8 @@ fn next_datagram(socket: net.Socket) -> tasks.Next<Datagram> {
   }
 }
 
-// A client that gets no reply sends its request again. A stranger gets none, since the address may
-// be forged.
+// A client that gets no reply sends its request again. A datagram that isn't signed gets none,
+// since the address may be forged.
 fn handle_datagram(socket: net.Socket, settings: Settings, datagram: Datagram) {
   // The request is the one that was signed, and it has the signer's role.
   claim before reply_to(role, request, _) {
