@@ -17,8 +17,8 @@
   saved that way too. And one publisher can forge a CLEAR to another, since they share a key. The
   alternative is a time in each request and a key for each publisher, which changes every client.
 - **How long can an item's history be?** Each question follows all of it afresh, at up to a million
-  sources a second between all the publishers who are asking. So an item with about 3 million or
-  more always gets RETRY, and so do most of 100 who ask at once about a blog that grew to 500
+  sources a second between all the publishers who are asking. So an item with much over 3
+  million always gets RETRY, and so do most of 100 who ask at once about a blog that grew to 500
   entries, one in each revision. Each question also takes about 400 bytes a source, so set
   STET_MEMORY. The alternative is to keep answers from one question to the next.
 - **What does a correction do to stories that used the old text?** Their paragraphs have to be
