@@ -226,6 +226,63 @@ test "a withdrawal outlasts a lift, a new revision, an older restoration and any
   })
 }
 
+// ## A paragraph's own hold
+
+const far_nine = "2099-03-01T09:00:00.000Z"
+const far_noon = "2099-03-01T12:00:00.000Z"
+
+test "a paragraph's own embargo outlasts a shorter one, or a lift, on its whole item" {
+  with_server(() => {
+    given([
+      "1 FILE jobs summary table",
+      "2 EMBARGO jobs/table * * {far_noon}",
+      "3 EMBARGO jobs * * {far_nine}",
+      "4 FILE story lead=jobs@1/summary chart=jobs@1/table",
+    ])
+    expect ask("story uk post") == "WAIT story@4 {far_noon} lead={far_nine} chart={far_noon}"
+
+    given(["5 LIFT jobs uk *"])
+    expect ask("story uk post") == "WAIT story@4 {far_noon} chart={far_noon}"
+
+    given(["6 LIFT jobs/table * *"])
+    expect ask("story uk post") == "CLEAR story@4"
+    expect ask("story us post") == "WAIT story@4 {far_nine} lead={far_nine}"
+  })
+}
+
+test "a paragraph's own withdrawal outlasts the restoration of its whole item" {
+  with_server(() => {
+    given([
+      "10 FILE trial lead name",
+      "11 WITHDRAW trial/name uk *",
+      "12 WITHDRAW trial * *",
+      "13 RESTORE trial * *",
+    ])
+    expect ask("trial uk post") == "CUT trial@10 name=withdrawn"
+    expect ask("trial us post") == "CLEAR trial@10"
+
+    given(["14 RESTORE trial/name * *"])
+    expect ask("trial uk post") == "CLEAR trial@10"
+  })
+}
+
+test "a newer embargo on an item holds a lifted paragraph, and doesn't shorten a delayed one's" {
+  with_server(() => {
+    given(["20 FILE poll top detail", "22 LIFT poll/top * *", "23 EMBARGO poll * * {far_nine}"])
+    given(["21 EMBARGO poll/detail * * {far_noon}"])
+    expect ask("poll uk post") == "WAIT poll@20 {far_noon} top={far_nine} detail={far_noon}"
+  })
+}
+
+test "an item's newer embargo can lengthen a paragraph's, which is left when the item's is lifted" {
+  with_server(() => {
+    given(["1 FILE report p", "2 EMBARGO report/p * * {noon}", "3 EMBARGO report * * {evening}"])
+    expect ask("report uk post") == "WAIT report@1 {evening} p={evening}"
+    given(["4 LIFT report * *"])
+    expect ask("report uk post") == "WAIT report@1 {noon} p={noon}"
+  })
+}
+
 // ## Corrections
 
 test "a correction cuts what used the old text, until that's filed again from the new" {
