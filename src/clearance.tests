@@ -36,6 +36,33 @@ fn Scope.includes(self, cited: Citation, publisher: Publisher) -> Bool {
     and (@outlet == "*" or @outlet == publisher.outlet)
 }
 
+// A paragraph's own holds, and those that it's under as part of its item. A ruling on the item
+// changes only the item's. One that names the paragraph sets its own, and frees it of the item's.
+data Holds {
+  own_release_hour: Int = 0,
+  item_release_hour: Int = 0,
+  is_withdrawn: Bool = false,
+  is_item_withdrawn: Bool = false,
+}
+
+fn Holds.set_release(edit self, scope: Scope, hour: Int) {
+  if scope.paragraph == "*" {
+    @item_release_hour = hour
+  } else {
+    @own_release_hour = hour
+    @item_release_hour = 0
+  }
+}
+
+fn Holds.set_withdrawn(edit self, scope: Scope, is_withdrawn: Bool) {
+  if scope.paragraph == "*" {
+    @is_item_withdrawn = is_withdrawn
+  } else {
+    @is_withdrawn = is_withdrawn
+    @is_item_withdrawn = false
+  }
+}
+
 // All that stops a paragraph, or anything that it draws on.
 data Obstacles { release_hour: Int = 0, reasons: Set<Text> = Set() }
 
@@ -45,19 +72,21 @@ fn obstacles_to(steps: [Step], cited: Citation, publisher: Publisher) -> Obstacl
   if item != cited.item { return missing }
   (_, sources) = paragraphs.first_where(((name, _)) => name == cited.paragraph) else return missing
 
-  var found = Obstacles {}
+  var holds = Holds {}, found = Obstacles {}
   for index, step in steps {
     match step {
-      :embargo(scope, end) if scope.includes(cited, publisher) => found.release_hour = end
-      :lift(scope) if scope.includes(cited, publisher) => found.release_hour = 0
-      :withdraw(scope) if scope.includes(cited, publisher) => _ = found.reasons.add("withdrawn")
-      :restore(scope) if scope.includes(cited, publisher) =>
-        _ = found.reasons.swap_remove("withdrawn")
+      :embargo(scope, end) if scope.includes(cited, publisher) => holds.set_release(scope, end)
+      :lift(scope) if scope.includes(cited, publisher) => holds.set_release(scope, 0)
+      :withdraw(scope) if scope.includes(cited, publisher) => holds.set_withdrawn(scope, true)
+      :restore(scope) if scope.includes(cited, publisher) => holds.set_withdrawn(scope, false)
       :correct(scope) if scope.includes(cited, publisher) and index >= cited.number =>
         _ = found.reasons.add("corrected")
       else => {}
     }
   }
+
+  found.release_hour = max(holds.own_release_hour, holds.item_release_hour)
+  if holds.is_withdrawn or holds.is_item_withdrawn { found.reasons.add("withdrawn") }
 
   for source in sources {
     inherited = obstacles_to(steps, source, publisher)
@@ -198,10 +227,8 @@ fn compare(state: State, steps: [Step], arrived: [Step], publisher: Publisher, n
   }
 }
 
-test "answers agree with the model, however instructions are delayed or repeated" (_seed: Int) {
-  var steps = List<Step>()
-  for _ in 0..Sim.below(30) { steps.push(random_step(steps)) }
-
+// Delivers the steps in a random order, some more than once, and compares after each delivery.
+fn compare_throughout(steps: [Step]) {
   var state = State.new(), arrived = List.filled(steps.size, Step.delayed)
   var in_flight = List.filled_by(steps.size, index => index)
   while not in_flight.is_empty() {
@@ -221,4 +248,30 @@ test "answers agree with the model, however instructions are delayed or repeated
       compare(state, steps, steps, Publisher { region, outlet }, now)
     }
   }
+}
+
+test "answers agree with the model, however instructions are delayed or repeated" (_seed: Int) {
+  var steps = List<Step>()
+  for _ in 0..Sim.below(30) { steps.push(random_step(steps)) }
+  compare_throughout(steps)
+}
+
+// A random desk seldom rules on one paragraph and on its item several times over.
+test "answers agree with the model where rulings on a paragraph and its item overlap" (_seed: Int) {
+  source = Citation { item: "report", number: 1, paragraph: "a" }
+  var steps: List<Step> = [
+    :file("report", [("a", []), ("b", [])]),
+    :file("story", [("a", [source])]),
+  ]
+  for _ in 0..Sim.below(9) {
+    scope = Scope { ..random_scope(), item: "report", paragraph: sim.one_of(["*", "a"]) }
+    steps.push(match Sim.below(5) {
+      0 | 1 => :embargo(scope, Sim.below(last_hour + 1))
+      2 => :lift(scope)
+      3 => :withdraw(scope)
+      else => :restore(scope)
+    })
+  }
+
+  compare_throughout(steps)
 }

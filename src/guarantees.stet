@@ -4,7 +4,7 @@ import ./items { Name, Number, ParagraphId }
 import ./promises {
   action_of, concerns, filed, is_corrected, is_embargoed, is_restricted, is_ruled_out, is_withdrawn,
 }
-import ./rulings { Action, Audience }
+import ./rulings { Action, Audience, Ruling }
 import ./state { Instruction, State }
 
 spec fn draws_on(state: State, id: ParagraphId, source: ParagraphId) -> Bool {
@@ -208,6 +208,37 @@ pub proof fn last_word_holds(
     some(:withdraw) => true
     some(:correct) => source.revision.number < number
     else => false
+  }
+
+  claim is_restricted(state, chain[0], audience, time)
+
+  if not is_restricted(state, chain[0], audience, time) {
+    no_source_is_restricted(state, chain, audience, time)
+  }
+}
+
+// **A paragraph's own hold.** Once the desk has embargoed or withdrawn a paragraph by name, no
+// story that draws on it may run until the embargo is over, or the desk rules on that matter for
+// that paragraph again. It makes no difference what's ruled about the whole item, before or after.
+pub proof fn own_hold_stands(
+  state: State,
+  chain: [ParagraphId],
+  source: ParagraphId,
+  number: Number,
+  hold: Ruling,
+  audience: Audience,
+  time: Moment,
+) {
+  require chain.has(source) and every i in 1..chain.size { draws_on(state, chain[i - 1], chain[i]) }
+  require state.rulings.row((source.revision.item, number)) == hold
+  require hold.paragraph == source.name and concerns(hold, source, audience)
+  require hold.action is :withdraw or (hold.action is :embargo(end) and time < end)
+  require every later: Number {
+    if later > number and state.rulings.row((source.revision.item, later)) is some(other) {
+      other.paragraph != source.name
+        or not concerns(other, source, audience)
+        or not is_about_the_same(other.action, hold.action)
+    }
   }
 
   claim is_restricted(state, chain[0], audience, time)
