@@ -1,11 +1,6 @@
 # Notes
 
 ## Open questions about the spec
-- **When two instructions overlap, which one counts?** The one with the higher number, however wide
-  or narrow each is. So an embargo on a whole item everywhere replaces an older, later one on one
-  paragraph or in one region, and that paragraph is cleared early. Restoring a whole item likewise
-  ends an older withdrawal of one paragraph. The desk should give the general rule first, and then
-  the exceptions. The alternative is that a ruling ends only those on the same subject.
 - **Should the server catch the desk's slips?** It doesn't, and these all get SAVED. A ruling that
   misspells a name stops nothing. A paragraph that's filed again under a new name escapes its own
   embargo or withdrawal, unless it gives the old one as a source. A number that's far too high
@@ -37,10 +32,14 @@
 2. Nothing is held back for no reason. The release time that I'm given is the earliest one, and the
    paragraphs that I'm told to remove are exactly the restricted ones.
 3. Lifting an embargo in one region, or for one outlet, leaves the others untouched.
-4. A delayed or repeated instruction never undoes a newer one from the desk.
+4. A delayed or repeated instruction never undoes a newer one from the desk. The order in which
+   instructions arrive makes no difference to an answer once they've all arrived.
 5. An instruction that was confirmed is never lost, and those that were sent together are saved
    together or not at all.
 6. Only the desk can give instructions.
+7. While a paragraph's own embargo or withdrawal stands, nothing that draws on it is cleared,
+   whatever the desk rules about its whole item. So one that's delayed still holds its paragraph
+   after a newer lift or restoration of the item, which was never a ruling on that hold.
 
 ## Other rules
 - An embargo is over at the moment that it names, by the server's clock.

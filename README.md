@@ -19,7 +19,7 @@ Once it prints `ready`, client.py can talk to it:
     # SAVED
     ask story uk post
     # WAIT story@3 2099-03-01T12:00:00.000Z lead=2099-03-01T12:00:00.000Z
-    desk '4 LIFT report uk *'
+    desk '4 LIFT report/figures uk *'
     # SAVED
     ask story uk post
     # CLEAR story@3
@@ -59,7 +59,7 @@ Each begins with a number, which the desk makes higher for each instruction that
 | Instruction | Effect |
 |-|-|
 | `N FILE item paragraph paragraph=source,source …` | Files revision N, with up to 500 paragraphs. A source is `item@revision/paragraph`, from a revision below N. |
-| `N EMBARGO subject region outlet time` | Holds the subject until that time, in place of any older embargo there. |
+| `N EMBARGO subject region outlet time` | Holds the subject until that time, in place of its older embargo there. |
 | `N LIFT subject region outlet` | Ends the subject's own embargo there. Those of its sources remain. |
 | `N WITHDRAW subject region outlet` | Stops the subject there until it's restored. |
 | `N RESTORE subject region outlet` | Ends its withdrawal there. |
@@ -67,11 +67,17 @@ Each begins with a number, which the desk makes higher for each instruction that
 
 A subject is `item` or `item/paragraph`, and `*` is every region or outlet. An embargo or a withdrawal covers every revision, so a paragraph has to keep its name from one to the next.
 
+Embargoes and lifts are one matter, and withdrawals and restorations another. Where rulings on one matter overlap:
+- Among those on one subject, the newest that reaches the region and outlet counts.
+- A ruling on a whole item never ends or shortens a paragraph's own embargo or withdrawal. Only a newer one that names the paragraph does. Where the item's is the newer, both apply, and the stricter decides.
+- A paragraph's ruling overrides its item's older ones, so one paragraph can be released early.
+
 ## What's proved
-A paragraph is *restricted* if it's unknown, embargoed, withdrawn or corrected, or if one of its sources is restricted. src/promises.stet defines that from the saved instructions. Where rulings overlap, the newest counts, so an embargo or a lift on a whole item can free a paragraph that had a longer one of its own.
+A paragraph is *restricted* if it's unknown, embargoed, withdrawn or corrected, or if one of its sources is restricted. src/promises.stet defines that from the saved instructions.
 
 **Answers**
 - An item is cleared exactly when none of its paragraphs is restricted, so never while anything along any chain of its sources is. Otherwise the release time is the earliest one, and the paragraphs listed are exactly the restricted ones.
+- While a paragraph's own embargo or withdrawal stands, nothing that draws on it is cleared, whatever is ruled about its whole item.
 - The reason given for cutting a paragraph is true of it, or of something that it draws on.
 - A reply begins with `CLEAR` only if that's the answer to the request's question, at the time on the server's clock.
 
@@ -80,7 +86,7 @@ A paragraph is *restricted* if it's unknown, embargoed, withdrawn or corrected, 
 - No save changes or removes an earlier instruction. Each save checks that too.
 - A lift or any other ruling for one region or outlet changes nothing that's restricted for another.
 - Repeated instructions change nothing, and two datagrams that are both saved restrict the same things whichever arrives first.
-- Late rulings make no difference to whether a paragraph is restricted, if newer ones on the same matter cover all that they touch in it and in its sources, however deep. While the desk's newest ruling on a paragraph stops it, nothing that draws on it is cleared.
+- Late rulings make no difference to whether a paragraph is restricted, if newer ones have taken their place in all that they touch of it and of its sources, however deep. While the desk's newest ruling on any matter stops a paragraph, nothing that draws on it is cleared.
 
 **Signatures**
 - Instructions are saved only if their message passed the check against the desk's key. Nothing is sent except in reply to a datagram that passed with one of the two keys.

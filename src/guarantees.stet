@@ -2,7 +2,8 @@
 // rules. Each datagram is saved by one `State.record_all`, which leaves `has_recorded_all` true.
 import ./items { Name, Number, ParagraphId }
 import ./promises {
-  action_of, concerns, filed, is_corrected, is_embargoed, is_restricted, is_ruled_out, is_withdrawn,
+  action_of, can_replace, concerns, filed, is_corrected, is_embargoed, is_restricted, is_ruled_out,
+  is_standing_withdrawal, is_withdrawn, ruling_of,
 }
 import ./rulings { Action, Audience, Ruling }
 import ./state { Instruction, State }
@@ -53,18 +54,20 @@ spec fn is_about_the_same(a: Action, b: Action) -> Bool {
   (a is :embargo(_) | :lift) == (b is :embargo(_) | :lift) and (a is :correct) == (b is :correct)
 }
 
-// Whether a ruling with a higher number than this covers the paragraph, on the same matter.
+// Whether a ruling with a higher number has taken this one's place for the paragraph. Any newer
+// correction does, since it covers all the revisions that an older one does.
 spec fn has_newer(
   state: State,
   number: Number,
-  action: Action,
+  ruling: Ruling,
   id: ParagraphId,
   audience: Audience,
 ) -> Bool {
   any newer: Number {
     newer > number
-      and action_of(state, newer, id, audience) is some(other)
-      and is_about_the_same(other, action)
+      and ruling_of(state, newer, id, audience) is some(other)
+      and is_about_the_same(other.action, ruling.action)
+      and (can_replace(other, ruling) or ruling.action is :correct)
   }
 }
 
@@ -77,12 +80,12 @@ spec fn is_overruled_at(
 ) -> Bool {
   late.order is :rule(ruling)
     and if late.item == id.revision.item and concerns(ruling, id, audience) {
-      has_newer(state, late.number, ruling.action, id, audience)
+      has_newer(state, late.number, ruling, id, audience)
     }
 }
 
-// **Delays.** Where the desk has ruled on the same matter since, a late ruling changes nothing for
-// a paragraph's own restriction.
+// **Delays.** Where a newer ruling has taken its place, a late one changes nothing for a
+// paragraph's own restriction.
 pub proof fn late_ruling_undoes_nothing(
   before: State,
   after: State,
@@ -110,21 +113,10 @@ spec fn adds_only_overruled(
   audience: Audience,
 ) -> Bool {
   every number: Number {
-    action_of(after, number, id, audience) == action_of(before, number, id, audience)
-      or (action_of(before, number, id, audience) is none
-        and action_of(after, number, id, audience) is some(action)
-        and has_newer(before, number, action, id, audience))
-  }
-}
-
-spec fn is_standing_withdrawal(
-  state: State,
-  number: Number,
-  id: ParagraphId,
-  audience: Audience,
-) -> Bool {
-  action_of(state, number, id, audience) is some(:withdraw) and every later: Number {
-    if later > number { action_of(state, later, id, audience) is not some(:restore) }
+    ruling_of(after, number, id, audience) == ruling_of(before, number, id, audience)
+      or (ruling_of(before, number, id, audience) is none
+        and ruling_of(after, number, id, audience) is some(ruling)
+        and has_newer(before, number, ruling, id, audience))
   }
 }
 
@@ -142,7 +134,7 @@ proof fn withdrawal_stands(
   decreases Int.max_value() - number
 
   prove every newer: Number {
-    if newer > number and action_of(before, newer, id, audience) is some(:withdraw) {
+    if newer > number and is_standing_withdrawal(before, newer, id, audience) {
       is_withdrawn(after, id, audience)
     }
   } by {
@@ -188,25 +180,29 @@ pub proof fn late_ruling_changes_no_story(
   }
 }
 
-// **The last word.** If the desk's newest ruling on a paragraph stops it, then no story that
-// draws on it may run. This holds whatever else has been saved, and in whatever order.
+// **The last word.** If the desk's newest ruling on some matter stops a paragraph, then no story
+// that draws on it may run. This holds whatever else has been saved, and in whatever order.
 pub proof fn last_word_holds(
   state: State,
   chain: [ParagraphId],
   source: ParagraphId,
   number: Number,
+  action: Action,
   audience: Audience,
   time: Moment,
 ) {
   require chain.has(source) and every i in 1..chain.size { draws_on(state, chain[i - 1], chain[i]) }
+  require action_of(state, number, source, audience) == action
   require every later: Number {
-    if later > number { action_of(state, later, source, audience) is none }
+    if later > number and action_of(state, later, source, audience) is some(other) {
+      not is_about_the_same(other, action)
+    }
   }
 
-  require match action_of(state, number, source, audience) {
-    some(:embargo(end)) => time < end
-    some(:withdraw) => true
-    some(:correct) => source.revision.number < number
+  require match action {
+    :embargo(end) => time < end
+    :withdraw => true
+    :correct => source.revision.number < number
     else => false
   }
 
@@ -287,7 +283,7 @@ pub proof fn repeat_is_ignored(
 proof fn same_restrictions(a: State, b: State, id: ParagraphId, audience: Audience, time: Moment) {
   require every key: (Name, Number) { a.revisions.row(key) == b.revisions.row(key) }
   require every number: Number, other: ParagraphId {
-    action_of(a, number, other, audience) == action_of(b, number, other, audience)
+    ruling_of(a, number, other, audience) == ruling_of(b, number, other, audience)
   }
 
   claim is_restricted(a, id, audience, time) == is_restricted(b, id, audience, time)

@@ -164,7 +164,7 @@ test "an embargo reaches just the paragraphs that draw on it, however indirectly
     expect ask("story uk post") == "WAIT story@4 {noon} lead={noon}"
     expect ask("caption uk post") == "CLEAR caption@5"
 
-    given(["6 LIFT report uk *"])
+    given(["6 LIFT report/figures uk *"])
     expect ask("story uk post") == "CLEAR story@4"
     expect ask("story us post") == "WAIT story@4 {noon} lead={noon}"
   })
@@ -211,7 +211,7 @@ test "a withdrawal cuts what draws on it, in its own region, until it's restored
     expect ask("story uk post") == "CUT story@3 a=withdrawn b={noon}"
     expect ask("story us post") == "WAIT story@3 {noon} b={noon}"
 
-    given(["5 RESTORE report * *"])
+    given(["5 RESTORE report/quote * *"])
     given(["4 WITHDRAW report/quote uk *"])
     expect ask("story uk post") == "WAIT story@3 {noon} b={noon}"
   })

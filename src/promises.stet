@@ -10,35 +10,62 @@ pub spec fn concerns(ruling: Ruling, id: ParagraphId, audience: Audience) -> Boo
     and (ruling.outlet else audience.outlet) == audience.outlet
 }
 
-// What the desk's instruction with this number does to the paragraph, for this audience.
+// The desk's instruction with this number, if it's a ruling on the paragraph for this audience.
+pub spec fn ruling_of(
+  state: State,
+  number: Number,
+  id: ParagraphId,
+  audience: Audience,
+) -> Ruling? {
+  ruling = state.rulings.row((id.revision.item, number)) else return none
+  if concerns(ruling, id, audience) { ruling } else { none }
+}
+
 pub spec fn action_of(
   state: State,
   number: Number,
   id: ParagraphId,
   audience: Audience,
 ) -> Action? {
-  ruling = state.rulings.row((id.revision.item, number)) else return none
-  if concerns(ruling, id, audience) { ruling.action } else { none }
+  ruling_of(state, number, id, audience)?.action
+}
+
+// Whether a newer ruling on the same matter takes the place of an older one, for a paragraph that
+// both concern. A ruling on the whole item never replaces one that names the paragraph.
+pub spec fn can_replace(newer: Ruling, older: Ruling) -> Bool {
+  newer.paragraph is not none or older.paragraph is none
 }
 
 pub spec fn is_embargoed(state: State, id: ParagraphId, audience: Audience, time: Moment) -> Bool {
   any number: Number {
-    action_of(state, number, id, audience) is some(:embargo(end))
+    ruling_of(state, number, id, audience) is some(ruling)
+      and ruling.action is :embargo(end)
       and time < end
       and every later: Number {
-        if later > number {
-          action_of(state, later, id, audience) is not some(:embargo(_) | :lift)
+        if later > number and ruling_of(state, later, id, audience) is some(newer) {
+          not (newer.action is :embargo(_) | :lift and can_replace(newer, ruling))
         }
       }
   }
 }
 
 pub spec fn is_withdrawn(state: State, id: ParagraphId, audience: Audience) -> Bool {
-  any number: Number {
-    action_of(state, number, id, audience) is some(:withdraw) and every later: Number {
-      if later > number { action_of(state, later, id, audience) is not some(:restore) }
+  any number: Number { is_standing_withdrawal(state, number, id, audience) }
+}
+
+pub spec fn is_standing_withdrawal(
+  state: State,
+  number: Number,
+  id: ParagraphId,
+  audience: Audience,
+) -> Bool {
+  ruling_of(state, number, id, audience) is some(ruling)
+    and ruling.action is :withdraw
+    and every later: Number {
+      if later > number and ruling_of(state, later, id, audience) is some(newer) {
+        not (newer.action is :restore and can_replace(newer, ruling))
+      }
     }
-  }
 }
 
 pub spec fn is_corrected(state: State, id: ParagraphId, audience: Audience) -> Bool {

@@ -1,6 +1,6 @@
 // Picks out the rulings on an item that still stand, and says what they mean for a paragraph.
 import ./items { Name, Number, ParagraphId }
-import ./rulings { Audience, Restriction, Ruling, Topic }
+import ./rulings { Audience, Restriction, Ruling, Topic, stricter }
 import ./state { State }
 
 // A topic, for one paragraph or else for the whole item.
@@ -53,26 +53,25 @@ pub fn Standing.read(state: State, item: Name, audience: Audience) -> Standing {
   Standing { newest }
 }
 
-// Returns the newest ruling on this topic that covers the paragraph.
-fn Standing.on(self, topic: Topic, paragraph: Name) -> (Number, Ruling)? {
-  narrow = @newest.get(Matter { paragraph, topic })
-  wide = @newest.get(Matter { paragraph: none, topic }) else return narrow
-  if narrow is some((number, _)) and number > wide.0 { narrow } else { wide }
+fn effect_of(number: Number, ruling: Ruling, id: ParagraphId) -> Restriction {
+  match ruling.action {
+    :embargo(end) => :until(end)
+    :withdraw => :barred(:withdrawn)
+    :correct => if number > id.revision.number { :barred(:corrected) } else { :free }
+    :lift | :restore => :free
+  }
+}
+
+// The paragraph's own ruling always applies. So does its item's, unless the paragraph's is newer.
+fn Standing.on(self, topic: Topic, id: ParagraphId) -> Restriction {
+  narrow = @newest.get(Matter { paragraph: id.name, topic })
+  own = if narrow is some((number, ruling)) { effect_of(number, ruling, id) } else { :free }
+  (wide_number, wide) = @newest.get(Matter { paragraph: none, topic }) else return own
+  if narrow is some((number, _)) and number > wide_number { return own }
+  stricter(own, effect_of(wide_number, wide, id))
 }
 
 // Returns what the rulings put on one paragraph, leaving its sources aside.
 pub fn Standing.restriction_on(self, id: ParagraphId) -> Restriction {
-  if @on(:withdrawal, id.name) is some((_, ruling)) and ruling.action is :withdraw {
-    return :barred(:withdrawn)
-  }
-
-  if @on(:correction, id.name) is some((number, _)) and number > id.revision.number {
-    return :barred(:corrected)
-  }
-
-  if @on(:embargo, id.name) is some((_, ruling)) and ruling.action is :embargo(end) {
-    return :until(end)
-  }
-
-  :free
+  stricter(@on(:withdrawal, id), stricter(@on(:correction, id), @on(:embargo, id)))
 }

@@ -79,7 +79,7 @@ def tangle(layers=40):
 
 def many_rulings(count=20_000):
     instruct(["1 FILE r " + " ".join(str(p) for p in range(500)), f"2 EMBARGO r/0 * * {END}"])
-    instruct(f"{n} LIFT r uk outlet-{n}" for n in range(3, count))
+    instruct(f"{n} LIFT r/0 uk outlet-{n}" for n in range(3, count))
     expect("r uk outlet-7", "CLEAR r@1")
     expect("r us outlet-7", f"WAIT r@1 {END} 0={END}")
 
