@@ -1,30 +1,10 @@
 # Notes
 
 ## Open questions about the spec
-- **Should the server catch the desk's slips?** It doesn't, and these all get SAVED. A ruling that
-  misspells a name stops nothing. A paragraph that's filed again under a new name escapes its own
-  embargo or withdrawal, unless it gives the old one as a source. A number that's far too high
-  overrules later instructions until the desk goes past it, which it can't after the largest. The
-  alternative is to warn of a ruling that names nothing on file, and to limit gaps in the numbers.
-- **Is the network trusted?** Yes. Without a key, someone who has captured a question can repeat it
-  to watch that item, to load the server, or to aim replies up to 500 times its size at a forged
-  address. A captured instruction that wasn't saved, as for a region that's since been added, can be
-  saved that way too. And one publisher can forge a CLEAR to another, since they share a key. The
-  alternative is a time in each request and a key for each publisher, which changes every client.
-- **How long can an item's history be?** Each question follows all of it afresh, at up to a million
-  sources a second between all the publishers who are asking. So an item with much over 3
-  million always gets RETRY, and so do most of 100 who ask at once about a blog that grew to 500
-  entries, one in each revision. Each question also takes about 400 bytes a source, so set
-  STET_MEMORY. The alternative is to keep answers from one question to the next.
-- **What does a correction do to stories that used the old text?** Their paragraphs have to be
-  removed, or filed again from the corrected text. They still hold the old words, so a correction
-  upstream never frees them.
-- **Does an item with no embargo need the desk's permission?** No, it may run once it's filed. So
-  the desk has to send an item's embargoes in the same datagram as the item, or have them confirmed
-  first.
-- **Does one region contain another?** No. Regions are a flat list, which the operator gives.
-- **Can a withdrawal be taken back?** Yes, but only by an instruction that says so. A lift or a new
-  revision doesn't do it.
+- **What's the reply if rulings are saved, but the check of their subjects can't finish?** RETRY, as
+  for any request that takes over 5 seconds, runs out of memory or meets a damaged file. The rulings
+  are in force all the same. A plain SAVED would vouch for names that weren't checked. The
+  alternative is a new reply, such as `SAVED unchecked`.
 
 ## Rules that must always hold
 1. An item is never cleared while any source that it still uses is restricted, however indirectly
@@ -34,7 +14,8 @@
 3. Lifting an embargo in one region, or for one outlet, leaves the others untouched.
 4. A delayed or repeated instruction never undoes a newer one from the desk. The order in which
    instructions arrive makes no difference to an answer once they've all arrived.
-5. An instruction that was confirmed is never lost, and those that were sent together are saved
+5. A reply that begins with SAVED means that every instruction in the datagram is on disk. An
+   instruction that was confirmed is never lost, and those that were sent together are saved
    together or not at all.
 6. Only the desk can give instructions.
 7. While a paragraph's own embargo or withdrawal stands, nothing that draws on it is cleared,
@@ -42,9 +23,19 @@
    after a newer lift or restoration of the item, which was never a ruling on that hold.
 
 ## Other rules
+The owner has decided these five, and has accepted the limits that README.md gives.
+- The network is trusted. So signatures never expire, and publishers share one key, though one of
+  them could forge a CLEAR to another.
+- A correction cuts what used the old text, until that's filed again from the corrected text.
+- An item with no embargo may run once it's filed, without the desk's permission.
+- Regions are a flat list, and none contains another.
+- Only RESTORE ends a withdrawal. A lift or a new revision doesn't.
+
+The rest are the program's own.
 - An embargo is over at the moment that it names, by the server's clock.
-- A ruling may arrive before its item does, so one that misspells an item, a paragraph or an outlet
-  is saved and does nothing. The desk can ask about the item to see that it took effect.
+- A ruling whose subject isn't on file is saved, and takes effect if that's filed later. The reply
+  is `SAVED unfiled` and its line. That's judged just after the save, so an item that another
+  datagram files at the same moment may count as on file.
 - A number is refused as a conflict only if another instruction about the same item has it.
 - An older revision may still run, unless the desk corrects it or something else restricts it.
 - A correction is final. If it was a mistake, file the item again, and then what draws on it.
@@ -55,4 +46,4 @@
   reserve, and any other gets RETRY. If not even the reserve can be written, they all get RETRY, and
   answers stay as they were.
 - The machine's other users can't read the data folder's files, and no item's name or key is logged.
-- Publishers share one key, and are trusted to name their own outlet and region.
+- Publishers are trusted to name their own outlet and region.

@@ -72,6 +72,13 @@ Embargoes and lifts are one matter, and withdrawals and restorations another. Wh
 - A ruling on a whole item never ends or shortens a paragraph's own embargo or withdrawal. Only a newer one that names the paragraph does. Where the item's is the newer, both apply, and the stricter decides.
 - A paragraph's ruling overrides its item's older ones, so one paragraph can be released early.
 
+## Limits
+- **A misspelt outlet.** Any name will do for an outlet, so a ruling that misspells one gets a plain `SAVED`, and does nothing for the outlet that was meant.
+- **A renamed paragraph.** One that's filed again under a new name escapes its own embargo or withdrawal, unless it gives the old one as a source.
+- **A number that's far too high** overrules later instructions until the desk goes past it, which it can't after the largest, 2⁶³ − 1.
+- **The size of an item's history.** Each question follows all of it afresh, at up to a million sources a second between all the publishers who are asking. So an item with much over 3 million always gets `RETRY`, and so do most of 100 who ask at once about a blog that grew to 500 entries, one in each revision. Each question also takes about 400 bytes a source, so set `STET_MEMORY`.
+- **A log that's cut short after a crash.** If something truncates the store's log before the server starts again, its last confirmed save can be dropped with only a logged warning, since that looks like a write that never finished.
+
 ## What's proved
 A paragraph is *restricted* if it's unknown, embargoed, withdrawn or corrected, or if one of its sources is restricted. src/promises.stet defines that from the saved instructions.
 
