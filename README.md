@@ -52,7 +52,14 @@ A name has up to 64 lower-case letters, digits, `-`, `_`, `.` or `:`. A region h
 The desk can change a release time, so ask again when it comes.
 
 ### Instructing
-`DESK` has to be signed with the desk's key, and is followed by an instruction on each line. They're saved together or not at all, and `SAVED` means that they're on disk. So send an item's embargoes in the same datagram as the item.
+`DESK` has to be signed with the desk's key, and is followed by an instruction on each line. They're saved together or not at all, and a reply that begins with `SAVED` means that they're on disk. So send an item's embargoes in the same datagram as the item.
+
+| Reply | Meaning |
+|-|-|
+| `SAVED` | They're saved, and every ruling's subject is on file. |
+| `SAVED unfiled line …` | They're saved, but the rulings on those lines name something that isn't on file. Either it's misspelt, or it's still on the way. |
+
+Lines are in ascending order, and `DESK` is line 1, as for `REFUSED`. An item is on file if it has any revision, and a paragraph if any revision of its item has it. That's judged once the whole datagram is saved, and afresh for a repeat.
 
 Each begins with a number, which the desk makes higher for each instruction that it gives. Gaps are fine. It's those numbers that say which is newer, and never the order of arrival.
 
@@ -76,7 +83,7 @@ Embargoes and lifts are one matter, and withdrawals and restorations another. Wh
 - **A misspelt outlet.** Any name will do for an outlet, so a ruling that misspells one gets a plain `SAVED`, and does nothing for the outlet that was meant.
 - **A renamed paragraph.** One that's filed again under a new name escapes its own embargo or withdrawal, unless it gives the old one as a source.
 - **A number that's far too high** overrules later instructions until the desk goes past it, which it can't after the largest, 2⁶³ − 1.
-- **The size of an item's history.** Each question follows all of it afresh, at up to a million sources a second between all the publishers who are asking. So an item with much over 3 million always gets `RETRY`, and so do most of 100 who ask at once about a blog that grew to 500 entries, one in each revision. Each question also takes about 400 bytes a source, so set `STET_MEMORY`.
+- **The size of an item's history.** Each question follows all of it afresh, at up to a million sources a second between all the publishers who are asking. So an item with much over 3 million always gets `RETRY`, and so do most of 100 who ask at once about a blog that grew to 500 entries, one in each revision. Each question also takes about 400 bytes a source, so set `STET_MEMORY`. A ruling on a paragraph that isn't on file is checked against the whole history too, which is several times faster. If that check can't finish, the ruling is saved but the reply is `RETRY`.
 - **A log that's cut short after a crash.** If something truncates the store's log before the server starts again, its last confirmed save can be dropped with only a logged warning, since that looks like a write that never finished.
 
 ## What's proved
@@ -89,7 +96,8 @@ A paragraph is *restricted* if it's unknown, embargoed, withdrawn or corrected, 
 - A reply begins with `CLEAR` only if that's the answer to the request's question, at the time on the server's clock.
 
 **Instructions**
-- `SAVED` is sent only once the store has accepted a single change that records every instruction of the datagram, and nothing else. Recording them fails only if a different instruction about the same item has one of their numbers.
+- A reply that begins with `SAVED` is sent only once the store has accepted a single change that records every instruction of the datagram, and nothing else. Recording them fails only if a different instruction about the same item has one of their numbers.
+- The check for unfiled subjects finds exactly the rulings whose subjects aren't on file, in ascending order, and the reply is a plain `SAVED` only if it found none. It begins only after the save, so it can't stop one.
 - No save changes or removes an earlier instruction. Each save checks that too.
 - A lift or any other ruling for one region or outlet changes nothing that's restricted for another.
 - Repeated instructions change nothing, and two datagrams that are both saved restrict the same things whichever arrives first.
@@ -100,15 +108,15 @@ A paragraph is *restricted* if it's unknown, embargoed, withdrawn or corrected, 
 
 ### Where the proofs stop
 - They take the libraries' word that tables hold what was put in them, that a change is on disk, whole, when the store accepts it, and that an HMAC is checked correctly.
-- They begin with a request as it was parsed, and cover only the first word of an answer's text.
+- They begin with a request as it was parsed, and cover only the first word of a reply's text, and whether anything follows `SAVED`.
 - They say that a signed request is given to the code that replies, but not that a reply arrives, or that it isn't `RETRY`. The search for an answer isn't proved to end, but it's stopped after 5 seconds, and checks as it runs that each source is older than what draws on it.
 
 ### What's only tested
 - Reading requests, loading the keys, and the rest of a reply's wording and its signature. Random requests have to read back as they were written.
-- That a question sees every confirmed instruction, and that those survive races, crashes and power failures.
+- That a question sees every confirmed instruction, as does the check for unfiled subjects, and that those survive races, crashes and power failures.
 - That a stuck save gets `RETRY` at 5 seconds, and that rulings are still saved when there's no room for items. A question has the same deadline, but one that long has only been tried by hand.
 - That a request gets `RETRY` if it runs out of memory or meets a damaged file.
 - That the saved files are private, and that no name or key is logged.
-- Size: the built server is run on the largest datagrams, a chain of 50,000 sources, an item with 30,000 revisions and as many rulings, and a live blog of 500 entries and 1,200 updates. Wide revisions mustn't take much longer than narrow ones with as many sources.
+- Size: the built server is run on the largest datagrams, a chain of 50,000 sources, an item with 30,000 revisions and as many rulings, a live blog of 500 entries and 1,200 updates, and 2,000 misspelt rulings on those last two. Wide revisions mustn't take much longer than narrow ones with as many sources.
 
-The tests also compare answers and their reasons with a plain model, after each delivery of randomly delayed and repeated instructions.
+The tests also compare answers, their reasons and the lines reported as unfiled with a plain model, after each delivery of randomly delayed and repeated instructions.

@@ -3,6 +3,7 @@
 // the order that the desk gave them.
 import sim
 import ./protocol
+import ./unfiled
 
 const all_items: List<Text> = ["report", "alert", "story"]
 const all_paragraphs: List<Text> = ["a", "b", "c"]
@@ -131,6 +132,30 @@ fn right_replies_for_latest(
   right_replies(steps, index + 1, publisher, now)
 }
 
+fn is_on_file(steps: [Step], scope: Scope) -> Bool {
+  steps.any(
+    step => step is :file(item, paragraphs)
+      and item == scope.item
+      and (scope.paragraph == "*" or paragraphs.any(((name, _)) => name == scope.paragraph))
+  )
+}
+
+fn right_confirmation(arrived: [Step], datagram: [Step]) -> Text {
+  var lines = ""
+  for index, step in datagram {
+    match step {
+      :embargo(scope, _)
+        | :lift(scope)
+        | :withdraw(scope)
+        | :restore(scope)
+        | :correct(scope) => if not is_on_file(arrived, scope) { lines.add(" {index + 2}") }
+      :file(_, _) | :delayed => {}
+    }
+  }
+
+  if lines.is_empty() { "SAVED" } else { "SAVED unfiled{lines}" }
+}
+
 // ## A random desk
 
 fn random_scope() -> Scope {
@@ -201,9 +226,11 @@ fn Step.words(self) -> Text {
 
 // ## The comparison
 
-fn deliver(edit state: State, line: Str) {
-  :desk(instructions) = protocol.parse("DESK\n{line}", all_regions) else panic("it's the desk's")
+// Returns the reply.
+fn deliver(edit state: State, lines: Str) -> Text {
+  :desk(instructions) = protocol.parse("DESK\n{lines}", all_regions) else panic("it's the desk's")
   state.record_all(instructions)
+  protocol.saved_text(unfiled.find(state, instructions))
 }
 
 fn actual_reply(state: State, request: Str, hour: Int) -> Text {
@@ -234,7 +261,7 @@ fn compare_throughout(steps: [Step]) {
   while not in_flight.is_empty() {
     at = Sim.below(in_flight.size)
     index = in_flight[at]
-    deliver(edit state, "{index + 1} {steps[index].words()}")
+    _ = deliver(edit state, "{index + 1} {steps[index].words()}")
     arrived[index] = steps[index]
     if Sim.below(4) < 3 { _ = in_flight.swap_remove(at) }
 
@@ -274,4 +301,18 @@ test "answers agree with the model where rulings on a paragraph and its item ove
   }
 
   compare_throughout(steps)
+}
+
+test "the lines reported as unfiled agree with the model, whatever shares a datagram" (_seed: Int) {
+  var steps = List<Step>()
+  for _ in 0..=Sim.below(30) { steps.push(random_step(steps)) }
+
+  var state = State.new(), arrived = List<Step>()
+  for _ in 0..10 {
+    chosen = List.filled_by(1 + Sim.below(6), _ => Sim.below(steps.size))
+    datagram = chosen.map(index => copy steps[index])
+    lines = chosen.map(index => "{index + 1} {steps[index].words()}")
+    arrived.extend(datagram)
+    expect deliver(edit state, lines.join("\n")) == right_confirmation(arrived, datagram)
+  }
 }

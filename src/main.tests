@@ -304,7 +304,7 @@ test "a correction cuts what used the old text, until that's filed again from th
 
 test "a correction also covers an older revision that arrives after it" {
   with_server(() => {
-    given(["4 CORRECT report"])
+    expect instruct(["4 CORRECT report"]) == "SAVED unfiled 2"
     given(["3 FILE report p q"])
     given(["2 CORRECT report"])
     expect ask("report uk post") == "CUT report@3 p=corrected q=corrected"
@@ -327,6 +327,71 @@ test "a paragraph with several sources is given the reason of the one that stops
     paragraphs = ["pulled", "wrong", "typo"].map(name => "{name}={cite.replace("#", name)}")
     given(["4 FILE story {paragraphs.join(" ")}"])
     expect ask("story uk post") == "CUT story@4 pulled=withdrawn wrong=corrected typo=missing"
+  })
+}
+
+// ## Rulings that name nothing on file
+
+test "a misspelt ruling is saved and reported, and a repeat is judged afresh" {
+  with_server(() => {
+    given(["10 FILE trial lead name"])
+    lines: List<Str> = [
+      "30 WITHDRAW trail * *",
+      "31 WITHDRAW trial/lead jp *",
+      "32 CORRECT trial/nmae",
+    ]
+    expect instruct(lines) == "SAVED unfiled 2 4"
+    power_loss()
+    start([])
+    expect ask("trial jp post") == "CUT trial@10 lead=withdrawn"
+
+    given(["33 FILE trail lead"])
+    expect ask("trail uk post") == "CUT trail@33 lead=withdrawn"
+    expect instruct(lines) == "SAVED unfiled 4"
+  })
+}
+
+test "a subject may be filed later in the datagram, or only in an older revision" {
+  with_server(() => {
+    given([
+      "41 EMBARGO cup/score * * {far_nine}",
+      "40 FILE cup lead score",
+      "42 FILE cup lead",
+      "43 CORRECT cup/score",
+    ])
+  })
+}
+
+test "every kind of ruling is reported, and neither a ruling nor a source puts a name on file" {
+  with_server(() => {
+    given(["2 FILE report p=alert@1/q,report@1/q", "3 FILE report-2 q"])
+    subject = each("alert", "alert/q", "report/q", "repor")
+    expect instruct([
+      "4 EMBARGO {subject} * * {noon}",
+      "5 LIFT {subject} uk *",
+      "6 WITHDRAW {subject} * post",
+      "7 FILE story p",
+      "8 RESTORE {subject} * *",
+      "9 CORRECT {subject}",
+      "9 CORRECT {subject}",
+    ]) == "SAVED unfiled 2 3 4 6 7 8"
+  })
+}
+
+test "a ruling that races with its item may be reported, and holds either way" {
+  with_server(() => {
+    (reply, _) = simulate(only: [], () => {
+      tasks.all(
+        () => send("first", desk_key, "DESK\n2 WITHDRAW report * *\n3 CORRECT report/typo"),
+        () => {
+          given(["1 FILE report p"])
+          given(["4 EMBARGO report/p * * {noon}"])
+        },
+      )
+    })
+
+    expect reply == "SAVED unfiled 2 3" or reply == "SAVED unfiled 3"
+    expect ask("report uk post") == "CUT report@1 p=withdrawn"
   })
 }
 
@@ -395,6 +460,7 @@ test "no name or key is logged, however a request ends, and no key is saved" {
     given(["1 FILE merger bid", "2 EMBARGO merger * * {noon}"])
     expect ask("merger uk post") == "WAIT merger@1 {noon} bid={noon}"
     expect instruct(["1 FILE merger price"]) == "REFUSED conflict line 2"
+    expect instruct(["4 CORRECT merger/bdi"]) == "SAVED unfiled 2"
     expect instruct(["3 LIFT merger gb *"]) == "REFUSED region line 2"
     expect send("publisher", publisher_key, "DESK\n3 LIFT merger * *") == "REFUSED denied line 1"
     expect send("stranger", "some stranger's key", "ASK merger uk post") == ""
@@ -461,7 +527,7 @@ test "whatever fails, a datagram is saved whole or not at all, and a confirmed o
     embargoed = "WAIT report@1 {noon} p={noon}"
     reply = simulate(() => instruct([lines]))
     answer = ask("report uk post")
-    expect answer == embargoed or (answer == "UNKNOWN" and reply != "SAVED")
+    expect answer == embargoed or (answer == "UNKNOWN" and not reply.starts_with("SAVED"))
 
     given([lines])
     power_loss()
@@ -509,6 +575,7 @@ test "when there's no room for items, the desk can still stop a story" {
     expect instruct(["3 FILE alert p"]) == "RETRY"
     expect instruct(["4 WITHDRAW report * *", "5 FILE alert p"]) == "RETRY"
     given(["6 WITHDRAW report/p * *", "7 EMBARGO report/q * * {noon}"])
+    expect instruct(["8 WITHDRAW alert * *"]) == "SAVED unfiled 2"
 
     power_loss()
     start([])

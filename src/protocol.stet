@@ -164,4 +164,14 @@ fn restriction_text(restriction: Restriction) -> Text {
   }
 }
 
+// `unfiled` has the positions of the rulings whose subjects aren't on file.
+pub fn saved_text(unfiled: [Size]) -> Text {
+  claim result.starts_with("SAVED")
+  claim (result == "SAVED") == unfiled.is_empty()
+
+  if unfiled.is_empty() { return "SAVED" }
+  lines = unfiled.map(index => "{line_of_instruction(index)}")
+  "SAVED unfiled {lines.join(" ")}"
+}
+
 pub fn refusal_text(refusal: Refusal) -> Text { "REFUSED {refusal.fault.name} line {refusal.line}" }

@@ -11,6 +11,7 @@ import ./items { Name }
 import ./protocol { Refusal }
 import ./signatures { Keyring, Role, Signed }
 import ./state { Instruction, State, database }
+import ./unfiled
 
 const max_datagram_size = 65_507  // The most that UDP carries over IPv4.
 
@@ -112,13 +113,19 @@ fn reply_unless_stopped(role: Role, request: Str, regions: [Name]) -> Text {
 }
 
 fn reply_to(role: Role, request: Str, regions: [Name]) -> Text {
-  // **Confirmation.** It says SAVED exactly when saving the request's instructions has succeeded.
-  claim (result == "SAVED") == (save returned _)
+  // **Confirmation.** It says SAVED exactly when the request's instructions have been saved and
+  // their subjects checked. It's a plain SAVED only if the check found nothing.
+  claim result.starts_with("SAVED") == (save returned _ and find_unfiled returned _)
+  claim (result == "SAVED") == any find_unfiled(_) returned found { found.is_empty() }
   claim before save(instructions) {
     any protocol.parse(text, _) returned :desk(parsed) {
       text == request and parsed == instructions
     }
   }
+
+  // The check comes after the save, so it sees the whole datagram and can't stop it.
+  claim before find_unfiled(instructions) { save(instructions) returned _ }
+  claim after save(instructions) returned _ { find_unfiled(instructions) called }
 
   // The desk's instructions aren't turned away before they reach the store.
   claim if role is :desk { save called or not protocol.parse returned :desk(_) }
@@ -149,7 +156,7 @@ fn carry_out(role: Role, request: Str, regions: [Name]) -> Text {
     :desk(instructions) => {
       if role is not :desk { fail Refusal { fault: :denied, line: 1 } }
       save(instructions)
-      "SAVED"
+      protocol.saved_text(find_unfiled(instructions))
     }
   }
 }
@@ -162,6 +169,15 @@ fn ask(question: Question) -> clearance.Answer? {
 
   now = Clock.now()
   store.read_state(database.state(), state => clearance.answer(state, question, now))
+}
+
+// This is no part of the save, where a long history would hold up the desk's other instructions.
+fn find_unfiled(instructions: [Instruction]) -> List<Size> {
+  claim if succeeds {
+    any unfiled.find(_, checked) returned found { checked == instructions and found == result }
+  }
+
+  store.read_state(database.state(), state => unfiled.find(state, instructions))
 }
 
 // Saves all of the instructions, or none of them. The store returns once a change is on disk.

@@ -106,6 +106,21 @@ def live_blog(updates=1_200):
     expect("blog uk post", f"CLEAR blog@{updates}")
 
 
+def most_unfiled():
+    """A full datagram of the shortest rulings gets the longest confirmation."""
+    count = (MAX_DATAGRAM - 64 - 10 - len("DESK")) // len("\n1 CORRECT x")
+    reply = send("DESK_KEY", "DESK" + "\n1 CORRECT x" * count)
+    assert reply == "SAVED unfiled " + " ".join(str(n + 2) for n in range(count)), reply[:200]
+
+
+def misspelt_in_long_histories(count=2_000):
+    """Each misspelling has to be sought in every revision, so the work mustn't be their product."""
+    items = ["blog", "renamed"]
+    lines = [f"{100_000 + n} CORRECT {items[n % 2]}/typo{n}" for n in range(count)]
+    reply = send("DESK_KEY", "\n".join(["DESK", "99999 LIFT renamed/p1 us *", *lines]))
+    assert reply == "SAVED unfiled " + " ".join(str(n + 3) for n in range(count)), reply[:200]
+
+
 def file_layers(count, width, name_size, fan_in):
     """Files about `count` sources, in revisions of `width` paragraphs, and returns the last."""
     item, last = f"w{width}-{name_size}-{fan_in}", count // (width * fan_in)
@@ -169,6 +184,8 @@ try:
         ruled_revisions,
         same_work_at_any_width,
         live_blog,
+        most_unfiled,
+        misspelt_in_long_histories,
         many_clients,
     ]:
         began = time.time()

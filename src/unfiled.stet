@@ -1,0 +1,112 @@
+// Finds the rulings whose subjects aren't on file, which may mean that the desk misspelt them.
+import ./items { Name, Number, Revision }
+import ./state { Instruction, State }
+
+// A subject is a paragraph's name, or none for the whole item.
+spec fn has_subject(revision: Revision, subject: Name?) -> Bool {
+  subject is none or any paragraph in revision.paragraphs { paragraph.name == subject }
+}
+
+// An item is on file if it has any revision, and a paragraph if any revision of its item has it.
+pub spec fn is_on_file(state: State, item: Name, subject: Name?) -> Bool {
+  any number: Number {
+    state.revisions.row((item, number)) is some(revision) and has_subject(revision, subject)
+  }
+}
+
+pub spec fn is_unfiled(state: State, instruction: Instruction) -> Bool {
+  instruction.order is :rule(ruling) and not is_on_file(state, instruction.item, ruling.paragraph)
+}
+
+// Returns the positions of the rulings whose subjects aren't on file.
+pub fn find(state: State, instructions: [Instruction]) -> List<Size> {
+  claim every index in result {
+    index < instructions.size and is_unfiled(state, instructions[index])
+  }
+
+  claim every index, instruction in instructions {
+    if is_unfiled(state, instruction) { result.has(index) }
+  }
+
+  claim every i in 1..result.size { result[i - 1] < result[i] }
+
+  // An item's history may be long, so it's read once, however many rulings name it.
+  var named = Map<Name, Set<Name?>>()
+  for done, instruction in instructions {
+    invariant every earlier in instructions[..done] {
+      if earlier.order is :rule(ruling) {
+        named.get(earlier.item) is some(subjects) and subjects.has(ruling.paragraph)
+      }
+    }
+
+    :rule(ruling) = instruction.order else continue
+    named.get_or_insert(instruction.item, Set()).add(ruling.paragraph)
+  }
+
+  var absent = Map<Name, Set<Name?>>()
+  for item, subjects in named {
+    invariant every done, unseen in absent {
+      named.get(done) is some(sought) and every subject: Name? {
+        unseen.has(subject) == (sought.has(subject) and not is_on_file(state, done, subject))
+      }
+    }
+
+    absent[item] = not_on_file(state, item, subjects)
+  }
+
+  var found = List<Size>()
+  for index, instruction in instructions {
+    invariant every at in found { at < index and is_unfiled(state, instructions[at]) }
+    invariant every at in 0..index {
+      if is_unfiled(state, instructions[at]) { found.has(at) }
+    }
+
+    if instruction.order is :rule(ruling) and absent[instruction.item].has(ruling.paragraph) {
+      found.push(index)
+    }
+  }
+
+  found
+}
+
+// Returns those of the item's paragraphs that aren't on file, where none stands for the item
+// itself. Most rulings are about the latest revision, so this begins there and stops as soon as it
+// can.
+fn not_on_file(state: State, item: Name, subjects: Set<Name?>) -> Set<Name?> {
+  claim every subject: Name? {
+    result.has(subject) == (subjects.has(subject) and not is_on_file(state, item, subject))
+  }
+
+  var unseen = copy subjects
+  for row in state.revisions.all().under(item).reversed() {
+    invariant every subject: Name? {
+      if unseen.has(subject) {
+        subjects.has(subject)
+      } else {
+        not subjects.has(subject) or is_on_file(state, item, subject)
+      }
+    }
+
+    invariant every number: Number, subject: Name? {
+      if state.revisions.row((item, number)) is some(revision)
+          and unseen.has(subject)
+          and has_subject(revision, subject) {
+        _rest.rows_left().has((item, number))
+      }
+    }
+
+    remove_subjects(edit unseen, row.value())
+    if unseen.is_empty() { break }
+  }
+
+  unseen
+}
+
+fn remove_subjects(edit subjects: Set<Name?>, revision: Revision) {
+  claim every subject: Name? {
+    subjects.has(subject) == ((old subjects).has(subject) and not has_subject(revision, subject))
+  }
+
+  subjects.swap_remove(none)
+  for paragraph in revision.paragraphs { subjects.swap_remove(paragraph.name) }
+}
