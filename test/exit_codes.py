@@ -1,7 +1,8 @@
 #!/usr/bin/env python3
 # Publishers write `client.py … && publish`, so its exit code has to be as safe as the reply. The
 # test runner sets PROGRAM and PORT.
-import os, subprocess
+import hmac, os, socket, subprocess
+from concurrent.futures import ThreadPoolExecutor
 
 CLIENT = os.path.join(os.path.dirname(__file__), "..", "client.py")
 ADDRESS = "127.0.0.1:" + os.environ["PORT"]
@@ -33,4 +34,47 @@ def with_the_server():
             server.kill()
 
 
+def sign(key, message):
+    return hmac.new(key.encode(), message, "sha256").hexdigest().encode()
+
+
+def with_a_stand_in(reply, key=PUBLISHER_KEY):
+    """Gives every request this reply, or none, and returns the client's output and exit code."""
+    with socket.socket(socket.AF_INET, socket.SOCK_DGRAM) as server:
+        server.bind(("127.0.0.1", 0))
+        server.settimeout(0.05)
+        command = [CLIENT, "%s:%d" % server.getsockname(), "ASK story uk post"]
+        client = subprocess.Popen(command, env={**os.environ, "KEY": PUBLISHER_KEY}, stdout=subprocess.PIPE, text=True)
+        while client.poll() is None:
+            try:
+                request, sender = server.recvfrom(65535)
+            except socket.timeout:
+                continue
+            signature, tag, _ = request.split(b" ", 2)
+            if reply is not None:
+                message = tag + f" {reply}\n".encode()
+                server.sendto(sign(key, signature + b" " + message) + b" " + message, sender)
+        return client.communicate()[0], client.returncode
+
+
+def only_permission_exits_0():
+    """That goes for replies that no server gives yet too, however much they look like permission."""
+    replies = {
+        0: ["CLEAR story@4", "SAVED"],
+        1: ["REFUSED conflict line 2", "REFUSED denied line 1"],
+        3: [f"WAIT story@4 {NINE} lead={NINE}", "CUT story@4 lead=missing", "UNKNOWN", "SAVED unfiled 2"]
+        + ["SAVED unchecked", "CLEARED story@4", "NOT CLEAR story@4", "UNSAVED", "HOLD story@4", ""],
+    }
+    with ThreadPoolExecutor() as pool:
+        unanswered = [pool.submit(with_a_stand_in, reply) for reply in [None, "RETRY"]]
+        unanswered.append(pool.submit(with_a_stand_in, "CLEAR story@4", key="some stranger's key"))
+        for code in replies:
+            for reply in replies[code]:
+                got = with_a_stand_in(reply)
+                assert got == (reply + "\n", code), got
+        for each in unanswered:
+            assert each.result() == ("", 1), each.result()
+
+
+only_permission_exits_0()
 with_the_server()
