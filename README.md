@@ -19,6 +19,7 @@ Once it prints `ready`, client.py can talk to it:
     # SAVED
     ask story uk post
     # WAIT story@3 2099-03-01T12:00:00.000Z lead=2099-03-01T12:00:00.000Z
+    # (exit code 3)
     desk '4 LIFT report/figures uk *'
     # SAVED
     ask story uk post
@@ -27,6 +28,12 @@ Once it prints `ready`, client.py can talk to it:
     # SAVED
     ask story us post
     # CUT story@3 lead=2099-03-01T12:00:00.000Z context=corrected
+    # (exit code 3)
+    desk '7 WITHDRAW stroy * *'
+    # SAVED unfiled 2
+    # (exit code 3)
+
+client.py exits 0 only for `CLEAR` and a plain `SAVED`, so `ask story@3 uk post && publish` is safe. It exits 3 for `WAIT`, `CUT`, `UNKNOWN` and `SAVED unfiled`, and 1 for a refusal or no answer.
 
 ## The protocol
 A request is one datagram of text, of up to 65,507 bytes, `SIGNATURE TAG REQUEST`, and its reply is `SIGNATURE TAG REPLY` and a newline.
@@ -116,6 +123,7 @@ A paragraph is *restricted* if it's unknown, embargoed, withdrawn or corrected, 
 - That a question sees every confirmed instruction, as does the check for unfiled subjects, and that those survive races, crashes and power failures.
 - That a stuck save gets `RETRY` at 5 seconds, and that rulings are still saved when there's no room for items. A question has the same deadline, but one that long has only been tried by hand.
 - That a request gets `RETRY` if it runs out of memory or meets a damaged file.
+- client.py, and its exit code for each kind of reply.
 - That the saved files are private, and that no name or key is logged.
 - Size: the built server is run on the largest datagrams, a chain of 50,000 sources, an item with 30,000 revisions and as many rulings, a live blog of 500 entries and 1,200 updates, and 2,000 misspelt rulings on those last two. Wide revisions mustn't take much longer than narrow ones with as many sources.
 

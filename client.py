@@ -1,8 +1,8 @@
 #!/usr/bin/env python3
 """Usage: KEY=... client.py HOST:PORT LINE...
 
-Sends the lines as one signed request, and prints the reply. The exit code is 0 for any answer,
-WAIT and CUT included, so it isn't permission to publish.
+Sends the lines as one signed request, and prints the reply. The exit code is 0 only for CLEAR and a
+plain SAVED. It's 3 for WAIT, CUT, UNKNOWN and SAVED unfiled, and 1 for a refusal or no answer.
 """
 import hmac, os, secrets, socket, sys, time
 
@@ -29,6 +29,12 @@ def try_once(address, request):
     return reply[len(tag) + 1 :].decode().rstrip()
 
 
+def exit_code(reply):
+    if reply == "SAVED" or reply.startswith("CLEAR "):
+        return 0
+    return 1 if reply.startswith("REFUSED") else 3
+
+
 if len(sys.argv) < 3 or "KEY" not in os.environ:
     sys.exit(__doc__)
 
@@ -37,7 +43,7 @@ for _ in range(3):
     reply = try_once((host.strip("[]"), int(port)), "\n".join(sys.argv[2:]).encode())
     if reply not in (None, "RETRY"):
         print(reply)
-        sys.exit(1 if reply.startswith("REFUSED") else 0)
+        sys.exit(exit_code(reply))
     time.sleep(1)
 
 sys.exit("no answer: the server is down or busy, or the key is wrong")
