@@ -121,7 +121,7 @@ A paragraph is *restricted* if it's unknown, embargoed, withdrawn or corrected, 
 ### What's only tested
 - Reading requests, loading the keys, and the rest of a reply's wording and its signature. Random requests have to read back as they were written.
 - That a question sees every confirmed instruction, as does the check for unfiled subjects, and that those survive races, crashes and power failures.
-- That a stuck save gets `RETRY` at 5 seconds, and that rulings are still saved when there's no room for items. A question has the same deadline, but one that long has only been tried by hand.
+- That a stuck save gets `RETRY` at 5 seconds, and that rulings are still saved when there's no room for items. A question has the same deadline, as does the check for unfiled subjects, but one that long has only been tried by hand.
 - That a request gets `RETRY` if it runs out of memory or meets a damaged file.
 - client.py, and its exit code for each kind of reply.
 - That the saved files are private, and that no name or key is logged.
