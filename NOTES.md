@@ -1,10 +1,11 @@
 # Notes
 
 ## Open questions about the spec
-- **What's the reply if rulings are saved, but the check of their subjects can't finish?** RETRY, as
-  for any request that takes over 5 seconds, runs out of memory or meets a damaged file. The rulings
-  are in force all the same. A plain SAVED would vouch for names that weren't checked. The
-  alternative is a new reply, such as `SAVED unchecked`.
+- **May the place after AFTER be in a region that isn't one of `--regions`?** Only if it's a recorded
+  run, so that runs in a region that has since been dropped can still be paged through. Any other is
+  refused as `region`, as in every request. The alternative is to accept any name there.
+- **What does the client do when RECALL gets UNKNOWN?** It prints that and exits 3, as it does for
+  ASK, so a script has to read the first line to tell it from a list of runs. The alternative is 1.
 
 ## Rules that must always hold
 1. An item is never cleared while any source that it still uses is restricted, however indirectly
@@ -21,15 +22,21 @@
 7. While a paragraph's own embargo or withdrawal stands, nothing that draws on it is cleared,
    whatever the desk rules about its whole item. So one that's delayed still holds its paragraph
    after a newer lift or restoration of the item, which was never a ruling on that hold.
+8. Once the desk has been told SAVED, a RECALL that it then sends misses no cleared run that's hit.
+   That holds after a crash, and for a RUN that was under way as the desk ruled: either it isn't
+   cleared, or it's on the list. Nothing removes a run or its paragraphs.
+9. RUN never clears while a paragraph that it keeps is restricted.
+10. Recording a run changes no answer to ASK, and gives a publisher no way to instruct.
 
 ## Other rules
-The owner has decided these five, and has accepted the limits that README.md gives.
+The owner has decided these six, and has accepted the limits that README.md gives.
 - The network is trusted. So signatures never expire, and publishers share one key, though one of
   them could forge a CLEAR to another.
 - A correction cuts what used the old text, until that's filed again from the corrected text.
 - An item with no embargo may run once it's filed, without the desk's permission.
 - Regions are a flat list, and none contains another.
 - Only RESTORE ends a withdrawal. A lift or a new revision doesn't.
+- If rulings are saved but their subjects can't be checked, the reply is RETRY. They're in force.
 
 The rest are the program's own.
 - An embargo is over at the moment that it names, by the server's clock.
@@ -42,8 +49,11 @@ The rest are the program's own.
 - A paragraph that's stopped for several reasons is given only one of them.
 - A request gets RETRY if it takes over 5 seconds, runs out of memory or meets a damaged file. A
   disk that hangs on a read stops the whole server, which means silence.
-- Instructions are kept for good. When room is short, a datagram with no FILE may use the store's
-  reserve, and any other gets RETRY. If not even the reserve can be written, they all get RETRY, and
-  answers stay as they were.
+- Instructions and runs are kept for good. When room is short, a DESK datagram with no FILE may use
+  the store's reserve. Any other gets RETRY, and so does a RUN with something new to record. If not
+  even the reserve can be written, they all get RETRY, and answers stay as they were.
+- A RUN that got RETRY or no reply may have been recorded, so RECALL can list a run that its
+  publisher was never told was clear.
+- If any page of a RECALL can't be had, the client prints none of the list.
 - The machine's other users can't read the data folder's files, and no item's name or key is logged.
 - Publishers are trusted to name their own outlet and region.
