@@ -98,13 +98,25 @@ pub fn answer(state: State, question: Question, now: Moment) -> Answer? {
   id = RevisionId { item: question.item, number }
   revision = try state.revision(id)
   var search = Search.new(question.audience)
+  judge(edit search, state, id, revision.paragraphs, now)
+}
+
+// Returns the answer for just these paragraphs of a revision.
+pub fn judge(
+  edit search: Search,
+  state: State,
+  id: RevisionId,
+  paragraphs: [Paragraph],
+  now: Moment,
+) -> Answer {
+  spec audience = search.audience
+
   var whole = Restriction.free, held = List<Held>()
-  for done, paragraph in revision.paragraphs {
-    invariant lists_restricted(held, state, id, revision.paragraphs[..done], question.audience, now)
+  for done, paragraph in paragraphs {
+    invariant lists_restricted(held, state, id, paragraphs[..done], audience, now)
     invariant every time: Moment {
       if time >= now {
-        whole.applies_at(time)
-          == is_any_restricted(state, id, revision.paragraphs[..done], question.audience, time)
+        whole.applies_at(time) == is_any_restricted(state, id, paragraphs[..done], audience, time)
       }
     }
 

@@ -16,12 +16,13 @@ import ./talk
 
 data Options is cli.Cli {
   listen: net.Address,  // where to receive datagrams
-  data: cli.File,       // the folder that holds the desk's instructions
+  data: cli.File,       // the folder that holds the desk's instructions and the runs
   regions: Text,        // the regions' names, with commas between them
 }
 
-// **Only the desk instructs.** Nothing is saved unless its datagram had the desk's signature.
-claim never uses saved_state.Database.change except [talk.save]
+// **Only the desk instructs.** Nothing but a run is saved unless its datagram had the desk's
+// signature.
+claim never uses saved_state.Database.change except [talk.save, talk.save_run]
 
 claim before talk.save(_) inside talk.handle_datagram {
   any Keyring.verify(_, _) returned some(signed) { signed.role is :desk }

@@ -45,6 +45,8 @@ fn send(client: Str, key: Str, request: Str) -> Text {
 
 fn ask(question: Str) -> Text { send("publisher", publisher_key, "ASK {question}") }
 
+fn run(proposal: Str) -> Text { send("publisher", publisher_key, "RUN {proposal}") }
+
 fn instruct(lines: [Str]) -> Text { send("desk", desk_key, "DESK\n{lines.join("\n")}") }
 
 fn given(lines: [Str]) { expect instruct(lines) == "SAVED" }
@@ -392,6 +394,82 @@ test "a ruling that races with its item may be reported, and holds either way" {
 
     expect reply == "SAVED unfiled 2 3" or reply == "SAVED unfiled 3"
     expect ask("report uk post") == "CUT report@1 p=withdrawn"
+  })
+}
+
+// ## Runs
+
+fn file_court_story() {
+  given([
+    "50 FILE court verdict name",
+    "51 FILE wrap lead=court@50/verdict who=court@50/name quote",
+    "52 FILE photo caption=wrap@51/who",
+  ])
+}
+
+test "a RUN gets ASK's answer for the paragraphs that it keeps, afresh each time" {
+  with_server(() => {
+    file_court_story()
+    expect run("wrap@51 uk post") == "CLEAR wrap@51"
+    given(["53 WITHDRAW court/name uk *"])
+    expect run("wrap@51 uk post") == "CUT wrap@51 who=withdrawn"
+    expect run("wrap@51 uk post WITHOUT who") == "CLEAR wrap@51"
+    expect send("desk", desk_key, "RUN wrap@51 us post") == "CLEAR wrap@51"
+
+    given(["54 EMBARGO court/verdict * * {noon}"])
+    expect run("wrap@51 uk post WITHOUT who") == "WAIT wrap@51 {noon} lead={noon}"
+    expect run("wrap@51 uk post WITHOUT who lead") == "CLEAR wrap@51"
+    expect ask("wrap uk post") == "CUT wrap@51 lead={noon} who=withdrawn"
+  })
+}
+
+test "a RUN can't leave out a paragraph that its revision lacks, one twice, or all of them" {
+  with_server(() => {
+    file_court_story()
+    given(["53 WITHDRAW court uk *", "100 FILE wrap lead who"])
+    for names in ["quote", "who who", "who quote", "who lead", "who who lead"] {
+      expect run("wrap@100 uk post WITHOUT {names}") == "REFUSED paragraphs line 1"
+      expect run("wrap@99 uk post WITHOUT {names}") == "UNKNOWN"
+    }
+
+    expect run("photo@52 uk post WITHOUT caption") == "REFUSED paragraphs line 1"
+  })
+}
+
+test "a RUN isn't cleared if a ruling that stops it is saved first, though that's not yet on disk" {
+  with_server(() => {
+    given(["1 FILE report p", "3 FILE report p=report@1/p", "4 FILE story p=report@3/p q"])
+    (ruling, without, answer) = each(
+      ("5 WITHDRAW report/p uk *", "", "CUT story@4 p=withdrawn"),
+      ("5 EMBARGO story * post {noon}", " WITHOUT p", "WAIT story@4 {noon} q={noon}"),
+      ("2 CORRECT report", "", "CUT story@4 p=corrected"),
+      ("5 WITHDRAW report/p us *", "", "CLEAR story@4"),
+      ("5 WITHDRAW report/p uk *", " WITHOUT p", "CLEAR story@4"),
+    )
+    set_disk_fault(:slow(1s))
+    tasks.all(
+      () => given([ruling]),
+      () => {
+        wait(100ms)
+        expect run("story@4 uk post{without}") == answer
+      },
+    )
+  })
+}
+
+test "when there's no room, only a RUN with something new to record gets RETRY" {
+  with_server(() => {
+    given(["1 FILE story a b c"])
+    expect run("story@1 uk post WITHOUT a b") == "CLEAR story@1"
+    expect run("story@1 uk post WITHOUT a c") == "CLEAR story@1"
+    scenarios.main_host().edit_disk(disk => { disk.free_bytes = 0 })
+    for proposal in ["us post", "uk post", "uk post WITHOUT b c"] {
+      expect run("story@1 {proposal}") == "RETRY"
+    }
+
+    expect run("story@1 uk post WITHOUT a") == "CLEAR story@1"
+    given(["2 WITHDRAW story/a * *"])
+    expect run("story@1 us post") == "CUT story@1 a=withdrawn"
   })
 }
 

@@ -2,13 +2,15 @@
 import time
 import ./clearance { Answer, Question }
 import ./items { Name, Number, Paragraph, ParagraphId, Revision, RevisionId }
+import ./permits { Proposal }
 import ./rulings { Action, Audience, Restriction, Ruling }
+import ./runs { RunId }
 import ./state { Instruction }
 
 const max_tag_size = 32
 const tag_bytes = ascii_set_where(c => c is 'a'..='z' | 'A'..='Z' | '0'..='9' | '-' | '_')
 
-pub type Request = ask(Question) | desk(List<Instruction>)
+pub type Request = ask(Question) | run(Proposal) | desk(List<Instruction>)
 
 // Why a request was refused. The client gets the case's name.
 pub type Fault =
@@ -17,7 +19,8 @@ pub type Fault =
   | number      // An instruction's or a revision's number isn't a positive integer.
   | region      // The region isn't one of the server's.
   | time        // A time isn't in RFC 3339's form.
-  | paragraphs  // A revision has no paragraphs, too many, or two with the same name.
+  | paragraphs  // A revision has no paragraphs, too many, or two with the same name. Or a RUN
+                // leaves out one that its revision lacks, one twice, or all of them.
   | source      // A source isn't ITEM@NUMBER/PARAGRAPH, with a number below the instruction's.
   | denied      // Instructions weren't signed with the desk's key.
   | conflict    // A different instruction about this item already has that number.
@@ -38,11 +41,31 @@ pub fn cut_tag(message: [u8]) -> (Str, Str)? {
 pub fn parse(request: Str, regions: [Name]) -> Request fails Refusal {
   lines = request.trim_end().lines()
   match (lines.first() else "").words().list() {
-    ["ASK", item, region, outlet] if lines.size == 1 => :ask(
-      parse_question(item, region, outlet, regions) catch fault { fail Refusal { fault, line: 1 } }
-    )
     ["DESK"] if lines.size > 1 => :desk(parse_instructions(lines[1..], regions))
+    words if lines.size == 1 => parse_line(words, regions) catch fault {
+      fail Refusal { fault, line: 1 }
+    }
     else => fail Refusal { fault: :syntax, line: 1 }
+  }
+}
+
+fn parse_line(words: [Str], regions: [Name]) -> Request fails Fault {
+  match words {
+    ["ASK", item, region, outlet] => :ask(parse_question(item, region, outlet, regions))
+    ["RUN", revision, region, outlet] | ["RUN", revision, region, outlet, "WITHOUT", _, ..] => {
+      run = parse_run(revision, region, outlet, regions)
+      without = if words.size > 4 { words[5..].map(word => parse_name(word)) } else { [] }
+      :run(Proposal { run, without })
+    }
+    else => fail :syntax
+  }
+}
+
+fn parse_run(revision: Str, region: Str, outlet: Str, regions: [Name]) -> RunId fails Fault {
+  (item, some(digits)) = revision.cut('@') else fail :syntax
+  RunId {
+    revision: RevisionId { item: parse_name(item), number: parse_number(digits) },
+    audience: Audience { region: parse_region(region, regions), outlet: parse_name(outlet) },
   }
 }
 

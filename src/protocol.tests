@@ -27,6 +27,25 @@ test "a request is one question, or DESK and at least one instruction" {
   expect refusal_of("DESK\n1 FILE a p\n\n2 FILE b p") == "REFUSED syntax line 3"
 }
 
+test "a RUN names a revision, and any WITHOUT is followed by names" {
+  expect refusal_of(each("RUN a@1 uk post", "RUN a@1 uk post WITHOUT p q\r\n")) == "accepted"
+  for request in [
+    "a uk post",
+    "a@1 uk",
+    "a@1 uk post WITHOUT",
+    "a@1 uk post p q",
+    "a@1 uk post\nx",
+  ] {
+    expect refusal_of("RUN {request}") == "REFUSED syntax line 1"
+  }
+
+  expect refusal_of("RUN a@1 uk post\n2 LIFT a * *") == "REFUSED syntax line 1"
+  expect refusal_of("RUN a@1 uk post WITHOUT p Q") == "REFUSED name line 1"
+  for words in ["A@1 uk post", "a@ uk post", "a@0 uk post", "a@1 fr post", "a@1 uk *"] {
+    expect refusal_of("RUN {words}") == refusal_of("ASK {words}")
+  }
+}
+
 test "a name has one spelling, and at most 64 bytes" {
   expect refusal_of(each("ASK A uk post", "ASK a uk Post", "ASK a uk *", "ASK @1 uk post"))
     == "REFUSED name line 1"
@@ -73,6 +92,7 @@ test "a correction is for every region and outlet" {
 test "no message makes the parser panic" (bytes: List<u8>, verb: Text, words: List<Text>) {
   _ = cut_tag(bytes)
   _ = refusal_of("ASK {words.join(" ")}")
+  _ = refusal_of("RUN {each("", "a@1 uk post WITHOUT")} {words.join(" ")}")
   _ = refusal_of("DESK\n9 {each(verb, "FILE", "EMBARGO", "CORRECT")} {words.join(" ")}")
 }
 
@@ -152,4 +172,22 @@ test "a question is read as it was written" (number: Number?, _seed: Int) {
   subject = if number is some(revision) { "{item}@{revision}" } else { "{item}" }
   expect parse("ASK {subject} {audience.region} {audience.outlet}", [audience.region])
     == :ask(Question { item, number, audience })
+}
+
+fn random_run() -> RunId {
+  RunId {
+    revision: RevisionId { item: random_name(), number: random_number(Int.max_value()) },
+    audience: Audience { region: random_name(), outlet: random_name() },
+  }
+}
+
+fn RunId.words(self) -> Text {
+  "{@revision.item}@{@revision.number} {@audience.region} {@audience.outlet}"
+}
+
+test "a RUN is read as it was written" (_seed: Int) {
+  run = random_run()
+  without = List.filled_by(Sim.below(4), _ => random_name())
+  cut = if without.is_empty() { "" } else { " WITHOUT {without.join(" ")}" }
+  expect parse("RUN {run.words()}{cut}", [run.audience.region]) == :run(Proposal { run, without })
 }

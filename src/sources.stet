@@ -89,6 +89,29 @@ pub fn Search.restriction_of(edit self, state: State, target: ParagraphId) -> Re
   @settled[target]
 }
 
+// Returns the paragraphs that have been settled, each in just the oldest of its revisions that was.
+// Any ruling that stops a paragraph in one revision stops it in the older ones too.
+pub fn Search.basis(self) -> List<ParagraphId> {
+  var oldest = Map<(Name, Name), ParagraphId>()
+  for id, _ in @settled {
+    key = (id.revision.item, id.name)
+    if oldest.get(key) is some(other) and other.revision.number < id.revision.number { continue }
+    oldest[key] = id
+  }
+
+  oldest.values()
+}
+
+// Whether a ruling stops any of the paragraphs themselves, leaving their sources aside.
+pub fn is_any_ruled_out(state: State, ids: [ParagraphId], audience: Audience, now: Moment) -> Bool {
+  var search = Search.new(audience)
+  for id in ids {
+    if search.own_restriction(state, id).applies_at(now) { return true }
+  }
+
+  false
+}
+
 // Returns none if the paragraph hasn't been filed.
 fn Search.sources_of(edit self, state: State, id: ParagraphId) -> List<ParagraphId>? {
   proved require @has_read(state)

@@ -1,9 +1,11 @@
-// The saved data, which is every instruction that the desk has given. Rows are only ever added, and
-// each is keyed by its number, so the order in which they arrive makes no difference.
+// The saved data, which is every instruction that the desk has given, and every run. Instructions
+// are only ever added, and each is keyed by its number, so their order of arrival makes no
+// difference.
 import server/saved_state
 import server/store
 import ./items { Name, Number, Revision, RevisionId }
 import ./rulings { Ruling }
+import ./runs { Run, RunId, RunKey }
 
 pub data Instruction { number: Number, item: Name, order: Order }
 
@@ -12,6 +14,7 @@ pub type Order = file(Revision) | rule(Ruling)
 pub type State {
   pub readonly revisions: store.Table<(Name, Number), Revision, store.OnDisk> = store.Table(),
   pub readonly rulings: store.Table<(Name, Number), Ruling, store.OnDisk> = store.Table(),
+  pub readonly runs: store.Table<RunKey, Run, store.OnDisk> = store.Table(),
 }
 
 pub State is store.Tables
@@ -31,6 +34,14 @@ pub State is saved_state.Stored {
     kept_rulings_are_fixed =
       tx.keeps_rule("a ruling is never changed or removed", rulings_are_fixed)
     proved require kept_rulings_are_fixed
+
+    runs_only_grow = after.runs.all_changes(before.runs, (_, old_run, new_run) => {
+      was = old_run else return true
+      new_run is some(run) and was.left_out.has_all(run.left_out) and run.added.has_all(was.added)
+    })
+
+    kept_runs_only_grow = tx.keeps_rule("no run or paragraph of one is removed", runs_only_grow)
+    proved require kept_runs_only_grow
   }
 }
 
@@ -149,4 +160,18 @@ pub fn State.rulings_on(self, item: Name) -> List<(Number, Ruling)> {
   claim @has_just(item, result)
 
   @rulings.all().under(item).to_list().map(((key, ruling)) => (key.1, ruling))
+}
+
+// Whether the run is on file with every paragraph but those in `without`.
+pub fn State.has_run(self, id: RunId, without: Set<Name>) -> Bool {
+  @runs.get(id.key()) is some(run) and run.additions(without).is_empty()
+}
+
+// Records that every paragraph ran but those in `without`.
+pub fn State.record_run(edit self, id: RunId, without: Set<Name>) {
+  run = @runs.get(id.key()) else return @runs.insert(id.key(), Run { left_out: without })
+  additions = run.additions(without)
+  if not additions.is_empty() {
+    @runs.put(id.key(), Run { ..run, added: run.added.union(additions) })
+  }
 }

@@ -6,11 +6,18 @@ fn revision_with(name: Name) -> Revision {
   Revision { paragraphs: [items.Paragraph { name, sources: [] }] }
 }
 
-// Returns whether the rules allow this edit to a State that has one revision and one ruling.
+const run_key: RunKey = ("report", 1, "uk", "post")
+
+fn run_with(left_out: [Name], added: [Name]) -> Run {
+  Run { left_out: Set.of(left_out), added: Set.of(added) }
+}
+
+// Returns whether the rules allow this edit to a State that has a revision, a ruling and a run.
 fn is_allowed(make_edit: fn(edit State)) -> Bool {
   var before = State.new()
   before.revisions.put(("report", 1), revision_with("lead"))
   before.rulings.put(("report", 2), Ruling { ..lift, action: :withdraw })
+  before.runs.put(run_key, run_with(["a", "b"], ["a"]))
 
   var after = copy before, tx = saved_state.fake_tx("", Moment.epoch())
   make_edit(edit after)
@@ -28,4 +35,12 @@ test "a ruling may be added, but not changed or removed" {
   expect is_allowed(state => state.rulings.put(("report", 3), lift))
   expect not is_allowed(state => state.rulings.put(("report", 2), lift))
   expect not is_allowed(state => state.rulings.remove(("report", 2)))
+}
+
+test "a run or a paragraph of one may be added, but not removed" {
+  expect is_allowed(state => state.runs.put(("report", 1, "us", "post"), run_with([], [])))
+  expect is_allowed(state => state.runs.put(run_key, run_with(["a", "b"], ["a", "b"])))
+  expect not is_allowed(state => state.runs.put(run_key, run_with(["a", "b"], ["b"])))
+  expect not is_allowed(state => state.runs.put(run_key, run_with(["a", "b", "c"], ["a"])))
+  expect not is_allowed(state => state.runs.remove(run_key))
 }

@@ -1,5 +1,5 @@
-// Receives datagrams and replies to each. An instruction is confirmed only once it's on disk, and
-// an answer comes from the instructions that were on disk at one moment.
+// Receives datagrams and replies to each. An instruction or a run is confirmed only once it's on
+// disk, and an answer comes from what was on disk at one moment.
 import error
 import net
 import tasks
@@ -8,6 +8,7 @@ import server/saved_state
 import server/store
 import ./clearance { Question }
 import ./items { Name }
+import ./permits { Permit, Proposal }
 import ./protocol { Refusal }
 import ./signatures { Keyring, Role, Signed }
 import ./state { Instruction, State, database }
@@ -132,7 +133,8 @@ fn reply_to(role: Role, request: Str, regions: [Name]) -> Text {
 
   // **Permission.** It says CLEAR exactly when that's the answer to the request's question.
   claim result.starts_with("CLEAR ")
-    == any ask(_) returned some(answer) { answer.restriction is :free }
+    == ((any ask(_) returned some(answer) { answer.restriction is :free })
+      or any run(_) returned some(answer) { answer.restriction is :free })
   claim before ask(question) {
     any protocol.parse(text, _) returned :ask(parsed) { text == request and parsed == question }
   }
@@ -153,6 +155,7 @@ fn carry_out(role: Role, request: Str, regions: [Name]) -> Text {
 
   match protocol.parse(request, regions) {
     :ask(question) => protocol.answer_text(ask(question) else return "UNKNOWN")
+    :run(proposal) => protocol.answer_text(run(proposal) else return "UNKNOWN")
     :desk(instructions) => {
       if role is not :desk { fail Refusal { fault: :denied, line: 1 } }
       save(instructions)
@@ -169,6 +172,25 @@ fn ask(question: Question) -> clearance.Answer? {
 
   now = Clock.now()
   store.read_state(database.state(), state => clearance.answer(state, question, now))
+}
+
+// Returns the answer, and if that's CLEAR, the run is on disk. A run that a ruling overtakes on its
+// way there is judged again.
+fn run(proposal: Proposal) -> clearance.Answer? {
+  loop {
+    now = Clock.now()
+    judgment = try store.read_state(database.state(), state => {
+      permits.judge(state, proposal, now) catch _ { fail Refusal { fault: :paragraphs, line: 1 } }
+    })
+
+    permit = judgment.permit else return judgment.answer
+    if save_run(permit) { return judgment.answer }
+  }
+}
+
+// Returns false, and saves nothing, if a ruling now stops the run.
+fn save_run(permit: Permit) -> Bool {
+  database.change(rules.no_caller(), (state, _) => permits.record(edit state, permit))
 }
 
 // This is no part of the save, where a long history would hold up the desk's other instructions.
