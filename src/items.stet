@@ -25,3 +25,10 @@ pub data ParagraphId { revision: RevisionId, name: Name }
 pub data Paragraph { name: Name, sources: List<ParagraphId> }
 
 pub data Revision { paragraphs: List<Paragraph> }
+
+// An item, or one of its paragraphs, in any revision.
+pub data Subject { item: Name, paragraph: Name? }
+
+pub fn Subject.covers(self, id: ParagraphId) -> Bool {
+  @item == id.revision.item and (@paragraph is none or @paragraph == id.name)
+}

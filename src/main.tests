@@ -47,6 +47,10 @@ fn ask(question: Str) -> Text { send("publisher", publisher_key, "ASK {question}
 
 fn run(proposal: Str) -> Text { send("publisher", publisher_key, "RUN {proposal}") }
 
+fn recalled(words: Str) -> Text { send("desk", desk_key, "RECALL {words}") }
+
+fn listing(lines: [Text]) -> Text { "RUNS\n{lines.join("\n")}" }
+
 fn instruct(lines: [Str]) -> Text { send("desk", desk_key, "DESK\n{lines.join("\n")}") }
 
 fn given(lines: [Str]) { expect instruct(lines) == "SAVED" }
@@ -470,6 +474,193 @@ test "when there's no room, only a RUN with something new to record gets RETRY" 
     expect run("story@1 uk post WITHOUT a") == "CLEAR story@1"
     given(["2 WITHDRAW story/a * *"])
     expect run("story@1 us post") == "CUT story@1 a=withdrawn"
+    expect recalled("story") == "RUNS"
+  })
+}
+
+// ## Recalls
+
+test "the desk is told who ran what it has since stopped, until that's freed" {
+  with_server(() => {
+    file_court_story()
+    for audience in ["us post", "uk post", "uk post"] {
+      expect run("wrap@51 {audience}") == "CLEAR wrap@51"
+    }
+
+    expect ask("wrap uk herald") == "CLEAR wrap@51"
+    expect run("photo@52 uk times") == "CLEAR photo@52"
+    expect recalled("court") == "RUNS"
+
+    given(["53 WITHDRAW court/name uk *"])
+    photo = "photo@52 uk times caption=withdrawn"
+    withdrawn = listing([photo, "wrap@51 uk post who=withdrawn"])
+    expect recalled("court/verdict") == "RUNS"
+    expect recalled("court") == withdrawn and recalled("wrap/who") == withdrawn
+    expect recalled("photo") == listing([photo])
+
+    // The herald never ran `who`, and the post already had.
+    expect run("wrap@51 uk herald") == "CUT wrap@51 who=withdrawn"
+    expect run("wrap@51 uk herald WITHOUT who") == "CLEAR wrap@51"
+    expect run("wrap@51 uk post WITHOUT who") == "CLEAR wrap@51"
+    expect recalled("court") == withdrawn
+
+    given(["54 EMBARGO court/verdict * * {far_noon}"])
+    expect run("wrap@51 uk sun WITHOUT who") == "WAIT wrap@51 {far_noon} lead={far_noon}"
+    expect recalled("court/name") == withdrawn
+    embargoed: List<Text> = [
+      photo,
+      "wrap@51 uk herald lead={far_noon}",
+      "wrap@51 uk post lead={far_noon} who=withdrawn",
+      "wrap@51 us post lead={far_noon}",
+    ]
+    expect recalled("court") == listing(embargoed)
+
+    given(["55 LIFT court/verdict * *", "56 RESTORE court/name * *"])
+    expect recalled("court") == "RUNS"
+    expect run("wrap@51 uk herald") == "CLEAR wrap@51"
+    given([
+      "57 CORRECT court/name",
+      "58 FILE court verdict name",
+      "100 FILE wrap lead=court@58/verdict who=court@58/name",
+    ])
+    expect run("wrap@100 uk post") == "CLEAR wrap@100"
+    power_loss()
+    start([])
+    expect recalled("court/name") == listing([
+      "photo@52 uk times caption=corrected",
+      "wrap@51 uk herald who=corrected",
+      "wrap@51 uk post who=corrected",
+      "wrap@51 us post who=corrected",
+    ])
+
+    given(["101 WITHDRAW wrap/lead uk post"])
+    expect recalled("wrap/lead")
+      == listing(["wrap@51 uk post lead=withdrawn", "wrap@100 uk post lead=withdrawn"])
+
+    for words in ["wrap uk post", "wrap@51 uk post WITHOUT"] {
+      expect run(words) == "REFUSED syntax line 1"
+    }
+
+    for words in [
+      "wrap@100 us post WITHOUT quote",
+      "wrap@100 us post WITHOUT who who",
+      "photo@52 us post WITHOUT caption",
+    ] {
+      expect run(words) == "REFUSED paragraphs line 1"
+    }
+
+    expect run("wrap@100 fr post") == "REFUSED region line 1"
+    expect run("wrap@99 uk post") == "UNKNOWN"
+    expect recalled("cuort") == "UNKNOWN" and recalled("court/nmae") == "UNKNOWN"
+    for subject in ["court", "cuort"] {
+      expect send("publisher", publisher_key, "RECALL {subject}") == "REFUSED denied line 1"
+    }
+  })
+}
+
+test "a hit paragraph is given ASK's reason, and drops off when the clock frees the subject" {
+  with_server(() => {
+    given([
+      "1 FILE report p",
+      "2 FILE speech p",
+      "3 FILE story z=report@1/p,speech@2/p a=report@1/p",
+    ])
+    expect run("story@3 uk post") == "CLEAR story@3"
+    given(["4 WITHDRAW speech * *"])
+    expect recalled("report") == "RUNS"
+
+    given(["5 EMBARGO report * * {noon}"])
+    expect recalled("report") == listing(["story@3 uk post z=withdrawn a={noon}"])
+    move_clock(3h)
+    expect recalled("report") == "RUNS"
+  })
+}
+
+test "runs are sorted by the bytes of each name in turn, and by the revision's number" {
+  with_server(() => {
+    given(["1 FILE s p", "9 FILE a p=s@1/p", "256 FILE a p=s@1/p", "10 FILE a p=s@1/p"])
+    given(["2 FILE a-b p=s@1/p", "2 FILE a0 p=s@1/p", "2 FILE a_ p=s@1/p"])
+    sorted: List<Text> = [
+      "a@9 jp z", "a@9 uk b", "a@9 uk b-", "a@9 uk b10", "a@9 uk b9", "a@10 jp a", "a@256 jp a",
+      "a-b@2 jp a", "a0@2 jp a", "a_@2 jp a",
+    ]
+    for words in sorted.reversed() { expect run(words).starts_with("CLEAR") }
+    given(["2 CORRECT s"])
+    expect recalled("s") == listing(sorted.map(words => "{words} p=corrected"))
+  })
+}
+
+test "of the RUNs that race with a withdrawal, just those that are cleared are on the desk's list" {
+  with_server(() => {
+    given(["1 FILE report p", "2 FILE story p=report@1/p"])
+    (replies, list) = simulate(only: [], () => {
+      tasks.all(
+        () => tasks.map_index(3, i => send("press-{i}", publisher_key, "RUN story@2 uk o{i}")),
+        () => {
+          given(["3 WITHDRAW report * *"])
+          recalled("report")
+        },
+      )
+    })
+
+    var expected = "RUNS"
+    for i, reply in replies {
+      if reply == "CUT story@2 p=withdrawn" { continue }
+      expect reply == "CLEAR story@2"
+      expected.add("\nstory@2 uk o{i} p=withdrawn")
+    }
+
+    expect list == expected and recalled("report") == expected
+  })
+}
+
+test "cuts of one run that arrive together each add their paragraphs" {
+  with_server(() => {
+    given(["1 FILE story a b c d"])
+    cuts: List<Str> = ["b c d", "a c d", "a b d"]
+    replies = simulate(only: [], () => {
+      tasks.map_index(3, i => {
+        send("press-{i}", publisher_key, "RUN story@1 uk post WITHOUT {cuts[i]}")
+      })
+    })
+
+    expect replies.all(reply => reply == "CLEAR story@1")
+    given(["2 CORRECT story"])
+    expect recalled("story") == listing(["story@1 uk post a=corrected b=corrected c=corrected"])
+  })
+}
+
+// This runs many times, with a crash, a power loss, a full disk or a failed sync at each write.
+test "whatever fails, a run that was cleared is on the desk's list" {
+  with_server(() => {
+    given(["1 FILE story p"])
+    reply = simulate(() => run("story@1 uk post"))
+    power_loss()
+    start([])
+    given(["2 WITHDRAW story * *"])
+    list = recalled("story")
+    expect list == listing(["story@1 uk post p=withdrawn"])
+      or (list == "RUNS" and (reply == "RETRY" or reply == ""))
+  })
+}
+
+test "a repeated RUN isn't cleared before the first copy is on disk" {
+  with_server(() => {
+    given(["1 FILE story p"])
+    set_disk_fault(:slow(2s))
+    tasks.all(
+      () => { _ = send("first", publisher_key, "RUN story@1 uk post") },
+      () => {
+        wait(100ms)
+        expect run("story@1 uk post") == "CLEAR story@1"
+        power_loss()
+      },
+    )
+
+    set_disk_fault(:ok)
+    start([])
+    given(["2 WITHDRAW story * *"])
+    expect recalled("story") == listing(["story@1 uk post p=withdrawn"])
   })
 }
 
@@ -538,12 +729,17 @@ test "no name or key is logged, however a request ends, and no key is saved" {
     given(["1 FILE merger bid", "2 EMBARGO merger * * {noon}"])
     expect ask("merger uk post") == "WAIT merger@1 {noon} bid={noon}"
     expect instruct(["1 FILE merger price"]) == "REFUSED conflict line 2"
+    expect run("merger@1 uk post WITHOUT bid") == "REFUSED paragraphs line 1"
+    expect recalled("merger") == "RUNS"
+    given(["5 LIFT merger us *"])
+    expect run("merger@1 us post") == "CLEAR merger@1"
     expect instruct(["4 CORRECT merger/bdi"]) == "SAVED unfiled 2"
     expect instruct(["3 LIFT merger gb *"]) == "REFUSED region line 2"
     expect send("publisher", publisher_key, "DESK\n3 LIFT merger * *") == "REFUSED denied line 1"
     expect send("stranger", "some stranger's key", "ASK merger uk post") == ""
     set_disk_fault(each(:full, :error, :slow(8s)))
     expect instruct(["3 FILE merger price"]) == "RETRY"
+    expect run("merger@1 us times") == "RETRY"
     set_disk_fault(:ok)
     wait(10s)
 

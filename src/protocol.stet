@@ -1,8 +1,9 @@
 // Reads requests and writes replies. README.md describes them.
 import time
-import ./clearance { Answer, Question }
-import ./items { Name, Number, Paragraph, ParagraphId, Revision, RevisionId }
+import ./clearance { Answer, Held, Question }
+import ./items { Name, Number, Paragraph, ParagraphId, Revision, RevisionId, Subject }
 import ./permits { Proposal }
+import ./recall { Notice }
 import ./rulings { Action, Audience, Restriction, Ruling }
 import ./runs { RunId }
 import ./state { Instruction }
@@ -10,7 +11,7 @@ import ./state { Instruction }
 const max_tag_size = 32
 const tag_bytes = ascii_set_where(c => c is 'a'..='z' | 'A'..='Z' | '0'..='9' | '-' | '_')
 
-pub type Request = ask(Question) | run(Proposal) | desk(List<Instruction>)
+pub type Request = ask(Question) | run(Proposal) | recall(Subject) | desk(List<Instruction>)
 
 // Why a request was refused. The client gets the case's name.
 pub type Fault =
@@ -22,7 +23,7 @@ pub type Fault =
   | paragraphs  // A revision has no paragraphs, too many, or two with the same name. Or a RUN
                 // leaves out one that its revision lacks, one twice, or all of them.
   | source      // A source isn't ITEM@NUMBER/PARAGRAPH, with a number below the instruction's.
-  | denied      // Instructions weren't signed with the desk's key.
+  | denied      // Instructions or a RECALL weren't signed with the desk's key.
   | conflict    // A different instruction about this item already has that number.
 
 // Lines are counted from 1.
@@ -57,6 +58,7 @@ fn parse_line(words: [Str], regions: [Name]) -> Request fails Fault {
       without = if words.size > 4 { words[5..].map(word => parse_name(word)) } else { [] }
       :run(Proposal { run, without })
     }
+    ["RECALL", subject] => :recall(parse_subject(subject))
     else => fail :syntax
   }
 }
@@ -67,6 +69,11 @@ fn parse_run(revision: Str, region: Str, outlet: Str, regions: [Name]) -> RunId 
     revision: RevisionId { item: parse_name(item), number: parse_number(digits) },
     audience: Audience { region: parse_region(region, regions), outlet: parse_name(outlet) },
   }
+}
+
+fn parse_subject(word: Str) -> Subject fails Fault {
+  (item, paragraph) = word.cut('/')
+  Subject { item: parse_name(item), paragraph: paragraph.map(name => parse_name(name)) }
 }
 
 fn parse_question(subject: Str, region: Str, outlet: Str, regions: [Name]) -> Question fails Fault {
@@ -172,12 +179,29 @@ pub fn answer_text(answer: Answer) -> Text {
     :barred(_) => "CUT {subject}"
   }
 
-  for held in answer.held {
-    text.add(" {held.paragraph}={restriction_text(held.restriction)}")
-  }
+  for held in answer.held { text.add(held_text(held)) }
 
   text
 }
+
+pub fn runs_text(notices: [Notice]) -> Text {
+  claim result.starts_with("RUNS")
+
+  var text = "RUNS"
+  for notice in notices { text.add("\n{notice_text(notice)}") }
+
+  text
+}
+
+fn notice_text(notice: Notice) -> Text {
+  RunId { revision, audience } = notice.run
+  var text = "{revision.item}@{revision.number} {audience.region} {audience.outlet}"
+  for held in notice.hit { text.add(held_text(held)) }
+
+  text
+}
+
+fn held_text(held: Held) -> Text { " {held.paragraph}={restriction_text(held.restriction)}" }
 
 fn restriction_text(restriction: Restriction) -> Text {
   match restriction {

@@ -12,6 +12,11 @@ pub fn RunId.key(self) -> RunKey {
   (@revision.item, @revision.number, @audience.region, @audience.outlet)
 }
 
+pub fn RunId.of_key(key: RunKey) -> RunId {
+  (item, number, region, outlet) = key
+  RunId { revision: RevisionId { item, number }, audience: Audience { region, outlet } }
+}
+
 // Which of a revision's paragraphs ran. Most runs are whole, so it names the exceptions: those that
 // the first RUN left out, and those of them that a later one added. It only ever grows, since the
 // store would let a row that shrinks use the reserve, which is the desk's.

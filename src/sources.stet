@@ -6,7 +6,7 @@ import ./standing { Standing }
 import ./state { State }
 
 // The sources of each of a revision's paragraphs.
-type SourcesByName = Map<Name, List<ParagraphId>>
+pub type SourcesByName = Map<Name, List<ParagraphId>>
 
 // The work on one question. Each revision and each item's rulings are read once, and each paragraph
 // is settled once, however many paths lead to it.
@@ -131,7 +131,7 @@ fn Search.sources_of(edit self, state: State, id: ParagraphId) -> List<Paragraph
 }
 
 // Returns an empty map if the revision hasn't been filed.
-fn read_sources(state: State, id: RevisionId) -> SourcesByName {
+pub fn read_sources(state: State, id: RevisionId) -> SourcesByName {
   claim every name: Name {
     result.get(name) == promises.filed(state, ParagraphId { revision: id, name })?.sources
   }

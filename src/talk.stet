@@ -7,9 +7,10 @@ import server/rules
 import server/saved_state
 import server/store
 import ./clearance { Question }
-import ./items { Name }
+import ./items { Name, Subject }
 import ./permits { Permit, Proposal }
 import ./protocol { Refusal }
+import ./recall { Notice }
 import ./signatures { Keyring, Role, Signed }
 import ./state { Instruction, State, database }
 import ./unfiled
@@ -156,6 +157,10 @@ fn carry_out(role: Role, request: Str, regions: [Name]) -> Text {
   match protocol.parse(request, regions) {
     :ask(question) => protocol.answer_text(ask(question) else return "UNKNOWN")
     :run(proposal) => protocol.answer_text(run(proposal) else return "UNKNOWN")
+    :recall(subject) => {
+      if role is not :desk { fail Refusal { fault: :denied, line: 1 } }
+      protocol.runs_text(find_runs(subject) else return "UNKNOWN")
+    }
     :desk(instructions) => {
       if role is not :desk { fail Refusal { fault: :denied, line: 1 } }
       save(instructions)
@@ -191,6 +196,11 @@ fn run(proposal: Proposal) -> clearance.Answer? {
 // Returns false, and saves nothing, if a ruling now stops the run.
 fn save_run(permit: Permit) -> Bool {
   database.change(rules.no_caller(), (state, _) => permits.record(edit state, permit))
+}
+
+fn find_runs(subject: Subject) -> List<Notice>? {
+  now = Clock.now()
+  store.read_state(database.state(), state => recall.find(state, subject, now))
 }
 
 // This is no part of the save, where a long history would hold up the desk's other instructions.

@@ -1,5 +1,5 @@
 // Finds the rulings whose subjects aren't on file, which may mean that the desk misspelt them.
-import ./items { Name, Number, Revision }
+import ./items { Name, Number, Revision, Subject }
 import ./state { Instruction, State }
 
 // A subject is a paragraph's name, or none for the whole item.
@@ -16,6 +16,13 @@ pub spec fn is_on_file(state: State, item: Name, subject: Name?) -> Bool {
 
 pub spec fn is_unfiled(state: State, instruction: Instruction) -> Bool {
   instruction.order is :rule(ruling) and not is_on_file(state, instruction.item, ruling.paragraph)
+}
+
+// Whether the subject is on file.
+pub fn has(state: State, subject: Subject) -> Bool {
+  claim result == is_on_file(state, subject.item, subject.paragraph)
+
+  not not_on_file(state, subject.item, Set.of([subject.paragraph])).has(subject.paragraph)
 }
 
 // Returns the positions of the rulings whose subjects aren't on file.
