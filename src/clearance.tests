@@ -2,7 +2,9 @@
 // model is written from README.md, calls none of the server's code, and reads the instructions in
 // the order that the desk gave them.
 import sim
+import ./permits
 import ./protocol
+import ./recall
 import ./unfiled
 
 const all_items: List<Text> = ["report", "alert", "story"]
@@ -100,10 +102,17 @@ fn obstacles_to(steps: [Step], cited: Citation, publisher: Publisher) -> Obstacl
 
 // A paragraph that's stopped for several reasons may be given any one of them, so this returns
 // every reply that would be right.
-fn right_replies(steps: [Step], number: Int, publisher: Publisher, now: Int) -> List<Text> {
+fn right_replies(
+  steps: [Step],
+  number: Int,
+  publisher: Publisher,
+  now: Int,
+  without: [Text] = [],
+) -> List<Text> {
   :file(item, paragraphs) = steps[number - 1] else return ["UNKNOWN"]
   var endings: List<Text> = [""], release_hour = now, is_cut = false
   for (paragraph, _) in paragraphs {
+    if without.has(paragraph) { continue }
     found = obstacles_to(steps, Citation { item, number, paragraph }, publisher)
     if not found.reasons.is_empty() {
       is_cut = true
@@ -154,6 +163,50 @@ fn right_confirmation(arrived: [Step], datagram: [Step]) -> Text {
   }
 
   if lines.is_empty() { "SAVED" } else { "SAVED unfiled{lines}" }
+}
+
+// The paragraphs that have run, by item, revision, region and outlet.
+type Ran = Map<(Text, Int, Text, Text), Set<Text>>
+
+fn is_hit(steps: [Step], subject: Scope, cited: Citation, publisher: Publisher, now: Int) -> Bool {
+  found = obstacles_to(steps, cited, publisher)
+  is_stopped = found.release_hour > now or not found.reasons.is_empty()
+  if subject.includes(cited, publisher) and is_stopped { return true }
+
+  :file(_, paragraphs) = steps[cited.number - 1] else panic("what has run is on file")
+  paragraphs.any(
+    ((name, sources)) => name == cited.paragraph
+      and sources.any(source => is_hit(steps, subject, source, publisher, now))
+  )
+}
+
+// `ask` gives the server's answer to a question, since the reasons have to be the same as ASK's.
+fn right_list(steps: [Step], ran: Ran, subject: Scope, now: Int, ask: fn(Str) -> Text) -> Text {
+  if not is_on_file(steps, subject) { return "UNKNOWN" }
+  var list = "RUNS"
+  for key in ran.keys().sorted() {
+    (item, number, region, outlet) = key
+    run = "{item}@{number} {region} {outlet}"
+    answer = ask("ASK {run}")
+    var hit = ""
+    for word in answer.words() {
+      (paragraph, some(_)) = word.cut('=') else continue
+      if ran[key].has(paragraph)
+          and is_hit(
+            steps,
+            subject,
+            Citation { item, number, paragraph },
+            Publisher { region, outlet },
+            now,
+          ) {
+        hit.add(" {word}")
+      }
+    }
+
+    if not hit.is_empty() { list.add("\n{run}{hit}") }
+  }
+
+  list
 }
 
 // ## A random desk
@@ -314,5 +367,83 @@ test "the lines reported as unfiled agree with the model, whatever shares a data
     lines = chosen.map(index => "{index + 1} {steps[index].words()}")
     arrived.extend(datagram)
     expect deliver(edit state, lines.join("\n")) == right_confirmation(arrived, datagram)
+  }
+}
+
+// ## Runs and recalls
+
+fn actual_list(state: State, subject: Scope, hour: Int) -> Text {
+  :recall(parsed) =
+    protocol.parse("RECALL {subject.subject()}", all_regions) else panic("it's a RECALL")
+  found = recall.find(state, parsed, Moment.epoch() + 1h * hour) else return "UNKNOWN"
+  protocol.runs_text(found)
+}
+
+// Sends a RUN of a random revision, and calls `meanwhile` between judging it and recording it.
+fn try_run(
+  edit state: State,
+  edit arrived: List<Step>,
+  edit ran: Ran,
+  meanwhile: fn(edit State, edit List<Step>),
+) {
+  number = 1 + Sim.below(arrived.size)
+  :file(item, paragraphs) = copy arrived[number - 1] else return
+  var kept = paragraphs.map(((name, _)) => copy name), without = List<Text>()
+  while kept.size > 1 and Sim.below(3) == 0 { without.push(kept.remove(Sim.below(kept.size))) }
+
+  // No ruling names the sun or the mail.
+  outlet: Text = sim.one_of(["post", "times", "sun", "mail"])
+  publisher = Publisher { region: sim.one_of(all_regions), outlet }
+  now = Sim.below(last_hour + 1)
+  cut = if without.is_empty() { "" } else { " WITHOUT {without.join(" ")}" }
+  :run(proposal) = protocol.parse(
+    "RUN {item}@{number} {publisher.region} {outlet}{cut}",
+    all_regions,
+  ) else panic("it's a RUN")
+
+  judgment = permits.judge(state, proposal, Moment.epoch() + 1h * now) else panic("it's filed")
+  reply = protocol.answer_text(judgment.answer)
+  expect right_replies(arrived, number, publisher, now, without).has(reply)
+
+  key = (item, number, publisher.region, outlet)
+  is_new = not (ran.get(key) is some(before) and before.has_all(Set.of(kept)))
+  expect (judgment.permit is not none) == (reply.starts_with("CLEAR") and is_new)
+
+  permit = judgment.permit else return
+  meanwhile(edit state, edit arrived)
+  is_still_clear = right_replies(arrived, number, publisher, now, without).has(reply)
+  expect permits.record(edit state, permit) == is_still_clear
+  if is_still_clear { ran.get_or_insert(key, Set()).extend(kept) }
+}
+
+fn deliver_step(edit state: State, edit arrived: List<Step>, steps: [Step], index: Int) {
+  _ = deliver(edit state, "{index + 1} {steps[index].words()}")
+  arrived[index] = steps[index]
+}
+
+// The items arrive first, so that there's plenty that has run by the time the rulings do.
+test "runs and recalls agree with the model, whenever the rulings arrive" (_seed: Int) {
+  var steps = List<Step>()
+  for _ in 0..=Sim.below(30) { steps.push(random_step(steps)) }
+
+  var state = State.new(), arrived = List.filled(steps.size, Step.delayed), ran = Ran()
+  for index, step in steps {
+    if step is :file(_, _) { deliver_step(edit state, edit arrived, steps, index) }
+  }
+
+  for _ in 0..40 {
+    try_run(edit state, edit arrived, edit ran, (_, _) => {})
+  }
+
+  for _ in 0..steps.size {
+    deliver_step(edit state, edit arrived, steps, Sim.below(steps.size))
+    try_run(edit state, edit arrived, edit ran, (edit later, edit seen) => {
+      deliver_step(edit later, edit seen, steps, Sim.below(steps.size))
+    })
+
+    subject = Scope { ..random_scope(), region: "*", outlet: "*" }
+    now = Sim.below(last_hour + 1)
+    expect actual_list(state, subject, now)
+      == right_list(arrived, ran, subject, now, request => actual_reply(state, request, now))
   }
 }
