@@ -372,11 +372,35 @@ test "the lines reported as unfiled agree with the model, whatever shares a data
 
 // ## Runs and recalls
 
-fn actual_list(state: State, subject: Scope, hour: Int) -> Text {
-  :recall(parsed) =
-    protocol.parse("RECALL {subject.subject()}", all_regions) else panic("it's a RECALL")
-  found = recall.find(state, parsed, Moment.epoch() + 1h * hour) else return "UNKNOWN"
-  protocol.runs_text(found)
+fn actual_page(state: State, request: Str, hour: Int, room: Int) -> Text {
+  :recall(inquiry) = protocol.parse(request, all_regions) else panic("it's a RECALL")
+  page = recall.find(state, inquiry, Moment.epoch() + 1h * hour, room) else return "UNKNOWN"
+  protocol.runs_text(page)
+}
+
+// Fetches every page, and expects each to be as much of the rest of the list as fits.
+fn compare_pages(state: State, subject: Scope, hour: Int, list: Str) {
+  [heading, ..] = list.lines()[..] else panic("a reply isn't empty")
+  var rest: List<Text> = list.lines()[1..].map(line => "\n{line}"), after = ""
+  loop {
+    // The longest line fits. Half of the pages are within a few bytes of holding all the rest.
+    whole = "{heading}{rest.join("")}"
+    room = max(120, sim.one_of([Sim.below(300), whole.size - 2 + Sim.below(8)]))
+    page = actual_page(state, "RECALL {subject.subject()}{after}", hour, room)
+    if whole.size <= room {
+      expect page == whole
+      return
+    }
+
+    var fitting = "RUNS MORE"
+    while fitting.size + rest[0].size <= room {
+      line = rest.remove(0)
+      fitting.add(line)
+      after = " AFTER {line.words().list()[..3].join(" ")}"
+    }
+
+    expect page == fitting
+  }
 }
 
 // Sends a RUN of a random revision, and calls `meanwhile` between judging it and recording it.
@@ -443,7 +467,7 @@ test "runs and recalls agree with the model, whenever the rulings arrive" (_seed
 
     subject = Scope { ..random_scope(), region: "*", outlet: "*" }
     now = Sim.below(last_hour + 1)
-    expect actual_list(state, subject, now)
-      == right_list(arrived, ran, subject, now, request => actual_reply(state, request, now))
+    list = right_list(arrived, ran, subject, now, request => actual_reply(state, request, now))
+    compare_pages(state, subject, now, list)
   }
 }

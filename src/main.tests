@@ -514,6 +514,7 @@ test "the desk is told who ran what it has since stopped, until that's freed" {
       "wrap@51 us post lead={far_noon}",
     ]
     expect recalled("court") == listing(embargoed)
+    expect recalled("court AFTER wrap@51 uk mail") == listing(embargoed[2..])
 
     given(["55 LIFT court/verdict * *", "56 RESTORE court/name * *"])
     expect recalled("court") == "RUNS"
@@ -587,6 +588,29 @@ test "runs are sorted by the bytes of each name in turn, and by the revision's n
     for words in sorted.reversed() { expect run(words).starts_with("CLEAR") }
     given(["2 CORRECT s"])
     expect recalled("s") == listing(sorted.map(words => "{words} p=corrected"))
+  })
+}
+
+test "the place after AFTER may be in a region that's been dropped, but only if it's a run" {
+  settings: List<Str> = [
+    "DESK_KEY=the desk's secret key",
+    "PUBLISHER_KEY=the publishers' secret key",
+  ]
+  scenarios.run(main, autostart: false, settings: settings, () => {
+    _ = start_command("{flags},fr")
+    wait(1s)
+    given(["1 FILE story p"])
+    for audience in ["fr monde", "uk post"] { expect run("story@1 {audience}") == "CLEAR story@1" }
+    given(["2 CORRECT story"])
+
+    power_loss()
+    _ = start_command(flags)
+    wait(1s)
+    lines: List<Text> = ["story@1 fr monde p=corrected", "story@1 uk post p=corrected"]
+    expect recalled("story") == listing(lines)
+    expect recalled("story AFTER story@1 fr monde") == listing(lines[1..])
+    expect recalled("story AFTER story@1 fr post") == "REFUSED region line 1"
+    expect recalled("story AFTER zebra@1 jp post") == "RUNS"
   })
 }
 

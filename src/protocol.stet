@@ -3,7 +3,7 @@ import time
 import ./clearance { Answer, Held, Question }
 import ./items { Name, Number, Paragraph, ParagraphId, Revision, RevisionId, Subject }
 import ./permits { Proposal }
-import ./recall { Notice }
+import ./recall { Inquiry, Notice, Page }
 import ./rulings { Action, Audience, Restriction, Ruling }
 import ./runs { RunId }
 import ./state { Instruction }
@@ -11,7 +11,7 @@ import ./state { Instruction }
 const max_tag_size = 32
 const tag_bytes = ascii_set_where(c => c is 'a'..='z' | 'A'..='Z' | '0'..='9' | '-' | '_')
 
-pub type Request = ask(Question) | run(Proposal) | recall(Subject) | desk(List<Instruction>)
+pub type Request = ask(Question) | run(Proposal) | recall(Inquiry) | desk(List<Instruction>)
 
 // Why a request was refused. The client gets the case's name.
 pub type Fault =
@@ -58,7 +58,12 @@ fn parse_line(words: [Str], regions: [Name]) -> Request fails Fault {
       without = if words.size > 4 { words[5..].map(word => parse_name(word)) } else { [] }
       :run(Proposal { run, without })
     }
-    ["RECALL", subject] => :recall(parse_subject(subject))
+    ["RECALL", subject] => :recall(Inquiry { subject: parse_subject(subject), after: none })
+    ["RECALL", subject, "AFTER", revision, region, outlet] => {
+      // The place may be a run in a region that's since been dropped, so the caller checks it.
+      after = parse_run(revision, region, outlet, [Name.of(region) else fail :region])
+      :recall(Inquiry { subject: parse_subject(subject), after })
+    }
     else => fail :syntax
   }
 }
@@ -184,18 +189,23 @@ pub fn answer_text(answer: Answer) -> Text {
   text
 }
 
-pub fn runs_text(notices: [Notice]) -> Text {
+pub fn runs_text(page: Page) -> Text {
   claim result.starts_with("RUNS")
 
-  var text = "RUNS"
-  for notice in notices { text.add("\n{notice_text(notice)}") }
+  var text: Text = runs_heading(page.has_more)
+  for notice in page.notices { text.add(notice_line(notice)) }
 
   text
 }
 
-fn notice_text(notice: Notice) -> Text {
+pub fn runs_heading(has_more: Bool) -> Str {
+  if has_more { "RUNS MORE" } else { "RUNS" }
+}
+
+// It begins with the newline that ends the line before.
+pub fn notice_line(notice: Notice) -> Text {
   RunId { revision, audience } = notice.run
-  var text = "{revision.item}@{revision.number} {audience.region} {audience.outlet}"
+  var text = "\n{revision.item}@{revision.number} {audience.region} {audience.outlet}"
   for held in notice.hit { text.add(held_text(held)) }
 
   text

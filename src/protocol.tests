@@ -46,6 +46,27 @@ test "a RUN names a revision, and any WITHOUT is followed by names" {
   }
 }
 
+test "a RECALL names a subject, and any AFTER is followed by a revision, a region and an outlet" {
+  expect refusal_of(each("RECALL a", "RECALL a/p AFTER b@1 uk post\r\n")) == "accepted"
+  for words in [
+    "",
+    "a b",
+    "a AFTER",
+    "a AFTER b uk post",
+    "a AFTER b@1 uk",
+    "a AFTER b@1 uk post x",
+  ] {
+    expect refusal_of("RECALL {words}") == "REFUSED syntax line 1"
+  }
+
+  for words in ["a@1", "a/", "a/p/q", "*", "a AFTER B@1 uk post", "a AFTER b@1 uk *"] {
+    expect refusal_of("RECALL {words}") == "REFUSED name line 1"
+  }
+
+  expect refusal_of("RECALL a AFTER b@0 uk post") == "REFUSED number line 1"
+  expect refusal_of("RECALL a AFTER b@1 * post") == "REFUSED region line 1"
+}
+
 test "a name has one spelling, and at most 64 bytes" {
   expect refusal_of(each("ASK A uk post", "ASK a uk Post", "ASK a uk *", "ASK @1 uk post"))
     == "REFUSED name line 1"
@@ -92,6 +113,7 @@ test "a correction is for every region and outlet" {
 test "no message makes the parser panic" (bytes: List<u8>, verb: Text, words: List<Text>) {
   _ = cut_tag(bytes)
   _ = refusal_of("ASK {words.join(" ")}")
+  _ = refusal_of("RECALL {each("", "a AFTER")} {words.join(" ")}")
   _ = refusal_of("RUN {each("", "a@1 uk post WITHOUT")} {words.join(" ")}")
   _ = refusal_of("DESK\n9 {each(verb, "FILE", "EMBARGO", "CORRECT")} {words.join(" ")}")
 }
@@ -190,4 +212,13 @@ test "a RUN is read as it was written" (_seed: Int) {
   without = List.filled_by(Sim.below(4), _ => random_name())
   cut = if without.is_empty() { "" } else { " WITHOUT {without.join(" ")}" }
   expect parse("RUN {run.words()}{cut}", [run.audience.region]) == :run(Proposal { run, without })
+}
+
+test "a RECALL is read as it was written" (_seed: Int) {
+  subject = Subject { item: random_name(), paragraph: or_none(random_name()) }
+  place = random_run()
+  words = if subject.paragraph is some(name) { "{subject.item}/{name}" } else { "{subject.item}" }
+  expect parse("RECALL {words}", []) == :recall(Inquiry { subject, after: none })
+  expect parse("RECALL {words} AFTER {place.words()}", [place.audience.region])
+    == :recall(Inquiry { subject, after: place })
 }

@@ -2,34 +2,54 @@
 import ./clearance { Held }
 import ./hits { Trace }
 import ./items { ParagraphId, Subject }
-import ./runs { RunId }
+import ./protocol
+import ./runs { Run, RunId }
 import ./state { State }
 import ./unfiled
+
+// With `after`, it's only about the runs that sort after that place.
+pub data Inquiry { subject: Subject, after: RunId? }
 
 // A run, and those of its paragraphs that are hit.
 pub data Notice { run: RunId, hit: List<Held> }
 
-// Returns none if the subject isn't on file.
-pub fn find(state: State, subject: Subject, now: Moment) -> List<Notice>? {
-  if not unfiled.has(state, subject) { return none }
+pub data Page { notices: List<Notice>, has_more: Bool }
 
-  var trace = Trace.new(subject, now), notices = List<Notice>()
-  for row in state.runs.all() {
-    id = RunId.of_key(row.key())
-    run = row.value()
-    revision = state.revision(id.revision) else panic("only a filed revision can run")
-    var hit = List<Held>()
-    for paragraph in revision.paragraphs {
-      if not run.includes(paragraph.name) { continue }
-      target = ParagraphId { revision: id.revision, name: paragraph.name }
-      finding = trace.finding(state, target, id.audience)
-      if finding.is_hit {
-        hit.push(Held { paragraph: paragraph.name, restriction: finding.restriction })
-      }
+// Returns as many notices as fit in a reply of `room` bytes, or none if the subject isn't on file.
+pub fn find(state: State, inquiry: Inquiry, now: Moment, room: Int) -> Page? {
+  if not unfiled.has(state, inquiry.subject) { return none }
+
+  var trace = Trace.new(inquiry.subject, now), notices = List<Notice>()
+  var used = 0, fit_with_more = 0
+  for row in state.runs.all().after(inquiry.after.map(place => place.key())) {
+    run = RunId.of_key(row.key())
+    notice = Notice { run, hit: hits_in(edit trace, state, run, row.value()) }
+    if notice.hit.is_empty() { continue }
+
+    used += protocol.notice_line(notice).size
+    if used > room - protocol.runs_heading(false).size {
+      notices.truncate(fit_with_more)
+      return Page { notices, has_more: true }
     }
 
-    if not hit.is_empty() { notices.push(Notice { run: id, hit }) }
+    notices.push(notice)
+    if used <= room - protocol.runs_heading(true).size { fit_with_more = notices.size }
   }
 
-  notices
+  Page { notices, has_more: false }
+}
+
+fn hits_in(edit trace: Trace, state: State, id: RunId, run: Run) -> List<Held> {
+  revision = state.revision(id.revision) else panic("only a filed revision can run")
+  var hit = List<Held>()
+  for paragraph in revision.paragraphs {
+    if not run.includes(paragraph.name) { continue }
+    target = ParagraphId { revision: id.revision, name: paragraph.name }
+    finding = trace.finding(state, target, id.audience)
+    if finding.is_hit {
+      hit.push(Held { paragraph: paragraph.name, restriction: finding.restriction })
+    }
+  }
+
+  hit
 }

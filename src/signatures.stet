@@ -4,6 +4,9 @@ import codec
 import keys
 import server/config
 
+// A signature's size in hex.
+pub const signature_size = 64
+
 pub type Role = desk | publisher
 
 pub type Keyring { desk: keys.Key, publisher: keys.Key }

@@ -7,10 +7,10 @@ import server/rules
 import server/saved_state
 import server/store
 import ./clearance { Question }
-import ./items { Name, Subject }
+import ./items { Name }
 import ./permits { Permit, Proposal }
 import ./protocol { Refusal }
-import ./recall { Notice }
+import ./recall { Inquiry, Page }
 import ./signatures { Keyring, Role, Signed }
 import ./state { Instruction, State, database }
 import ./unfiled
@@ -56,7 +56,7 @@ fn next_datagram(socket: net.Socket) -> tasks.Next<Datagram> {
 // since the address may be forged.
 fn handle_datagram(socket: net.Socket, settings: Settings, datagram: Datagram) {
   // The request is the one that was signed, and it has the signer's role.
-  claim before reply_to(role, request, _) {
+  claim before reply_to(role, request, _, _) {
     any Keyring.verify(_, bytes) returned some(signed) {
       bytes == datagram.bytes
         and signed.role == role
@@ -70,7 +70,7 @@ fn handle_datagram(socket: net.Socket, settings: Settings, datagram: Datagram) {
   claim Client.send called or not protocol.cut_tag returned some(_)
 
   claim before Client.send(_, text) {
-    text == "RETRY" or any reply_to(_, _, _) returned reply { reply == text }
+    text == "RETRY" or any reply_to(_, _, _, _) returned reply { reply == text }
   }
 
   signed = (settings.keyring.verify(datagram.bytes) catch e {
@@ -82,7 +82,7 @@ fn handle_datagram(socket: net.Socket, settings: Settings, datagram: Datagram) {
 
   // A request that's stuck in a sync can't notice that its time is up, so a second task does.
   (text, has_replied) = tasks.race(
-    () => reply_unless_stopped(signed.role, request, settings.regions),
+    () => reply_unless_stopped(signed.role, request, settings.regions, client.room()),
     () => client.send_retry_at_deadline(),
   )
   if not has_replied { client.send(text) }
@@ -93,6 +93,11 @@ fn Client.send_retry_at_deadline(self) -> Bool {
   if tasks.sleep(forever) is not :timed_out { return false }
   @send("RETRY")
   true
+}
+
+// Returns how many bytes of text a reply can have, beside its signature, tag, spaces and newline.
+fn Client.room(self) -> Int {
+  max_datagram_size - signatures.signature_size - @tag.size - 3
 }
 
 fn Client.send(self, text: Str) {
@@ -110,11 +115,11 @@ fn Client.send(self, text: Str) {
 
 // The runtime stops work that runs out of memory, meets a damaged row or panics, and logs why. That
 // mustn't take with it the task that has to reply.
-fn reply_unless_stopped(role: Role, request: Str, regions: [Name]) -> Text {
-  tasks.isolated(() => reply_to(role, request, regions)) catch tasks.StopReport(_) { "RETRY" }
+fn reply_unless_stopped(role: Role, request: Str, regions: [Name], room: Int) -> Text {
+  tasks.isolated(() => reply_to(role, request, regions, room)) catch tasks.StopReport(_) { "RETRY" }
 }
 
-fn reply_to(role: Role, request: Str, regions: [Name]) -> Text {
+fn reply_to(role: Role, request: Str, regions: [Name], room: Int) -> Text {
   // **Confirmation.** It says SAVED exactly when the request's instructions have been saved and
   // their subjects checked. It's a plain SAVED only if the check found nothing.
   claim result.starts_with("SAVED") == (save returned _ and find_unfiled returned _)
@@ -140,7 +145,7 @@ fn reply_to(role: Role, request: Str, regions: [Name]) -> Text {
     any protocol.parse(text, _) returned :ask(parsed) { text == request and parsed == question }
   }
 
-  carry_out(role, request, regions) catch e {
+  carry_out(role, request, regions, room) catch e {
     match e {
       Refusal(refusal) => protocol.refusal_text(refusal)
       error.Error(failure) => {
@@ -151,15 +156,15 @@ fn reply_to(role: Role, request: Str, regions: [Name]) -> Text {
   }
 }
 
-fn carry_out(role: Role, request: Str, regions: [Name]) -> Text {
+fn carry_out(role: Role, request: Str, regions: [Name], room: Int) -> Text {
   claim if role is :publisher { save never called }
 
   match protocol.parse(request, regions) {
     :ask(question) => protocol.answer_text(ask(question) else return "UNKNOWN")
     :run(proposal) => protocol.answer_text(run(proposal) else return "UNKNOWN")
-    :recall(subject) => {
+    :recall(inquiry) => {
       if role is not :desk { fail Refusal { fault: :denied, line: 1 } }
-      protocol.runs_text(find_runs(subject) else return "UNKNOWN")
+      protocol.runs_text(find_runs(inquiry, regions, room) else return "UNKNOWN")
     }
     :desk(instructions) => {
       if role is not :desk { fail Refusal { fault: :denied, line: 1 } }
@@ -198,9 +203,19 @@ fn save_run(permit: Permit) -> Bool {
   database.change(rules.no_caller(), (state, _) => permits.record(edit state, permit))
 }
 
-fn find_runs(subject: Subject) -> List<Notice>? {
+fn find_runs(inquiry: Inquiry, regions: [Name], room: Int) -> Page? {
   now = Clock.now()
-  store.read_state(database.state(), state => recall.find(state, subject, now))
+  store.read_state(database.state(), state => {
+    // A run outlasts its region's place in the settings, and the desk has to be able to page past
+    // it.
+    if inquiry.after is some(place)
+        and not regions.has(place.audience.region)
+        and not state.runs.has(place.key()) {
+      fail Refusal { fault: :region, line: 1 }
+    }
+
+    recall.find(state, inquiry, now, room)
+  })
 }
 
 // This is no part of the save, where a long history would hold up the desk's other instructions.
