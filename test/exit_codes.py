@@ -30,6 +30,14 @@ def with_the_server():
             expect(PUBLISHER_KEY, ["ASK trial jp post"], "CUT trial@10 lead=withdrawn", 3)
             expect(PUBLISHER_KEY, ["ASK nothing uk post"], "UNKNOWN", 3)
             expect(PUBLISHER_KEY, ["ASK story gb post"], "REFUSED region line 1", 1)
+            expect(PUBLISHER_KEY, ["RUN trial@10 uk post"], "CLEAR trial@10", 0)
+            expect(PUBLISHER_KEY, ["RUN trial@10 jp post"], "CUT trial@10 lead=withdrawn", 3)
+            expect(DESK_KEY, ["RECALL trial"], "RUNS", 0)
+            expect(DESK_KEY, ["DESK", "33 CORRECT trial/name"], "SAVED", 0)
+            expect(DESK_KEY, ["RECALL trial"], "RUNS\ntrial@10 uk post name=corrected", 3)
+            expect(DESK_KEY, ["RECALL trial AFTER trial@10 uk post"], "RUNS", 0)
+            expect(DESK_KEY, ["RECALL trail"], "UNKNOWN", 3)
+            expect(PUBLISHER_KEY, ["RECALL trial"], "REFUSED denied line 1", 1)
         finally:
             server.kill()
 
@@ -38,12 +46,13 @@ def sign(key, message):
     return hmac.new(key.encode(), message, "sha256").hexdigest().encode()
 
 
-def with_a_stand_in(reply, key=PUBLISHER_KEY):
-    """Gives every request this reply, or none, and returns the client's output and exit code."""
+def with_a_stand_in(reply, key=PUBLISHER_KEY, line="ASK story uk post", first_page=None):
+    """Gives every request this reply, or none, and returns the client's output and exit code. With
+    `first_page`, that's the reply to a request that has no AFTER."""
     with socket.socket(socket.AF_INET, socket.SOCK_DGRAM) as server:
         server.bind(("127.0.0.1", 0))
         server.settimeout(0.05)
-        command = [CLIENT, "%s:%d" % server.getsockname(), "ASK story uk post"]
+        command = [CLIENT, "%s:%d" % server.getsockname(), line]
         client = subprocess.Popen(command, env={**os.environ, "KEY": PUBLISHER_KEY}, stdout=subprocess.PIPE, text=True)
         while client.poll() is None:
             try:
@@ -51,8 +60,9 @@ def with_a_stand_in(reply, key=PUBLISHER_KEY):
             except socket.timeout:
                 continue
             signature, tag, _ = request.split(b" ", 2)
-            if reply is not None:
-                message = tag + f" {reply}\n".encode()
+            text = first_page if first_page and b"AFTER" not in request else reply
+            if text is not None:
+                message = tag + f" {text}\n".encode()
                 server.sendto(sign(key, signature + b" " + message) + b" " + message, sender)
         return client.communicate()[0], client.returncode
 
@@ -63,7 +73,7 @@ def only_permission_exits_0():
         0: ["CLEAR story@4", "SAVED"],
         1: ["REFUSED conflict line 2", "REFUSED denied line 1"],
         3: [f"WAIT story@4 {NINE} lead={NINE}", "CUT story@4 lead=missing", "UNKNOWN", "SAVED unfiled 2"]
-        + ["SAVED unchecked", "CLEARED story@4", "NOT CLEAR story@4", "UNSAVED", "HOLD story@4", ""],
+        + ["SAVED unchecked", "CLEARED story@4", "NOT CLEAR story@4", "UNSAVED", "HOLD story@4", "RUNS", ""],
     }
     with ThreadPoolExecutor() as pool:
         unanswered = [pool.submit(with_a_stand_in, reply) for reply in [None, "RETRY"]]
@@ -76,5 +86,17 @@ def only_permission_exits_0():
             assert each.result() == ("", 1), each.result()
 
 
-only_permission_exits_0()
+def part_of_a_list_is_never_printed():
+    """The last page may be empty, if its runs were freed after the page before was sent."""
+    run = "story@4 uk post lead=withdrawn"
+    recall = lambda second: with_a_stand_in(second, line="RECALL story", first_page=f"RUNS MORE\n{run}")
+    assert recall("RUNS") == (f"RUNS\n{run}\n", 3)
+    with ThreadPoolExecutor() as pool:
+        for got in pool.map(recall, [None, "RETRY", "UNKNOWN", "REFUSED region line 1", "RUNS MORE"]):
+            assert got == ("", 1), got
+
+
+with ThreadPoolExecutor() as checks:
+    for check in [checks.submit(only_permission_exits_0), checks.submit(part_of_a_list_is_never_printed)]:
+        check.result()
 with_the_server()

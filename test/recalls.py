@@ -1,0 +1,112 @@
+#!/usr/bin/env python3
+# Runs the built server with lists that take several pages. The test runner sets PROGRAM and PORT.
+import hmac, os, socket, subprocess, time
+
+CLIENT = os.path.join(os.path.dirname(__file__), "..", "client.py")
+ADDRESS = ("127.0.0.1", int(os.environ["PORT"]))
+KEYS = {"DESK_KEY": "the desk's secret key", "PUBLISHER_KEY": "the publishers' secret key"}
+MAX_DATAGRAM = 65507
+END = "9999-12-31T23:59:59.999999Z"
+
+
+def start():
+    command = [os.environ["PROGRAM"], "--listen", "%s:%d" % ADDRESS, "--data", "data", "--regions", "uk,us,jp"]
+    server = subprocess.Popen(command, env={**os.environ, **KEYS}, stdout=subprocess.PIPE)
+    assert server.stdout.readline() == b"ready\n"
+    return server
+
+
+def send_all(key, requests, tag="t"):
+    """Sends the requests at once, and returns their replies in any order."""
+    with socket.socket(socket.AF_INET, socket.SOCK_DGRAM) as client:
+        client.settimeout(20)
+        for request in requests:
+            message = f"{tag} {request}"
+            signature = hmac.new(KEYS[key].encode(), message.encode(), "sha256").hexdigest()
+            client.sendto(f"{signature} {message}".encode(), ADDRESS)
+        return [client.recv(MAX_DATAGRAM).decode().split(" ", 2)[2][:-1] for _ in requests]
+
+
+def desk(request, tag="t"):
+    return send_all("DESK_KEY", [request], tag)[0]
+
+
+def instruct(lines):
+    """Sends the lines in as few datagrams as they fit in."""
+    requests = ["DESK"]
+    for line in lines:
+        if len(requests[-1]) + 1 + len(line) > MAX_DATAGRAM - 67:
+            requests.append("DESK")
+        requests[-1] += "\n" + line
+    for request in requests:
+        assert desk(request) == "SAVED"
+
+
+def record(runs):
+    for at in range(0, len(runs), 100):
+        for reply in send_all("PUBLISHER_KEY", [f"RUN {run}" for run in runs[at : at + 100]]):
+            assert reply.startswith("CLEAR "), reply
+
+
+def pages(subject, tag="t"):
+    """Returns the lines of each page."""
+    found, after = [], ""
+    while True:
+        heading, *lines = desk(f"RECALL {subject}{after}", tag).split("\n")
+        found.append(lines)
+        if heading == "RUNS":
+            return found
+        assert heading == "RUNS MORE", heading
+        after = " AFTER " + " ".join(lines[-1].split()[:3])
+
+
+def client(request):
+    command = [CLIENT, "%s:%d" % ADDRESS, request]
+    ran = subprocess.run(command, env={**os.environ, "KEY": KEYS["DESK_KEY"]}, capture_output=True, text=True)
+    return ran.stdout.splitlines(), ran.returncode
+
+
+def five_thousand_outlets():
+    runs = [f"flash@110 jp o{n:04}" for n in range(5_000)]
+    instruct(["110 FILE flash lead"])
+    record(runs)
+    assert client("RECALL flash") == (["RUNS"], 0)
+
+    instruct(["111 WITHDRAW flash * *"])
+    lines = [f"{run} lead=withdrawn" for run in runs]
+    assert client("RECALL flash") == (["RUNS", *lines], 3)
+
+    # Among these tags are one that leaves no byte to spare, and one that's a byte too long for that.
+    for tag in ["t" * size for size in range(1, 33)]:
+        fit = lambda heading: (MAX_DATAGRAM - len(f"{'0' * 64} {tag} {heading}\n")) // len(lines[0] + "\n")
+        full = fit("RUNS MORE")
+        assert pages("flash", tag) == [lines[:full], lines[full : 2 * full], lines[2 * full :]]
+        last = fit("RUNS")
+        assert desk(f"RECALL flash AFTER {runs[-last - 1]}", tag).split("\n") == ["RUNS", *lines[-last:]]
+
+
+def longest_lines():
+    item, names, number = "i" * 64, ["%064d" % i for i in range(500)], 2**63 - 1
+    runs = [f"{item}@{number} uk {letter * 64}" for letter in "ab"]
+    instruct([f"{number} FILE {item} {' '.join(names)}"])
+    record([runs[0], f"{runs[1]} WITHOUT {' '.join(names[1:])}"])
+    record([runs[1]])
+    instruct([f"1 EMBARGO {item} * * {END}"])
+    hit = " ".join(f"{name}={END}" for name in names)
+    assert pages(item, "t" * 32) == [[f"{run} {hit}"] for run in runs]
+
+
+server = start()
+try:
+    for step in [five_thousand_outlets, longest_lines]:
+        began = time.time()
+        step()
+        print(f"{step.__name__}: {time.time() - began:.2f} s")
+
+    listed = pages("flash")
+    server.kill()
+    server.wait()
+    server = start()
+    assert pages("flash") == listed
+finally:
+    server.kill()
