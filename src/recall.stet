@@ -1,9 +1,9 @@
 // Lists the runs that need a kill notice.
 import ./clearance { Held }
 import ./hits { Trace }
-import ./items { ParagraphId, Subject }
+import ./items { Subject }
 import ./protocol
-import ./runs { Run, RunId }
+import ./runs { RunId }
 import ./state { State }
 import ./unfiled
 
@@ -23,7 +23,7 @@ pub fn find(state: State, inquiry: Inquiry, now: Moment, room: Int) -> Page? {
   var used = 0, fit_with_more = 0
   for row in state.runs.all().after(inquiry.after.map(place => place.key())) {
     run = RunId.of_key(row.key())
-    notice = Notice { run, hit: hits_in(edit trace, state, run, row.value()) }
+    notice = Notice { run, hit: trace.hits_in(state, run, row.value()) }
     if notice.hit.is_empty() { continue }
 
     used += protocol.notice_line(notice).size
@@ -37,19 +37,4 @@ pub fn find(state: State, inquiry: Inquiry, now: Moment, room: Int) -> Page? {
   }
 
   Page { notices, has_more: false }
-}
-
-fn hits_in(edit trace: Trace, state: State, id: RunId, run: Run) -> List<Held> {
-  revision = state.revision(id.revision) else panic("only a filed revision can run")
-  var hit = List<Held>()
-  for paragraph in revision.paragraphs {
-    if not run.includes(paragraph.name) { continue }
-    target = ParagraphId { revision: id.revision, name: paragraph.name }
-    finding = trace.finding(state, target, id.audience)
-    if finding.is_hit {
-      hit.push(Held { paragraph: paragraph.name, restriction: finding.restriction })
-    }
-  }
-
-  hit
 }

@@ -1,5 +1,6 @@
 #!/usr/bin/env python3
-# Runs the built server with lists that take several pages. The test runner sets PROGRAM and PORT.
+# Runs the built server with lists that take several pages, and with 100,000 runs on file. The test
+# runner sets PROGRAM and PORT.
 import hmac, os, socket, subprocess, time
 
 CLIENT = os.path.join(os.path.dirname(__file__), "..", "client.py")
@@ -96,9 +97,25 @@ def longest_lines():
     assert pages(item, "t" * 32) == [[f"{run} {hit}"] for run in runs]
 
 
+def hundred_thousand_runs(items=20_000):
+    """Each story has 20 paragraphs, and draws on the agency, and one in a hundred on the scoop."""
+    rest = " ".join(f"p{n}" for n in range(18))
+    quote = lambda n: "quote" if n % 100 else "quote=scoop@1/p"
+    instruct(["1 FILE agency p", "1 FILE scoop p", "1 FILE unused p", "2 WITHDRAW unused * *"])
+    instruct(f"2 FILE s{n:05} lead=agency@1/p {quote(n)} {rest}" for n in range(items))
+    runs = [f"s{n // 5:05}@2 {region} o{n:06}" for n, region in enumerate(["jp", "uk", "uk", "us", "us"] * items)]
+    record(runs)
+    assert pages("unused") == [[]] and pages("agency") == [[]]
+
+    instruct(["2 CORRECT scoop"])
+    assert pages("scoop") == [[f"{run} quote=corrected" for n, run in enumerate(runs) if n // 5 % 100 == 0]]
+    instruct(["2 WITHDRAW agency uk *"])
+    assert sum(pages("agency"), []) == [f"{run} lead=withdrawn" for run in runs if " uk " in run]
+
+
 server = start()
 try:
-    for step in [five_thousand_outlets, longest_lines]:
+    for step in [five_thousand_outlets, longest_lines, hundred_thousand_runs]:
         began = time.time()
         step()
         print(f"{step.__name__}: {time.time() - began:.2f} s")
