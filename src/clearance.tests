@@ -446,10 +446,7 @@ fn deliver_step(edit state: State, edit arrived: List<Step>, steps: [Step], inde
 }
 
 // The items arrive first, so that there's plenty that has run by the time the rulings do.
-test "runs and recalls agree with the model, whenever the rulings arrive" (_seed: Int) {
-  var steps = List<Step>()
-  for _ in 0..=Sim.below(30) { steps.push(random_step(steps)) }
-
+fn compare_runs_throughout(steps: [Step]) {
   var state = State.new(), arrived = List.filled(steps.size, Step.delayed), ran = Ran()
   for index, step in steps {
     if step is :file(_, _) { deliver_step(edit state, edit arrived, steps, index) }
@@ -470,4 +467,37 @@ test "runs and recalls agree with the model, whenever the rulings arrive" (_seed
     list = right_list(arrived, ran, subject, now, request => actual_reply(state, request, now))
     compare_pages(state, subject, now, list)
   }
+}
+
+test "runs and recalls agree with the model, whenever the rulings arrive" (_seed: Int) {
+  var steps = List<Step>()
+  for _ in 0..=Sim.below(30) { steps.push(random_step(steps)) }
+  compare_runs_throughout(steps)
+}
+
+// A random desk seldom carries a paragraph over from one revision to the next.
+test "runs and recalls agree with the model where paragraphs are passed along" (_seed: Int) {
+  var steps: List<Step> = [:file("report", all_paragraphs.map(name => (copy name, [])))]
+  var filed: List<(Text, Int)> = [("report", 1)]
+  for _ in 0..Sim.below(16) {
+    step = random_step(steps)
+    :file(item, _) = step else {
+      steps.push(step)
+      continue
+    }
+
+    paragraphs = all_paragraphs.map(name => {
+      sources = List.filled_by(sim.one_of([1, 1, 1, 2]), _ => {
+        (source, number) = sim.one_of(filed)
+        Citation { item: source, number, paragraph: sim.one_of([name, name, "a"]) }
+      })
+
+      (copy name, sources)
+    })
+
+    steps.push(:file(item, paragraphs))
+    filed.push((item, steps.size))
+  }
+
+  compare_runs_throughout(steps)
 }

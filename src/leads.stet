@@ -28,6 +28,11 @@ pub fn Leads.in_revision(edit self, state: State, target: RevisionId) -> List<Na
   @found[target].keys()
 }
 
+// Returns none unless the paragraph has been found to lead to the subject.
+pub fn Leads.sources_of(self, id: ParagraphId) -> List<ParagraphId>? {
+  (try @found.get(id.revision)).get(id.name)
+}
+
 // Returns the revisions that have to be looked at before this one.
 fn Leads.unseen_sources(self, id: RevisionId, paragraphs: [Paragraph]) -> List<RevisionId> {
   var unseen = Set<RevisionId>()

@@ -36,21 +36,38 @@ pub fn Standing.read(state: State, item: Name, audience: Audience) -> Standing {
   claim result.agrees_with(state, item, audience)
 
   all = state.rulings_on(item)
-  var newest = Map<Matter, (Number, Ruling)>()
+  var standing = Standing.new()
   for done, (number, ruling) in all {
     invariant every (earlier, other) in all[..done] {
       if reaches(other, audience) {
-        newest.get(matter_of(other)) is some((highest, _)) and earlier <= highest
+        standing.newest.get(matter_of(other)) is some((highest, _)) and earlier <= highest
       }
     }
 
-    if not reaches(ruling, audience) { continue }
-    matter = matter_of(ruling)
-    if newest.get(matter) is some((highest, _)) and highest > number { continue }
-    newest[matter] = (number, ruling)
+    if reaches(ruling, audience) { standing.add(number, ruling) }
   }
 
-  Standing { newest }
+  standing
+}
+
+pub fn Standing.new() -> Standing { Standing {} }
+
+// Keeps the ruling, unless there's a newer one on its matter.
+pub fn Standing.add(edit self, number: Number, ruling: Ruling) {
+  matter = matter_of(ruling)
+  if @newest.get(matter) is some((highest, _)) and highest > number { return }
+  @newest[matter] = (number, ruling)
+}
+
+// Adds those of the other's rulings that are about this paragraph or its whole item.
+pub fn Standing.add_from(edit self, other: Standing, name: Name) {
+  for topic in Topic.all {
+    for paragraph in [some(name), none] {
+      if other.newest.get(Matter { paragraph, topic }) is some((number, ruling)) {
+        @add(number, ruling)
+      }
+    }
+  }
 }
 
 fn effect_of(number: Number, ruling: Ruling, id: ParagraphId) -> Restriction {

@@ -1,13 +1,15 @@
 #!/usr/bin/env python3
 # Runs the built server with lists that take several pages, and with 100,000 runs on file. The test
 # runner sets PROGRAM and PORT.
-import hmac, os, socket, subprocess, time
+import hmac, itertools, os, socket, subprocess, time
+from concurrent.futures import ThreadPoolExecutor
 
 CLIENT = os.path.join(os.path.dirname(__file__), "..", "client.py")
 ADDRESS = ("127.0.0.1", int(os.environ["PORT"]))
 KEYS = {"DESK_KEY": "the desk's secret key", "PUBLISHER_KEY": "the publishers' secret key"}
 MAX_DATAGRAM = 65507
 END = "9999-12-31T23:59:59.999999Z"
+numbers = itertools.count(1_000_000)
 
 
 def start():
@@ -112,10 +114,55 @@ def hundred_thousand_runs(items=20_000):
     instruct(["2 WITHDRAW agency uk *"])
     assert sum(pages("agency"), []) == [f"{run} lead=withdrawn" for run in runs if " uk " in run]
 
+    # The work mustn't be the outlets times their rulings.
+    instruct(f"{3 + n} RESTORE agency uk {run.split()[2]}" for n, run in enumerate(runs[:-5]))
+    assert pages("agency") == [[f"{run} lead=withdrawn" for run in runs[-4:-2]]]
+
+
+def share_held_up(work):
+    """Gives rulings until the work is done, and returns the longest wait as a share of its time."""
+    began, waits = time.monotonic(), [0]
+    with ThreadPoolExecutor(1) as pool:
+        result = pool.submit(work)
+        while not result.done():
+            sent = time.monotonic()
+            instruct([f"{next(numbers)} LIFT blog/0 * *"])
+            waits.append(time.monotonic() - sent)
+    result.result()
+    return max(waits) / (time.monotonic() - began)
+
+
+def live_blog(updates=600, outlets=30):
+    """Each update carries over all 500 entries, and the work mustn't be that times the outlets."""
+    instruct(["1 FILE blog " + " ".join(str(p) for p in range(500))])
+    for n in range(2, updates + 1):
+        instruct([f"{n} FILE blog " + " ".join(f"{p}=blog@{n - 1}/{p}" for p in range(500))])
+
+    runs = [f"blog@{updates} uk o{n:02}" for n in range(outlets)]
+
+    # The best of five counts, since other scripts share the machine.
+    assert min(share_held_up(lambda: record([run])) for run in runs[:5]) < 0.25
+    for run in runs[5:]:
+        record([run])
+
+    instruct([f"{next(numbers)} WITHDRAW blog * *"])
+    instruct(f"{next(numbers)} RESTORE blog uk o{n:02}" for n in range(outlets - 1))
+    hit = " ".join(f"{p}=withdrawn" for p in range(500))
+    assert pages("blog") == [[f"{runs[-1]} {hit}"]]
+    assert min(share_held_up(lambda: pages("blog")) for _ in range(5)) < 0.25
+
+
+def long_chain(length=50_000):
+    instruct(["1 FILE c1 p"] + [f"{n} FILE c{n} p=c{n - 1}@{n - 1}/p" for n in range(2, length + 1)])
+    instruct(f"{length + 1} LIFT c{n} * *" for n in range(1, length + 1))
+    record([f"c{length}@{length} uk post"])
+    instruct(["2 CORRECT c1"])
+    assert pages("c1") == [[f"c{length}@{length} uk post p=corrected"]]
+
 
 server = start()
 try:
-    for step in [five_thousand_outlets, longest_lines, hundred_thousand_runs]:
+    for step in [five_thousand_outlets, longest_lines, hundred_thousand_runs, live_blog, long_chain]:
         began = time.time()
         step()
         print(f"{step.__name__}: {time.time() - began:.2f} s")
