@@ -63,6 +63,25 @@ spec fn lists_restricted(
     }
 }
 
+// **Clearance.** It's cleared exactly when none of the paragraphs is restricted now. Otherwise it's
+// told to wait for exactly as long as one is, and is told which they are, and why.
+pub spec fn is_right(
+  given: Answer,
+  state: State,
+  paragraphs: [Paragraph],
+  audience: Audience,
+  now: Moment,
+) -> Bool {
+  Answer { revision: id, restriction, held } = given
+  (restriction is :free) == not is_any_restricted(state, id, paragraphs, audience, now)
+    and lists_restricted(held, state, id, paragraphs, audience, now)
+    and every time: Moment {
+      if time >= now {
+        restriction.applies_at(time) == is_any_restricted(state, id, paragraphs, audience, time)
+      }
+    }
+}
+
 // Returns none if no such revision has been filed.
 pub fn answer(state: State, question: Question, now: Moment) -> Answer? {
   // It's about the revision that was asked for, or else the latest, and is none only if there's
@@ -79,19 +98,10 @@ pub fn answer(state: State, question: Question, now: Moment) -> Answer? {
       and (question.number else found.revision.number) == found.revision.number
   }
 
-  // **Clearance.** It's cleared exactly when no paragraph is restricted now. Otherwise it's told to
-  // wait for exactly as long as one is, and is told which they are, and why.
-  claim if result is some(Answer { revision: id, restriction, held }) {
-    state.revisions.row((id.item, id.number)) is some(Revision { paragraphs })
-      and (restriction is :free)
-        == not is_any_restricted(state, id, paragraphs, question.audience, now)
-      and lists_restricted(held, state, id, paragraphs, question.audience, now)
-      and every time: Moment {
-        if time >= now {
-          restriction.applies_at(time)
-            == is_any_restricted(state, id, paragraphs, question.audience, time)
-        }
-      }
+  claim if result is some(found) {
+    state.revisions.row((found.revision.item, found.revision.number))
+        is some(Revision { paragraphs })
+      and is_right(found, state, paragraphs, question.audience, now)
   }
 
   number = try (question.number else state.latest_number(question.item))
@@ -109,10 +119,22 @@ pub fn judge(
   paragraphs: [Paragraph],
   now: Moment,
 ) -> Answer {
-  spec audience = search.audience
+  spec audience = (old search).audience
+
+  proved require search.agrees_with(state)
+  claim search.agrees_with(state) and search.audience == audience
+  claim result.revision == id and is_right(result, state, paragraphs, audience, now)
+  claim every paragraph in paragraphs {
+    search.has_settled(ParagraphId { revision: id, name: paragraph.name })
+  }
 
   var whole = Restriction.free, held = List<Held>()
   for done, paragraph in paragraphs {
+    invariant search.agrees_with(state) and search.audience == audience
+    invariant every earlier in paragraphs[..done] {
+      search.has_settled(ParagraphId { revision: id, name: earlier.name })
+    }
+
     invariant lists_restricted(held, state, id, paragraphs[..done], audience, now)
     invariant every time: Moment {
       if time >= now {

@@ -1,11 +1,14 @@
 // Every answer is proved to follow `is_restricted`. These lemmas show that it keeps NOTES.md's
 // rules. Each datagram is saved by one `State.record_all`, which leaves `has_recorded_all` true.
 import ./items { Name, Number, ParagraphId }
+import ./permits { Permit }
 import ./promises {
   action_of, can_replace, concerns, filed, is_corrected, is_embargoed, is_restricted, is_ruled_out,
   is_standing_withdrawal, is_withdrawn, ruling_of,
 }
 import ./rulings { Action, Audience, Ruling }
+import ./runs { RunId }
+import ./sources
 import ./state { Instruction, State }
 
 spec fn draws_on(state: State, id: ParagraphId, source: ParagraphId) -> Bool {
@@ -275,6 +278,66 @@ pub proof fn repeat_is_ignored(
 ) {
   require every repeat in repeats { before.instruction_at(repeat.place()) == repeat.order }
   require after.has_recorded_all(before, repeats)
+  claim is_restricted(after, id, audience, time) == is_restricted(before, id, audience, time)
+
+  same_restrictions(before, after, id, audience, time)
+}
+
+// Every save keeps this true, by State's rules.
+spec fn keeps_revisions(before: State, after: State) -> Bool {
+  every key: (Name, Number) {
+    if before.revisions.row(key) is some(revision) { after.revisions.row(key) == revision }
+  }
+}
+
+// **Runs.** No paragraph that a run keeps is restricted as it's recorded, whatever the desk has
+// saved since it was judged.
+pub proof fn recorded_run_is_clear(judged: State, saving: State, permit: Permit, name: Name) {
+  spec id = ParagraphId { revision: permit.run.revision, name }
+
+  require permit.is_founded(judged) and keeps_revisions(judged, saving) and permit.holds(saving)
+  require filed(saving, id) is not none and not permit.without.has(name)
+
+  claim not is_restricted(saving, id, permit.run.audience, permit.time)
+
+  clear_while_basis_is(judged, saving, permit, id)
+}
+
+proof fn clear_while_basis_is(judged: State, saving: State, permit: Permit, id: ParagraphId) {
+  require sources.rests_on(judged, id, permit.basis)
+  require keeps_revisions(judged, saving) and permit.holds(saving)
+  claim not is_restricted(saving, id, permit.run.audience, permit.time)
+  decreases id.revision.number
+
+  paragraph = filed(judged, id) else return
+  prove every other in permit.basis {
+    if other.name == id.name
+        and other.revision.item == id.revision.item
+        and other.revision.number <= id.revision.number {
+      not is_ruled_out(saving, id, permit.run.audience, permit.time)
+    }
+  } by {
+    promises.older_is_ruled_out(saving, other, id, permit.run.audience, permit.time)
+  }
+
+  prove every source in paragraph.sources {
+    not is_restricted(saving, source, permit.run.audience, permit.time)
+  } by {
+    clear_while_basis_is(judged, saving, permit, source)
+  }
+}
+
+// Recording a run changes nothing about what's restricted.
+pub proof fn run_changes_no_answer(
+  before: State,
+  after: State,
+  run: RunId,
+  without: Set<Name>,
+  id: ParagraphId,
+  audience: Audience,
+  time: Moment,
+) {
+  require after.has_recorded_run(before, run, without)
   claim is_restricted(after, id, audience, time) == is_restricted(before, id, audience, time)
 
   same_restrictions(before, after, id, audience, time)

@@ -2,6 +2,7 @@
 // desk's instructions. The save only checks that no ruling has overtaken it.
 import ./clearance { Answer }
 import ./items { Name, Paragraph, ParagraphId, Revision }
+import ./promises
 import ./runs { RunId }
 import ./sources { Search }
 import ./state { State }
@@ -16,9 +17,57 @@ pub data BadCut {}
 pub data Permit { run: RunId, without: Set<Name>, basis: List<ParagraphId>, time: Moment }
 
 pub data Judgment { answer: Answer, permit: Permit? }
+  where permit is none or answer.restriction is :free
+
+// Whether all that the run keeps, and all that that draws on, is in the permit's basis.
+pub spec fn Permit.is_founded(self, state: State) -> Bool {
+  state.revisions.row((@run.revision.item, @run.revision.number)) is some(revision)
+    and every paragraph in revision.paragraphs {
+      @without.has(paragraph.name)
+        or sources.rests_on(
+          state,
+          ParagraphId { revision: @run.revision, name: paragraph.name },
+          @basis,
+        )
+    }
+}
 
 // Returns none if no such revision has been filed.
 pub fn judge(state: State, proposal: Proposal, now: Moment) -> Judgment? fails BadCut {
+  spec id = proposal.run.revision
+  spec filed = state.revisions.row((id.item, id.number))
+
+  claim (succeeds and result is none) == (filed is none)
+  claim if proposal.without.is_empty() and filed is some(whole) and whole.paragraphs.size > 0 {
+    succeeds
+  }
+
+  // The answer is ASK's, for the paragraphs that are kept.
+  claim if succeeds and result is some(found) {
+    filed is some(whole)
+      and found.answer.revision == id
+      and clearance.is_right(
+        found.answer,
+        state,
+        whole.paragraphs.filter(paragraph => not proposal.without.has(paragraph.name)),
+        proposal.run.audience,
+        now,
+      )
+  }
+
+  // Only a run that's clear gets a permit, and it does unless it's all on file already.
+  claim if succeeds and result is some(found) {
+    match found.permit {
+      some(permit) => found.answer.restriction is :free
+        and permit.run == proposal.run
+        and permit.time == now
+        and permit.is_founded(state)
+        and every name: Name { permit.without.has(name) == proposal.without.has(name) }
+      none => found.answer.restriction is not :free
+        or every name: Name { proposal.without.has(name) or state.ran(proposal.run, name) }
+    }
+  }
+
   run = proposal.run
   revision = try state.revision(run.revision)
   without = Set.of(proposal.without)
@@ -33,12 +82,36 @@ pub fn judge(state: State, proposal: Proposal, now: Moment) -> Judgment? fails B
     return Judgment { answer, permit: none }
   }
 
-  Judgment { answer, permit: Permit { run, without, basis: search.basis(), time: now } }
+  basis = search.basis()
+  prove every paragraph in kept {
+    sources.rests_on(state, ParagraphId { revision: id, name: paragraph.name }, basis)
+  } by {
+    sources.clear_rests_on_basis(
+      search,
+      state,
+      ParagraphId { revision: id, name: paragraph.name },
+      basis,
+      now,
+    )
+  }
+
+  Judgment { answer, permit: Permit { run, without, basis, time: now } }
+}
+
+pub spec fn Permit.holds(self, state: State) -> Bool {
+  every id in @basis { not promises.is_ruled_out(state, id, @run.audience, @time) }
 }
 
 // Records the run, unless a ruling that was saved since it was judged stops it. Revisions never
 // change, so their sources needn't be followed again.
 pub fn record(edit state: State, permit: Permit) -> Bool {
+  claim result == permit.holds(old state)
+  claim if result {
+    state.has_recorded_run(old state, permit.run, permit.without)
+  } else {
+    identical(state, old state)
+  }
+
   if sources.is_any_ruled_out(state, permit.basis, permit.run.audience, permit.time) {
     return false
   }

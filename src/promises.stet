@@ -1,6 +1,6 @@
 // Says what "restricted" means, in terms of the saved instructions alone. The claims on the code
 // are made in these terms, so nothing here may call the code that works out an answer.
-import ./items { Number, Paragraph, ParagraphId }
+import ./items { Name, Number, Paragraph, ParagraphId }
 import ./rulings { Action, Audience, Bar, Ruling }
 import ./state { State }
 
@@ -80,10 +80,31 @@ pub spec fn is_ruled_out(state: State, id: ParagraphId, audience: Audience, time
     or is_corrected(state, id, audience)
 }
 
+// Any ruling that stops a paragraph in one revision stops it in the older ones too.
+pub proof fn older_is_ruled_out(
+  state: State,
+  older: ParagraphId,
+  id: ParagraphId,
+  audience: Audience,
+  time: Moment,
+) {
+  require older.name == id.name and older.revision.item == id.revision.item
+  require older.revision.number <= id.revision.number
+  claim if is_ruled_out(state, id, audience, time) { is_ruled_out(state, older, audience, time) }
+
+  prove every number: Number {
+    ruling_of(state, number, older, audience) == ruling_of(state, number, id, audience)
+  }
+}
+
 pub spec fn filed(state: State, id: ParagraphId) -> Paragraph? {
   revision = state.revisions.row((id.revision.item, id.revision.number)) else return none
-  at = revision.paragraphs.find_where(paragraph => paragraph.name == id.name) else return none
-  revision.paragraphs[at]
+  named(revision.paragraphs, id.name)
+}
+
+pub spec fn named(paragraphs: [Paragraph], name: Name) -> Paragraph? {
+  at = paragraphs.find_where(paragraph => paragraph.name == name) else return none
+  paragraphs[at]
 }
 
 // A paragraph is restricted if it's unknown, if a ruling stops it, or if a source is restricted.

@@ -41,7 +41,19 @@ spec fn Search.has_read(self, state: State) -> Bool {
 
 pub spec fn Search.agrees_with(self, state: State) -> Bool {
   @has_read(state)
-    and every id, restriction in @settled { is_exact(restriction, state, id, @audience) }
+    and (every id, restriction in @settled { is_exact(restriction, state, id, @audience) })
+    and @is_closed(state)
+}
+
+pub spec fn Search.has_settled(self, id: ParagraphId) -> Bool { @settled.has(id) }
+
+// Whether the sources of all that's settled are settled too.
+spec fn Search.is_closed(self, state: State) -> Bool {
+  every id, _ in @settled {
+    if promises.filed(state, id) is some(paragraph) {
+      every source in paragraph.sources { @settled.has(source) }
+    }
+  }
 }
 
 pub fn Search.new(audience: Audience) -> Search { Search { audience } }
@@ -52,10 +64,14 @@ pub fn Search.restriction_of(edit self, state: State, target: ParagraphId) -> Re
   proved require @agrees_with(state)
   claim @agrees_with(state) and @audience == old @audience
   claim is_exact(result, state, target, @audience)
+  claim every id: ParagraphId {
+    if id == target or (old self).has_settled(id) { @has_settled(id) }
+  }
 
   var stack: List<ParagraphId> = [target]
   while stack.pop() is some(id) {
     invariant @agrees_with(state) and @audience == old @audience
+    invariant every earlier, _ in old @settled { @settled.has(earlier) }
 
     if @settled.has(id) { continue }
     sources = @sources_of(state, id) else {
@@ -92,8 +108,20 @@ pub fn Search.restriction_of(edit self, state: State, target: ParagraphId) -> Re
 // Returns the paragraphs that have been settled, each in just the oldest of its revisions that was.
 // Any ruling that stops a paragraph in one revision stops it in the older ones too.
 pub fn Search.basis(self) -> List<ParagraphId> {
+  claim every id: ParagraphId {
+    if @has_settled(id) { is_in_basis(id, result) }
+  }
+
   var oldest = Map<(Name, Name), ParagraphId>()
   for id, _ in @settled {
+    invariant every key, kept in oldest { key == (kept.revision.item, kept.name) }
+    invariant every done, _ in @settled {
+      if not _rest.has(done) {
+        oldest.get((done.revision.item, done.name)) is some(kept)
+          and kept.revision.number <= done.revision.number
+      }
+    }
+
     key = (id.revision.item, id.name)
     if oldest.get(key) is some(other) and other.revision.number < id.revision.number { continue }
     oldest[key] = id
@@ -102,10 +130,57 @@ pub fn Search.basis(self) -> List<ParagraphId> {
   oldest.values()
 }
 
+spec fn is_in_basis(id: ParagraphId, basis: [ParagraphId]) -> Bool {
+  any other in basis {
+    other.name == id.name
+      and other.revision.item == id.revision.item
+      and other.revision.number <= id.revision.number
+  }
+}
+
+// Whether the paragraph and all that it draws on are on file, and are in the basis.
+pub spec fn rests_on(state: State, id: ParagraphId, basis: [ParagraphId]) -> Bool {
+  decreases id.revision.number
+
+  paragraph = promises.filed(state, id) else return false
+  is_in_basis(id, basis) and every source in paragraph.sources {
+    source.revision.number < id.revision.number and rests_on(state, source, basis)
+  }
+}
+
+pub proof fn clear_rests_on_basis(
+  search: Search,
+  state: State,
+  id: ParagraphId,
+  basis: [ParagraphId],
+  time: Moment,
+) {
+  require search.agrees_with(state) and search.has_settled(id)
+  require every other: ParagraphId {
+    if search.has_settled(other) { is_in_basis(other, basis) }
+  }
+
+  require not promises.is_restricted(state, id, search.audience, time)
+  claim rests_on(state, id, basis)
+  decreases id.revision.number
+
+  paragraph = promises.filed(state, id) else return
+  prove every source in paragraph.sources { rests_on(state, source, basis) } by {
+    clear_rests_on_basis(search, state, source, basis, time)
+  }
+}
+
 // Whether a ruling stops any of the paragraphs themselves, leaving their sources aside.
 pub fn is_any_ruled_out(state: State, ids: [ParagraphId], audience: Audience, now: Moment) -> Bool {
+  claim result == any id in ids { promises.is_ruled_out(state, id, audience, now) }
+
   var search = Search.new(audience)
-  for id in ids {
+  for done, id in ids {
+    invariant search.has_read(state) and search.audience == audience
+    invariant every earlier in ids[..done] {
+      not promises.is_ruled_out(state, earlier, audience, now)
+    }
+
     if search.own_restriction(state, id).applies_at(now) { return true }
   }
 
@@ -141,6 +216,10 @@ pub fn read_sources(state: State, id: RevisionId) -> SourcesByName {
 }
 
 pub fn by_name(take paragraphs: List<Paragraph>) -> SourcesByName {
+  claim every name: Name {
+    result.get(name) == promises.named(old paragraphs, name)?.sources
+  }
+
   var found = SourcesByName()
   for paragraph in take paragraphs {
     if not found.has(paragraph.name) { found[paragraph.name] = take paragraph.sources }

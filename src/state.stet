@@ -162,13 +162,35 @@ pub fn State.rulings_on(self, item: Name) -> List<(Number, Ruling)> {
   @rulings.all().under(item).to_list().map(((key, ruling)) => (key.1, ruling))
 }
 
+// Whether the run is on file, with this paragraph among those that ran.
+pub spec fn State.ran(self, id: RunId, paragraph: Name) -> Bool {
+  @runs.row((id.revision.item, id.revision.number, id.audience.region, id.audience.outlet))
+      is some(run)
+    and (not run.left_out.has(paragraph) or run.added.has(paragraph))
+}
+
 // Whether the run is on file with every paragraph but those in `without`.
 pub fn State.has_run(self, id: RunId, without: Set<Name>) -> Bool {
+  claim if result {
+    every name: Name { without.has(name) or @ran(id, name) }
+  }
+
   @runs.get(id.key()) is some(run) and run.additions(without).is_empty()
+}
+
+// Whether this is `before` with those paragraphs of the run added, and nothing else changed.
+pub spec fn State.has_recorded_run(self, before: State, id: RunId, without: Set<Name>) -> Bool {
+  identical(@revisions, before.revisions)
+    and identical(@rulings, before.rulings)
+    and every other: RunId, name: Name {
+      @ran(other, name) == (before.ran(other, name) or (other == id and not without.has(name)))
+    }
 }
 
 // Records that every paragraph ran but those in `without`.
 pub fn State.record_run(edit self, id: RunId, without: Set<Name>) {
+  claim @has_recorded_run(old self, id, without)
+
   run = @runs.get(id.key()) else return @runs.insert(id.key(), Run { left_out: without })
   additions = run.additions(without)
   if not additions.is_empty() {

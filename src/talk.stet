@@ -8,7 +8,7 @@ import server/saved_state
 import server/store
 import ./clearance { Question }
 import ./items { Name }
-import ./permits { Permit, Proposal }
+import ./permits { Judgment, Permit, Proposal }
 import ./protocol { Refusal }
 import ./recall { Inquiry, Page }
 import ./signatures { Keyring, Role, Signed }
@@ -145,6 +145,10 @@ fn reply_to(role: Role, request: Str, regions: [Name], room: Int) -> Text {
     any protocol.parse(text, _) returned :ask(parsed) { text == request and parsed == question }
   }
 
+  claim before run(proposal) {
+    any protocol.parse(text, _) returned :run(parsed) { text == request and parsed == proposal }
+  }
+
   carry_out(role, request, regions, room) catch e {
     match e {
       Refusal(refusal) => protocol.refusal_text(refusal)
@@ -157,7 +161,8 @@ fn reply_to(role: Role, request: Str, regions: [Name], room: Int) -> Text {
 }
 
 fn carry_out(role: Role, request: Str, regions: [Name], room: Int) -> Text {
-  claim if role is :publisher { save never called }
+  claim if role is :publisher { save never called and find_runs never called }
+  claim if ask called or find_runs called { saved_state.Database.change never called }
 
   match protocol.parse(request, regions) {
     :ask(question) => protocol.answer_text(ask(question) else return "UNKNOWN")
@@ -187,20 +192,64 @@ fn ask(question: Question) -> clearance.Answer? {
 // Returns the answer, and if that's CLEAR, the run is on disk. A run that a ruling overtakes on its
 // way there is judged again.
 fn run(proposal: Proposal) -> clearance.Answer? {
-  loop {
-    now = Clock.now()
-    judgment = try store.read_state(database.state(), state => {
-      permits.judge(state, proposal, now) catch _ { fail Refusal { fault: :paragraphs, line: 1 } }
-    })
+  claim before judge(judged) { judged == proposal }
+  claim before save_run(permit) {
+    any judge(_) returned some(judgment) { identical(judgment.permit, some(permit)) }
+  }
 
+  // A judgment's answer is only given once its permit, if it has one, has been saved.
+  claim if succeeds and result is some(answer) {
+    any judge(_) returned some(judgment) {
+      identical(judgment.answer, answer)
+        and if judgment.permit is some(permit) {
+          any save_run(saved) returned true { identical(saved, permit) }
+        }
+    }
+  }
+
+  // Any answer but CLEAR records nothing.
+  claim if succeeds and save_run returned true {
+    result is some(answer) and answer.restriction is :free
+  }
+
+  loop {
+    invariant not save_run returned true
+
+    judgment = try judge(proposal)
     permit = judgment.permit else return judgment.answer
     if save_run(permit) { return judgment.answer }
   }
 }
 
+fn judge(proposal: Proposal) -> Judgment? {
+  claim before permits.judge(_, judged, time) { judged == proposal and Clock.now returned time }
+  claim if succeeds {
+    any permits.judge(_, _, _) returned found { identical(found, result) }
+  }
+
+  now = Clock.now()
+  store.read_state(database.state(), state => {
+    permits.judge(state, proposal, now) catch _ { fail Refusal { fault: :paragraphs, line: 1 } }
+  })
+}
+
 // Returns false, and saves nothing, if a ruling now stops the run.
 fn save_run(permit: Permit) -> Bool {
-  database.change(rules.no_caller(), (state, _) => permits.record(edit state, permit))
+  claim if succeeds {
+    saved_state.Database.change returned _ and any permits.record(_, recorded) returned is_saved {
+      identical(recorded, permit) and is_saved == result
+    }
+  }
+
+  database.change(rules.no_caller(), (state, _) => {
+    claim if result {
+      permit.holds(old state) and state.has_recorded_run(old state, permit.run, permit.without)
+    } else {
+      identical(state, old state)
+    }
+
+    permits.record(edit state, permit)
+  })
 }
 
 fn find_runs(inquiry: Inquiry, regions: [Name], room: Int) -> Page? {
