@@ -1,6 +1,6 @@
 // Every answer is proved to follow `is_restricted`. These lemmas show that it keeps NOTES.md's
 // rules. Each datagram is saved by one `State.record_all`, which leaves `has_recorded_all` true.
-import ./items { Name, Number, ParagraphId }
+import ./items { Name, Number, ParagraphId, Subject }
 import ./permits { Permit }
 import ./promises {
   action_of, can_replace, concerns, filed, is_corrected, is_embargoed, is_restricted, is_ruled_out,
@@ -324,6 +324,50 @@ proof fn clear_while_basis_is(judged: State, saving: State, permit: Permit, id: 
     not is_restricted(saving, source, permit.run.audience, permit.time)
   } by {
     clear_while_basis_is(judged, saving, permit, source)
+  }
+}
+
+// **Kill notices.** If a ruling stops part of a subject, then whatever draws on that is hit,
+// however long the chain. And nothing is hit that could still run.
+pub proof fn what_draws_on_it_is_hit(
+  state: State,
+  subject: Subject,
+  chain: [ParagraphId],
+  audience: Audience,
+  time: Moment,
+) {
+  require every i in 1..chain.size {
+    draws_on(state, chain[i - 1], chain[i])
+      and chain[i].revision.number < chain[i - 1].revision.number
+  }
+
+  require chain.last() is some(source)
+    and source.revision.item == subject.item
+    and (subject.paragraph is none or subject.paragraph == source.name)
+    and is_ruled_out(state, source, audience, time)
+  claim promises.is_hit(state, subject, chain[0], audience, time)
+
+  if chain.size > 1 {
+    what_draws_on_it_is_hit(state, subject, chain[1..], audience, time)
+  }
+}
+
+pub proof fn nothing_clear_is_hit(
+  state: State,
+  subject: Subject,
+  id: ParagraphId,
+  audience: Audience,
+  time: Moment,
+) {
+  require not is_restricted(state, id, audience, time)
+  claim not promises.is_hit(state, subject, id, audience, time)
+  decreases id.revision.number
+
+  paragraph = filed(state, id) else return
+  prove every source in paragraph.sources {
+    not promises.is_hit(state, subject, source, audience, time)
+  } by {
+    nothing_clear_is_hit(state, subject, source, audience, time)
   }
 }
 

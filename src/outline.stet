@@ -1,8 +1,9 @@
 // What a RECALL needs to know of a paragraph's history, which is read once for all audiences.
 import ./items { Name, ParagraphId, RevisionId, Subject }
 import ./leads { Leads }
+import ./promises { has_bar, is_hit, is_restricted, is_ruled_out }
 import ./rulebook { Group, Rulebook }
-import ./rulings { Audience }
+import ./rulings { Audience, Bar }
 import ./sources { SourcesByName }
 import ./state { State }
 
@@ -14,14 +15,69 @@ pub type Outline {
   stand_ins: Map<ParagraphId, ParagraphId?> = Map(),
   pub readonly junctions: Map<ParagraphId, List<ParagraphId>> = Map(),  // their sources' stand-ins
   pub readonly rulebooks: Map<Name, Rulebook> = Map(),
-  outlets: Set<Name> = Set(),  // those that the rulebooks name
+  pub readonly outlets: Set<Name> = Set(),  // those that the rulebooks name
   revisions: Map<RevisionId, SourcesByName> = Map(),
+}
+
+pub spec fn stands_in(
+  other: ParagraphId?,
+  state: State,
+  subject: Subject,
+  id: ParagraphId,
+) -> Bool {
+  (every audience: Audience, time: Moment {
+    is_restricted(state, id, audience, time)
+      == (other is some(it) and is_restricted(state, it, audience, time))
+  })
+    and (every audience: Audience, time: Moment {
+      is_hit(state, subject, id, audience, time)
+        == (other is some(it) and is_hit(state, subject, it, audience, time))
+    })
+    and every audience: Audience, bar: Bar {
+      if other is some(it) and has_bar(state, it, audience, bar) {
+        has_bar(state, id, audience, bar)
+      }
+    }
+}
+
+// Whether the paragraph fares just as it would if these were its sources.
+pub spec fn joins(below: [ParagraphId], state: State, subject: Subject, id: ParagraphId) -> Bool {
+  (every audience: Audience, time: Moment {
+    is_restricted(state, id, audience, time)
+      == (is_ruled_out(state, id, audience, time)
+        or any source in below { is_restricted(state, source, audience, time) })
+  })
+    and (every audience: Audience, time: Moment {
+      is_hit(state, subject, id, audience, time)
+        == ((promises.is_part_of(subject, id) and is_restricted(state, id, audience, time))
+          or any source in below { is_hit(state, subject, source, audience, time) })
+    })
+    and every audience: Audience, bar: Bar {
+      every source in below {
+        if has_bar(state, source, audience, bar) { has_bar(state, id, audience, bar) }
+      }
+    }
+}
+
+pub spec fn Outline.agrees_with(self, state: State) -> Bool {
+  (every id, other in @stand_ins { stands_in(other, state, @subject, id) })
+    and (every id, below in @junctions { joins(below, state, @subject, id) })
+    and (every item, book in @rulebooks {
+      book.agrees_with(state, item) and book.names_only(@outlets)
+    })
+    and every revision, by_name in @revisions {
+      every name: Name {
+        by_name.get(name) == promises.filed(state, ParagraphId { revision, name })?.sources
+      }
+    }
 }
 
 pub fn Outline.new(subject: Subject) -> Outline { Outline { subject } }
 
 // Returns the audience's group, as far as the paragraphs that are in the outline so far go.
 pub fn Outline.group_of(self, audience: Audience) -> Group {
+  claim result.has(audience, @outlets)
+
   outlet = if @outlets.has(audience.outlet) { some(audience.outlet) } else { none }
   Group { region: audience.region, outlet }
 }
@@ -33,16 +89,22 @@ pub fn Outline.stand_in(
   leads: Leads,
   target: ParagraphId,
 ) -> ParagraphId? {
+  proved require @agrees_with(state) and leads.agrees_with(state)
+  claim @agrees_with(state) and @subject == old @subject and @outlets.has_all(old @outlets)
+  claim stands_in(result, state, @subject, target)
+
   if @stand_ins.get(target) is some(known) { return known }
 
   var stack: List<ParagraphId> = [target]
   while stack.pop() is some(id) {
+    invariant @agrees_with(state) and @subject == old @subject and @outlets.has_all(old @outlets)
+
     if @stand_ins.has(id) { continue }
-    sources = leads.sources_of(id) else @sources_of(state, id)
+    sources = @sources_of(state, leads, id)
     unsettled = sources.filter(source => not @stand_ins.has(source))
     if unsettled.is_empty() {
       @read_rulings(state, id.revision.item)
-      @settle(id, Set.of(sources.filter_map(source => @stand_ins[source])).into_list())
+      @settle(state, id, @stand_ins_of(state, id, sources))
     } else {
       stack.push(id)
       stack.append(unsettled)
@@ -52,17 +114,43 @@ pub fn Outline.stand_in(
   @stand_ins[target]
 }
 
-fn Outline.settle(edit self, id: ParagraphId, take below: List<ParagraphId>) {
+// Returns the stand-ins of a paragraph's sources, once each and in their order.
+fn Outline.stand_ins_of(
+  self,
+  state: State,
+  id: ParagraphId,
+  sources: [ParagraphId],
+) -> List<ParagraphId> {
+  proved require every each, other in @stand_ins { stands_in(other, state, @subject, each) }
+  proved require promises.filed(state, id)?.sources == sources
+  proved require every source in sources { source.revision.number < id.revision.number }
+  claim joins(result, state, @subject, id)
+
+  Set.of(sources.filter_map(source => @stand_ins[source])).into_list()
+}
+
+fn Outline.settle(edit self, state: State, id: ParagraphId, take below: List<ParagraphId>) {
+  proved require @agrees_with(state) and joins(below, state, @subject, id)
+  claim @agrees_with(state) and @subject == old @subject and identical(@outlets, old @outlets)
+
   is_ruled = not @rulebooks[id.revision.item].is_empty()
-  @stand_ins[id] = match below[..] {
+  prove is_ruled
+    or every audience: Audience, time: Moment { not is_ruled_out(state, id, audience, time) }
+  stand_in = match below[..] {
     [] if not is_ruled => none
-    [only] if not is_ruled and not @subject.covers(id) => only
-    [only] if is_older_copy(only, id) => only
+    [only] if not is_ruled and not @subject.covers(id) => some(only)
+    [only] if is_older_copy(only, id) => {
+      proof older_copy_stands_in(only, state, @subject, id)
+      some(only)
+    }
     else => {
       @junctions[id] = below
-      id
+      some(id)
     }
   }
+
+  prove stands_in(stand_in, state, @subject, id)
+  @stand_ins[id] = stand_in
 }
 
 // Any ruling that stops a paragraph in one revision stops it in the older ones too.
@@ -72,17 +160,45 @@ fn is_older_copy(other: ParagraphId, id: ParagraphId) -> Bool {
     and other.revision.number < id.revision.number
 }
 
-fn Outline.sources_of(edit self, state: State, id: ParagraphId) -> List<ParagraphId> {
-  if not @revisions.has(id.revision) {
-    @revisions[id.revision] = sources.read_sources(state, id.revision)
+proof fn older_copy_stands_in(older: ParagraphId, state: State, subject: Subject, id: ParagraphId) {
+  require is_older_copy(older, id) and joins([older], state, subject, id)
+  claim stands_in(older, state, subject, id)
+
+  prove every audience: Audience, time: Moment {
+    if is_ruled_out(state, id, audience, time) { is_restricted(state, older, audience, time) }
+  } by {
+    promises.older_is_ruled_out(state, older, id, audience, time)
+  }
+}
+
+fn Outline.sources_of(edit self, state: State, leads: Leads, id: ParagraphId) -> List<ParagraphId> {
+  proved require @agrees_with(state) and leads.agrees_with(state)
+  claim @agrees_with(state) and identical(self, Outline { ..old self, revisions: @revisions })
+  claim promises.filed(state, id)?.sources == result
+  claim every source in result { source.revision.number < id.revision.number }
+
+  found = leads.sources_of(id) else {
+    if not @revisions.has(id.revision) {
+      @revisions[id.revision] = sources.read_sources(state, id.revision)
+    }
+
+    @revisions[id.revision].get(id.name) else panic("a paragraph with a missing source can't run")
   }
 
-  @revisions[id.revision].get(id.name) else panic("a paragraph with a missing source can't run")
+  if found.any(source => source.revision.number >= id.revision.number) {
+    panic("a source that isn't older is refused when it's filed")
+  }
+
+  found
 }
 
 fn Outline.read_rulings(edit self, state: State, item: Name) {
+  proved require @agrees_with(state)
+  claim @agrees_with(state) and @subject == old @subject and @outlets.has_all(old @outlets)
+  claim identical(@stand_ins, old @stand_ins)
+
   if @rulebooks.has(item) { return }
   book = Rulebook.read(state, item)
-  @outlets.extend(book.outlets())
+  book.add_outlets_to(edit @outlets)
   @rulebooks[item] = book
 }

@@ -1,6 +1,6 @@
 // Says what "restricted" means, in terms of the saved instructions alone. The claims on the code
 // are made in these terms, so nothing here may call the code that works out an answer.
-import ./items { Name, Number, Paragraph, ParagraphId }
+import ./items { Name, Number, Paragraph, ParagraphId, Subject }
 import ./rulings { Action, Audience, Bar, Ruling }
 import ./state { State }
 
@@ -134,5 +134,26 @@ pub spec fn has_bar(state: State, id: ParagraphId, audience: Audience, bar: Bar)
   paragraph = filed(state, id) else return false
   any source in paragraph.sources {
     source.revision.number < id.revision.number and has_bar(state, source, audience, bar)
+  }
+}
+
+pub spec fn is_part_of(subject: Subject, id: ParagraphId) -> Bool {
+  id.revision.item == subject.item and (subject.paragraph else id.name) == id.name
+}
+
+// A paragraph is hit if it is, or draws on, a paragraph of the subject that's restricted.
+pub spec fn is_hit(
+  state: State,
+  subject: Subject,
+  id: ParagraphId,
+  audience: Audience,
+  time: Moment,
+) -> Bool {
+  decreases id.revision.number
+
+  if is_part_of(subject, id) and is_restricted(state, id, audience, time) { return true }
+  paragraph = filed(state, id) else return false
+  any source in paragraph.sources {
+    source.revision.number < id.revision.number and is_hit(state, subject, source, audience, time)
   }
 }

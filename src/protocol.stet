@@ -191,6 +191,8 @@ pub fn answer_text(answer: Answer) -> Text {
 
 pub fn runs_text(page: Page) -> Text {
   claim result.starts_with("RUNS")
+  claim result.starts_with("RUNS MORE") == page.has_more
+  claim (result == "RUNS") == (page.notices.is_empty() and not page.has_more)
 
   var text: Text = runs_heading(page.has_more)
   for notice in page.notices { text.add(notice_line(notice)) }
@@ -204,6 +206,8 @@ pub fn runs_heading(has_more: Bool) -> Str {
 
 // It begins with the newline that ends the line before.
 pub fn notice_line(notice: Notice) -> Text {
+  claim result.starts_with("\n")
+
   RunId { revision, audience } = notice.run
   var text = "\n{revision.item}@{revision.number} {audience.region} {audience.outlet}"
   for held in notice.hit { text.add(held_text(held)) }

@@ -211,21 +211,13 @@ pub fn read_sources(state: State, id: RevisionId) -> SourcesByName {
     result.get(name) == promises.filed(state, ParagraphId { revision: id, name })?.sources
   }
 
-  revision = state.revision(id) else return SourcesByName()
-  by_name(take revision.paragraphs)
-}
-
-pub fn by_name(take paragraphs: List<Paragraph>) -> SourcesByName {
-  claim every name: Name {
-    result.get(name) == promises.named(old paragraphs, name)?.sources
+  var by_name = SourcesByName()
+  revision = state.revision(id) else return by_name
+  for paragraph in take revision.paragraphs {
+    if not by_name.has(paragraph.name) { by_name[paragraph.name] = take paragraph.sources }
   }
 
-  var found = SourcesByName()
-  for paragraph in take paragraphs {
-    if not found.has(paragraph.name) { found[paragraph.name] = take paragraph.sources }
-  }
-
-  found
+  by_name
 }
 
 // Returns the restriction on the paragraph itself, leaving its sources aside.

@@ -1,20 +1,21 @@
 // Picks out the rulings on an item that still stand, and says what they mean for a paragraph.
 import ./items { Name, Number, ParagraphId }
+import ./promises
 import ./rulings { Audience, Restriction, Ruling, Topic, stricter }
 import ./state { State }
 
 // A topic, for one paragraph or else for the whole item.
-data Matter { paragraph: Name?, topic: Topic }
+pub data Matter { paragraph: Name?, topic: Topic }
 
 // The newest ruling on each matter, of those on one item that reach one audience. An item may have
 // thousands of rulings and of revisions, so a paragraph's are looked up and not searched for.
-pub type Standing { newest: Map<Matter, (Number, Ruling)> = Map() }
+pub type Standing { pub readonly newest: Map<Matter, (Number, Ruling)> = Map() }
 
-fn matter_of(ruling: Ruling) -> Matter {
+pub fn matter_of(ruling: Ruling) -> Matter {
   Matter { paragraph: ruling.paragraph, topic: ruling.action.topic() }
 }
 
-fn reaches(ruling: Ruling, audience: Audience) -> Bool {
+pub fn reaches(ruling: Ruling, audience: Audience) -> Bool {
   (ruling.region is none or ruling.region == audience.region)
     and (ruling.outlet is none or ruling.outlet == audience.outlet)
 }
@@ -52,6 +53,11 @@ pub fn Standing.read(state: State, item: Name, audience: Audience) -> Standing {
 
 pub fn Standing.new() -> Standing { Standing {} }
 
+// Whether it has a ruling on the matter that's at least this new.
+pub spec fn Standing.is_up_to(self, matter: Matter, number: Number) -> Bool {
+  @newest.get(matter) is some((highest, _)) and number <= highest
+}
+
 // Keeps the ruling, unless there's a newer one on its matter.
 pub fn Standing.add(edit self, number: Number, ruling: Ruling) {
   matter = matter_of(ruling)
@@ -61,11 +67,29 @@ pub fn Standing.add(edit self, number: Number, ruling: Ruling) {
 
 // Adds those of the other's rulings that are about this paragraph or its whole item.
 pub fn Standing.add_from(edit self, other: Standing, name: Name) {
-  for topic in Topic.all {
-    for paragraph in [some(name), none] {
-      if other.newest.get(Matter { paragraph, topic }) is some((number, ruling)) {
-        @add(number, ruling)
+  claim every matter, entry in @newest {
+    (old @newest).get(matter) == entry
+      or (matter_of(entry.1) == matter and any _, added in other.newest { added == entry })
+  }
+
+  claim every matter, entry in old @newest { @is_up_to(matter, entry.0) }
+  claim every matter, entry in other.newest {
+    if (matter.paragraph else name) == name { @is_up_to(matter_of(entry.1), entry.0) }
+  }
+
+  for done, topic in Topic.all {
+    invariant every matter, entry in other.newest {
+      if (matter.paragraph else name) == name and Topic.all[..done].has(matter.topic) {
+        @is_up_to(matter_of(entry.1), entry.0)
       }
+    }
+
+    if other.newest.get(Matter { paragraph: name, topic }) is some((number, own)) {
+      @add(number, own)
+    }
+
+    if other.newest.get(Matter { paragraph: none, topic }) is some((number, wide)) {
+      @add(number, wide)
     }
   }
 }
@@ -91,4 +115,41 @@ fn Standing.on(self, topic: Topic, id: ParagraphId) -> Restriction {
 // Returns what the rulings put on one paragraph, leaving its sources aside.
 pub fn Standing.restriction_on(self, id: ParagraphId) -> Restriction {
   stricter(@on(:withdrawal, id), stricter(@on(:correction, id), @on(:embargo, id)))
+}
+
+// Like `agrees_with`, but it may lack the rulings on the item's other paragraphs.
+pub spec fn Standing.agrees_on(self, state: State, id: ParagraphId, audience: Audience) -> Bool {
+  (every matter, entry in @newest {
+    state.rulings.row((id.revision.item, entry.0)) == entry.1
+      and reaches(entry.1, audience)
+      and matter_of(entry.1) == matter
+  })
+    and every number: Number {
+      if promises.ruling_of(state, number, id, audience) is some(ruling) {
+        @is_up_to(matter_of(ruling), number)
+      }
+    }
+}
+
+// Whether it's just what the rulings put on the paragraph itself, and any reason in it is true.
+pub spec fn is_own(
+  restriction: Restriction,
+  state: State,
+  id: ParagraphId,
+  audience: Audience,
+) -> Bool {
+  (if restriction is :barred(bar) { promises.has_own_bar(state, id, audience, bar) })
+    and every time: Moment {
+      restriction.applies_at(time) == promises.is_ruled_out(state, id, audience, time)
+    }
+}
+
+pub proof fn restriction_is_own(
+  standing: Standing,
+  state: State,
+  id: ParagraphId,
+  audience: Audience,
+) {
+  require standing.agrees_on(state, id, audience)
+  claim is_own(standing.restriction_on(id), state, id, audience)
 }

@@ -149,6 +149,13 @@ fn reply_to(role: Role, request: Str, regions: [Name], room: Int) -> Text {
     any protocol.parse(text, _) returned :run(parsed) { text == request and parsed == proposal }
   }
 
+  // **Good news.** It's a bare RUNS exactly when the request's list is empty.
+  claim (result == "RUNS")
+    == any find_runs(_, _, _) returned some(page) { page.notices.is_empty() and not page.has_more }
+  claim before find_runs(inquiry, _, _) {
+    any protocol.parse(text, _) returned :recall(parsed) { text == request and parsed == inquiry }
+  }
+
   carry_out(role, request, regions, room) catch e {
     match e {
       Refusal(refusal) => protocol.refusal_text(refusal)
@@ -253,6 +260,11 @@ fn save_run(permit: Permit) -> Bool {
 }
 
 fn find_runs(inquiry: Inquiry, regions: [Name], room: Int) -> Page? {
+  claim before recall.find(_, asked, time, _) { asked == inquiry and Clock.now returned time }
+  claim if succeeds {
+    any recall.find(_, _, _, _) returned found { identical(found, result) }
+  }
+
   now = Clock.now()
   store.read_state(database.state(), state => {
     // A run outlasts its region's place in the settings, and the desk has to be able to page past
