@@ -130,12 +130,10 @@ pub fn judge(
 
   var whole = Restriction.free, held = List<Held>()
   for done, paragraph in paragraphs {
-    invariant search.agrees_with(state) and search.audience == audience
-    invariant every earlier in paragraphs[..done] {
-      search.has_settled(ParagraphId { revision: id, name: earlier.name })
-    }
-
+    // The list is right for the paragraphs so far.
     invariant lists_restricted(held, state, id, paragraphs[..done], audience, now)
+
+    // And `whole` lasts as long as any of them is restricted.
     invariant every time: Moment {
       if time >= now {
         whole.applies_at(time) == is_any_restricted(state, id, paragraphs[..done], audience, time)

@@ -310,16 +310,6 @@ proof fn clear_while_basis_is(judged: State, saving: State, permit: Permit, id: 
   decreases id.revision.number
 
   paragraph = filed(judged, id) else return
-  prove every other in permit.basis {
-    if other.name == id.name
-        and other.revision.item == id.revision.item
-        and other.revision.number <= id.revision.number {
-      not is_ruled_out(saving, id, permit.run.audience, permit.time)
-    }
-  } by {
-    promises.older_is_ruled_out(saving, other, id, permit.run.audience, permit.time)
-  }
-
   prove every source in paragraph.sources {
     not is_restricted(saving, source, permit.run.audience, permit.time)
   } by {

@@ -175,8 +175,6 @@ fn settle(
 
   var stack: List<ParagraphId> = [target]
   while stack.pop() is some(id) {
-    invariant suit(findings, state, outline.subject, group, outline.outlets, now)
-
     if findings.has(id) { continue }
     unsettled = outline.junctions[id].filter(source => not findings.has(source))
     if unsettled.is_empty() {

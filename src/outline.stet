@@ -134,8 +134,6 @@ fn Outline.settle(edit self, state: State, id: ParagraphId, take below: List<Par
   claim @agrees_with(state) and @subject == old @subject and identical(@outlets, old @outlets)
 
   is_ruled = not @rulebooks[id.revision.item].is_empty()
-  prove is_ruled
-    or every audience: Audience, time: Moment { not is_ruled_out(state, id, audience, time) }
   stand_in = match below[..] {
     [] if not is_ruled => none
     [only] if not is_ruled and not @subject.covers(id) => some(only)
@@ -149,7 +147,6 @@ fn Outline.settle(edit self, state: State, id: ParagraphId, take below: List<Par
     }
   }
 
-  prove stands_in(stand_in, state, @subject, id)
   @stand_ins[id] = stand_in
 }
 

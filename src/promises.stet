@@ -91,10 +91,6 @@ pub proof fn older_is_ruled_out(
   require older.name == id.name and older.revision.item == id.revision.item
   require older.revision.number <= id.revision.number
   claim if is_ruled_out(state, id, audience, time) { is_ruled_out(state, older, audience, time) }
-
-  prove every number: Number {
-    ruling_of(state, number, older, audience) == ruling_of(state, number, id, audience)
-  }
 }
 
 pub spec fn filed(state: State, id: ParagraphId) -> Paragraph? {

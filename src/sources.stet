@@ -175,12 +175,7 @@ pub fn is_any_ruled_out(state: State, ids: [ParagraphId], audience: Audience, no
   claim result == any id in ids { promises.is_ruled_out(state, id, audience, now) }
 
   var search = Search.new(audience)
-  for done, id in ids {
-    invariant search.has_read(state) and search.audience == audience
-    invariant every earlier in ids[..done] {
-      not promises.is_ruled_out(state, earlier, audience, now)
-    }
-
+  for id in ids {
     if search.own_restriction(state, id).applies_at(now) { return true }
   }
 

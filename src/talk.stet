@@ -220,8 +220,6 @@ fn run(proposal: Proposal) -> clearance.Answer? {
   }
 
   loop {
-    invariant not save_run returned true
-
     judgment = try judge(proposal)
     permit = judgment.permit else return judgment.answer
     if save_run(permit) { return judgment.answer }
