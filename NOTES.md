@@ -1,6 +1,10 @@
 # Notes
 
 ## Open questions about the spec
+- **Does RECALL's time limit have to hold for any 100,000 runs of 20,000 items?** It holds unless
+  millions of the paragraphs that ran draw on the one subject without being hit, or hundreds of
+  outlets with rulings of their own ran a very long history. Then the reply is RETRY, as for a
+  question about too long a history. README.md's limits give the measurements.
 - **May the place after AFTER be in a region that isn't one of `--regions`?** Only if it's a recorded
   run, so that runs in a region that has since been dropped can still be paged through. Any other is
   refused as `region`, as in every request. The alternative is to accept any name there.
@@ -29,7 +33,8 @@
 10. Recording a run changes no answer to ASK, and gives a publisher no way to instruct.
 
 ## Other rules
-The owner has decided these six, and has accepted the limits that README.md gives.
+The owner has decided these six, and has accepted the limits that README.md gives, apart from the two
+on RECALL and RUN, which are new.
 - The network is trusted. So signatures never expire, and publishers share one key, though one of
   them could forge a CLEAR to another.
 - A correction cuts what used the old text, until that's filed again from the corrected text.

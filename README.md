@@ -1,6 +1,6 @@
 # May This Story Run
 
-A UDP server that says whether a news item may be published in a region, by an outlet, now. It follows the item's sources paragraph by paragraph, and applies the desk's embargoes, lifts, corrections and withdrawals. It answers with permission, the earliest release time, or the paragraphs that would have to be removed. It never sees an item's text.
+A UDP server that says whether a news item may be published in a region, by an outlet, now. It follows the item's sources paragraph by paragraph, and applies the desk's embargoes, lifts, corrections and withdrawals. It answers with permission, the earliest release time, or the paragraphs that would have to be removed. It also records what publishers have run, and tells the desk who needs a kill notice. It never sees an item's text.
 
 ## Running it
 Build it with `stet build`. It needs two different keys, of at least 16 bytes each.
@@ -12,6 +12,8 @@ Once it prints `ready`, client.py can talk to it:
 
     desk() { KEY=$DESK_KEY ./client.py 127.0.0.1:7400 DESK "$@"; }
     ask() { KEY=$PUBLISHER_KEY ./client.py 127.0.0.1:7400 "ASK $*"; }
+    run() { KEY=$PUBLISHER_KEY ./client.py 127.0.0.1:7400 "RUN $*"; }
+    recall() { KEY=$DESK_KEY ./client.py 127.0.0.1:7400 "RECALL $*"; }
 
     desk '1 FILE report summary figures' '2 EMBARGO report/figures * * 2099-03-01T12:00:00Z'
     # SAVED
@@ -24,16 +26,28 @@ Once it prints `ready`, client.py can talk to it:
     # SAVED
     ask story uk post
     # CLEAR story@3
+    run story@3 uk post
+    # CLEAR story@3
+    run story@3 us times WITHOUT lead context
+    # CLEAR story@3
     desk '5 CORRECT report/summary' '6 FILE report summary figures'
     # SAVED
     ask story us post
     # CUT story@3 lead=2099-03-01T12:00:00.000Z context=corrected
     # (exit code 3)
+    recall report
+    # RUNS
+    # story@3 uk post context=corrected
+    # (exit code 3)
     desk '7 WITHDRAW stroy * *'
     # SAVED unfiled 2
     # (exit code 3)
 
-client.py exits 0 only for `CLEAR` and a plain `SAVED`, so `ask story@3 uk post && publish` is safe. It exits 3 for `WAIT`, `CUT`, `UNKNOWN` and `SAVED unfiled`, and 1 for a refusal or no answer.
+client.py exits 0 for `CLEAR` and a plain `SAVED`, so `run story@3 uk post && publish` is safe. It exits 3 for `WAIT`, `CUT`, `UNKNOWN` and `SAVED unfiled`, and 1 for a refusal or no answer.
+
+For a `RECALL` it fetches every page, and prints `RUNS` once and then all the lines. It exits 0 if there are none, 3 if there are some, and 1 if any page can't be had.
+
+Data that was saved before there were runs still opens, with none. After that, an earlier build won't open it, so keep a copy if you may go back.
 
 ## The protocol
 A request is one datagram of text, of up to 65,507 bytes, `SIGNATURE TAG REQUEST`, and its reply is `SIGNATURE TAG REPLY` and a newline.
@@ -41,7 +55,7 @@ A request is one datagram of text, of up to 65,507 bytes, `SIGNATURE TAG REQUEST
 - A request's signature is the HMAC-SHA-256, in hex, of everything after the first space. A reply's uses the same key, and covers the request's signature, a space, and everything after its own first space.
 - A datagram without a good signature and tag gets no reply.
 - Nothing is encrypted, and a signature never expires. Anyone who has captured a request can send it again and be answered, so keep the server on a network that you trust.
-- After `RETRY` or silence, send the request again. That's always safe, though instructions may already have been saved.
+- After `RETRY` or silence, send the request again. That's always safe, though instructions or a run may already have been saved.
 - `REFUSED reason line N` means that nothing was done. The reasons are `syntax`, `name`, `number`, `region`, `time`, `paragraphs`, `source`, `denied` and `conflict`, which src/protocol.stet explains.
 
 A name has up to 64 lower-case letters, digits, `-`, `_`, `.` or `:`. A region has to be one of `--regions`. Times are in RFC 3339.
@@ -57,6 +71,24 @@ A name has up to 64 lower-case letters, digits, `-`, `_`, `.` or `:`. A region h
 | `UNKNOWN` | No such revision has been filed. |
 
 The desk can change a release time, so ask again when it comes.
+
+### Recording a run
+`RUN item@revision region outlet` may be signed with either key. To run a cut version, add `WITHOUT paragraph …`. The reply is ASK's, judged only on the paragraphs that are kept. `CLEAR` means that the run is on disk, and any other reply but `RETRY` records nothing. ASK never records anything.
+
+A run is known by its revision, region and outlet. Another RUN of it is judged afresh, and if it's cleared, adds the paragraphs that it kept. Nothing removes a run or its paragraphs.
+
+A missing `@revision`, or `WITHOUT` with no names, is refused as `syntax`. Leaving out a paragraph that the revision lacks, one twice, or all of them is refused as `paragraphs`.
+
+### Recalling
+`RECALL subject` has to be signed with the desk's key, and changes nothing. A subject is `item` or `item/paragraph`, in any revision. A paragraph that ran is *hit* if it is, or draws on however indirectly, a paragraph of the subject that's restricted now for that run's region and outlet.
+
+| First line | Meaning |
+|-|-|
+| `RUNS` | Each run with a hit paragraph follows on its own line, as `item@revision region outlet paragraph=why …`. |
+| `RUNS MORE` | As many of those lines as fit follow. For the rest, send `RECALL subject AFTER item@revision region outlet`, with the last line's run. |
+| `UNKNOWN` | The subject isn't on file. |
+
+A line has only the hit paragraphs, in the revision's order, each with the time or reason that ASK would give it. Lines are sorted by item, revision, region and outlet, with names by their bytes and revisions by number. The place after `AFTER` needn't be a run. Each reply is judged at one moment, so a run drops off the list once a lift, a restoration or the clock frees it.
 
 ### Instructing
 `DESK` has to be signed with the desk's key, and is followed by an instruction on each line. They're saved together or not at all, and a reply that begins with `SAVED` means that they're on disk. So send an item's embargoes in the same datagram as the item.
@@ -91,6 +123,8 @@ Embargoes and lifts are one matter, and withdrawals and restorations another. Wh
 - **A renamed paragraph.** One that's filed again under a new name escapes its own embargo or withdrawal, unless it gives the old one as a source.
 - **A number that's far too high** overrules later instructions until the desk goes past it, which it can't after the largest, 2⁶³ − 1.
 - **The size of an item's history.** Each question follows all of it afresh, at up to a million sources a second between all the publishers who are asking. So an item with much over 3 million always gets `RETRY`, and so do most of 100 who ask at once about a blog that grew to 500 entries, one in each revision. Each question also takes about 400 bytes a source, so set `STET_MEMORY`. A ruling on a paragraph that isn't on file is checked against the whole history too, which is several times faster. If that check can't finish, the ruling is saved but the reply is `RETRY`.
+- **The size of a RECALL.** Each page looks through the runs afresh, until it's full. With 100,000 runs of 20,000 items, each with one paragraph that draws on the subject, a page took under a second, even at 500 paragraphs an item. The work grows with the paragraphs that ran and draw on the subject without being hit: two million took 2 seconds and 900 MB, a million took 3.5 seconds where each item had a ruling of its own, and ten million got `RETRY`. A history in which every step has a ruling or several sources is followed again for each outlet that a ruling names, so a chain of 20,000 such items took 2.6 seconds for 300 such outlets.
+- **A RUN of an item that draws on very many others.** Its save checks their rulings once more, and the desk's instructions wait for that. It took 0.1 seconds for 50,000 items.
 - **A log that's cut short after a crash.** If something truncates the store's log before the server starts again, its last confirmed save can be dropped with only a logged warning, since that looks like a write that never finished.
 
 ## What's proved
@@ -110,21 +144,34 @@ A paragraph is *restricted* if it's unknown, embargoed, withdrawn or corrected, 
 - Repeated instructions change nothing, and two datagrams that are both saved restrict the same things whichever arrives first.
 - Late rulings make no difference to whether a paragraph is restricted, if newer ones have taken their place in all that they touch of it and of its sources, however deep. While the desk's newest ruling on any matter stops a paragraph, nothing that draws on it is cleared.
 
+**Runs**
+- A RUN's answer is right in the same ways, for the paragraphs that it keeps. It's `CLEAR` only once they're all on file as run, either already or by a change that the store has accepted. A RUN that gets `WAIT`, `CUT` or `UNKNOWN` records nothing, and nor does ASK or RECALL.
+- No paragraph that a run keeps is restricted as it's recorded, whatever the desk has saved since it was judged.
+- Recording a run adds just the paragraphs that it kept. It changes no instruction, and nothing about what's restricted. No save removes a run or its paragraphs, and each save checks that too.
+
+**Recalls**
+- A page lists only runs with a hit paragraph, in order, each with exactly its paragraphs that ran and are hit, and their release times or true reasons. It misses no such run after the place that was given, unless it says `RUNS MORE` and that run sorts after all that it lists.
+- If a ruling stops a paragraph of the subject, all that draws on it is hit. Nothing that may run is hit.
+- The reply is a bare `RUNS` only if the list is empty, and there's a list only if the subject is on file.
+
 **Signatures**
-- Instructions are saved only if their message passed the check against the desk's key. Nothing is sent except in reply to a datagram that passed with one of the two keys.
+- Instructions are saved, and runs are listed, only if their message passed the check against the desk's key. Nothing is sent except in reply to a datagram that passed with one of the two keys.
 
 ### Where the proofs stop
 - They take the libraries' word that tables hold what was put in them, that a change is on disk, whole, when the store accepts it, and that an HMAC is checked correctly.
-- They begin with a request as it was parsed, and cover only the first word of a reply's text, and whether anything follows `SAVED`.
+- They begin with a request as it was parsed, and cover only the first word of a reply's text, whether anything follows `SAVED` or `RUNS`, and whether that's `MORE`.
 - They say that a signed request is given to the code that replies, but not that a reply arrives, or that it isn't `RETRY`. The search for an answer isn't proved to end, but it's stopped after 5 seconds, and checks as it runs that each source is older than what draws on it.
 
 ### What's only tested
 - Reading requests, loading the keys, and the rest of a reply's wording and its signature. Random requests have to read back as they were written.
 - That a question sees every confirmed instruction, as does the check for unfiled subjects, and that those survive races, crashes and power failures.
+- That a RUN and a RECALL see every confirmed instruction and run, so that a RUN which races with a ruling is either stopped or on the desk's list, and that runs survive crashes and power failures.
+- Which cuts are refused, that a RUN isn't stopped for a ruling that doesn't reach it, and that it can't use the store's reserve.
+- That a page is as full as a datagram allows, that `AFTER` goes by the order of the lines, that paragraphs are in the revision's order, and that one with several reasons is given the same one as by ASK.
 - That a stuck save gets `RETRY` at 5 seconds, and that rulings are still saved when there's no room for items. A question has the same deadline, as does the check for unfiled subjects, but one that long has only been tried by hand.
 - That a request gets `RETRY` if it runs out of memory or meets a damaged file.
 - client.py, and its exit code for each kind of reply.
 - That the saved files are private, and that no name or key is logged.
-- Size: the built server is run on the largest datagrams, a chain of 50,000 sources, an item with 30,000 revisions and as many rulings, a live blog of 500 entries and 1,200 updates, and 2,000 misspelt rulings on those last two. Wide revisions mustn't take much longer than narrow ones with as many sources.
+- Size: the built server is run on the largest datagrams, a chain of 50,000 sources, an item with 30,000 revisions and as many rulings, a live blog of 500 entries and 1,200 updates, and 2,000 misspelt rulings on those last two. Wide revisions mustn't take much longer than narrow ones with as many sources. RECALL is run on 100,000 runs of 20,000 items, with a ruling for each outlet, and on the longest lines, the chain and a live blog. Neither it nor a RUN of that blog may hold up the desk.
 
-The tests also compare answers, their reasons and the lines reported as unfiled with a plain model, after each delivery of randomly delayed and repeated instructions.
+The tests also compare answers, their reasons, the lines reported as unfiled and each page of a RECALL with a plain model, after each delivery of randomly delayed and repeated instructions.
