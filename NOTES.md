@@ -1,15 +1,7 @@
 # Notes
 
 ## Open questions about the spec
-- **Does RECALL's time limit have to hold for any 100,000 runs of 20,000 items?** It holds unless
-  millions of the paragraphs that ran draw on the one subject without being hit, or hundreds of
-  outlets with rulings of their own ran a very long history. Then the reply is RETRY, as for a
-  question about too long a history. README.md's limits give the measurements.
-- **May the place after AFTER be in a region that isn't one of `--regions`?** Only if it's a recorded
-  run, so that runs in a region that has since been dropped can still be paged through. Any other is
-  refused as `region`, as in every request. The alternative is to accept any name there.
-- **What does the client do when RECALL gets UNKNOWN?** It prints that and exits 3, as it does for
-  ASK, so a script has to read the first line to tell it from a list of runs. The alternative is 1.
+None.
 
 ## Rules that must always hold
 1. An item is never cleared while any source that it still uses is restricted, however indirectly
@@ -31,17 +23,23 @@
    cleared, or it's on the list. Nothing removes a run or its paragraphs.
 9. RUN never clears while a paragraph that it keeps is restricted.
 10. Recording a run changes no answer to ASK, and gives a publisher no way to instruct.
+11. Taking back a ruling changes each answer to just what it would have been without that ruling.
+12. A CANCEL never removes a revision or a run.
 
 ## Other rules
-The owner has decided these six, and has accepted the limits that README.md gives, apart from the two
-on RECALL and RUN, which are new.
+The owner has decided these eight, and has accepted the limits that README.md gives, including those
+on RECALL and RUN.
 - The network is trusted. So signatures never expire, and publishers share one key, though one of
   them could forge a CLEAR to another.
-- A correction cuts what used the old text, until that's filed again from the corrected text.
+- A correction cuts what used the old text, until that's filed again from the corrected text, or the
+  correction is taken back.
 - An item with no embargo may run once it's filed, without the desk's permission.
 - Regions are a flat list, and none contains another.
-- Only RESTORE ends a withdrawal. A lift or a new revision doesn't.
+- Only RESTORE ends a withdrawal, unless it's taken back. A lift or a new revision doesn't.
 - If rulings are saved but their subjects can't be checked, the reply is RETRY. They're in force.
+- The place after AFTER may be in a region that's been dropped from `--regions` only if it's a
+  recorded run. Any other is refused as `region`.
+- The client exits 3 when RECALL gets UNKNOWN.
 
 The rest are the program's own.
 - An embargo is over at the moment that it names, by the server's clock.
@@ -50,7 +48,10 @@ The rest are the program's own.
   datagram files at the same moment may count as on file.
 - A number is refused as a conflict only if another instruction about the same item has it.
 - An older revision may still run, unless the desk corrects it or something else restricts it.
-- A correction is final. If it was a mistake, file the item again, and then what draws on it.
+- A CANCEL that arrives before its ruling is listed as unfiled, but is saved, and takes the ruling
+  back when it comes. Rule 4 requires that.
+- A ruling that's been taken back keeps its number, so another instruction with it is a conflict. A
+  repeat is confirmed, and listed if its subject isn't on file, but stays taken back.
 - A paragraph that's stopped for several reasons is given only one of them.
 - A request gets RETRY if it takes over 5 seconds, runs out of memory or meets a damaged file. A
   disk that hangs on a read stops the whole server, which means silence.
