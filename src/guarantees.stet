@@ -217,8 +217,9 @@ pub proof fn last_word_holds(
 }
 
 // **A paragraph's own hold.** Once the desk has embargoed or withdrawn a paragraph by name, no
-// story that draws on it may run until the embargo is over, or the desk rules on that matter for
-// that paragraph again. It makes no difference what's ruled about the whole item, before or after.
+// story that draws on it may run until the embargo is over, or the desk takes that back or rules
+// on that matter for that paragraph again. It makes no difference what's ruled about the whole
+// item, before or after.
 pub proof fn own_hold_stands(
   state: State,
   chain: [ParagraphId],
@@ -229,11 +230,11 @@ pub proof fn own_hold_stands(
   time: Moment,
 ) {
   require chain.has(source) and every i in 1..chain.size { draws_on(state, chain[i - 1], chain[i]) }
-  require state.rulings.row((source.revision.item, number)) == hold
+  require state.ruling(source.revision.item, number) == hold
   require hold.paragraph == source.name and concerns(hold, source, audience)
   require hold.action is :withdraw or (hold.action is :embargo(end) and time < end)
   require every later: Number {
-    if later > number and state.rulings.row((source.revision.item, later)) is some(other) {
+    if later > number and state.ruling(source.revision.item, later) is some(other) {
       other.paragraph != source.name
         or not concerns(other, source, audience)
         or not is_about_the_same(other.action, hold.action)

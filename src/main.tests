@@ -688,6 +688,110 @@ test "a repeated RUN isn't cleared before the first copy is on disk" {
   })
 }
 
+// ## Taking back a ruling
+
+const far_later = "2099-03-02T12:00:00.000Z"
+
+test "once a ruling is taken back, ASK, RUN and RECALL answer as if it had never been given" {
+  with_server(() => {
+    given([
+      "120 FILE budget tax spend",
+      "121 FILE digest lead=budget@120/tax more=budget@120/spend",
+    ])
+    expect run("digest@121 uk post") == "CLEAR digest@121"
+    given(["122 CORRECT budget/tax"])
+    expect ask("digest uk post") == "CUT digest@121 lead=corrected"
+    expect recalled("budget") == listing(["digest@121 uk post lead=corrected"])
+    given(["123 CANCEL budget 122"])
+    expect ask("digest uk post") == "CLEAR digest@121"
+    expect recalled("budget") == "RUNS"
+
+    // What a lift had ended applies again.
+    given([
+      "124 EMBARGO budget us * {far_noon}",
+      "125 EMBARGO budget jp * {far_later}",
+      "126 LIFT budget * *",
+    ])
+    expect run("digest@121 us times") == "CLEAR digest@121"
+    given(["127 CANCEL budget 126"])
+    expect ask("digest us times") == "WAIT digest@121 {far_noon} lead={far_noon} more={far_noon}"
+    expect ask("digest jp times") == "WAIT digest@121 {far_later} lead={far_later} more={far_later}"
+    expect ask("digest uk post") == "CLEAR digest@121"
+    expect recalled("budget") == listing(["digest@121 us times lead={far_noon} more={far_noon}"])
+
+    // So does what an embargo had replaced.
+    given(["128 EMBARGO budget/spend us * {far_later}", "129 LIFT budget/tax us times"])
+    expect ask("digest us times") == "WAIT digest@121 {far_later} more={far_later}"
+    given(["130 CANCEL budget 128"])
+    expect ask("digest us times") == "WAIT digest@121 {far_noon} more={far_noon}"
+
+    given(["131 CORRECT budget/tax", "132 CORRECT budget", "133 CANCEL budget 132"])
+    expect ask("digest uk post") == "CUT digest@121 lead=corrected"
+    given(["134 CANCEL budget 131", "135 CANCEL budget 131"])
+    expect ask("digest uk post") == "CLEAR digest@121"
+
+    given(["136 WITHDRAW digest/more uk *", "137 RESTORE digest/more uk *"])
+    given(["138 CANCEL digest 137"])
+    power_loss()
+    start([])
+    expect run("digest@121 uk sun") == "CUT digest@121 more=withdrawn"
+    list = listing(["digest@121 uk post more=withdrawn", "digest@121 us times more={far_noon}"])
+    expect recalled("digest") == list
+
+    for (line, fault) in [
+      ("144 CANCEL budget 144", "number"),
+      ("144 CANCEL budget 200", "number"),
+      ("144 CANCEL budget x", "number"),
+      ("144 CANCEL budget", "syntax"),
+      ("144 CANCEL budget 124 125", "syntax"),
+      ("144 CANCEL budget/tax 129", "name"),
+      ("135 CANCEL budget 124", "conflict"),
+    ] {
+      expect instruct([line]) == "REFUSED {fault} line 2"
+    }
+
+    expect send("publisher", publisher_key, "DESK\n144 CANCEL budget 124")
+      == "REFUSED denied line 1"
+    expect recalled("digest") == list
+  })
+}
+
+test "a CANCEL and its ruling both keep their numbers, and a repeat doesn't bring the ruling back" {
+  with_server(() => {
+    given(["2 FILE report p", "3 WITHDRAW report * *", "4 CANCEL report 3"])
+    for line in [
+      "2 CANCEL report 1",
+      "3 CANCEL report 1",
+      "3 LIFT report * *",
+      "4 FILE report p",
+      "4 LIFT report * *",
+    ] {
+      expect instruct([line]) == "REFUSED conflict line 2"
+    }
+
+    given(["4 CANCEL report 3"])
+    given(["3 WITHDRAW report * *"])
+    expect ask("report uk post") == "CLEAR report@2"
+  })
+}
+
+test "a RUN isn't cleared if the lift that freed it is taken back first, though not yet on disk" {
+  with_server(() => {
+    given(["1 FILE report p", "2 FILE story p=report@1/p"])
+    given(["3 EMBARGO report * * {noon}", "4 LIFT report * *"])
+    set_disk_fault(:slow(1s))
+    tasks.all(
+      () => given(["5 CANCEL report 4"]),
+      () => {
+        wait(100ms)
+        expect run("story@2 uk post") == "WAIT story@2 {noon} p={noon}"
+      },
+    )
+
+    expect recalled("report") == "RUNS"
+  })
+}
+
 // ## Signatures
 
 test "the desk may ask, but a publisher may not give instructions" {

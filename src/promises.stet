@@ -10,14 +10,15 @@ pub spec fn concerns(ruling: Ruling, id: ParagraphId, audience: Audience) -> Boo
     and (ruling.outlet else audience.outlet) == audience.outlet
 }
 
-// The desk's instruction with this number, if it's a ruling on the paragraph for this audience.
+// The desk's instruction with this number, if it's a ruling on the paragraph for this audience, and
+// hasn't been taken back.
 pub spec fn ruling_of(
   state: State,
   number: Number,
   id: ParagraphId,
   audience: Audience,
 ) -> Ruling? {
-  ruling = state.rulings.row((id.revision.item, number)) else return none
+  ruling = state.ruling(id.revision.item, number) else return none
   if concerns(ruling, id, audience) { ruling } else { none }
 }
 

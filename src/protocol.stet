@@ -17,7 +17,8 @@ pub type Request = ask(Question) | run(Proposal) | recall(Inquiry) | desk(List<I
 pub type Fault =
   | syntax      // There's no such request or instruction, or it has too many or too few words.
   | name        // A name is empty or too long, or has a character that isn't allowed.
-  | number      // An instruction's or a revision's number isn't a positive integer.
+  | number      // An instruction's or a revision's number isn't a positive integer. Or a CANCEL
+                // names one that isn't below its own.
   | region      // The region isn't one of the server's.
   | time        // A time isn't in RFC 3339's form.
   | paragraphs  // A revision has no paragraphs, too many, or two with the same name. Or a RUN
@@ -115,6 +116,14 @@ fn parse_instruction(line: Str, regions: [Name]) -> Instruction fails Fault {
       item: parse_name(subject),
       order: :file(parse_revision(words[3..], number)),
     }
+  }
+
+  if verb == "CANCEL" {
+    [earlier] = words[3..] else fail :syntax
+    item = parse_name(subject)
+    taken_back = parse_number(earlier)
+    if taken_back >= number { fail :number }
+    return Instruction { number, item, order: :cancel(taken_back) }
   }
 
   (action, region, outlet) = match (verb, words[3..]) {

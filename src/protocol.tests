@@ -110,12 +110,19 @@ test "a correction is for every region and outlet" {
   expect fault_in("1 CORRECT a/p") is none and fault_in("1 CORRECT a/p uk *") == :syntax
 }
 
+test "a CANCEL names an item, and a number below its own" {
+  expect fault_in(each("5 CANCEL a 4", "5 CANCEL a 1")) is none
+  expect fault_in("5 CANCEL a {each("5", "6", "0", "-1", "x", "9223372036854775808")}") == :number
+  expect fault_in("5 CANCEL {each("a/p", "a@1", "A", "*")} 4") == :name
+  expect fault_in(each("5 CANCEL", "5 CANCEL a", "5 CANCEL a 3 4")) == :syntax
+}
+
 test "no message makes the parser panic" (bytes: List<u8>, verb: Text, words: List<Text>) {
   _ = cut_tag(bytes)
   _ = refusal_of("ASK {words.join(" ")}")
   _ = refusal_of("RECALL {each("", "a AFTER")} {words.join(" ")}")
   _ = refusal_of("RUN {each("", "a@1 uk post WITHOUT")} {words.join(" ")}")
-  _ = refusal_of("DESK\n9 {each(verb, "FILE", "EMBARGO", "CORRECT")} {words.join(" ")}")
+  _ = refusal_of("DESK\n9 {each(verb, "FILE", "EMBARGO", "CORRECT", "CANCEL")} {words.join(" ")}")
 }
 
 // ## Round trips
@@ -186,6 +193,14 @@ test "a ruling is read as it was written" (number: Number, _seed: Int) {
     """
   expect parse(request, regions)
     == :desk(rulings.map(ruling => Instruction { number, item, order: :rule(ruling) }))
+}
+
+test "a CANCEL is read as it was written" (_seed: Int) {
+  item = random_name()
+  number = 1 + random_number(sim.one_of([10, Int.max_value()]))
+  earlier = random_number(number)
+  expect parse("DESK\n{number} CANCEL {item} {earlier}", test_regions)
+    == :desk([Instruction { number, item, order: :cancel(earlier) }])
 }
 
 test "a question is read as it was written" (number: Number?, _seed: Int) {

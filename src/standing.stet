@@ -22,12 +22,12 @@ pub fn reaches(ruling: Ruling, audience: Audience) -> Bool {
 
 pub spec fn Standing.agrees_with(self, state: State, item: Name, audience: Audience) -> Bool {
   (every matter, entry in @newest {
-    state.rulings.row((item, entry.0)) == entry.1
+    state.ruling(item, entry.0) == entry.1
       and reaches(entry.1, audience)
       and matter_of(entry.1) == matter
   })
     and every number: Number {
-      if state.rulings.row((item, number)) is some(ruling) and reaches(ruling, audience) {
+      if state.ruling(item, number) is some(ruling) and reaches(ruling, audience) {
         @newest.get(matter_of(ruling)) is some((highest, _)) and number <= highest
       }
     }
@@ -120,7 +120,7 @@ pub fn Standing.restriction_on(self, id: ParagraphId) -> Restriction {
 // Like `agrees_with`, but it may lack the rulings on the item's other paragraphs.
 pub spec fn Standing.agrees_on(self, state: State, id: ParagraphId, audience: Audience) -> Bool {
   (every matter, entry in @newest {
-    state.rulings.row((id.revision.item, entry.0)) == entry.1
+    state.ruling(id.revision.item, entry.0) == entry.1
       and reaches(entry.1, audience)
       and matter_of(entry.1) == matter
   })

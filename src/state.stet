@@ -9,12 +9,14 @@ import ./runs { Run, RunId, RunKey }
 
 pub data Instruction { number: Number, item: Name, order: Order }
 
-pub type Order = file(Revision) | rule(Ruling)
+// A cancellation has the number of the ruling that it takes back, which may not have arrived yet.
+pub type Order = file(Revision) | rule(Ruling) | cancel(Number)
 
 pub type State {
   pub readonly revisions: store.Table<(Name, Number), Revision, store.OnDisk> = store.Table(),
   pub readonly rulings: store.Table<(Name, Number), Ruling, store.OnDisk> = store.Table(),
   pub readonly runs: store.Table<RunKey, Run, store.OnDisk> = store.Table(),
+  pub readonly cancellations: store.Table<(Name, Number), Number, store.OnDisk> = store.Table(),
 }
 
 pub State is store.Tables
@@ -35,6 +37,11 @@ pub State is saved_state.Stored {
       tx.keeps_rule("a ruling is never changed or removed", rulings_are_fixed)
     proved require kept_rulings_are_fixed
 
+    cancellations_are_fixed = after.cancellations.all_old_rows(before.cancellations, _ => false)
+    kept_cancellations_are_fixed =
+      tx.keeps_rule("a cancellation is never changed or removed", cancellations_are_fixed)
+    proved require kept_cancellations_are_fixed
+
     runs_only_grow = after.runs.all_changes(before.runs, (_, old_run, new_run) => {
       was = old_run else return true
       new_run is some(run) and was.left_out.has_all(run.left_out) and run.added.has_all(was.added)
@@ -47,7 +54,20 @@ pub State is saved_state.Stored {
 
 pub spec fn State.instruction_at(self, key: (Name, Number)) -> Order? {
   if @revisions.row(key) is some(revision) { return :file(revision) }
-  if @rulings.row(key) is some(ruling) { :rule(ruling) } else { none }
+  if @rulings.row(key) is some(ruling) { return :rule(ruling) }
+  if @cancellations.row(key) is some(number) { :cancel(number) } else { none }
+}
+
+spec fn State.has_at_most_one_at(self, place: (Name, Number)) -> Bool {
+  (@revisions.row(place) is none or @rulings.row(place) is none)
+    and (@revisions.row(place) is none or @cancellations.row(place) is none)
+    and (@rulings.row(place) is none or @cancellations.row(place) is none)
+}
+
+pub spec fn State.is_same_at(self, other: State, place: (Name, Number)) -> Bool {
+  @revisions.row(place) == other.revisions.row(place)
+    and @rulings.row(place) == other.rulings.row(place)
+    and @cancellations.row(place) == other.cancellations.row(place)
 }
 
 // Whether this is `before` with the instruction in its place, and nothing else added or changed.
@@ -56,11 +76,12 @@ spec fn State.has_recorded(self, before: State, instruction: Instruction) -> Boo
   @instruction_at(place) == instruction.order
     and @revisions.differs_only_at(before.revisions, place)
     and @rulings.differs_only_at(before.rulings, place)
+    and @cancellations.differs_only_at(before.cancellations, place)
+    and identical(@runs, before.runs)
     and if before.instruction_at(place) is none {
-      @revisions.row(place) is none or @rulings.row(place) is none
+      @has_at_most_one_at(place)
     } else {
-      @revisions.row(place) == before.revisions.row(place)
-        and @rulings.row(place) == before.rulings.row(place)
+      @is_same_at(before, place)
     }
 }
 
@@ -73,17 +94,15 @@ fn State.record(edit self, instruction: Instruction) -> Bool {
   claim if result { @has_recorded(old self, instruction) } else { identical(self, old self) }
 
   key = (instruction.item, instruction.number)
-  match instruction.order {
-    :file(revision) => {
-      if @revisions.get(key) is some(saved) { return saved == revision }
-      if @rulings.has(key) { return false }
-      @revisions.insert(key, revision)
-    }
-    :rule(ruling) => {
-      if @revisions.has(key) { return false }
-      if @rulings.get(key) is some(saved) { return saved == ruling }
-      @rulings.insert(key, ruling)
-    }
+  order = instruction.order
+  if @revisions.get(key) is some(saved) { return order == :file(saved) }
+  if @rulings.get(key) is some(saved) { return order == :rule(saved) }
+  if @cancellations.get(key) is some(saved) { return order == :cancel(saved) }
+
+  match order {
+    :file(revision) => @revisions.insert(key, revision)
+    :rule(ruling) => @rulings.insert(key, ruling)
+    :cancel(number) => @cancellations.insert(key, number)
   }
 
   true
@@ -95,13 +114,13 @@ pub spec fn Instruction.place(self) -> (Name, Number) { (@item, @number) }
 // changed.
 pub spec fn State.has_recorded_all(self, before: State, instructions: [Instruction]) -> Bool {
   (every each in instructions { @instruction_at(each.place()) == each.order })
+    and identical(@runs, before.runs)
     and every place: (Name, Number) {
       if before.instruction_at(place) is none
           and any each in instructions { each.place() == place } {
-        @revisions.row(place) is none or @rulings.row(place) is none
+        @has_at_most_one_at(place)
       } else {
-        @revisions.row(place) == before.revisions.row(place)
-          and @rulings.row(place) == before.rulings.row(place)
+        @is_same_at(before, place)
       }
     }
 }
@@ -149,17 +168,31 @@ pub fn State.latest_number(self, item: Name) -> Number? {
   (try newest_first.next()).key().1
 }
 
-pub spec fn State.has_just(self, item: Name, rulings: [(Number, Ruling)]) -> Bool {
-  (every (number, ruling) in rulings { @rulings.row((item, number)) == ruling })
-    and every number: Number {
-      if @rulings.row((item, number)) is some(ruling) { rulings.has((number, ruling)) }
-    }
+pub spec fn State.is_taken_back(self, item: Name, number: Number) -> Bool {
+  any other: Number { @cancellations.row((item, other)) == number }
 }
 
+// The item's ruling with this number, unless the desk has taken it back.
+pub spec fn State.ruling(self, item: Name, number: Number) -> Ruling? {
+  if @is_taken_back(item, number) { none } else { @rulings.row((item, number)) }
+}
+
+pub spec fn State.has_just(self, item: Name, rulings: [(Number, Ruling)]) -> Bool {
+  (every (number, ruling) in rulings { @ruling(item, number) == ruling }) and every number: Number {
+    if @ruling(item, number) is some(ruling) { rulings.has((number, ruling)) }
+  }
+}
+
+// Leaves out those that have been taken back. Every answer gets its rulings from here.
 pub fn State.rulings_on(self, item: Name) -> List<(Number, Ruling)> {
   claim @has_just(item, result)
 
-  @rulings.all().under(item).to_list().map(((key, ruling)) => (key.1, ruling))
+  var given = @rulings.all().under(item).to_list().map(((key, ruling)) => (key.1, ruling))
+  if given.is_empty() { return given }
+
+  taken_back = Set.of(@cancellations.all().under(item).values())
+  given.retain(((number, _)) => not taken_back.has(number))
+  given
 }
 
 // Whether the run is on file, with this paragraph among those that ran.
@@ -182,6 +215,7 @@ pub fn State.has_run(self, id: RunId, without: Set<Name>) -> Bool {
 pub spec fn State.has_recorded_run(self, before: State, id: RunId, without: Set<Name>) -> Bool {
   identical(@revisions, before.revisions)
     and identical(@rulings, before.rulings)
+    and identical(@cancellations, before.cancellations)
     and every other: RunId, name: Name {
       @ran(other, name) == (before.ran(other, name) or (other == id and not without.has(name)))
     }

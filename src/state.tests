@@ -12,12 +12,13 @@ fn run_with(left_out: [Name], added: [Name]) -> Run {
   Run { left_out: Set.of(left_out), added: Set.of(added) }
 }
 
-// Returns whether the rules allow this edit to a State that has a revision, a ruling and a run.
+// Returns whether the rules allow this edit to a State that has a row in each table.
 fn is_allowed(make_edit: fn(edit State)) -> Bool {
   var before = State.new()
   before.revisions.put(("report", 1), revision_with("lead"))
   before.rulings.put(("report", 2), Ruling { ..lift, action: :withdraw })
   before.runs.put(run_key, run_with(["a", "b"], ["a"]))
+  before.cancellations.put(("report", 4), 2)
 
   var after = copy before, tx = saved_state.fake_tx("", Moment.epoch())
   make_edit(edit after)
@@ -35,6 +36,12 @@ test "a ruling may be added, but not changed or removed" {
   expect is_allowed(state => state.rulings.put(("report", 3), lift))
   expect not is_allowed(state => state.rulings.put(("report", 2), lift))
   expect not is_allowed(state => state.rulings.remove(("report", 2)))
+}
+
+test "a cancellation may be added, but not changed or removed" {
+  expect is_allowed(state => state.cancellations.put(("report", 5), 2))
+  expect not is_allowed(state => state.cancellations.put(("report", 4), 3))
+  expect not is_allowed(state => state.cancellations.remove(("report", 4)))
 }
 
 test "a run or a paragraph of one may be added, but not removed" {
