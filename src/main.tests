@@ -738,6 +738,13 @@ test "once a ruling is taken back, ASK, RUN and RECALL answer as if it had never
     list = listing(["digest@121 uk post more=withdrawn", "digest@121 us times more={far_noon}"])
     expect recalled("digest") == list
 
+    // These name a FILE, a CANCEL and another item's ruling.
+    expect instruct(["139 CANCEL budget 120", "140 CANCEL budget 127", "141 CANCEL budget 136"])
+      == "SAVED unfiled 2 3 4"
+    expect recalled("digest") == list
+    expect instruct(["142 WITHDRAW bugdet * *"]) == "SAVED unfiled 2"
+    given(["143 CANCEL bugdet 142"])
+
     for (line, fault) in [
       ("144 CANCEL budget 144", "number"),
       ("144 CANCEL budget 200", "number"),
@@ -772,6 +779,45 @@ test "a CANCEL and its ruling both keep their numbers, and a repeat doesn't brin
     given(["4 CANCEL report 3"])
     given(["3 WITHDRAW report * *"])
     expect ask("report uk post") == "CLEAR report@2"
+  })
+}
+
+test "a CANCEL that overtakes its ruling is reported, and takes it back when it comes" {
+  with_server(() => {
+    given(["1 FILE report p"])
+    expect instruct(["3 CANCEL report 2"]) == "SAVED unfiled 2"
+    given(["2 WITHDRAW report * *"])
+    given(["3 CANCEL report 2"])
+
+    // The ruling may come later in the datagram, and is still reported if it's misspelt.
+    given(["5 CANCEL report 4", "4 CORRECT report"])
+    expect instruct(["7 CANCEL report 6", "6 CORRECT report/typo"]) == "SAVED unfiled 3"
+    expect ask("report uk post") == "CLEAR report@1"
+  })
+}
+
+test "when a lift, its CANCEL and some RUNs race, the embargo ends up holding all that was cleared" {
+  with_server(() => {
+    given(["1 FILE report p", "2 FILE story p=report@1/p", "3 EMBARGO report * * {noon}"])
+    (replies, _, confirmation) = simulate(only: [], () => {
+      tasks.all(
+        () => tasks.map_index(2, i => send("press-{i}", publisher_key, "RUN story@2 uk o{i}")),
+        () => given(["4 LIFT report * *"]),
+        () => send("second", desk_key, "DESK\n5 CANCEL report 4"),
+      )
+    })
+
+    var expected = "RUNS"
+    for i, reply in replies {
+      if reply == "WAIT story@2 {noon} p={noon}" { continue }
+      expect reply == "CLEAR story@2"
+      expected.add("\nstory@2 uk o{i} p={noon}")
+    }
+
+    // If the CANCEL came first, then the lift was never in force.
+    expect confirmation == "SAVED" or (confirmation == "SAVED unfiled 2" and expected == "RUNS")
+    expect recalled("report") == expected
+    expect ask("story uk post") == "WAIT story@2 {noon} p={noon}"
   })
 }
 

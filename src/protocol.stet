@@ -234,7 +234,7 @@ fn restriction_text(restriction: Restriction) -> Text {
   }
 }
 
-// `unfiled` has the positions of the rulings whose subjects aren't on file.
+// `unfiled` has the positions of the instructions that name something which isn't on file.
 pub fn saved_text(unfiled: [Size]) -> Text {
   claim result.starts_with("SAVED")
   claim (result == "SAVED") == unfiled.is_empty()

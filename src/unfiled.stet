@@ -1,4 +1,5 @@
-// Finds the rulings whose subjects aren't on file, which may mean that the desk misspelt them.
+// Finds the instructions that name something which isn't on file, and so may be misspelt. That's a
+// ruling's subject, or the ruling that a CANCEL takes back.
 import ./items { Name, Number, Revision, Subject }
 import ./state { Instruction, State }
 
@@ -15,7 +16,11 @@ pub spec fn is_on_file(state: State, item: Name, subject: Name?) -> Bool {
 }
 
 pub spec fn is_unfiled(state: State, instruction: Instruction) -> Bool {
-  instruction.order is :rule(ruling) and not is_on_file(state, instruction.item, ruling.paragraph)
+  match instruction.order {
+    :file(_) => false
+    :rule(ruling) => not is_on_file(state, instruction.item, ruling.paragraph)
+    :cancel(number) => state.rulings.row((instruction.item, number)) is none
+  }
 }
 
 // Whether the subject is on file.
@@ -25,7 +30,7 @@ pub fn has(state: State, subject: Subject) -> Bool {
   not not_on_file(state, subject.item, Set.of([subject.paragraph])).has(subject.paragraph)
 }
 
-// Returns the positions of the rulings whose subjects aren't on file.
+// Returns the positions of the instructions that name something which isn't on file.
 pub fn find(state: State, instructions: [Instruction]) -> List<Size> {
   claim every index in result {
     index < instructions.size and is_unfiled(state, instructions[index])
@@ -68,9 +73,13 @@ pub fn find(state: State, instructions: [Instruction]) -> List<Size> {
       if is_unfiled(state, instructions[at]) { found.has(at) }
     }
 
-    if instruction.order is :rule(ruling) and absent[instruction.item].has(ruling.paragraph) {
-      found.push(index)
+    is_absent = match instruction.order {
+      :file(_) => false
+      :rule(ruling) => absent[instruction.item].has(ruling.paragraph)
+      :cancel(number) => not state.rulings.has((instruction.item, number))
     }
+
+    if is_absent { found.push(index) }
   }
 
   found
