@@ -984,6 +984,18 @@ test "whatever fails, a datagram is saved whole or not at all, and a confirmed o
   })
 }
 
+test "whatever fails, a CANCEL is saved with the rest of its datagram, and a confirmed one is kept" {
+  with_server(() => {
+    given(["1 FILE report p q", "2 WITHDRAW report/p * *"])
+    reply = simulate(() => instruct(["3 CANCEL report 2", "4 WITHDRAW report/q * *"]))
+    power_loss()
+    start([])
+    answer = ask("report uk post")
+    expect answer == "CUT report@1 q=withdrawn"
+      or (answer == "CUT report@1 p=withdrawn" and (reply == "RETRY" or reply == ""))
+  })
+}
+
 test "a repeat isn't confirmed before the first copy is on disk" {
   with_server(() => {
     given(["1 FILE report p"])
@@ -1029,6 +1041,21 @@ test "when there's no room for items, the desk can still stop a story" {
     start([])
     expect ask("story uk post") == "CUT story@2 p=withdrawn q={noon}"
     expect ask("alert uk post") == "UNKNOWN"
+  })
+}
+
+test "when there's no room for items, the desk can still take back a ruling" {
+  with_server(() => {
+    given(["1 FILE report p q", "2 EMBARGO report/p * * {noon}", "3 LIFT report/p * *"])
+    scenarios.main_host().edit_disk(disk => { disk.free_bytes = 0 })
+    expect instruct(["4 CANCEL report 3", "5 FILE alert p"]) == "RETRY"
+    expect ask("report uk post") == "CLEAR report@1"
+    given(["6 CANCEL report 3"])
+    given(["7 WITHDRAW report/q * *", "8 CORRECT report/p", "9 CANCEL report 8"])
+
+    power_loss()
+    start([])
+    expect ask("report uk post") == "CUT report@1 p={noon} q=withdrawn"
   })
 }
 

@@ -304,7 +304,7 @@ fn save(instructions: [Instruction]) {
     claim if fails { State.record_all failed _ }
 
     // The desk has to be able to stop a story even when there's no room for new ones.
-    if instructions.all(instruction => instruction.order is :rule(_)) { tx.allow_when_full() }
+    if instructions.all(instruction => instruction.order is not :file(_)) { tx.allow_when_full() }
 
     state.record_all(instructions) catch conflict {
       fail Refusal { fault: :conflict, line: protocol.line_of_instruction(conflict.index) }
