@@ -26,6 +26,7 @@ type Step =
   | withdraw(Scope)
   | restore(Scope)
   | correct(Scope)
+  | cancel(item: Text, number: Int)
   | delayed  // The server hasn't had this one yet.
 
 // ## The model
@@ -37,6 +38,19 @@ fn Scope.includes(self, cited: Citation, publisher: Publisher) -> Bool {
     and (@paragraph == "*" or @paragraph == cited.paragraph)
     and (@region == "*" or @region == publisher.region)
     and (@outlet == "*" or @outlet == publisher.outlet)
+}
+
+// Returns none unless it's a ruling.
+fn Step.scope(self) -> Scope? {
+  match self {
+    :embargo(scope, _) | :lift(scope) | :withdraw(scope) | :restore(scope) | :correct(scope) =>
+      scope
+    :file(_, _) | :cancel(_, _) | :delayed => none
+  }
+}
+
+fn is_taken_back(steps: [Step], index: Int) -> Bool {
+  steps[index].scope() is some(scope) and steps.has(:cancel(scope.item, index + 1))
 }
 
 // A paragraph's own holds, and those that it's under as part of its item. A ruling on the item
@@ -77,6 +91,7 @@ fn obstacles_to(steps: [Step], cited: Citation, publisher: Publisher) -> Obstacl
 
   var holds = Holds {}, found = Obstacles {}
   for index, step in steps {
+    if is_taken_back(steps, index) { continue }
     match step {
       :embargo(scope, end) if scope.includes(cited, publisher) => holds.set_release(scope, end)
       :lift(scope) if scope.includes(cited, publisher) => holds.set_release(scope, 0)
@@ -158,6 +173,9 @@ fn right_confirmation(arrived: [Step], datagram: [Step]) -> Text {
         | :withdraw(scope)
         | :restore(scope)
         | :correct(scope) => if not is_on_file(arrived, scope) { lines.add(" {index + 2}") }
+      :cancel(item, number) => if arrived[number - 1].scope()?.item != item {
+        lines.add(" {index + 2}")
+      }
       :file(_, _) | :delayed => {}
     }
   }
@@ -236,7 +254,20 @@ fn random_sources(earlier: [Step]) -> List<Citation> {
   sources
 }
 
+// Most name a ruling, but some name another kind of instruction, or the wrong item.
+fn random_cancel(earlier: [Step]) -> Step {
+  index = Sim.below(earlier.size)
+  item = match earlier[index] {
+    :file(filed, _) | :cancel(filed, _) => copy filed
+    step => step.scope()?.item else panic("it's a ruling")
+  }
+
+  :cancel(if Sim.below(6) == 0 { sim.one_of(all_items) } else { item }, index + 1)
+}
+
 fn random_step(earlier: [Step]) -> Step {
+  if not earlier.is_empty() and Sim.below(6) == 0 { return random_cancel(earlier) }
+
   match Sim.below(16) {
     0..=3 => :embargo(random_scope(), Sim.below(last_hour + 1))
     4 | 5 => :lift(random_scope())
@@ -273,6 +304,7 @@ fn Step.words(self) -> Text {
     :withdraw(scope) => "WITHDRAW {scope.words()}"
     :restore(scope) => "RESTORE {scope.words()}"
     :correct(scope) => "CORRECT {scope.subject()}"
+    :cancel(item, number) => "CANCEL {item} {number}"
     :delayed => panic("the desk gives no such instruction")
   }
 }
@@ -351,6 +383,8 @@ test "answers agree with the model where rulings on a paragraph and its item ove
       3 => :withdraw(scope)
       else => :restore(scope)
     })
+
+    if Sim.below(4) == 0 { steps.push(random_cancel(steps)) }
   }
 
   compare_throughout(steps)
@@ -360,12 +394,12 @@ test "the lines reported as unfiled agree with the model, whatever shares a data
   var steps = List<Step>()
   for _ in 0..=Sim.below(30) { steps.push(random_step(steps)) }
 
-  var state = State.new(), arrived = List<Step>()
+  var state = State.new(), arrived = List.filled(steps.size, Step.delayed)
   for _ in 0..10 {
     chosen = List.filled_by(1 + Sim.below(6), _ => Sim.below(steps.size))
     datagram = chosen.map(index => copy steps[index])
     lines = chosen.map(index => "{index + 1} {steps[index].words()}")
-    arrived.extend(datagram)
+    for index in chosen { arrived[index] = steps[index] }
     expect deliver(edit state, lines.join("\n")) == right_confirmation(arrived, datagram)
   }
 }
@@ -500,4 +534,57 @@ test "runs and recalls agree with the model where paragraphs are passed along" (
   }
 
   compare_runs_throughout(steps)
+}
+
+// ## Taking back a ruling
+
+// The replies to an ASK and a RUN of each revision, and to a RECALL of each subject.
+fn all_replies(state: State, steps: [Step], audience: Str, hour: Int) -> List<Text> {
+  var replies = List<Text>()
+  for index, step in steps {
+    :file(item, _) = step else continue
+    words = "{item}@{index + 1} {audience}"
+    replies.push(actual_reply(state, "ASK {words}", hour))
+
+    :run(proposal) = protocol.parse("RUN {words} WITHOUT a", all_regions) else panic("it's a RUN")
+    judgment = permits.judge(state, proposal, Moment.epoch() + 1h * hour) else panic("it's filed")
+    replies.push(protocol.answer_text(judgment.answer))
+  }
+
+  for item in all_items {
+    for part in ["", "/a", "/b", "/c"] {
+      replies.push(actual_page(state, "RECALL {item}{part}", hour, 65_000))
+    }
+  }
+
+  replies
+}
+
+// The model allows any true reason, so this compares with a server that never had the slips.
+test "each reply is word for word what it would be without the rulings taken back" (_seed: Int) {
+  var steps = List<Step>()
+  for _ in 0..=Sim.below(30) { steps.push(random_step(steps)) }
+  for _ in 0..5 { steps.push(random_cancel(steps)) }
+
+  var state = State.new(), arrived = List.filled(steps.size, Step.delayed), ran = Ran()
+  for index, step in steps {
+    if step is :file(_, _) { deliver_step(edit state, edit arrived, steps, index) }
+  }
+
+  for _ in 0..40 {
+    try_run(edit state, edit arrived, edit ran, (_, _) => {})
+  }
+
+  var flawless = copy state
+  for index, step in steps {
+    line = "{index + 1} {step.words()}"
+    _ = deliver(edit state, line)
+    if step is not :cancel(_, _) and not is_taken_back(steps, index) {
+      _ = deliver(edit flawless, line)
+    }
+  }
+
+  audience = "{sim.one_of(all_regions)} {sim.one_of(all_outlets)}"
+  now = Sim.below(last_hour + 1)
+  expect all_replies(state, steps, audience, now) == all_replies(flawless, steps, audience, now)
 }
