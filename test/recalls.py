@@ -118,6 +118,10 @@ def hundred_thousand_runs(items=20_000):
     instruct(f"{3 + n} RESTORE agency uk {run.split()[2]}" for n, run in enumerate(runs[:-5]))
     assert pages("agency") == [[f"{run} lead=withdrawn" for run in runs[-4:-2]]]
 
+    # Nor the rulings times the CANCELs. Only the first story's restorations are left.
+    instruct(f"{next(numbers)} CANCEL agency {3 + n}" for n in range(5, len(runs) - 5))
+    assert sum(pages("agency"), []) == [f"{run} lead=withdrawn" for run in runs[5:] if " uk " in run]
+
 
 def share_held_up(work):
     """Gives rulings until the work is done, and returns the longest wait as a share of its time."""

@@ -84,6 +84,13 @@ def many_rulings(count=20_000):
     expect("r us outlet-7", f"WAIT r@1 {END} 0={END}")
 
 
+def many_cancels(count=20_000):
+    """All but one of those lifts are taken back, and the work mustn't be the lifts times the CANCELs."""
+    instruct(f"{count + n} CANCEL r {n}" for n in range(3, count) if n != 8)
+    expect("r uk outlet-7", f"WAIT r@1 {END} 0={END}")
+    expect("r uk outlet-8", "CLEAR r@1")
+
+
 def ruled_revisions(count=30_000):
     """Each revision draws on the one before and has a ruling, so the work mustn't be their product."""
     last = 2 * count + 1
@@ -107,10 +114,11 @@ def live_blog(updates=1_200):
 
 
 def most_unfiled():
-    """A full datagram of the shortest rulings gets the longest confirmation."""
-    count = (MAX_DATAGRAM - 64 - 10 - len("DESK")) // len("\n1 CORRECT x")
-    reply = send("DESK_KEY", "DESK" + "\n1 CORRECT x" * count)
-    assert reply == "SAVED unfiled " + " ".join(str(n + 2) for n in range(count)), reply[:200]
+    """A full datagram of the shortest rulings, or CANCELs, gets the longest confirmation."""
+    for line in ["\n1 CORRECT x", "\n2 CANCEL y 1"]:
+        count = (MAX_DATAGRAM - 64 - 10 - len("DESK")) // len(line)
+        reply = send("DESK_KEY", "DESK" + line * count)
+        assert reply == "SAVED unfiled " + " ".join(str(n + 2) for n in range(count)), reply[:200]
 
 
 def misspelt_in_long_histories(count=2_000):
@@ -181,6 +189,7 @@ try:
         long_chain,
         tangle,
         many_rulings,
+        many_cancels,
         ruled_revisions,
         same_work_at_any_width,
         live_blog,
