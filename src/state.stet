@@ -16,7 +16,9 @@ pub type State {
   pub readonly revisions: store.Table<(Name, Number), Revision, store.OnDisk> = store.Table(),
   pub readonly rulings: store.Table<(Name, Number), Ruling, store.OnDisk> = store.Table(),
   pub readonly runs: store.Table<RunKey, Run, store.OnDisk> = store.Table(),
-  pub readonly cancellations: store.Table<(Name, Number), Number, store.OnDisk> = store.Table(),
+
+  // Slips are few, and every answer looks for them, so these are held in memory as well as saved.
+  pub readonly cancellations: store.Table<(Name, Number), Number> = store.Table(),
 }
 
 pub State is store.Tables
