@@ -378,12 +378,16 @@ pub proof fn run_changes_no_answer(
   same_restrictions(before, after, id, audience, time)
 }
 
-proof fn same_restrictions(a: State, b: State, id: ParagraphId, audience: Audience, time: Moment) {
-  require every key: (Name, Number) { a.revisions.row(key) == b.revisions.row(key) }
-  require every number: Number, other: ParagraphId {
-    ruling_of(a, number, other, audience) == ruling_of(b, number, other, audience)
-  }
+// Whether they have the same revisions, and the same rulings for this audience.
+spec fn look_alike(a: State, b: State, audience: Audience) -> Bool {
+  (every key: (Name, Number) { a.revisions.row(key) == b.revisions.row(key) })
+    and every number: Number, id: ParagraphId {
+      ruling_of(a, number, id, audience) == ruling_of(b, number, id, audience)
+    }
+}
 
+proof fn same_restrictions(a: State, b: State, id: ParagraphId, audience: Audience, time: Moment) {
+  require look_alike(a, b, audience)
   claim is_restricted(a, id, audience, time) == is_restricted(b, id, audience, time)
   decreases id.revision.number
 

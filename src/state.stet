@@ -189,12 +189,29 @@ pub spec fn State.has_just(self, item: Name, rulings: [(Number, Ruling)]) -> Boo
 pub fn State.rulings_on(self, item: Name) -> List<(Number, Ruling)> {
   claim @has_just(item, result)
 
-  var given = @rulings.all().under(item).to_list().map(((key, ruling)) => (key.1, ruling))
+  var given = @rulings_given(item)
   if given.is_empty() { return given }
 
-  taken_back = Set.of(@cancellations.all().under(item).values())
+  taken_back = @numbers_taken_back(item)
   given.retain(((number, _)) => not taken_back.has(number))
   given
+}
+
+fn State.rulings_given(self, item: Name) -> List<(Number, Ruling)> {
+  claim every (number, ruling) in result { @rulings.row((item, number)) == ruling }
+  claim every number: Number {
+    if @rulings.row((item, number)) is some(ruling) { result.has((number, ruling)) }
+  }
+
+  @rulings.all().under(item).to_list().map(((key, ruling)) => (key.1, ruling))
+}
+
+fn State.numbers_taken_back(self, item: Name) -> Set<Number> {
+  claim every number: Number { result.has(number) == @is_taken_back(item, number) }
+
+  rows = @cancellations.all().under(item).to_list()
+  prove every (key, number) in rows { @cancellations.row((item, key.1)) == number }
+  Set.of(rows.map(((_, number)) => number))
 }
 
 // Whether the run is on file, with this paragraph among those that ran.
