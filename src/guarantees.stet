@@ -6,7 +6,7 @@ import ./promises {
   action_of, can_replace, concerns, filed, is_corrected, is_embargoed, is_restricted, is_ruled_out,
   is_standing_withdrawal, is_withdrawn, ruling_of,
 }
-import ./rulings { Action, Audience, Ruling }
+import ./rulings { Action, Audience, Bar, Ruling }
 import ./runs { RunId }
 import ./sources
 import ./state { Instruction, State }
@@ -378,6 +378,91 @@ pub proof fn run_changes_no_answer(
   same_restrictions(before, after, id, audience, time)
 }
 
+// Whether `flawless` is what `state` would be if the desk had never given a ruling at that place.
+spec fn lacks_only(flawless: State, state: State, place: (Name, Number)) -> Bool {
+  every key: (Name, Number) {
+    flawless.revisions.row(key) == state.revisions.row(key)
+      and flawless.cancellations.row(key) == state.cancellations.row(key)
+      and flawless.rulings.row(key) == if key == place { none } else { state.rulings.row(key) }
+  }
+}
+
+// **Slips.** After a CANCEL, what's restricted, the reasons that are true and what's hit are just
+// as they would be if its ruling had never been given. If there's no such ruling, or it had been
+// taken back already, then that means as they were.
+pub proof fn cancel_undoes_just_its_ruling(
+  before: State,
+  after: State,
+  flawless: State,
+  cancel: Instruction,
+  subject: Subject,
+  id: ParagraphId,
+  audience: Audience,
+  time: Moment,
+  bar: Bar,
+) {
+  require cancel.order is :cancel(number) and lacks_only(flawless, before, (cancel.item, number))
+  require after.has_recorded_all(before, [cancel])
+  claim is_restricted(after, id, audience, time) == is_restricted(flawless, id, audience, time)
+  claim promises.has_bar(after, id, audience, bar) == promises.has_bar(flawless, id, audience, bar)
+  claim promises.is_hit(after, subject, id, audience, time)
+    == promises.is_hit(flawless, subject, id, audience, time)
+
+  same_restrictions(after, flawless, id, audience, time)
+  same_reasons(after, flawless, id, audience, bar)
+  same_hits(after, flawless, subject, id, audience, time)
+}
+
+// A ruling that has been taken back changes nothing if it arrives late, or again.
+pub proof fn slip_stays_taken_back(
+  before: State,
+  after: State,
+  slip: Instruction,
+  id: ParagraphId,
+  audience: Audience,
+  time: Moment,
+) {
+  require slip.order is :rule(_) and before.is_taken_back(slip.item, slip.number)
+  require after.has_recorded_all(before, [slip])
+  claim is_restricted(after, id, audience, time) == is_restricted(before, id, audience, time)
+
+  same_restrictions(before, after, id, audience, time)
+}
+
+// No story is cleared by a CANCEL, unless that names an embargo, a withdrawal or a correction.
+pub proof fn cancel_frees_nothing_else(
+  before: State,
+  after: State,
+  cancel: Instruction,
+  id: ParagraphId,
+  audience: Audience,
+  time: Moment,
+) {
+  require cancel.order is :cancel(number)
+    and before.rulings.row((cancel.item, number))?.action is none | some(:lift | :restore)
+  require after.has_recorded_all(before, [cancel]) and is_restricted(before, id, audience, time)
+  claim is_restricted(after, id, audience, time)
+  decreases id.revision.number
+
+  paragraph = filed(before, id) else return
+  prove every source in paragraph.sources {
+    if source.revision.number < id.revision.number
+        and is_restricted(before, source, audience, time) {
+      is_restricted(after, source, audience, time)
+    }
+  } by {
+    cancel_frees_nothing_else(before, after, cancel, source, audience, time)
+  }
+}
+
+// CANCELs leave every revision and every run just as it was.
+pub proof fn cancels_keep_the_record(before: State, after: State, datagram: [Instruction]) {
+  require every instruction in datagram { instruction.order is :cancel(_) }
+  require after.has_recorded_all(before, datagram)
+  claim every key: (Name, Number) { after.revisions.row(key) == before.revisions.row(key) }
+  claim every run: RunId, name: Name { after.ran(run, name) == before.ran(run, name) }
+}
+
 // Whether they have the same revisions, and the same rulings for this audience.
 spec fn look_alike(a: State, b: State, audience: Audience) -> Bool {
   (every key: (Name, Number) { a.revisions.row(key) == b.revisions.row(key) })
@@ -400,5 +485,45 @@ proof fn same_restrictions(a: State, b: State, id: ParagraphId, audience: Audien
     if source.revision.number < id.revision.number {
       same_restrictions(a, b, source, audience, time)
     }
+  }
+}
+
+proof fn same_reasons(a: State, b: State, id: ParagraphId, audience: Audience, bar: Bar) {
+  require look_alike(a, b, audience)
+  claim promises.has_bar(a, id, audience, bar) == promises.has_bar(b, id, audience, bar)
+  decreases id.revision.number
+
+  paragraph = filed(a, id) else return
+  prove every source in paragraph.sources {
+    if source.revision.number < id.revision.number {
+      promises.has_bar(a, source, audience, bar) == promises.has_bar(b, source, audience, bar)
+    }
+  } by {
+    same_reasons(a, b, source, audience, bar)
+  }
+}
+
+proof fn same_hits(
+  a: State,
+  b: State,
+  subject: Subject,
+  id: ParagraphId,
+  audience: Audience,
+  time: Moment,
+) {
+  require look_alike(a, b, audience)
+  claim promises.is_hit(a, subject, id, audience, time)
+    == promises.is_hit(b, subject, id, audience, time)
+  decreases id.revision.number
+
+  same_restrictions(a, b, id, audience, time)
+  paragraph = filed(a, id) else return
+  prove every source in paragraph.sources {
+    if source.revision.number < id.revision.number {
+      promises.is_hit(a, subject, source, audience, time)
+        == promises.is_hit(b, subject, source, audience, time)
+    }
+  } by {
+    same_hits(a, b, subject, source, audience, time)
   }
 }
