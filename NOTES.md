@@ -28,7 +28,7 @@ None.
 
 ## Other rules
 The owner has decided these eight, and has accepted the limits that README.md gives, including those
-on RECALL and RUN.
+on RECALL and RUN. The two on CANCEL are new.
 - The network is trusted. So signatures never expire, and publishers share one key, though one of
   them could forge a CLEAR to another.
 - A correction cuts what used the old text, until that's filed again from the corrected text, or the

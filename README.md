@@ -42,12 +42,16 @@ Once it prints `ready`, client.py can talk to it:
     desk '7 WITHDRAW stroy * *'
     # SAVED unfiled 2
     # (exit code 3)
+    desk '8 CANCEL stroy 7' '9 CANCEL report 5'
+    # SAVED
+    recall report
+    # RUNS
 
 client.py exits 0 for `CLEAR` and a plain `SAVED`, so `run story@3 uk post && publish` is safe. It exits 3 for `WAIT`, `CUT`, `UNKNOWN` and `SAVED unfiled`, and 1 for a refusal or no answer.
 
 For a `RECALL` it fetches every page, and prints `RUNS` once and then all the lines. It exits 0 if there are none, 3 if there are some, and 1 if any page can't be had.
 
-Data that was saved before there were runs still opens, with none. After that, an earlier build won't open it, so keep a copy if you may go back.
+Data that was saved before there were runs or CANCELs still opens, and its rulings can be taken back. After that, an earlier build won't open it, so keep a copy if you may go back.
 
 ## The protocol
 A request is one datagram of text, of up to 65,507 bytes, `SIGNATURE TAG REQUEST`, and its reply is `SIGNATURE TAG REPLY` and a newline.
@@ -88,17 +92,17 @@ A missing `@revision`, or `WITHOUT` with no names, is refused as `syntax`. Leavi
 | `RUNS MORE` | As many of those lines as fit follow. For the rest, send `RECALL subject AFTER item@revision region outlet`, with the last line's run. |
 | `UNKNOWN` | The subject isn't on file. |
 
-A line has only the hit paragraphs, in the revision's order, each with the time or reason that ASK would give it. Lines are sorted by item, revision, region and outlet, with names by their bytes and revisions by number. The place after `AFTER` needn't be a run. Each reply is judged at one moment, so a run drops off the list once a lift, a restoration or the clock frees it.
+A line has only the hit paragraphs, in the revision's order, each with the time or reason that ASK would give it. Lines are sorted by item, revision, region and outlet, with names by their bytes and revisions by number. The place after `AFTER` needn't be a run. Each reply is judged at one moment, so a run drops off the list once a lift, a restoration, a CANCEL or the clock frees it.
 
 ### Instructing
 `DESK` has to be signed with the desk's key, and is followed by an instruction on each line. They're saved together or not at all, and a reply that begins with `SAVED` means that they're on disk. So send an item's embargoes in the same datagram as the item.
 
 | Reply | Meaning |
 |-|-|
-| `SAVED` | They're saved, and every ruling's subject is on file. |
-| `SAVED unfiled line …` | They're saved, but the rulings on those lines name something that isn't on file. Either it's misspelt, or it's still on the way. |
+| `SAVED` | They're saved, and all that their rulings and CANCELs name is on file. |
+| `SAVED unfiled line …` | They're saved, but the rulings or CANCELs on those lines name something that isn't on file. Either it's misspelt, or it's still on the way. |
 
-Lines are in ascending order, and `DESK` is line 1, as for `REFUSED`. An item is on file if it has any revision, and a paragraph if any revision of its item has it. That's judged once the whole datagram is saved, and afresh for a repeat.
+Lines are in ascending order, and `DESK` is line 1, as for `REFUSED`. An item is on file if it has any revision, and a paragraph if any revision of its item has it. A CANCEL is listed if its item has no ruling with that number, whether or not the item is on file. That's judged once the whole datagram is saved, and afresh for a repeat.
 
 Each begins with a number, which the desk makes higher for each instruction that it gives. Gaps are fine. It's those numbers that say which is newer, and never the order of arrival.
 
@@ -110,6 +114,7 @@ Each begins with a number, which the desk makes higher for each instruction that
 | `N WITHDRAW subject region outlet` | Stops the subject there until it's restored. |
 | `N RESTORE subject region outlet` | Ends its withdrawal there. |
 | `N CORRECT subject` | Says that its text is wrong in every revision below N. Follow it with a FILE. |
+| `N CANCEL item M` | Takes back the item's ruling number M, which has to be below N. |
 
 A subject is `item` or `item/paragraph`, and `*` is every region or outlet. An embargo or a withdrawal covers every revision, so a paragraph has to keep its name from one to the next.
 
@@ -118,17 +123,21 @@ Embargoes and lifts are one matter, and withdrawals and restorations another. Wh
 - A ruling on a whole item never ends or shortens a paragraph's own embargo or withdrawal. Only a newer one that names the paragraph does. Where the item's is the newer, both apply, and the stricter decides.
 - A paragraph's ruling overrides its item's older ones, so one paragraph can be released early.
 
+A *ruling* is an EMBARGO, LIFT, WITHDRAW, RESTORE or CORRECT. Once one is taken back, ASK, RUN and RECALL answer as if it had never been given, so whatever it had ended or replaced applies again. Runs that were recorded stay recorded. A CANCEL names just the item, even if the ruling was on one of its paragraphs. Taking a ruling back twice does no harm, and a FILE or a CANCEL can't be taken back.
+
 ## Limits
 - **A misspelt outlet.** Any name will do for an outlet, so a ruling that misspells one gets a plain `SAVED`, and does nothing for the outlet that was meant.
 - **A renamed paragraph.** One that's filed again under a new name escapes its own embargo or withdrawal, unless it gives the old one as a source.
-- **A number that's far too high** overrules later instructions until the desk goes past it, which it can't after the largest, 2⁶³ − 1.
+- **A number that's far too high** overrules later instructions until the desk goes past it, which it can't after the largest, 2⁶³ − 1. A ruling with any other number can be taken back, by a CANCEL with a higher one.
+- **A CANCEL of the wrong ruling** is mended only by giving that ruling again. It's then the newest, so a CORRECT also covers the revisions that were filed in between.
+- **Very many CANCELs.** They're held in memory as well as on disk. With a million, the server took 70 MB.
 - **The size of an item's history.** Each question follows all of it afresh, at up to a million sources a second between all the publishers who are asking. So an item with much over 3 million always gets `RETRY`, and so do most of 100 who ask at once about a blog that grew to 500 entries, one in each revision. Each question also takes about 400 bytes a source, so set `STET_MEMORY`. A ruling on a paragraph that isn't on file is checked against the whole history too, which is several times faster. If that check can't finish, the ruling is saved but the reply is `RETRY`.
 - **The size of a RECALL.** Each page looks through the runs afresh, until it's full. With 100,000 runs of 20,000 items, each with one paragraph that draws on the subject, a page took under a second, even at 500 paragraphs an item. The work grows with the paragraphs that ran and draw on the subject without being hit: two million took 2 seconds and 900 MB, a million took 3.5 seconds where each item had a ruling of its own, and ten million got `RETRY`. A history in which every step has a ruling or several sources is followed again for each outlet that a ruling names, so a chain of 20,000 such items took 2.6 seconds for 300 such outlets.
 - **A RUN of an item that draws on very many others.** Its save checks their rulings once more, and the desk's instructions wait for that. It took 0.1 seconds for 50,000 items.
 - **A log that's cut short after a crash.** If something truncates the store's log before the server starts again, its last confirmed save can be dropped with only a logged warning, since that looks like a write that never finished.
 
 ## What's proved
-A paragraph is *restricted* if it's unknown, embargoed, withdrawn or corrected, or if one of its sources is restricted. src/promises.stet defines that from the saved instructions.
+A paragraph is *restricted* if it's unknown, embargoed, withdrawn or corrected, or if one of its sources is restricted. src/promises.stet defines that from the saved instructions, leaving out the rulings that have been taken back.
 
 **Answers**
 - An item is cleared exactly when none of its paragraphs is restricted, so never while anything along any chain of its sources is. Otherwise the release time is the earliest one, and the paragraphs listed are exactly the restricted ones.
@@ -138,11 +147,17 @@ A paragraph is *restricted* if it's unknown, embargoed, withdrawn or corrected, 
 
 **Instructions**
 - A reply that begins with `SAVED` is sent only once the store has accepted a single change that records every instruction of the datagram, and nothing else. Recording them fails only if a different instruction about the same item has one of their numbers.
-- The check for unfiled subjects finds exactly the rulings whose subjects aren't on file, in ascending order, and the reply is a plain `SAVED` only if it found none. It begins only after the save, so it can't stop one.
+- The check for unfiled subjects finds exactly the rulings whose subjects aren't on file and the CANCELs whose rulings aren't, in ascending order, and the reply is a plain `SAVED` only if it found none. It begins only after the save, so it can't stop one.
 - No save changes or removes an earlier instruction. Each save checks that too.
 - A lift or any other ruling for one region or outlet changes nothing that's restricted for another.
 - Repeated instructions change nothing, and two datagrams that are both saved restrict the same things whichever arrives first.
 - Late rulings make no difference to whether a paragraph is restricted, if newer ones have taken their place in all that they touch of it and of its sources, however deep. While the desk's newest ruling on any matter stops a paragraph, nothing that draws on it is cleared.
+
+**Taking back a ruling**
+- After a CANCEL, the same paragraphs are restricted, for as long, and the same ones are hit, as if its ruling had never been given. The same reasons are true of them too. If there's no such ruling, nothing changes.
+- A ruling that has been taken back changes nothing that's restricted if it arrives late, or again.
+- A CANCEL frees nothing unless it names an embargo, a withdrawal or a correction.
+- CANCELs leave every revision and every run as it was.
 
 **Runs**
 - A RUN's answer is right in the same ways, for the paragraphs that it keeps. It's `CLEAR` only once they're all on file as run, either already or by a change that the store has accepted. A RUN that gets `WAIT`, `CUT` or `UNKNOWN` records nothing, and nor does ASK or RECALL.
@@ -168,10 +183,11 @@ A paragraph is *restricted* if it's unknown, embargoed, withdrawn or corrected, 
 - That a RUN and a RECALL see every confirmed instruction and run, so that a RUN which races with a ruling is either stopped or on the desk's list, and that runs survive crashes and power failures.
 - Which cuts are refused, that a RUN isn't stopped for a ruling that doesn't reach it, and that it can't use the store's reserve.
 - That a page is as full as a datagram allows, that `AFTER` goes by the order of the lines, that paragraphs are in the revision's order, and that one with several reasons is given the same one as by ASK.
-- That a stuck save gets `RETRY` at 5 seconds, and that rulings are still saved when there's no room for items. A question has the same deadline, as does the check for unfiled subjects, but one that long has only been tried by hand.
+- That after a CANCEL, a paragraph with several reasons is given the same one as if the ruling had never been given, and that a CANCEL is refused unless it names a number below its own.
+- That a stuck save gets `RETRY` at 5 seconds, and that rulings and CANCELs are still saved when there's no room for items. A question has the same deadline, as does the check for unfiled subjects, but one that long has only been tried by hand.
 - That a request gets `RETRY` if it runs out of memory or meets a damaged file.
 - client.py, and its exit code for each kind of reply.
 - That the saved files are private, and that no name or key is logged.
-- Size: the built server is run on the largest datagrams, a chain of 50,000 sources, an item with 30,000 revisions and as many rulings, a live blog of 500 entries and 1,200 updates, and 2,000 misspelt rulings on those last two. Wide revisions mustn't take much longer than narrow ones with as many sources. RECALL is run on 100,000 runs of 20,000 items, with a ruling for each outlet, and on the longest lines, the chain and a live blog. Neither it nor a RUN of that blog may hold up the desk.
+- Size: the built server is run on the largest datagrams, a chain of 50,000 sources, an item with 30,000 revisions and as many rulings, a live blog of 500 entries and 1,200 updates, and 2,000 misspelt rulings on those last two. Wide revisions mustn't take much longer than narrow ones with as many sources. RECALL is run on 100,000 runs of 20,000 items, with a ruling for each outlet and then a CANCEL of nearly all of those, and on the longest lines, the chain and a live blog. Neither it nor a RUN of that blog may hold up the desk.
 
-The tests also compare answers, their reasons, the lines reported as unfiled and each page of a RECALL with a plain model, after each delivery of randomly delayed and repeated instructions.
+The tests also compare answers, their reasons, the lines reported as unfiled and each page of a RECALL with a plain model, after each delivery of randomly delayed and repeated instructions, CANCELs among them.
