@@ -799,6 +799,9 @@ test "a CANCEL that overtakes its ruling is reported, and takes it back when it 
 test "when a lift, its CANCEL and some RUNs race, the embargo ends up holding all that was cleared" {
   with_server(() => {
     given(["1 FILE report p", "2 FILE story p=report@1/p", "3 EMBARGO report * * {noon}"])
+
+    // A RUN seldom gets between the two, unless the lift is already saved and this is a repeat.
+    if each(false, true) { given(["4 LIFT report * *"]) }
     (replies, _, confirmation) = simulate(only: [], () => {
       tasks.all(
         () => tasks.map_index(2, i => send("press-{i}", publisher_key, "RUN story@2 uk o{i}")),
