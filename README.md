@@ -139,23 +139,26 @@ A *ruling* is an EMBARGO, LIFT, WITHDRAW, RESTORE or CORRECT. Once one is taken 
 ## What's proved
 A paragraph is *restricted* if it's unknown, embargoed, withdrawn or corrected, or if one of its sources is restricted. src/promises.stet defines that from the saved instructions, leaving out the rulings that have been taken back.
 
+These rules are about the answer that the server works out. Reading the request and writing the answer as text are only tested, and any request may get `RETRY` or no reply.
+
 **Answers**
 - An item is cleared exactly when none of its paragraphs is restricted, so never while anything along any chain of its sources is. Otherwise the release time is the earliest one, and the paragraphs listed are exactly the restricted ones.
 - While a paragraph's own embargo or withdrawal stands, nothing that draws on it is cleared, whatever is ruled about its whole item.
 - The reason given for cutting a paragraph is true of it, or of something that it draws on.
-- A reply begins with `CLEAR` only if that's the answer to the request's question, at the time on the server's clock.
+- A reply begins with `CLEAR` only if that was the answer when the server began on the question, by its own clock. So a slow ASK can say `CLEAR` after the desk has been told that a withdrawal is `SAVED`.
 
 **Instructions**
 - A reply that begins with `SAVED` is sent only once the store has accepted a single change that records every instruction of the datagram, and nothing else. Recording them fails only if a different instruction about the same item has one of their numbers.
-- The check for unfiled subjects finds exactly the rulings whose subjects aren't on file and the CANCELs whose rulings aren't, in ascending order, and the reply is a plain `SAVED` only if it found none. It begins only after the save, so it can't stop one.
+- `SAVED unfiled` lists, in order, exactly the rulings whose subjects aren't on file and the CANCELs whose rulings aren't. The reply is a plain `SAVED` only if there are none. That check comes after the save, so it can't stop one.
 - No save changes or removes an earlier instruction. Each save checks that too.
 - A lift or any other ruling for one region or outlet changes nothing that's restricted for another.
 - Repeated instructions change nothing, and two datagrams that are both saved restrict the same things whichever arrives first.
-- Late rulings make no difference to whether a paragraph is restricted, if newer ones have taken their place in all that they touch of it and of its sources, however deep. While the desk's newest ruling on any matter stops a paragraph, nothing that draws on it is cleared.
+- A ruling that arrives late changes nothing for a paragraph, if newer rulings have already replaced it for that paragraph and for each source that it touches, however deep.
+- While the desk's newest ruling on a matter stops a paragraph, nothing that draws on it is cleared.
 
 **Taking back a ruling**
-- After a CANCEL, the same paragraphs are restricted, for as long, and the same ones are hit, as if its ruling had never been given. The same reasons are true of them too. If there's no such ruling, nothing changes.
-- A ruling that has been taken back changes nothing that's restricted if it arrives late, or again.
+- After a CANCEL, it's as if its ruling had never been given: the same paragraphs are restricted, for as long and for the same reasons, and the same ones are hit.
+- A ruling that has been taken back restricts and frees nothing if it arrives late, or again. So a CANCEL that names no ruling changes no answer yet, but takes back a ruling on that item that later arrives with that number.
 - A CANCEL frees nothing unless it names an embargo, a withdrawal or a correction.
 - CANCELs leave every revision and every run as it was.
 
@@ -165,7 +168,8 @@ A paragraph is *restricted* if it's unknown, embargoed, withdrawn or corrected, 
 - Recording a run adds just the paragraphs that it kept. It changes no instruction, and nothing about what's restricted. No save removes a run or its paragraphs, and each save checks that too.
 
 **Recalls**
-- A page lists only runs with a hit paragraph, in order, each with exactly its paragraphs that ran and are hit, and their release times or true reasons. It misses no such run after the place that was given, unless it says `RUNS MORE` and that run sorts after all that it lists.
+- A page lists only runs with a hit paragraph, in order. Each has exactly its paragraphs that ran and are hit, with their release times or true reasons.
+- A page skips no such run. Any that it leaves out is at or before the place given with `AFTER`, or else the page says `RUNS MORE` and the run comes after its last line.
 - If a ruling stops a paragraph of the subject, all that draws on it is hit. Nothing that may run is hit.
 - The reply is a bare `RUNS` only if the list is empty, and there's a list only if the subject is on file.
 
@@ -174,12 +178,12 @@ A paragraph is *restricted* if it's unknown, embargoed, withdrawn or corrected, 
 
 ### Where the proofs stop
 - They take the libraries' word that tables hold what was put in them, that a change is on disk, whole, when the store accepts it, and that an HMAC is checked correctly.
-- They begin with a request as it was parsed, and cover only the first word of a reply's text, whether anything follows `SAVED` or `RUNS`, and whether that's `MORE`.
-- They say that a signed request is given to the code that replies, but not that a reply arrives, or that it isn't `RETRY`. The search for an answer isn't proved to end, but it's stopped after 5 seconds, and checks as it runs that each source is older than what draws on it.
+- Of a reply's text, they cover only its first word, whether anything follows `SAVED` or `RUNS`, and whether that's `MORE`. They don't cover how its times, names and line numbers are written.
+- They don't say that a good request gets an answer. That its signature and wording are accepted is only tested. The search for an answer isn't proved to end, but it's stopped after 5 seconds, and checks as it runs that each source is older than what draws on it.
 
 ### What's only tested
 - Reading requests, loading the keys, and the rest of a reply's wording and its signature. Random requests have to read back as they were written.
-- That a question sees every confirmed instruction, as does the check for unfiled subjects, and that those survive races, crashes and power failures.
+- That a question sees every instruction that was confirmed before it was asked, as does the check for unfiled subjects, and that those survive races, crashes and power failures.
 - That a RUN and a RECALL see every confirmed instruction and run, so that a RUN which races with a ruling is either stopped or on the desk's list, and that runs survive crashes and power failures.
 - Which cuts are refused, that a RUN isn't stopped for a ruling that doesn't reach it, and that it can't use the store's reserve.
 - That a page is as full as a datagram allows, that `AFTER` goes by the order of the lines, that paragraphs are in the revision's order, and that one with several reasons is given the same one as by ASK.
