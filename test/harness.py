@@ -1,6 +1,6 @@
 # Starts the built server and talks to it, for the scripts that put it under load. The test runner
 # sets PROGRAM and PORT.
-import hmac, itertools, os, select, socket, subprocess, sys, time
+import hmac, itertools, os, random, select, socket, subprocess, sys, time
 from concurrent.futures import ThreadPoolExecutor
 
 ADDRESS = ("127.0.0.1", int(os.environ["PORT"]))
@@ -8,6 +8,11 @@ DESK_KEY, PUBLISHER_KEY = "the desk's secret key", "the publishers' secret key"
 MAX_DATAGRAM = 65507
 PAST, NOON = "2020-01-01T00:00:00Z", "2099-03-01T12:00:00.000Z"
 numbers = itertools.count(1_000_000)
+
+# To draw the same cases again, set SEED.
+seed = int(os.environ.get("SEED", random.randrange(1_000_000)))
+draw = random.Random(seed)
+print(f"SEED={seed}")
 
 
 class Server:

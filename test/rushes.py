@@ -21,5 +21,45 @@ def embargo_for_each_outlet(count=10_000):
     expect("RECALL survey", "RUNS")
 
 
+def rulings_for_each_outlet(count=10_000):
+    """Whatever the desk has ruled for the other outlets, each gets its own answer."""
+    outlets, lines, answers = [f"o{k}" for k in range(count)], [], []
+    instruct(["1 FILE report p q", "2 FILE story lead=report@1/p", f"3 EMBARGO report * * {NOON}"])
+    for outlet in outlets:
+        where = f"{draw.choice(['report', 'report/p'])} {draw.choice(['uk', '*'])} {outlet}"
+        first = next(numbers)
+        rulings, answer = draw.choice([
+            ([f"EMBARGO {where} {PAST}"], "CLEAR story@2"),
+            ([f"WITHDRAW {where}", f"LIFT {where}", f"RESTORE {where}"], "CLEAR story@2"),
+            ([f"WITHDRAW {where}", f"LIFT {where}", f"CANCEL report {first}"], "CLEAR story@2"),
+            ([f"LIFT {where}", f"CANCEL report {first}"], f"WAIT story@2 {NOON} lead={NOON}"),
+            ([f"LIFT report us {outlet}", f"LIFT report/q uk {outlet}"], f"WAIT story@2 {NOON} lead={NOON}"),
+        ])
+        lines += [f"{first} {rulings[0]}"] + [f"{next(numbers)} {ruling}" for ruling in rulings[1:]]
+        answers.append(answer)
+    instruct(lines)
+
+    replies = withdraw_in_rush(f"{next(numbers)} WITHDRAW story * *", [f"RUN story@2 uk {outlet}" for outlet in outlets])
+    for outlet, reply, answer in zip(outlets, replies, answers):
+        assert reply in [answer, "CUT story@2 lead=withdrawn"], f"{outlet} got {reply}"
+
+
+def rush_on_slow_story(item, number, count):
+    """It's too slow to judge for so many at once, so they may get RETRY. The desk still gets through."""
+    requests = [f"RUN {item}@{number} uk o{k}" for k in range(count)]
+    withdraw_in_rush(f"{next(numbers)} WITHDRAW {item} * *", requests, tries=1)
+
+
+def slow_stories():
+    instruct(blog("blog", 1, 200))
+    instruct(["1 FILE c1 p"] + [f"{n} FILE c{n} p=c{n - 1}@{n - 1}/p" for n in range(2, 20_001)])
+    instruct(["1 FILE moved p"] + [f"{n} EMBARGO moved * * {PAST}" for n in range(2, 10_000)])
+    for item, number in [("blog", 200), ("c20000", 20_000), ("moved", 1)]:
+        # A few hundred can be judged in time, and so crowd the saves. More crowd the judging.
+        for count in [draw.randrange(20, 500), 12_000]:
+            rush_on_slow_story(item, number, count)
+            instruct([f"{next(numbers)} RESTORE {item} * *"])
+
+
 with Server():
-    run_steps(embargo_for_each_outlet)
+    run_steps(embargo_for_each_outlet, rulings_for_each_outlet, slow_stories)
