@@ -5,6 +5,7 @@ import sim
 import ./permits
 import ./protocol
 import ./recall
+import ./state { unindexed }
 import ./unfiled
 
 const all_items: List<Text> = ["report", "alert", "story"]
@@ -311,8 +312,11 @@ fn Step.words(self) -> Text {
 
 // ## The comparison
 
-// Returns the reply.
+// Returns the reply. At times the server is upgraded first, and builds its indexes bit by bit.
 fn deliver(edit state: State, lines: Str) -> Text {
+  if Sim.below(20) == 0 { state = unindexed(state) }
+  state.index_more(sim.one_of([1, 2, 100]))
+
   :desk(instructions) = protocol.parse("DESK\n{lines}", all_regions) else panic("it's the desk's")
   state.record_all(instructions)
   protocol.saved_text(unfiled.find(state, instructions))

@@ -11,6 +11,7 @@ import server/saved_state
 import server/saved_state_disk
 import ./items { Name }
 import ./signatures { Keyring }
+import ./startup
 import ./state { database }
 import ./talk
 
@@ -21,8 +22,8 @@ data Options is cli.Cli {
 }
 
 // **Only the desk instructs.** Nothing but a run is saved unless its datagram had the desk's
-// signature.
-claim never uses saved_state.Database.change except [talk.save, talk.save_run]
+// signature. An index only repeats what's saved.
+claim never uses saved_state.Database.change except [talk.save, talk.save_run, startup.index_more]
 
 claim before talk.save(_) inside talk.handle_datagram {
   any Keyring.verify(_, _) returned some(signed) { signed.role is :desk }
@@ -66,6 +67,9 @@ fn main() {
   }
 
   with saved_state.Store = saved_state_disk.open_in(database, options.data.path()) {
-    database.upkeep().run(() => serve_until_stopped(options.listen, settings))
+    database.upkeep().run(() => {
+      startup.build_indexes()
+      serve_until_stopped(options.listen, settings)
+    })
   }
 }

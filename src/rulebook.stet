@@ -1,5 +1,5 @@
 // The rulings on an item that still stand, for any audience. A RECALL may meet thousands of outlets
-// that each have a ruling, so it can't read them all again for each, as a question does.
+// that each have a ruling, so it reads them once for all of those.
 import ./items { Name, Number, ParagraphId }
 import ./rulings { Audience }
 import ./standing { Standing, matter_of }

@@ -36,7 +36,7 @@ pub spec fn Standing.agrees_with(self, state: State, item: Name, audience: Audie
 pub fn Standing.read(state: State, item: Name, audience: Audience) -> Standing {
   claim result.agrees_with(state, item, audience)
 
-  all = state.rulings_on(item)
+  all = state.rulings_for(item, audience.outlet)
   var standing = Standing.new()
   for done, (number, ruling) in all {
     invariant every (earlier, other) in all[..done] {

@@ -1,6 +1,8 @@
 // The saved data, which is every instruction that the desk has given, and every run. Instructions
 // are only ever added, and each is keyed by its number, so their order of arrival makes no
 // difference.
+part indexes
+
 import server/saved_state
 import server/store
 import ./items { Name, Number, Revision, RevisionId }
@@ -18,7 +20,21 @@ pub type State {
   pub readonly runs: store.Table<RunKey, Run, store.OnDisk> = store.Table(),
 
   // Slips are few, and every answer looks for them, so these are held in memory as well as saved.
-  pub readonly cancellations: store.Table<(Name, Number), Number> = store.Table(),
+  pub readonly cancellations: store.Table<(Name, Number), Number, store.InMemory, Slips> =
+    store.Table(),
+
+  // The rest only repeats what's above, in other orders (indexes.stet).
+  rulings_by_outlet: store.Table<(Name, Text, Number), Ruling, store.OnDisk> = store.Table(),
+  rulings_indexed: Progress = :not_begun,
+}
+
+// Finds a cancellation by the ruling that it takes back.
+pub data Slips { ruling: store.Index<(Name, Number)> }
+
+pub Slips is store.Indexes<(Name, Number), Number> {
+  fn add_keys(edit self, key: (Name, Number), taken_back: Number) {
+    @ruling.add((key.0, taken_back))
+  }
 }
 
 pub State is store.Tables
@@ -51,6 +67,10 @@ pub State is saved_state.Stored {
 
     kept_runs_only_grow = tx.keeps_rule("no run or paragraph of one is removed", runs_only_grow)
     proved require kept_runs_only_grow
+
+    if not tx.skips_proof {
+      proved require if before.is_sound() { after.is_sound() }
+    }
   }
 }
 
@@ -94,6 +114,7 @@ fn State.record(edit self, instruction: Instruction) -> Bool {
 
   claim result == (previous is none or previous == instruction.order)
   claim if result { @has_recorded(old self, instruction) } else { identical(self, old self) }
+  claim if (old self).is_sound() { @is_sound() }
 
   key = (instruction.item, instruction.number)
   order = instruction.order
@@ -103,7 +124,10 @@ fn State.record(edit self, instruction: Instruction) -> Bool {
 
   match order {
     :file(revision) => @revisions.insert(key, revision)
-    :rule(ruling) => @rulings.insert(key, ruling)
+    :rule(ruling) => {
+      @rulings.insert(key, ruling)
+      @rulings_by_outlet.put(outlet_key(key, ruling), ruling)
+    }
     :cancel(number) => @cancellations.insert(key, number)
   }
 
@@ -142,6 +166,7 @@ pub data Conflict { index: Size }
 // discard the change.
 pub fn State.record_all(edit self, instructions: [Instruction]) fails Conflict {
   claim if succeeds { @has_recorded_all(old self, instructions) }
+  claim if (old self).is_sound() { @is_sound() }
   claim if fails Conflict { index } {
     index < instructions.size
       and (old self).conflicts_with(instructions[..index], instructions[index])
@@ -185,16 +210,11 @@ pub spec fn State.has_just(self, item: Name, rulings: [(Number, Ruling)]) -> Boo
   }
 }
 
-// Leaves out those that have been taken back. Every answer gets its rulings from here.
+// Leaves out those that have been taken back.
 pub fn State.rulings_on(self, item: Name) -> List<(Number, Ruling)> {
   claim @has_just(item, result)
 
-  var given = @rulings_given(item)
-  if given.is_empty() { return given }
-
-  taken_back = @numbers_taken_back(item)
-  given.retain(((number, _)) => not taken_back.has(number))
-  given
+  @without_slips(item, @rulings_given(item))
 }
 
 fn State.rulings_given(self, item: Name) -> List<(Number, Ruling)> {
@@ -206,12 +226,23 @@ fn State.rulings_given(self, item: Name) -> List<(Number, Ruling)> {
   @rulings.all().under(item).to_list().map(((key, ruling)) => (key.1, ruling))
 }
 
-fn State.numbers_taken_back(self, item: Name) -> Set<Number> {
-  claim every number: Number { result.has(number) == @is_taken_back(item, number) }
+fn State.without_slips(
+  self,
+  item: Name,
+  take given: List<(Number, Ruling)>,
+) -> List<(Number, Ruling)> {
+  claim every each: (Number, Ruling) {
+    result.has(each) == ((old given).has(each) and not @is_taken_back(item, each.0))
+  }
 
-  rows = @cancellations.all().under(item).to_list()
-  prove every (key, number) in rows { @cancellations.row((item, key.1)) == number }
-  Set.of(rows.map(((_, number)) => number))
+  given.retain(((number, _)) => not @has_cancellation_of(item, number))
+  given
+}
+
+fn State.has_cancellation_of(self, item: Name, number: Number) -> Bool {
+  claim result == @is_taken_back(item, number)
+
+  @cancellations.count_by(it => it.ruling, (item, number)) > 0
 }
 
 // Whether the run is on file, with this paragraph among those that ran.
@@ -243,6 +274,7 @@ pub spec fn State.has_recorded_run(self, before: State, id: RunId, without: Set<
 // Records that every paragraph ran but those in `without`.
 pub fn State.record_run(edit self, id: RunId, without: Set<Name>) {
   claim @has_recorded_run(old self, id, without)
+  claim if (old self).is_sound() { @is_sound() }
 
   run = @runs.get(id.key()) else return @runs.insert(id.key(), Run { left_out: without })
   additions = run.additions(without)

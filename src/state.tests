@@ -51,3 +51,15 @@ test "a run or a paragraph of one may be added, but not removed" {
   expect not is_allowed(state => state.runs.put(run_key, run_with(["a", "b", "c"], ["a"])))
   expect not is_allowed(state => state.runs.remove(run_key))
 }
+
+// ## Indexes
+
+// Returns what a build without indexes would have saved.
+pub fn unindexed(state: State) -> State {
+  State {
+    revisions: copy state.revisions,
+    rulings: copy state.rulings,
+    runs: copy state.runs,
+    cancellations: copy state.cancellations,
+  }
+}
