@@ -76,6 +76,7 @@ pub fn State.index_more(edit self, count: Size) {
 // ## Rulings by outlet
 
 const every_outlet = "*"
+const few = 3
 
 fn outlet_key(key: (Name, Number), ruling: Ruling) -> (Name, Text, Number) {
   (key.0, if ruling.outlet is some(outlet) { outlet } else { every_outlet }, key.1)
@@ -94,8 +95,22 @@ pub fn State.rulings_for(self, item: Name, outlet: Name) -> List<(Number, Ruling
   }
 
   if @rulings_indexed is not :finished { return @rulings_on(item) }
+  if @rulings_if_few(item) is some(given) { return @without_slips(item, given) }
 
   @without_slips(item, @rulings_under(item, every_outlet) + @rulings_under(item, outlet))
+}
+
+// Most items have only a few, and then one search of the disk is quicker than two.
+fn State.rulings_if_few(self, item: Name) -> List<(Number, Ruling)>? {
+  claim if result is some(given) { @was_given_just(item, given) }
+
+  var given = List<(Number, Ruling)>()
+  for row in @rulings.all().under(item) {
+    if given.size == few { return none }
+    given.push((row.key().1, row.value()))
+  }
+
+  given
 }
 
 fn State.rulings_under(self, item: Name, outlet: Text) -> List<(Number, Ruling)> {

@@ -217,11 +217,15 @@ pub fn State.rulings_on(self, item: Name) -> List<(Number, Ruling)> {
   @without_slips(item, @rulings_given(item))
 }
 
+spec fn State.was_given_just(self, item: Name, given: [(Number, Ruling)]) -> Bool {
+  (every (number, ruling) in given { @rulings.row((item, number)) == ruling })
+    and every number: Number {
+      if @rulings.row((item, number)) is some(ruling) { given.has((number, ruling)) }
+    }
+}
+
 fn State.rulings_given(self, item: Name) -> List<(Number, Ruling)> {
-  claim every (number, ruling) in result { @rulings.row((item, number)) == ruling }
-  claim every number: Number {
-    if @rulings.row((item, number)) is some(ruling) { result.has((number, ruling)) }
-  }
+  claim @was_given_just(item, result)
 
   @rulings.all().under(item).to_list().map(((key, ruling)) => (key.1, ruling))
 }
