@@ -5,8 +5,10 @@ import net
 import tasks
 import server/rules
 import server/saved_state
+import server/slots
 import server/store
 import ./clearance { Question }
+import ./inbox { Datagram, Inbox }
 import ./items { Name }
 import ./permits { Judgment, Permit, Proposal }
 import ./protocol { Refusal }
@@ -21,9 +23,10 @@ const max_datagram_size = 65_507  // The most that UDP carries over IPv4.
 const work_limit = 5s
 const reply_limit = 1s
 
-pub data Settings { keyring: Keyring, regions: List<Name> }
+const max_burst = 1_000                // datagrams that are received without a pause
+const max_paragraphs_in_line = 50_000  // Checking that many takes about 0.1 seconds.
 
-data Datagram { sender: net.Peer, bytes: List<u8> }
+pub data Settings { keyring: Keyring, regions: List<Name> }
 
 // All that it takes to reply to one request.
 data Client {
@@ -34,22 +37,48 @@ data Client {
   tag: Str,
 }
 
-// Gives each datagram a task of its own, until it's canceled or the socket fails.
+// Serves until it's canceled or the socket fails. The desk and the publishers each have a pool of
+// tasks, and datagrams are received however busy those are.
 pub fn serve(socket: net.Socket, settings: Settings) {
-  tasks.workers<Datagram>(
-    limits: tasks.request_limits,
-    () => next_datagram(socket),
-    datagram => tasks.uncanceled(work_limit, () => handle_datagram(socket, settings, datagram)),
-  )
+  with Inbox = inbox.Lines.new() {
+    tasks.cancel_when(
+      () => receive_all(socket),
+      () => {
+        _ = tasks.map(Role.all, role => work_for(role, socket, settings))
+      },
+    )
+  }
 }
 
-fn next_datagram(socket: net.Socket) -> tasks.Next<Datagram> {
+fn receive_all(socket: net.Socket) {
   var bytes = List<u8>()
-  match Udp.receive(socket, edit bytes, max_datagram_size) {
-    :ok(_, sender) => :ok(Datagram { sender, bytes })
-    :refused | :timed_out => :not_yet
-    :closed | :canceled | :malformed => :done
+  loop {
+    match Udp.receive(socket, edit bytes, max_datagram_size) {
+      :ok(_, sender) => post(sender, edit bytes)
+      :refused | :timed_out => {}
+      :closed | :canceled | :malformed => return
+    }
+
+    // Other work may run at each wait, and the system's buffer would overflow meanwhile.
+    for _ in 0..max_burst {
+      :ok(_, sender) = Udp.receive_now(socket, edit bytes, max_datagram_size) else break
+      post(sender, edit bytes)
+    }
   }
+}
+
+fn post(sender: net.Peer, edit bytes: List<u8>) {
+  Inbox.add(Datagram { sender, bytes, received: Clock.monotonic() })
+  bytes.clear()
+}
+
+// Gives each datagram a task of its own.
+fn work_for(role: Role, socket: net.Socket, settings: Settings) {
+  tasks.workers<Datagram>(
+    limits: tasks.request_limits,
+    () => inbox.wait_for_next(role),
+    datagram => tasks.uncanceled(work_limit, () => handle_datagram(socket, settings, datagram)),
+  )
 }
 
 // A client that gets no reply sends its request again. A datagram that isn't signed gets none,
@@ -79,6 +108,9 @@ fn handle_datagram(socket: net.Socket, settings: Settings, datagram: Datagram) {
 
   (tag, request) = protocol.cut_tag(signed.message) else return
   client = Client { socket, address: datagram.sender, keyring: settings.keyring, signed, tag }
+
+  // Its time ran out in the inbox, and the work would only delay those behind it.
+  if Clock.monotonic() - datagram.received >= work_limit { return client.send("RETRY") }
 
   // A request that's stuck in a sync can't notice that its time is up, so a second task does.
   (text, has_replied) = tasks.race(
@@ -238,7 +270,8 @@ fn judge(proposal: Proposal) -> Judgment? {
   })
 }
 
-// Returns false, and saves nothing, if a ruling now stops the run.
+// Returns false, and saves nothing, if a ruling now stops the run. The desk's saves wait behind
+// those that are already in the store's line, so only so much checking may be there at once.
 fn save_run(permit: Permit) -> Bool {
   claim if succeeds {
     saved_state.Database.change returned _ and any permits.record(_, recorded) returned is_saved {
@@ -246,15 +279,17 @@ fn save_run(permit: Permit) -> Bool {
     }
   }
 
-  database.change(rules.no_caller(), (state, _) => {
-    claim if result {
-      permit.holds(old state) and state.has_recorded_run(old state, permit.run, permit.without)
-    } else {
-      identical(state, old state)
-    }
+  slots.run_when_free_by_size("runs", permit.basis.size, max_paragraphs_in_line, forever, () => {
+    database.change(rules.no_caller(), (state, _) => {
+      claim if result {
+        permit.holds(old state) and state.has_recorded_run(old state, permit.run, permit.without)
+      } else {
+        identical(state, old state)
+      }
 
-    permits.record(edit state, permit)
-  })
+      permits.record(edit state, permit)
+    })
+  }) else fail error.unavailable("its turn to be saved didn't come in time")
 }
 
 fn find_runs(inquiry: Inquiry, regions: [Name], room: Int) -> Page? {

@@ -61,5 +61,5 @@ def slow_stories():
             instruct([f"{next(numbers)} RESTORE {item} * *"])
 
 
-with Server():
+with Server(log=open("log", "w"), STET_MEMORY="2G"):
     run_steps(embargo_for_each_outlet, rulings_for_each_outlet, slow_stories)
