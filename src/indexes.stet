@@ -24,6 +24,8 @@ spec fn Progress.covers(self, key: (Name, Number)) -> Bool {
 // Whether the indexes agree with the instructions, as far as they've got. Every save keeps this
 // true, by State's rules.
 pub spec fn State.is_sound(self) -> Bool {
+  opaque
+
   (every key: (Name, Text, Number) {
     if @rulings_by_outlet.row(key) is some(ruling) { @rulings.row((key.0, key.2)) == ruling }
   })
@@ -63,6 +65,14 @@ pub fn State.index_more(edit self, count: Size) {
 
   var done = 0
   for row in @rulings.all().after(@rulings_indexed.last()) {
+    invariant @has_same_record(old self)
+    invariant if (old self).is_sound() { @is_sound() }
+    invariant every key: (Name, Number) {
+      if @rulings.row(key) is not none {
+        @rulings_indexed.covers(key) != _rest.rows_left().has(key)
+      }
+    }
+
     if done == count { return }
     ruling = row.value()
     @rulings_by_outlet.put(outlet_key(row.key(), ruling), ruling)
@@ -106,6 +116,12 @@ fn State.rulings_if_few(self, item: Name) -> List<(Number, Ruling)>? {
 
   var given = List<(Number, Ruling)>()
   for row in @rulings.all().under(item) {
+    invariant every number: Number {
+      if @rulings.row((item, number)) is some(ruling) {
+        given.has((number, ruling)) or _rest.rows_left().has((item, number))
+      }
+    }
+
     if given.size == few { return none }
     given.push((row.key().1, row.value()))
   }

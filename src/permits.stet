@@ -43,7 +43,7 @@ pub fn judge(state: State, proposal: Proposal, now: Moment) -> Judgment? fails B
   }
 
   // The answer is ASK's, for the paragraphs that are kept.
-  claim if succeeds and result is some(found) {
+  claim if state.is_sound() and succeeds and result is some(found) {
     filed is some(whole)
       and found.answer.revision == id
       and clearance.is_right(
@@ -61,7 +61,7 @@ pub fn judge(state: State, proposal: Proposal, now: Moment) -> Judgment? fails B
       some(permit) => found.answer.restriction is :free
         and permit.run == proposal.run
         and permit.time == now
-        and permit.is_founded(state)
+        and (if state.is_sound() { permit.is_founded(state) })
         and every name: Name { permit.without.has(name) == proposal.without.has(name) }
       none => found.answer.restriction is not :free
         or every name: Name { proposal.without.has(name) or state.ran(proposal.run, name) }
@@ -84,7 +84,9 @@ pub fn judge(state: State, proposal: Proposal, now: Moment) -> Judgment? fails B
 
   basis = search.basis()
   prove every paragraph in kept {
-    sources.rests_on(state, ParagraphId { revision: id, name: paragraph.name }, basis)
+    if state.is_sound() {
+      sources.rests_on(state, ParagraphId { revision: id, name: paragraph.name }, basis)
+    }
   } by {
     sources.clear_rests_on_basis(
       search,
@@ -105,7 +107,7 @@ pub spec fn Permit.holds(self, state: State) -> Bool {
 // Records the run, unless a ruling that was saved since it was judged stops it. Revisions never
 // change, so their sources needn't be followed again.
 pub fn record(edit state: State, permit: Permit) -> Bool {
-  claim result == permit.holds(old state)
+  claim if (old state).is_sound() { result == permit.holds(old state) and state.is_sound() }
   claim if result {
     state.has_recorded_run(old state, permit.run, permit.without)
   } else {

@@ -31,7 +31,9 @@ pub spec fn is_exact(
 }
 
 spec fn Search.has_read(self, state: State) -> Bool {
-  (every item, standing in @standings { standing.agrees_with(state, item, @audience) })
+  (every item, standing in @standings {
+    if state.is_sound() { standing.agrees_with(state, item, @audience) }
+  })
     and every revision, by_name in @revisions {
       every name: Name {
         by_name.get(name) == promises.filed(state, ParagraphId { revision, name })?.sources
@@ -41,7 +43,9 @@ spec fn Search.has_read(self, state: State) -> Bool {
 
 pub spec fn Search.agrees_with(self, state: State) -> Bool {
   @has_read(state)
-    and (every id, restriction in @settled { is_exact(restriction, state, id, @audience) })
+    and (every id, restriction in @settled {
+      if state.is_sound() { is_exact(restriction, state, id, @audience) }
+    })
     and @is_closed(state)
 }
 
@@ -63,7 +67,7 @@ pub fn Search.new(audience: Audience) -> Search { Search { audience } }
 pub fn Search.restriction_of(edit self, state: State, target: ParagraphId) -> Restriction {
   proved require @agrees_with(state)
   claim @agrees_with(state) and @audience == old @audience
-  claim is_exact(result, state, target, @audience)
+  claim if state.is_sound() { is_exact(result, state, target, @audience) }
   claim every id: ParagraphId {
     if id == target or (old self).has_settled(id) { @has_settled(id) }
   }
@@ -84,12 +88,17 @@ pub fn Search.restriction_of(edit self, state: State, target: ParagraphId) -> Re
       own = @own_restriction(state, id)
       var restriction = own
       for done, source in sources {
-        invariant if restriction is :barred(bar) { promises.has_bar(state, id, @audience, bar) }
+        invariant if state.is_sound() and restriction is :barred(bar) {
+          promises.has_bar(state, id, @audience, bar)
+        }
+
         invariant every time: Moment {
-          restriction.applies_at(time)
-            == (own.applies_at(time) or any earlier in sources[..done] {
-              promises.is_restricted(state, earlier, @audience, time)
-            })
+          if state.is_sound() {
+            restriction.applies_at(time)
+              == (own.applies_at(time) or any earlier in sources[..done] {
+                promises.is_restricted(state, earlier, @audience, time)
+              })
+          }
         }
 
         restriction = rulings.stricter(restriction, @settled[source])
@@ -172,7 +181,9 @@ pub proof fn clear_rests_on_basis(
 
 // Whether a ruling stops any of the paragraphs themselves, leaving their sources aside.
 pub fn is_any_ruled_out(state: State, ids: [ParagraphId], audience: Audience, now: Moment) -> Bool {
-  claim result == any id in ids { promises.is_ruled_out(state, id, audience, now) }
+  claim if state.is_sound() {
+    result == any id in ids { promises.is_ruled_out(state, id, audience, now) }
+  }
 
   var search = Search.new(audience)
   for id in ids {
@@ -219,10 +230,7 @@ pub fn read_sources(state: State, id: RevisionId) -> SourcesByName {
 fn Search.own_restriction(edit self, state: State, id: ParagraphId) -> Restriction {
   proved require @has_read(state)
   claim @has_read(state) and @audience == old @audience and identical(@settled, old @settled)
-  claim if result is :barred(bar) { promises.has_own_bar(state, id, @audience, bar) }
-  claim every time: Moment {
-    result.applies_at(time) == promises.is_ruled_out(state, id, @audience, time)
-  }
+  claim if state.is_sound() { standing.is_own(result, state, id, @audience) }
 
   item = id.revision.item
   if not @standings.has(item) { @standings[item] = Standing.read(state, item, @audience) }
