@@ -461,6 +461,23 @@ test "a RUN isn't cleared if a ruling that stops it is saved first, though that'
   })
 }
 
+test "a repeated RUN isn't cleared if a withdrawal is saved while it's under way" {
+  with_server(() => {
+    given(["1 FILE blog a b"])
+    expect run("blog@1 uk post") == "CLEAR blog@1"
+    set_disk_fault(:slow(1s))
+    tasks.all(
+      () => given(["2 WITHDRAW blog/b * *"]),
+      () => {
+        wait(100ms)
+        expect run("blog@1 uk post") == "CUT blog@1 b=withdrawn"
+      },
+    )
+
+    expect recalled("blog") == listing(["blog@1 uk post b=withdrawn"])
+  })
+}
+
 test "when there's no room, only a RUN with something new to record gets RETRY" {
   with_server(() => {
     given(["1 FILE story a b c"])
