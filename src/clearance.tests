@@ -467,14 +467,14 @@ fn try_run(
   reply = protocol.answer_text(judgment.answer)
   expect right_replies(arrived, number, publisher, now, without).has(reply)
 
-  key = (item, number, publisher.region, outlet)
-  is_new = not (ran.get(key) is some(before) and before.has_all(Set.of(kept)))
-  expect (judgment.permit is not none) == (reply.starts_with("CLEAR") and is_new)
+  // A repeat is stopped by whatever would stop a first RUN.
+  expect (judgment.permit is not none) == reply.starts_with("CLEAR")
 
   permit = judgment.permit else return
   meanwhile(edit state, edit arrived)
   is_still_clear = right_replies(arrived, number, publisher, now, without).has(reply)
   expect permits.record(edit state, permit) == is_still_clear
+  key = (item, number, publisher.region, outlet)
   if is_still_clear { ran.get_or_insert(key, Set()).extend(kept) }
 }
 

@@ -443,6 +443,8 @@ test "a RUN can't leave out a paragraph that its revision lacks, one twice, or a
 test "a RUN isn't cleared if a ruling that stops it is saved first, though that's not yet on disk" {
   with_server(() => {
     given(["1 FILE report p", "3 FILE report p=report@1/p", "4 FILE story p=report@3/p q"])
+    is_repeat = each(false, true)
+    if is_repeat { expect run("story@4 uk post") == "CLEAR story@4" }
     (ruling, without, answer) = each(
       ("5 WITHDRAW report/p uk *", "", "CUT story@4 p=withdrawn"),
       ("5 EMBARGO story * post {noon}", " WITHOUT p", "WAIT story@4 {noon} q={noon}"),
@@ -845,6 +847,8 @@ test "a RUN isn't cleared if the lift that freed it is taken back first, though 
   with_server(() => {
     given(["1 FILE report p", "2 FILE story p=report@1/p"])
     given(["3 EMBARGO report * * {noon}", "4 LIFT report * *"])
+    is_repeat = each(false, true)
+    if is_repeat { expect run("story@2 uk post") == "CLEAR story@2" }
     set_disk_fault(:slow(1s))
     tasks.all(
       () => given(["5 CANCEL report 4"]),
@@ -854,7 +858,8 @@ test "a RUN isn't cleared if the lift that freed it is taken back first, though 
       },
     )
 
-    expect recalled("report") == "RUNS"
+    expect recalled("report")
+      == if is_repeat { listing(["story@2 uk post p={noon}"]) } else { "RUNS" }
   })
 }
 

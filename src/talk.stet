@@ -246,9 +246,10 @@ fn run(proposal: Proposal) -> clearance.Answer? {
     }
   }
 
-  // Any answer but CLEAR records nothing.
-  claim if succeeds and save_run returned true {
-    result is some(answer) and answer.restriction is :free
+  // It's CLEAR exactly when the store has checked it against all that the desk had saved by then.
+  // So any other answer records nothing.
+  claim if succeeds {
+    (save_run returned true) == (result is some(answer) and answer.restriction is :free)
   }
 
   loop {
