@@ -497,6 +497,20 @@ test "when there's no room, only a RUN with something new to record gets RETRY" 
   })
 }
 
+test "a repeated RUN is answered even when nothing at all can be saved" {
+  with_server(() => {
+    given(["1 FILE story a b"])
+    expect run("story@1 uk post") == "CLEAR story@1"
+    set_disk_fault(:full)
+    for _ in 0..3 {
+      expect run("story@1 uk post") == "CLEAR story@1"
+      expect run("story@1 us post") == "RETRY"
+      expect run("story@1 uk post WITHOUT a") == "CLEAR story@1"
+      expect instruct(["2 WITHDRAW story * *"]) == "RETRY"
+    }
+  })
+}
+
 // ## Recalls
 
 test "the desk is told who ran what it has since stopped, until that's freed" {

@@ -13,11 +13,11 @@ pub data Proposal { run: RunId, without: List<Name> }
 // It leaves out a paragraph that the revision lacks, one twice, or all of them.
 pub data BadCut {}
 
-// A run that was clear at one moment, and has something new to record.
+// A run that was clear at one moment. It may be on file already.
 pub data Permit { run: RunId, without: Set<Name>, basis: List<ParagraphId>, time: Moment }
 
 pub data Judgment { answer: Answer, permit: Permit? }
-  where permit is none or answer.restriction is :free
+  where (permit is not none) == (answer.restriction is :free)
 
 // Whether all that the run keeps, and all that that draws on, is in the permit's basis.
 pub spec fn Permit.is_founded(self, state: State) -> Bool {
@@ -55,17 +55,11 @@ pub fn judge(state: State, proposal: Proposal, now: Moment) -> Judgment? fails B
       )
   }
 
-  // Only a run that's clear gets a permit, and it does unless it's all on file already.
-  claim if succeeds and result is some(found) {
-    match found.permit {
-      some(permit) => found.answer.restriction is :free
-        and permit.run == proposal.run
-        and permit.time == now
-        and (if state.is_sound() { permit.is_founded(state) })
-        and every name: Name { permit.without.has(name) == proposal.without.has(name) }
-      none => found.answer.restriction is not :free
-        or every name: Name { proposal.without.has(name) or state.ran(proposal.run, name) }
-    }
+  claim if succeeds and result is some(found) and found.permit is some(permit) {
+    permit.run == proposal.run
+      and permit.time == now
+      and (if state.is_sound() { permit.is_founded(state) })
+      and every name: Name { permit.without.has(name) == proposal.without.has(name) }
   }
 
   run = proposal.run
@@ -78,9 +72,7 @@ pub fn judge(state: State, proposal: Proposal, now: Moment) -> Judgment? fails B
 
   var search = Search.new(run.audience)
   answer = clearance.judge(edit search, state, run.revision, kept, now)
-  if answer.restriction is not :free or state.has_run(run, without) {
-    return Judgment { answer, permit: none }
-  }
+  if answer.restriction is not :free { return Judgment { answer, permit: none } }
 
   basis = search.basis()
   prove every paragraph in kept {
@@ -105,7 +97,7 @@ pub spec fn Permit.holds(self, state: State) -> Bool {
 }
 
 // Records the run, unless a ruling that was saved since it was judged stops it. Revisions never
-// change, so their sources needn't be followed again.
+// change, so their sources needn't be followed again. A repeat writes nothing, so it needs no room.
 pub fn record(edit state: State, permit: Permit) -> Bool {
   claim if (old state).is_sound() { result == permit.holds(old state) and state.is_sound() }
   claim if result {

@@ -256,15 +256,6 @@ pub spec fn State.ran(self, id: RunId, paragraph: Name) -> Bool {
     and (not run.left_out.has(paragraph) or run.added.has(paragraph))
 }
 
-// Whether the run is on file with every paragraph but those in `without`.
-pub fn State.has_run(self, id: RunId, without: Set<Name>) -> Bool {
-  claim if result {
-    every name: Name { without.has(name) or @ran(id, name) }
-  }
-
-  @runs.get(id.key()) is some(run) and run.additions(without).is_empty()
-}
-
 // Whether this is `before` with those paragraphs of the run added, and nothing else changed.
 pub spec fn State.has_recorded_run(self, before: State, id: RunId, without: Set<Name>) -> Bool {
   identical(@revisions, before.revisions)
