@@ -16,9 +16,34 @@ def roundup():
     expect("RECALL long3", "RUNS\nroundup@15202 uk post q3=corrected")
 
 
+def any_few_quotes(stories=3):
+    """However a story comes by a few entries of each blog, no request needs room for all the rest."""
+    for n in range(stories):
+        quotes = [f"{item}@{REVISIONS - draw.randrange(20)}/e{e}" for item in BLOGS for e in draw.sample(range(1, 500), draw.randint(1, 4))]
+        draw.shuffle(quotes)
+
+        # Some come by way of other stories.
+        for at in draw.sample(range(len(quotes)), 5):
+            number = next(numbers)
+            instruct([f"{number} FILE brief{n} p={quotes[at]}"])
+            quotes[at] = f"brief{n}@{number}/p"
+
+        # Each paragraph has a source in the tip too, so a RECALL of that has to follow them all.
+        width, tip, number = draw.choice([1, 3, 40]), next(numbers), next(numbers)
+        paragraphs = {f"p{at}": ",".join(quotes[at : at + width]) for at in range(0, len(quotes), width)}
+        words = " ".join(f"{name}=tip{n}@{tip}/p,{sources}" for name, sources in paragraphs.items())
+        instruct([f"{tip} FILE tip{n} p", f"{number} FILE story{n} {words}"])
+        expect(f"ASK story{n} uk post", f"CLEAR story{n}@{number}")
+        expect(f"RUN story{n}@{number} uk post", f"CLEAR story{n}@{number}")
+
+        instruct([f"{next(numbers)} WITHDRAW tip{n} * *"])
+        hit = " ".join(f"{name}=withdrawn" for name in paragraphs)
+        expect(f"RECALL tip{n}", f"RUNS\nstory{n}@{number} uk post {hit}")
+
+
 with Server():
     for item in BLOGS:
         instruct(blog(item, 1, REVISIONS))
 
 with Server(STET_MEMORY="256M"):
-    run_steps(roundup)
+    run_steps(roundup, any_few_quotes)
