@@ -129,6 +129,11 @@ pub fn judge(
     search.has_settled(ParagraphId { revision: id, name: paragraph.name })
   }
 
+  search.prepare_for(state, paragraphs.map(paragraph => ParagraphId {
+    revision: id,
+    name: paragraph.name,
+  }))
+
   var whole = Restriction.free, held = List<Held>()
   for done, paragraph in paragraphs {
     // The list is right for the paragraphs so far.

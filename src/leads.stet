@@ -4,8 +4,10 @@
 import ./items { Name, Paragraph, ParagraphId, RevisionId, Subject }
 import ./promises
 import ./rulings { Audience }
-import ./sources { SourcesByName }
 import ./state { State }
+
+// The sources of some of a revision's paragraphs.
+type SourcesByName = Map<Name, List<ParagraphId>>
 
 pub type Leads { pub readonly subject: Subject, found: Map<RevisionId, SourcesByName> = Map() }
 

@@ -1,10 +1,10 @@
 // What a RECALL needs to know of a paragraph's history, which is read once for all audiences.
+import ./history { History }
 import ./items { Name, ParagraphId, RevisionId, Subject }
 import ./leads { Leads }
 import ./promises { has_bar, is_hit, is_restricted, is_ruled_out }
 import ./rulebook { Group, Rulebook }
 import ./rulings { Audience, Bar }
-import ./sources { SourcesByName }
 import ./state { State }
 
 // Most paragraphs just pass on what they draw on, as a live blog's entry does from one update to
@@ -16,7 +16,7 @@ pub type Outline {
   pub readonly junctions: Map<ParagraphId, List<ParagraphId>> = Map(),  // their sources' stand-ins
   pub readonly rulebooks: Map<Name, Rulebook> = Map(),
   pub readonly outlets: Set<Name> = Set(),  // those that the rulebooks name
-  revisions: Map<RevisionId, SourcesByName> = Map(),
+  history: History,
 }
 
 pub spec fn stands_in(
@@ -65,14 +65,12 @@ pub spec fn Outline.agrees_with(self, state: State) -> Bool {
     and (every item, book in @rulebooks {
       book.agrees_with(state, item) and book.names_only(@outlets)
     })
-    and every revision, by_name in @revisions {
-      every name: Name {
-        by_name.get(name) == promises.filed(state, ParagraphId { revision, name })?.sources
-      }
-    }
+    and @history.agrees_with(state)
 }
 
-pub fn Outline.new(subject: Subject) -> Outline { Outline { subject } }
+pub fn Outline.new(subject: Subject) -> Outline {
+  Outline { subject, history: History.new(whole_item: subject.item) }
+}
 
 // Returns the audience's group, as far as the paragraphs that are in the outline so far go.
 pub fn Outline.group_of(self, audience: Audience) -> Group {
@@ -170,18 +168,13 @@ proof fn older_copy_stands_in(older: ParagraphId, state: State, subject: Subject
 
 fn Outline.sources_of(edit self, state: State, leads: Leads, id: ParagraphId) -> List<ParagraphId> {
   proved require @agrees_with(state) and leads.agrees_with(state)
-  claim @agrees_with(state) and identical(self, Outline { ..old self, revisions: @revisions })
+  claim @agrees_with(state) and identical(self, Outline { ..old self, history: @history })
   claim promises.filed(state, id)?.sources == result
   claim every source in result { source.revision.number < id.revision.number }
 
-  found = leads.sources_of(id) else {
-    if not @revisions.has(id.revision) {
-      @revisions[id.revision] = sources.read_sources(state, id.revision)
-    }
-
-    @revisions[id.revision].get(id.name) else panic("a paragraph with a missing source can't run")
-  }
-
+  found = leads.sources_of(id)
+    else @history.sources_of(state, id)
+    else panic("a paragraph with a missing source can't run")
   if found.any(source => source.revision.number >= id.revision.number) {
     panic("a source that isn't older is refused when it's filed")
   }

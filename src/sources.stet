@@ -1,18 +1,16 @@
 // Follows a paragraph's sources, and theirs, to find what restricts it.
+import ./history { History }
 import ./items { Name, Paragraph, ParagraphId, RevisionId }
 import ./promises
 import ./rulings { Audience, Restriction }
 import ./standing { Standing }
 import ./state { State }
 
-// The sources of each of a revision's paragraphs.
-pub type SourcesByName = Map<Name, List<ParagraphId>>
-
 // The work on one question. Each revision and each item's rulings are read once, and each paragraph
 // is settled once, however many paths lead to it.
 pub type Search {
   pub readonly audience: Audience,
-  revisions: Map<RevisionId, SourcesByName> = Map(),
+  history: History = History.new(),
   standings: Map<Name, Standing> = Map(),
   settled: Map<ParagraphId, Restriction> = Map(),
 }
@@ -33,12 +31,7 @@ pub spec fn is_exact(
 spec fn Search.has_read(self, state: State) -> Bool {
   (every item, standing in @standings {
     if state.is_sound() { standing.agrees_with(state, item, @audience) }
-  })
-    and every revision, by_name in @revisions {
-      every name: Name {
-        by_name.get(name) == promises.filed(state, ParagraphId { revision, name })?.sources
-      }
-    }
+  }) and @history.agrees_with(state)
 }
 
 pub spec fn Search.agrees_with(self, state: State) -> Bool {
@@ -61,6 +54,15 @@ spec fn Search.is_closed(self, state: State) -> Bool {
 }
 
 pub fn Search.new(audience: Audience) -> Search { Search { audience } }
+
+// Reads what the paragraphs draw on, which is quicker and takes less memory for all of them at
+// once.
+pub fn Search.prepare_for(edit self, state: State, targets: [ParagraphId]) {
+  proved require @agrees_with(state)
+  claim @agrees_with(state) and @audience == old @audience
+
+  @history.read(state, targets)
+}
 
 // Returns the strictest restriction on the paragraph or on anything that it draws on. A chain of
 // sources can be longer than the call stack is deep, so this keeps a stack of its own.
@@ -202,28 +204,12 @@ fn Search.sources_of(edit self, state: State, id: ParagraphId) -> List<Paragraph
     every source in sources { source.revision.number < id.revision.number }
   }
 
-  if not @revisions.has(id.revision) { @revisions[id.revision] = read_sources(state, id.revision) }
-  sources = try @revisions[id.revision].get(id.name)
+  sources = try @history.sources_of(state, id)
   if sources.any(source => source.revision.number >= id.revision.number) {
     panic("a source that isn't older is refused when it's filed")
   }
 
   sources
-}
-
-// Returns an empty map if the revision hasn't been filed.
-pub fn read_sources(state: State, id: RevisionId) -> SourcesByName {
-  claim every name: Name {
-    result.get(name) == promises.filed(state, ParagraphId { revision: id, name })?.sources
-  }
-
-  var by_name = SourcesByName()
-  revision = state.revision(id) else return by_name
-  for paragraph in take revision.paragraphs {
-    if not by_name.has(paragraph.name) { by_name[paragraph.name] = take paragraph.sources }
-  }
-
-  by_name
 }
 
 // Returns the restriction on the paragraph itself, leaving its sources aside.
