@@ -23,6 +23,31 @@ fn with_server(scene: fn()) {
   scenarios.run(main, settings: settings, scene)
 }
 
+// For a scene that changes `--regions`.
+fn with_regions(regions: Str, scene: fn()) {
+  settings: List<Str> = [
+    "DESK_KEY=the desk's secret key",
+    "PUBLISHER_KEY=the publishers' secret key",
+  ]
+  scenarios.run(main, autostart: false, settings: settings, () => {
+    _ = start_with(regions)
+    scene()
+  })
+}
+
+// Returns the warnings that it logs about regions.
+fn start_with(regions: Str) -> List<Text> {
+  since = checkpoint()
+  _ = start_command(flags.replace("uk,us,jp", regions))
+  wait(1s)
+  since.log_lines().filter(line => line.contains("--regions"))
+}
+
+fn restart_with(regions: Str) -> List<Text> {
+  power_loss()
+  start_with(regions)
+}
+
 fn signature(key: Str, message: Str) -> Text { codec.hex(sha256.hmac(key, message).to_send()) }
 
 // Sends a datagram, and returns the one that comes back, or "" if none does.
@@ -625,20 +650,12 @@ test "runs are sorted by the bytes of each name in turn, and by the revision's n
 }
 
 test "the place after AFTER may be in a region that's been dropped, but only if it's a run" {
-  settings: List<Str> = [
-    "DESK_KEY=the desk's secret key",
-    "PUBLISHER_KEY=the publishers' secret key",
-  ]
-  scenarios.run(main, autostart: false, settings: settings, () => {
-    _ = start_command("{flags},fr")
-    wait(1s)
+  with_regions("uk,us,jp,fr", () => {
     given(["1 FILE story p"])
     for audience in ["fr monde", "uk post"] { expect run("story@1 {audience}") == "CLEAR story@1" }
     given(["2 CORRECT story"])
 
-    power_loss()
-    _ = start_command(flags)
-    wait(1s)
+    _ = restart_with("uk,us,jp")
     lines: List<Text> = ["story@1 fr monde p=corrected", "story@1 uk post p=corrected"]
     expect recalled("story") == listing(lines)
     expect recalled("story AFTER story@1 fr monde") == listing(lines[1..])
@@ -874,6 +891,29 @@ test "a RUN isn't cleared if the lift that freed it is taken back first, though 
 
     expect recalled("report")
       == if is_repeat { listing(["story@2 uk post p={noon}"]) } else { "RUNS" }
+  })
+}
+
+// ## Regions that have been dropped
+
+fn warning_of(regions: Str) -> Text {
+  "warning: --regions lacks \"{regions}\", where the desk has given embargoes or withdrawals. They don't carry over to a renamed region"
+}
+
+test "each start warns of a renamed region that has a hold, and answers stay as they are" {
+  with_regions("uk,us,jp", () => {
+    given([
+      "121 FILE digest lead more",
+      "136 WITHDRAW digest/more uk *",
+      "137 WITHDRAW digest us *",
+    ])
+    for _ in 0..2 {
+      expect restart_with("gb,us,jp") == [warning_of("uk")]
+      expect ask("digest gb sun") == "CLEAR digest@121"
+    }
+
+    expect restart_with("uk,us,jp").is_empty()
+    expect ask("digest uk sun") == "CUT digest@121 more=withdrawn"
   })
 }
 
