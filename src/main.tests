@@ -917,6 +917,35 @@ test "each start warns of a renamed region that has a hold, and answers stay as 
   })
 }
 
+test "the warning names just the dropped regions that ever had a hold, whatever came after" {
+  with_regions("uk,us,jp,fr,de", () => {
+    subject = each("merger", "merger/bid", "unfiled")
+    (ruling, is_hold) = each(
+      ("EMBARGO {subject} fr * {noon}", true),
+      ("EMBARGO {subject} fr monde 2020-01-01T00:00:00Z", true),
+      ("WITHDRAW {subject} fr *", true),
+      ("WITHDRAW {subject} * fr", false),
+      ("WITHDRAW {subject} us *", false),
+      ("LIFT {subject} fr *", false),
+      ("RESTORE {subject} fr *", false),
+    )
+    sequel = each("LIFT {subject} fr *", "RESTORE {subject} fr *", "CANCEL {subject.cut('/').0} 3")
+    lines: List<Str> = ["1 FILE merger bid", "2 WITHDRAW merger de *", "3 {ruling}", "4 {sequel}"]
+    expect instruct(lines).starts_with("SAVED")
+    expect restart_with("gb,us") == [warning_of(if is_hold { "de, fr" } else { "de" })]
+  })
+}
+
+test "no region is left out of the warning, however many there are and however long their names" {
+  names = List.filled_by(25, n => n.zero_pad(64))
+  with_regions(names.join(","), () => {
+    lines = List.filled_by(names.size, n => "{n + 2} WITHDRAW story {names[n]} *")
+    given(["1 FILE story p", lines.join("\n")])
+    warnings = restart_with("uk").join("\n")
+    for name in names { expect warnings.count(name) == 1 }
+  })
+}
+
 // ## Signatures
 
 test "the desk may ask, but a publisher may not give instructions" {
