@@ -46,7 +46,11 @@ fn serve_until_stopped(address: net.Address, settings: talk.Settings) {
   Console.line("ready")
   was_told_to_stop = tasks.cancel_when(
     () => {
-      talk.serve(socket, settings)
+      // The warning takes a read of every ruling, which no request has to wait for.
+      tasks.all(
+        () => talk.serve(socket, settings),
+        () => startup.warn_of_dropped_regions(settings.regions),
+      )
       tasks.is_canceled()
     },
     () => { _ = Signal.wait_for_term() },

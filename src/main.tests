@@ -897,7 +897,7 @@ test "a RUN isn't cleared if the lift that freed it is taken back first, though 
 // ## Regions that have been dropped
 
 fn warning_of(regions: Str) -> Text {
-  "warning: --regions lacks \"{regions}\", where the desk has given embargoes or withdrawals. They don't carry over to a renamed region"
+  "warning: --regions lacks {regions}, where the desk has given embargoes or withdrawals. They don't carry over to a renamed region"
 }
 
 test "each start warns of a renamed region that has a hold, and answers stay as they are" {
@@ -932,7 +932,7 @@ test "the warning names just the dropped regions that ever had a hold, whatever 
     sequel = each("LIFT {subject} fr *", "RESTORE {subject} fr *", "CANCEL {subject.cut('/').0} 3")
     lines: List<Str> = ["1 FILE merger bid", "2 WITHDRAW merger de *", "3 {ruling}", "4 {sequel}"]
     expect instruct(lines).starts_with("SAVED")
-    expect restart_with("gb,us") == [warning_of(if is_hold { "de, fr" } else { "de" })]
+    expect restart_with("gb,us") == [warning_of(if is_hold { `"de, fr"` } else { "de" })]
   })
 }
 
