@@ -26,14 +26,7 @@ spec fn Progress.covers(self, key: (Name, Number)) -> Bool {
 pub spec fn State.is_sound(self) -> Bool {
   opaque
 
-  (every key: (Name, Text, Number) {
-    if @rulings_by_outlet.row(key) is some(ruling) { @rulings.row((key.0, key.2)) == ruling }
-  })
-    and every key: (Name, Number) {
-      if @rulings.row(key) is some(ruling) and @rulings_indexed.covers(key) {
-        @rulings_by_outlet.row(outlet_key(key, ruling)) == ruling
-      }
-    }
+  @has_rulings_by_outlet() and @has_citations()
 }
 
 // A new store starts out that way, and so does one that was saved before there were indexes.
@@ -53,15 +46,47 @@ pub spec fn State.has_same_record(self, other: State) -> Bool {
     and identical(@runs, other.runs)
 }
 
-pub fn State.is_indexed(self) -> Bool { @rulings_indexed is :finished }
+pub fn State.is_indexed(self) -> Bool {
+  @rulings_indexed is :finished and @revisions_indexed is :finished
+}
 
-// Indexes up to `count` more of the older rows.
+// Indexes about `count` more of the older rows.
 pub fn State.index_more(edit self, count: Size) {
   require count > 0
   claim @has_same_record(old self)
   claim if (old self).is_sound() { @is_sound() }
 
-  if @rulings_indexed is :finished { return }
+  if @rulings_indexed is not :finished {
+    @index_rulings(count)
+  } else if @revisions_indexed is not :finished {
+    @index_revisions(count)
+  }
+}
+
+// ## Rulings by outlet
+
+const every_outlet = "*"
+const few = 3
+
+fn outlet_key(key: (Name, Number), ruling: Ruling) -> (Name, Text, Number) {
+  (key.0, if ruling.outlet is some(outlet) { outlet } else { every_outlet }, key.1)
+}
+
+spec fn State.has_rulings_by_outlet(self) -> Bool {
+  (every key: (Name, Text, Number) {
+    if @rulings_by_outlet.row(key) is some(ruling) { @rulings.row((key.0, key.2)) == ruling }
+  })
+    and every key: (Name, Number) {
+      if @rulings.row(key) is some(ruling) and @rulings_indexed.covers(key) {
+        @rulings_by_outlet.row(outlet_key(key, ruling)) == ruling
+      }
+    }
+}
+
+fn State.index_rulings(edit self, count: Size) {
+  proved require @rulings_indexed is not :finished
+  claim @has_same_record(old self)
+  claim if (old self).is_sound() { @is_sound() }
 
   var done = 0
   for row in @rulings.all().after(@rulings_indexed.last()) {
@@ -81,15 +106,6 @@ pub fn State.index_more(edit self, count: Size) {
   }
 
   @rulings_indexed = :finished
-}
-
-// ## Rulings by outlet
-
-const every_outlet = "*"
-const few = 3
-
-fn outlet_key(key: (Name, Number), ruling: Ruling) -> (Name, Text, Number) {
-  (key.0, if ruling.outlet is some(outlet) { outlet } else { every_outlet }, key.1)
 }
 
 // Returns the item's rulings that may concern the outlet, except those that have been taken back.
@@ -141,4 +157,83 @@ fn State.rulings_under(self, item: Name, outlet: Text) -> List<(Number, Ruling)>
   }
 
   @rulings_by_outlet.all().under((item, outlet)).to_list().map(((key, ruling)) => (key.2, ruling))
+}
+
+// ## Citations
+
+// A source's item, paragraph and revision, and then the item and revision that draw on it.
+pub type Citation = (Name, Text, Number, Name, Number)
+
+// A live blog carries over hundreds of paragraphs at a time. So where an item draws on itself, its
+// citation has this in place of the paragraph, and one row does for them all.
+pub const own_paragraphs = "*"
+
+pub fn citation(source: ParagraphId, citer: RevisionId) -> Citation {
+  RevisionId { item, number } = source.revision
+  paragraph: Text = if item == citer.item { own_paragraphs } else { source.name }
+  (item, paragraph, number, citer.item, citer.number)
+}
+
+spec fn lists_sources(
+  citations: store.Table<Citation, (), store.OnDisk>,
+  key: (Name, Number),
+  revision: Revision,
+) -> Bool {
+  every paragraph in revision.paragraphs {
+    every source in paragraph.sources {
+      citations.row(citation(source, RevisionId { item: key.0, number: key.1 })) is not none
+    }
+  }
+}
+
+spec fn State.has_citations(self) -> Bool {
+  every key: (Name, Number) {
+    if @revisions.row(key) is some(revision) and @revisions_indexed.covers(key) {
+      lists_sources(@citations, key, revision)
+    }
+  }
+}
+
+// Returns how many there are.
+fn add_citations(
+  edit citations: store.Table<Citation, (), store.OnDisk>,
+  key: (Name, Number),
+  revision: Revision,
+) -> Size {
+  claim lists_sources(citations, key, revision)
+  claim every other: Citation {
+    if (old citations).row(other) is not none { citations.row(other) is not none }
+  }
+
+  citer = RevisionId { item: key.0, number: key.1 }
+  var distinct = Set<Citation>()
+  for paragraph in revision.paragraphs {
+    for source in paragraph.sources { distinct.add(citation(source, citer)) }
+  }
+
+  for each in distinct { citations.put(each, ()) }
+  distinct.size
+}
+
+fn State.index_revisions(edit self, count: Size) {
+  proved require @revisions_indexed is not :finished
+  claim @has_same_record(old self)
+  claim if (old self).is_sound() { @is_sound() }
+
+  var done = 0
+  for row in @revisions.all().after(@revisions_indexed.last()) {
+    invariant @has_same_record(old self)
+    invariant if (old self).is_sound() { @is_sound() }
+    invariant every key: (Name, Number) {
+      if @revisions.row(key) is not none {
+        @revisions_indexed.covers(key) != _rest.rows_left().has(key)
+      }
+    }
+
+    if done >= count { return }
+    done += 1 + add_citations(edit @citations, row.key(), row.value())
+    @revisions_indexed = :through(row.key())
+  }
+
+  @revisions_indexed = :finished
 }

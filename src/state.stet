@@ -5,7 +5,7 @@ part indexes
 
 import server/saved_state
 import server/store
-import ./items { Name, Number, Revision, RevisionId }
+import ./items { Name, Number, ParagraphId, Revision, RevisionId }
 import ./rulings { Ruling }
 import ./runs { Run, RunId, RunKey }
 
@@ -26,6 +26,8 @@ pub type State {
   // The rest only repeats what's above, in other orders (indexes.stet).
   rulings_by_outlet: store.Table<(Name, Text, Number), Ruling, store.OnDisk> = store.Table(),
   rulings_indexed: Progress = :not_begun,
+  pub readonly citations: store.Table<Citation, (), store.OnDisk> = store.Table(),
+  revisions_indexed: Progress = :not_begun,
 }
 
 // Finds a cancellation by the ruling that it takes back.
@@ -123,7 +125,10 @@ fn State.record(edit self, instruction: Instruction) -> Bool {
   if @cancellations.get(key) is some(saved) { return order == :cancel(saved) }
 
   match order {
-    :file(revision) => @revisions.insert(key, revision)
+    :file(revision) => {
+      @revisions.insert(key, revision)
+      _ = add_citations(edit @citations, key, revision)
+    }
     :rule(ruling) => {
       @rulings.insert(key, ruling)
       @rulings_by_outlet.put(outlet_key(key, ruling), ruling)

@@ -63,3 +63,38 @@ pub fn unindexed(state: State) -> State {
     cancellations: copy state.cancellations,
   }
 }
+
+fn filing(item: Name, number: Number, sources: [(Name, Number, Name)]) -> Instruction {
+  cited = sources.map(((other, older, name)) => ParagraphId {
+    revision: RevisionId { item: other, number: older },
+    name,
+  })
+
+  Instruction {
+    number,
+    item,
+    order: :file(Revision { paragraphs: [items.Paragraph { name: "p", sources: cited }] }),
+  }
+}
+
+test "older data is indexed a batch at a time, with what's saved meanwhile" {
+  var state = State.new()
+  state.record_all([
+    filing("blog", 2, [("blog", 1, "a"), ("blog", 1, "b")]),
+    filing("story", 3, [("blog", 2, "p"), ("report", 1, "q")]),
+    Instruction { number: 4, item: "story", order: :rule(lift) },
+    Instruction { number: 5, item: "story", order: :rule(Ruling { ..lift, outlet: "post" }) },
+  ])
+  state = unindexed(state)
+  for _ in 0..each(0..5) { state.index_more(1) }
+  state.record_all([filing("alert", 6, [("story", 3, "p")])])
+  while not state.is_indexed() { state.index_more(each(1, 100)) }
+
+  expect state.rulings_by_outlet.all().keys() == [("story", "*", 4), ("story", "post", 5)]
+  expect state.citations.all().keys() == [
+    ("blog", "*", 1, "blog", 2),
+    ("blog", "p", 2, "story", 3),
+    ("report", "q", 1, "story", 3),
+    ("story", "p", 3, "alert", 6),
+  ]
+}
