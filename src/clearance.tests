@@ -412,7 +412,11 @@ test "the lines reported as unfiled agree with the model, whatever shares a data
 
 fn actual_page(state: State, request: Str, hour: Int, room: Int) -> Text {
   :recall(inquiry) = protocol.parse(request, all_regions) else panic("it's a RECALL")
-  page = recall.find(state, inquiry, Moment.epoch() + 1h * hour, room) else return "UNKNOWN"
+
+  // The search forward from the subject may end before the first run, among them or never.
+  head_start = sim.one_of([10_000, Sim.below(300), -Sim.below(300), -10_000])
+  page =
+    recall.find(state, inquiry, Moment.epoch() + 1h * hour, room, head_start) else return "UNKNOWN"
   protocol.runs_text(page)
 }
 

@@ -18,7 +18,12 @@ data Finding { restriction: Restriction, is_hit: Bool }
 type Findings = Map<ParagraphId, Finding>
 
 // The work on one RECALL.
-pub type Trace { now: Moment, leads: Leads, outline: Outline, found: Map<Group, Findings> = Map() }
+pub type Trace {
+  now: Moment,
+  pub readonly leads: Leads,
+  outline: Outline,
+  found: Map<Group, Findings> = Map(),
+}
 
 spec fn Finding.is_exact(
   self,
@@ -58,8 +63,8 @@ pub spec fn Trace.is_about(self, state: State, subject: Subject, now: Moment) ->
     }
 }
 
-pub fn Trace.new(subject: Subject, now: Moment) -> Trace {
-  Trace { now, leads: Leads.new(subject), outline: Outline.new(subject) }
+pub fn Trace.new(take leads: Leads, now: Moment) -> Trace {
+  Trace { now, outline: Outline.new(leads.subject), leads }
 }
 
 // Whether it's one of the revision's paragraphs, and it ran, and it's hit.

@@ -1,7 +1,12 @@
 // Finds the paragraphs that lead to a subject, which means that they're part of it or draw on it.
-// A RECALL looks at everything that has run, and most of that doesn't. So this takes a revision at
-// a time, and keeps nothing about its other paragraphs.
-import ./items { Name, Paragraph, ParagraphId, RevisionId, Subject }
+// It takes a revision at a time, and keeps nothing about its other paragraphs.
+//
+// It works back from each revision that has run, and does as much work going forward from the
+// subject. Once that has found all that draws on the subject, the other runs can be skipped.
+// Neither way would do alone, as there may be millions that draw on it, and a page needs only a
+// few.
+import ./frontier { Frontier, search_work }
+import ./items { Name, Number, Paragraph, ParagraphId, RevisionId, Subject }
 import ./promises
 import ./rulings { Audience }
 import ./state { State }
@@ -9,7 +14,22 @@ import ./state { State }
 // The sources of some of a revision's paragraphs.
 type SourcesByName = Map<Name, List<ParagraphId>>
 
-pub type Leads { pub readonly subject: Subject, found: Map<RevisionId, SourcesByName> = Map() }
+// Going forward starts with this much work in hand, which is enough for most subjects.
+pub const head_start = 10_000
+
+pub type Leads {
+  pub readonly subject: Subject,
+  found: Map<RevisionId, SourcesByName> = Map(),
+  frontier: Frontier,
+  credit: Int,  // the work that going forward may still do
+
+  // In an older revision that hasn't been found, only the subject's own paragraphs lead to it.
+  horizon: Number = 1,
+
+  // Once going forward has ended, this has each revision with a lead, in order. The subject's item
+  // is there just once, at number 1.
+  stops: List<(Name, Number)>? = none,
+}
 
 pub spec fn leads_to(state: State, subject: Subject, id: ParagraphId) -> Bool {
   decreases id.revision.number
@@ -63,7 +83,21 @@ pub spec fn Leads.agrees_with(self, state: State) -> Bool {
   every revision, leading in @found { has_leads(leading, state, @subject, revision) }
 }
 
-pub fn Leads.new(subject: Subject) -> Leads { Leads { subject } }
+pub fn Leads.new(state: State, subject: Subject, credit: Int) -> Leads {
+  (frontier, work) = Frontier.new(state, subject)
+  var leads = Leads { subject, frontier, credit: credit - work }
+  leads.go_forward(state, 0)
+  leads
+}
+
+// Returns the first revision from this one on that may have a lead, or none if no more do.
+pub fn Leads.skip_from(self, id: RevisionId) -> RevisionId? {
+  stops = @stops else return id
+  if id.item == @subject.item { return id }
+
+  (item, number) = try stops.get(stops.partition_point(stop => stop < (id.item, id.number)))
+  RevisionId { item, number }
+}
 
 // Returns those of the revision's paragraphs that lead to the subject, in its own order.
 pub fn Leads.in_revision(edit self, state: State, target: RevisionId) -> List<Name> {
@@ -81,14 +115,13 @@ pub fn Leads.in_revision(edit self, state: State, target: RevisionId) -> List<Na
   while stack.pop() is some(id) {
     invariant @agrees_with(state) and @subject == old @subject
 
+    @go_forward(state, 1)
     if @found.has(id) { continue }
     paragraphs = state.revision(id)?.paragraphs else []
+    @credit += work_to_read(paragraphs)
     unseen = @unseen_sources(id, paragraphs)
     if unseen.is_empty() {
-      names = Set.of(paragraphs.filter(paragraph => @is_lead(id, paragraph)).map(lead => lead.name))
-      leading = sources_of_named(paragraphs, names)
-      prove has_leads(leading, state, @subject, id)
-      @found[id] = leading
+      @settle(state, id, paragraphs)
     } else {
       stack.push(id)
       stack.append(unseen)
@@ -96,6 +129,46 @@ pub fn Leads.in_revision(edit self, state: State, target: RevisionId) -> List<Na
   }
 
   @found[target].keys()
+}
+
+fn Leads.go_forward(edit self, state: State, more_credit: Int) {
+  if @stops is not none or not state.is_indexed() { return }
+
+  @credit += more_credit
+  while @credit > 0 {
+    id = @frontier.next(state) else return @finish()
+    @horizon = id.number
+    if not @found.has(id) {
+      paragraphs = state.revision(id)?.paragraphs else []
+      @credit -= work_to_read(paragraphs)
+      @settle(state, id, paragraphs)
+    }
+
+    @credit -= @frontier.follow(state, id, @found[id].keys())
+  }
+}
+
+fn Leads.finish(edit self) {
+  var stops: List<(Name, Number)> = [(@subject.item, 1)]
+  for id, leading in @found {
+    if not leading.is_empty() { stops.push((id.item, id.number)) }
+  }
+
+  stops.sort()
+  @stops = stops
+  @horizon = Int.max_value()
+}
+
+fn work_to_read(paragraphs: [Paragraph]) -> Int {
+  search_work + paragraphs.sum(paragraph => 1 + paragraph.sources.size)
+}
+
+// Finds the revision's leads, once those of its sources are known.
+fn Leads.settle(edit self, state: State, id: RevisionId, paragraphs: [Paragraph]) {
+  names = Set.of(paragraphs.filter(paragraph => @is_lead(id, paragraph)).map(lead => lead.name))
+  leading = sources_of_named(paragraphs, names)
+  prove has_leads(leading, state, @subject, id)
+  @found[id] = leading
 }
 
 fn sources_of_named(paragraphs: [Paragraph], names: Set<Name>) -> SourcesByName {
@@ -123,7 +196,7 @@ pub fn Leads.sources_of(self, id: ParagraphId) -> List<ParagraphId>? {
 fn Leads.unseen_sources(self, id: RevisionId, paragraphs: [Paragraph]) -> List<RevisionId> {
   claim if result.is_empty() {
     every paragraph in paragraphs {
-      every source in paragraph.sources { @subject.covers(source) or @found.has(source.revision) }
+      every source in paragraph.sources { @knows(source) }
     }
   }
 
@@ -134,18 +207,22 @@ fn Leads.unseen_sources(self, id: RevisionId, paragraphs: [Paragraph]) -> List<R
         panic("a source that isn't older is refused when it's filed")
       }
 
-      if not @subject.covers(source) and not @found.has(source.revision) {
-        unseen.add(source.revision)
-      }
+      if not @knows(source) { unseen.add(source.revision) }
     }
   }
 
   unseen.into_list()
 }
 
+// Whether it's known yet if the paragraph leads to the subject.
+fn Leads.knows(self, id: ParagraphId) -> Bool {
+  id.revision.number < @horizon or @subject.covers(id) or @found.has(id.revision)
+}
+
 fn Leads.is_lead(self, id: RevisionId, paragraph: Paragraph) -> Bool {
   @subject.covers(ParagraphId { revision: id, name: paragraph.name })
     or paragraph.sources.any(
-      source => @subject.covers(source) or @found[source.revision].has(source.name)
+      source => @subject.covers(source)
+        or (@found.get(source.revision) is some(leading) and leading.has(source.name))
     )
 }

@@ -3,6 +3,7 @@ import server/store
 import ./clearance { Held }
 import ./hits { Trace }
 import ./items { Name, Subject }
+import ./leads { Leads }
 import ./protocol
 import ./runs { RunId, RunKey }
 import ./state { State }
@@ -43,7 +44,13 @@ spec fn Page.accounts_for(self, run: RunId) -> Bool {
 }
 
 // Returns as many notices as fit in a reply of `room` bytes, or none if the subject isn't on file.
-pub fn find(state: State, inquiry: Inquiry, now: Moment, room: Int) -> Page? {
+pub fn find(
+  state: State,
+  inquiry: Inquiry,
+  now: Moment,
+  room: Int,
+  head_start: Int = leads.head_start,
+) -> Page? {
   claim (result is none)
     == not unfiled.is_on_file(state, inquiry.subject.item, inquiry.subject.paragraph)
   claim if result is some(page) { are_right(page.notices, state, inquiry, now) }
@@ -60,27 +67,36 @@ pub fn find(state: State, inquiry: Inquiry, now: Moment, room: Int) -> Page? {
 
   if not unfiled.has(state, inquiry.subject) { return none }
 
-  var trace = Trace.new(inquiry.subject, now), notices = List<Notice>()
+  var trace = Trace.new(Leads.new(state, inquiry.subject, head_start), now)
+  var notices = List<Notice>()
   var used = 0, fit_with_more = 0
 
-  for row in state.runs.all().after(inquiry.after.map(place => place.key())) {
+  start = inquiry.after.map(place => place.key())
+  var rows = state.runs.all().after(start)
+  while rows.next() is some(row) {
     invariant trace.is_about(state, inquiry.subject, now)
       and are_right(notices, state, inquiry, now)
     invariant 0 <= fit_with_more <= notices.size
     invariant every notice in notices {
       every key: RunKey {
-        if _rest.rows_left().has(key) { notice.run.key() < key }
+        if rows.rows_left().has(key) { notice.run.key() < key }
       }
     }
 
     invariant every other: RunId, name: Name {
       if hits.ran_and_is_hit(state, inquiry.subject, other, name, now)
           and is_after(other, inquiry.after) {
-        _rest.rows_left().has(other.key()) or any notice in notices { notice.run == other }
+        rows.rows_left().has(other.key()) or any notice in notices { notice.run == other }
       }
     }
 
     run = RunId.of_key(row.key())
+    next = trace.leads.skip_from(run.revision) else break
+    if next != run.revision {
+      rows = state.runs.all().after(start).from((next.item, next.number))
+      continue
+    }
+
     notice = Notice { run, hit: trace.hits_in(state, run, row.value()) }
     if notice.hit.is_empty() { continue }
 

@@ -295,9 +295,9 @@ fn save_run(permit: Permit) -> Bool {
 }
 
 fn find_runs(inquiry: Inquiry, regions: [Name], room: Int) -> Page? {
-  claim before recall.find(_, asked, time, _) { asked == inquiry and Clock.now returned time }
+  claim before recall.find(_, asked, time, _, _) { asked == inquiry and Clock.now returned time }
   claim if succeeds {
-    any recall.find(_, _, _, _) returned found { identical(found, result) }
+    any recall.find(_, _, _, _, _) returned found { identical(found, result) }
   }
 
   now = Clock.now()
