@@ -4,7 +4,7 @@ import server/store
 import ./items { Name, ParagraphId, RevisionId, Subject }
 import ./leads { leads_to }
 import ./promises
-import ./state { Citation, State, citation, own_paragraphs }
+import ./state { Citation, State, citation, own_paragraphs, sources_are_cited }
 
 // Work is counted in rows and sources that are read. A search of the disk takes as long as this
 // many.
@@ -19,8 +19,35 @@ pub type Frontier {
 
 fn is_older(a: RevisionId, b: RevisionId) -> Bool { a.number < b.number }
 
+// Whether the revision in this citation has been followed or will be, or needn't be.
+spec fn Frontier.accounts_for(self, key: Citation) -> Bool {
+  citer = RevisionId { item: key.3, number: key.4 }
+  @is_all_subject(citer)
+    or @followed.has(citer)
+    or @citers.items().has(citer)
+    or any prefix in @unread { prefix.covers(key) }
+}
+
+// Whether it has got as far as this paragraph.
+spec fn Frontier.has_reached(self, id: ParagraphId) -> Bool {
+  promises.is_part_of(@subject, id) or @followed.has(id.revision)
+}
+
+pub spec fn Frontier.agrees_with(self, state: State) -> Bool {
+  is_heap(@citers.items(), is_older) and every source: ParagraphId, citer: RevisionId {
+    if state.is_sound()
+        and state.citations.row(citation(source, citer)) is not none
+        and leads_to(state, @subject, source)
+        and @has_reached(source) {
+      @accounts_for(citation(source, citer))
+    }
+  }
+}
+
 // Returns it with the work that it will take to read the subject's citations.
 pub fn Frontier.new(state: State, subject: Subject) -> (Frontier, Int) {
+  claim result.0.agrees_with(state) and result.0.subject == subject and result.0.followed.is_empty()
+
   var frontier = Frontier { subject }
   work = if subject.paragraph is some(name) {
     frontier.count(state, (subject.item, name))
@@ -34,28 +61,105 @@ pub fn Frontier.new(state: State, subject: Subject) -> (Frontier, Int) {
 
 // Returns the oldest revision that's still to be followed, or none if they all have been.
 pub fn Frontier.next(edit self, state: State) -> RevisionId? {
-  while @unread.pop() is some(prefix) {
-    for key in state.citations.all().under(prefix).keys() {
-      citer = RevisionId { item: key.3, number: key.4 }
-      if not @is_all_subject(citer) { @citers.push(citer, is_older) }
+  proved require @agrees_with(state) and state.is_indexed()
+  claim @agrees_with(state) and @subject == old @subject and identical(@followed, old @followed)
+
+  // Nothing older leads to the subject, but what it has already reached.
+  claim every id: ParagraphId {
+    if state.is_sound()
+        and leads_to(state, @subject, id)
+        and (if result is some(oldest) { id.revision.number < oldest.number }) {
+      promises.is_part_of(@subject, id) or @followed.has(id.revision)
     }
+  } by {
+    older_leads_are_reached(self, state, id)
   }
 
-  while @citers.peek() is some(oldest) {
-    if not @followed.has(oldest) { return oldest }
+  while @unread.last() is not none { @read_last(state) }
+
+  while @citers.peek() is some(oldest) and @followed.has(oldest) {
+    invariant @agrees_with(state) and @unread.is_empty()
+
     @citers.pop(is_older)
   }
 
-  none
+  @citers.peek()
+}
+
+fn Frontier.read_last(edit self, state: State) {
+  proved require is_heap(@citers.items(), is_older)
+  claim is_heap(@citers.items(), is_older)
+  claim @subject == old @subject and identical(@followed, old @followed)
+  claim every key: Citation {
+    if state.citations.row(key) is not none and (old self).accounts_for(key) { @accounts_for(key) }
+  }
+
+  prefix = @unread.pop() else return
+  keys = state.citations.all().under(prefix).keys()
+  for done, key in keys {
+    invariant is_heap(@citers.items(), is_older)
+    invariant every citer in (old @citers).items() { @citers.items().has(citer) }
+    invariant every earlier in keys[..done] { @accounts_for(earlier) }
+
+    citer = RevisionId { item: key.3, number: key.4 }
+    if not @is_all_subject(citer) { @citers.push(citer, is_older) }
+  }
+}
+
+proof fn older_leads_are_reached(frontier: Frontier, state: State, id: ParagraphId) {
+  require frontier.agrees_with(state) and frontier.unread.is_empty() and state.is_indexed()
+  claim if state.is_sound()
+      and leads_to(state, frontier.subject, id)
+      and (every citer in frontier.citers.items() { id.revision.number < citer.number }) {
+    frontier.has_reached(id)
+  }
+
+  decreases id.revision.number
+
+  if not state.is_sound() { return }
+  paragraph = promises.filed(state, id) else return
+  sources_are_cited(state, id.revision)
+  prove every source in paragraph.sources {
+    if source.revision.number < id.revision.number
+        and leads_to(state, frontier.subject, source)
+        and (every citer in frontier.citers.items() { id.revision.number < citer.number }) {
+      frontier.accounts_for(citation(source, id.revision))
+    }
+  } by {
+    older_leads_are_reached(frontier, state, source)
+  }
 }
 
 // Goes on from the revision's paragraphs that lead to the subject. Returns the work that takes.
 pub fn Frontier.follow(edit self, state: State, id: RevisionId, leading: [Name]) -> Int {
+  proved require @agrees_with(state)
+  proved require every name: Name {
+    if state.is_sound() and leads_to(state, @subject, ParagraphId { revision: id, name }) {
+      leading.has(name) or promises.is_part_of(@subject, ParagraphId { revision: id, name })
+    }
+  }
+
+  claim @agrees_with(state) and @subject == old @subject
+  claim every other in @followed { other == id or (old @followed).has(other) }
+
   @followed.add(id)
   if leading.is_empty() { return 0 }
 
   var work = @count(state, (id.item, own_paragraphs, id.number))
-  for name in leading { work += @count(state, (id.item, name, id.number)) }
+  for done, name in leading {
+    invariant every key: Citation {
+      if state.citations.row(key) is not none
+          and ((old self).accounts_for(key)
+            or (key.0 == id.item
+              and key.2 == id.number
+              and (key.1 == own_paragraphs
+                or any earlier in leading[..done] { key.1 == earlier }))) {
+        @accounts_for(key)
+      }
+    }
+
+    work += @count(state, (id.item, name, id.number))
+  }
 
   work
 }
@@ -67,6 +171,14 @@ fn Frontier.is_all_subject(self, id: RevisionId) -> Bool {
 
 // There may be millions, so they're counted first, and the caller can put off reading them.
 fn Frontier.count(edit self, state: State, prefix: store.Prefix<Citation>) -> Int {
+  claim identical(self, Frontier { ..old self, unread: @unread })
+  claim every key: Citation {
+    if state.citations.row(key) is not none
+        and ((old self).accounts_for(key) or prefix.covers(key)) {
+      @accounts_for(key)
+    }
+  }
+
   rows = state.citations.count_under(prefix)
   if rows > 0 { @unread.push(prefix) }
   search_work + rows

@@ -1,6 +1,6 @@
 // Finds the paragraphs that are hit, because they are or draw on a restricted part of a subject.
 import ./clearance { Held }
-import ./items { Name, ParagraphId, Subject }
+import ./items { Name, ParagraphId, RevisionId, Subject }
 import ./leads { Leads }
 import ./outline { Outline }
 import ./promises
@@ -18,12 +18,7 @@ data Finding { restriction: Restriction, is_hit: Bool }
 type Findings = Map<ParagraphId, Finding>
 
 // The work on one RECALL.
-pub type Trace {
-  now: Moment,
-  pub readonly leads: Leads,
-  outline: Outline,
-  found: Map<Group, Findings> = Map(),
-}
+pub type Trace { now: Moment, leads: Leads, outline: Outline, found: Map<Group, Findings> = Map() }
 
 spec fn Finding.is_exact(
   self,
@@ -53,6 +48,8 @@ spec fn suit(
 }
 
 pub spec fn Trace.is_about(self, state: State, subject: Subject, now: Moment) -> Bool {
+  opaque
+
   @now == now
     and @leads.subject == subject
     and @outline.subject == subject
@@ -67,6 +64,31 @@ pub fn Trace.new(take leads: Leads, now: Moment) -> Trace {
   Trace { now, outline: Outline.new(leads.subject), leads }
 }
 
+// Returns the first revision from this one on whose runs may be hit, or none if no more can be.
+pub fn Trace.skip_from(self, state: State, id: RevisionId) -> RevisionId? {
+  spec subject = @leads.subject
+
+  proved require @is_about(state, subject, @now)
+  claim if result is some(next) { id.key() <= next.key() }
+  claim every run: RunId, name: Name {
+    if state.is_sound()
+        and ran_and_is_hit(state, subject, run, name, @now)
+        and id.key() <= run.revision.key() {
+      result is some(next) and next.key() <= run.revision.key()
+    }
+  } by {
+    leads.only_leads_are_hit(
+      state,
+      subject,
+      ParagraphId { revision: run.revision, name },
+      run.audience,
+      @now,
+    )
+  }
+
+  @leads.skip_from(state, id)
+}
+
 // Whether it's one of the revision's paragraphs, and it ran, and it's hit.
 pub spec fn ran_and_is_hit(
   state: State,
@@ -75,6 +97,8 @@ pub spec fn ran_and_is_hit(
   name: Name,
   now: Moment,
 ) -> Bool {
+  opaque
+
   id = ParagraphId { revision: run.revision, name }
   promises.filed(state, id) is not none
     and state.ran(run, name)
@@ -103,7 +127,7 @@ pub spec fn lists_hits(
   now: Moment,
 ) -> Bool {
   are_hits(hit, state, subject, run, now) and every name: Name {
-    if ran_and_is_hit(state, subject, run, name, now) {
+    if state.is_sound() and ran_and_is_hit(state, subject, run, name, now) {
       any held in hit { held.paragraph == name }
     }
   }
@@ -120,7 +144,7 @@ pub fn Trace.hits_in(edit self, state: State, id: RunId, run: Run) -> List<Held>
 
   names = @leads.in_revision(state, id.revision)
   prove every name: Name {
-    if ran_and_is_hit(state, subject, id, name, now) { names.has(name) }
+    if state.is_sound() and ran_and_is_hit(state, subject, id, name, now) { names.has(name) }
   } by {
     leads.only_leads_are_hit(
       state,

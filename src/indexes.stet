@@ -174,7 +174,7 @@ pub fn citation(source: ParagraphId, citer: RevisionId) -> Citation {
   (item, paragraph, number, citer.item, citer.number)
 }
 
-spec fn lists_sources(
+pub spec fn lists_sources(
   citations: store.Table<Citation, (), store.OnDisk>,
   key: (Name, Number),
   revision: Revision,
@@ -194,6 +194,13 @@ spec fn State.has_citations(self) -> Bool {
   }
 }
 
+pub proof fn sources_are_cited(state: State, id: RevisionId) {
+  require state.is_sound() and state.is_indexed()
+  claim if state.revisions.row((id.item, id.number)) is some(revision) {
+    lists_sources(state.citations, (id.item, id.number), revision)
+  }
+}
+
 // Returns how many there are.
 fn add_citations(
   edit citations: store.Table<Citation, (), store.OnDisk>,
@@ -207,11 +214,24 @@ fn add_citations(
 
   citer = RevisionId { item: key.0, number: key.1 }
   var distinct = Set<Citation>()
-  for paragraph in revision.paragraphs {
-    for source in paragraph.sources { distinct.add(citation(source, citer)) }
+  for done, paragraph in revision.paragraphs {
+    invariant every earlier in revision.paragraphs[..done] {
+      every source in earlier.sources { distinct.has(citation(source, citer)) }
+    }
+
+    distinct.extend(paragraph.sources.map(source => citation(source, citer)))
   }
 
-  for each in distinct { citations.put(each, ()) }
+  for each in distinct {
+    invariant every other: Citation {
+      if (old citations).row(other) is not none or (distinct.has(other) and not _rest.has(other)) {
+        citations.row(other) is not none
+      }
+    }
+
+    citations.put(each, ())
+  }
+
   distinct.size
 }
 

@@ -17,6 +17,8 @@ pub type Number = Int where it >= 1
 
 pub data RevisionId { item: Name, number: Number }
 
+pub fn RevisionId.key(self) -> (Name, Number) { (@item, @number) }
+
 // One paragraph as it stood in one revision.
 pub data ParagraphId { revision: RevisionId, name: Name }
 

@@ -74,16 +74,40 @@ spec fn has_leads(
       promises.filed(state, ParagraphId { revision, name })?.sources == sources
     } else {
       promises.filed(state, ParagraphId { revision, name }) is none
-        or not leads_to(state, subject, ParagraphId { revision, name })
+        or (if state.is_sound() { not leads_to(state, subject, ParagraphId { revision, name }) })
     }
   }
 }
 
-pub spec fn Leads.agrees_with(self, state: State) -> Bool {
+// Whether its sources are right. That's all that an Outline relies on.
+pub spec fn Leads.has_true_sources(self, state: State) -> Bool {
   every revision, leading in @found { has_leads(leading, state, @subject, revision) }
 }
 
+pub spec fn Leads.agrees_with(self, state: State) -> Bool {
+  @has_true_sources(state)
+    and @frontier.agrees_with(state)
+    and @frontier.subject == @subject
+    and (every id in @frontier.followed { @found.has(id) })
+    and (every id: ParagraphId {
+      if state.is_sound() and id.revision.number < @horizon and leads_to(state, @subject, id) {
+        promises.is_part_of(@subject, id) or @found.has(id.revision)
+      }
+    })
+    and if @stops is some(stops) { are_stops(stops, state, @subject) }
+}
+
+spec fn are_stops(stops: [(Name, Number)], state: State, subject: Subject) -> Bool {
+  stops.is_sorted() and stops.has((subject.item, 1)) and every id: ParagraphId {
+    if state.is_sound() and leads_to(state, subject, id) {
+      id.revision.item == subject.item or stops.has((id.revision.item, id.revision.number))
+    }
+  }
+}
+
 pub fn Leads.new(state: State, subject: Subject, credit: Int) -> Leads {
+  claim result.agrees_with(state) and result.subject == subject
+
   (frontier, work) = Frontier.new(state, subject)
   var leads = Leads { subject, frontier, credit: credit - work }
   leads.go_forward(state, 0)
@@ -91,11 +115,19 @@ pub fn Leads.new(state: State, subject: Subject, credit: Int) -> Leads {
 }
 
 // Returns the first revision from this one on that may have a lead, or none if no more do.
-pub fn Leads.skip_from(self, id: RevisionId) -> RevisionId? {
+pub fn Leads.skip_from(self, state: State, id: RevisionId) -> RevisionId? {
+  proved require @agrees_with(state)
+  claim if result is some(next) { id.key() <= next.key() }
+  claim every lead: ParagraphId {
+    if state.is_sound() and leads_to(state, @subject, lead) and id.key() <= lead.revision.key() {
+      result is some(next) and next.key() <= lead.revision.key()
+    }
+  }
+
   stops = @stops else return id
   if id.item == @subject.item { return id }
 
-  (item, number) = try stops.get(stops.partition_point(stop => stop < (id.item, id.number)))
+  (item, number) = try stops.get(stops.partition_point(stop => stop < id.key()))
   RevisionId { item, number }
 }
 
@@ -107,7 +139,10 @@ pub fn Leads.in_revision(edit self, state: State, target: RevisionId) -> List<Na
     if promises.filed(state, ParagraphId { revision: target, name }) is none {
       not result.has(name)
     } else {
-      result.has(name) or not leads_to(state, @subject, ParagraphId { revision: target, name })
+      result.has(name)
+        or (if state.is_sound() {
+          not leads_to(state, @subject, ParagraphId { revision: target, name })
+        })
     }
   }
 
@@ -132,11 +167,16 @@ pub fn Leads.in_revision(edit self, state: State, target: RevisionId) -> List<Na
 }
 
 fn Leads.go_forward(edit self, state: State, more_credit: Int) {
+  proved require @agrees_with(state)
+  claim @agrees_with(state) and @subject == old @subject
+
   if @stops is not none or not state.is_indexed() { return }
 
   @credit += more_credit
   while @credit > 0 {
-    id = @frontier.next(state) else return @finish()
+    invariant @agrees_with(state) and @subject == old @subject
+
+    id = @frontier.next(state) else return @finish(state)
     @horizon = id.number
     if not @found.has(id) {
       paragraphs = state.revision(id)?.paragraphs else []
@@ -148,9 +188,23 @@ fn Leads.go_forward(edit self, state: State, more_credit: Int) {
   }
 }
 
-fn Leads.finish(edit self) {
+fn Leads.finish(edit self, state: State) {
+  proved require @agrees_with(state)
+  proved require every id: ParagraphId {
+    if state.is_sound() and leads_to(state, @subject, id) {
+      promises.is_part_of(@subject, id) or @found.has(id.revision)
+    }
+  }
+
+  claim @agrees_with(state) and @subject == old @subject
+
   var stops: List<(Name, Number)> = [(@subject.item, 1)]
   for id, leading in @found {
+    invariant stops.has((@subject.item, 1))
+    invariant every done, names in @found {
+      _rest.has(done) or names.is_empty() or stops.has((done.item, done.number))
+    }
+
     if not leading.is_empty() { stops.push((id.item, id.number)) }
   }
 
@@ -165,6 +219,15 @@ fn work_to_read(paragraphs: [Paragraph]) -> Int {
 
 // Finds the revision's leads, once those of its sources are known.
 fn Leads.settle(edit self, state: State, id: RevisionId, paragraphs: [Paragraph]) {
+  proved require @agrees_with(state)
+  proved require paragraphs == (state.revisions.row((id.item, id.number))?.paragraphs else [])
+  proved require every paragraph in paragraphs {
+    every source in paragraph.sources { source.revision.number >= id.number or @knows(source) }
+  }
+
+  claim @agrees_with(state) and @found.has(id)
+  claim identical(self, Leads { ..old self, found: @found })
+
   names = Set.of(paragraphs.filter(paragraph => @is_lead(id, paragraph)).map(lead => lead.name))
   leading = sources_of_named(paragraphs, names)
   prove has_leads(leading, state, @subject, id)

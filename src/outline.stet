@@ -87,7 +87,7 @@ pub fn Outline.stand_in(
   leads: Leads,
   target: ParagraphId,
 ) -> ParagraphId? {
-  proved require @agrees_with(state) and leads.agrees_with(state)
+  proved require @agrees_with(state) and leads.has_true_sources(state)
   claim @agrees_with(state) and @subject == old @subject and @outlets.has_all(old @outlets)
   claim stands_in(result, state, @subject, target)
 
@@ -167,7 +167,7 @@ proof fn older_copy_stands_in(older: ParagraphId, state: State, subject: Subject
 }
 
 fn Outline.sources_of(edit self, state: State, leads: Leads, id: ParagraphId) -> List<ParagraphId> {
-  proved require @agrees_with(state) and leads.agrees_with(state)
+  proved require @agrees_with(state) and leads.has_true_sources(state)
   claim @agrees_with(state) and identical(self, Outline { ..old self, history: @history })
   claim promises.filed(state, id)?.sources == result
   claim every source in result { source.revision.number < id.revision.number }

@@ -2,7 +2,7 @@
 import server/store
 import ./clearance { Held }
 import ./hits { Trace }
-import ./items { Name, Subject }
+import ./items { Name, RevisionId, Subject }
 import ./leads { Leads }
 import ./protocol
 import ./runs { RunId, RunKey }
@@ -19,10 +19,25 @@ pub data Page { notices: List<Notice>, has_more: Bool }
 
 // This is the store's own test. The prover can't relate it to `<` for a key of four parts, so that
 // they agree is left to the tests.
+spec fn is_past(key: RunKey, bound: store.Prefix<RunKey>) -> Bool {
+  not bound.follows(key) and not bound.covers(key)
+}
+
+// It can for the first two, case by case.
+proof fn past_is_greater(item: Name, number: Int, key: RunKey) {
+  claim is_past(key, (item, number)) == ((key.0, key.1) > (item, number))
+
+  bound: store.Prefix<RunKey> = (item, number)
+  prove if key.0 < item { bound.follows(key) }
+  prove if key.0 > item { not bound.follows(key) }
+  prove if key.0 == item and key.1 < number { bound.follows(key) }
+  prove if key.0 == item and key.1 > number { not bound.follows(key) }
+  prove bound.covers(key) == (key.0 == item and key.1 == number)
+}
+
 spec fn is_after(run: RunId, place: RunId?) -> Bool {
   other = place else return true
-  bound: store.Prefix<RunKey> = other.key()
-  not bound.follows(run.key()) and not bound.covers(run.key())
+  is_past(run.key(), other.key())
 }
 
 // Whether each notice is right, and they're in order from that place on.
@@ -58,7 +73,8 @@ pub fn find(
   // **Recall.** No run that's hit is missed.
   claim if result is some(page) {
     every run: RunId, name: Name {
-      if hits.ran_and_is_hit(state, inquiry.subject, run, name, now)
+      if state.is_sound()
+          and hits.ran_and_is_hit(state, inquiry.subject, run, name, now)
           and is_after(run, inquiry.after) {
         page.accounts_for(run)
       }
@@ -68,47 +84,116 @@ pub fn find(
   if not unfiled.has(state, inquiry.subject) { return none }
 
   var trace = Trace.new(Leads.new(state, inquiry.subject, head_start), now)
-  var notices = List<Notice>()
-  var used = 0, fit_with_more = 0
-
-  start = inquiry.after.map(place => place.key())
-  var rows = state.runs.all().after(start)
-  while rows.next() is some(row) {
+  var draft = Draft { room }, first: RevisionId? = none
+  loop {
     invariant trace.is_about(state, inquiry.subject, now)
-      and are_right(notices, state, inquiry, now)
-    invariant 0 <= fit_with_more <= notices.size
-    invariant every notice in notices {
+    invariant draft.is_right_up_to(first, state, inquiry, now)
+
+    match draft.add_from(first, edit trace, state, inquiry, now) {
+      :skip_to(next) => first = next
+      :no_more => return Page { notices: take draft.notices, has_more: false }
+      :full => {
+        draft.notices.truncate(draft.fit_with_more)
+        return Page { notices: take draft.notices, has_more: true }
+      }
+    }
+  }
+}
+
+// A page so far. Its lines take `used` bytes, and the first `fit_with_more` leave room to say MORE.
+type Draft { room: Int, notices: List<Notice> = [], used: Int = 0, fit_with_more: Size = 0 }
+
+type Pause = skip_to(RevisionId) | no_more | full
+
+spec fn is_before(run: RunId, first: RevisionId?) -> Bool {
+  first is some(revision) and run.revision.key() < revision.key()
+}
+
+// Whether the desk is to be told of the run.
+spec fn is_due(run: RunId, state: State, inquiry: Inquiry, now: Moment) -> Bool {
+  state.is_sound()
+    and is_after(run, inquiry.after)
+    and any name: Name { hits.ran_and_is_hit(state, inquiry.subject, run, name, now) }
+}
+
+spec fn Draft.has(self, run: RunId) -> Bool {
+  any notice in @notices { notice.run == run }
+}
+
+spec fn Draft.is_right_up_to(
+  self,
+  first: RevisionId?,
+  state: State,
+  inquiry: Inquiry,
+  now: Moment,
+) -> Bool {
+  are_right(@notices, state, inquiry, now)
+    and (every notice in @notices { is_before(notice.run, first) })
+    and every run: RunId {
+      if is_due(run, state, inquiry, now) and is_before(run, first) { @has(run) }
+    }
+}
+
+// Goes through the runs from that revision on, until some can be skipped or there's no more room.
+fn Draft.add_from(
+  edit self,
+  first: RevisionId?,
+  edit trace: Trace,
+  state: State,
+  inquiry: Inquiry,
+  now: Moment,
+) -> Pause {
+  proved require trace.is_about(state, inquiry.subject, now)
+  proved require @is_right_up_to(first, state, inquiry, now)
+  claim trace.is_about(state, inquiry.subject, now) and are_right(@notices, state, inquiry, now)
+  claim if result is :skip_to(next) { @is_right_up_to(next, state, inquiry, now) }
+  claim every run: RunId {
+    if result is :no_more and is_due(run, state, inquiry, now) { @has(run) }
+  }
+
+  claim every run: RunId {
+    if result is :full and is_due(run, state, inquiry, now) {
+      @has(run) or every notice in @notices { notice.run.key() < run.key() }
+    }
+  }
+
+  var rows = state.runs.all().after(inquiry.after.map(place => place.key()))
+  if first is some(revision) { rows = rows.after((revision.item, revision.number - 1)) }
+  prove every key: RunKey {
+    rows.rows_left().has(key)
+      == (state.runs.row(key) is not none
+        and is_after(RunId.of_key(key), inquiry.after)
+        and not is_before(RunId.of_key(key), first))
+  } by {
+    if first is some(revision) { past_is_greater(revision.item, revision.number - 1, key) }
+  }
+
+  for row in take rows {
+    invariant trace.is_about(state, inquiry.subject, now)
+      and are_right(@notices, state, inquiry, now)
+    invariant every notice in @notices {
       every key: RunKey {
-        if rows.rows_left().has(key) { notice.run.key() < key }
+        if _rest.rows_left().has(key) { notice.run.key() < key }
       }
     }
 
-    invariant every other: RunId, name: Name {
-      if hits.ran_and_is_hit(state, inquiry.subject, other, name, now)
-          and is_after(other, inquiry.after) {
-        rows.rows_left().has(other.key()) or any notice in notices { notice.run == other }
-      }
+    invariant every other: RunId {
+      if is_due(other, state, inquiry, now) { _rest.rows_left().has(other.key()) or @has(other) }
     }
 
     run = RunId.of_key(row.key())
-    next = trace.leads.skip_from(run.revision) else break
-    if next != run.revision {
-      rows = state.runs.all().after(start).from((next.item, next.number))
-      continue
-    }
+    next = trace.skip_from(state, run.revision) else return :no_more
+    if next != run.revision { return :skip_to(next) }
 
     notice = Notice { run, hit: trace.hits_in(state, run, row.value()) }
     if notice.hit.is_empty() { continue }
 
-    used += protocol.notice_line(notice).size
-    if used > room - protocol.runs_heading(false).size {
-      notices.truncate(fit_with_more)
-      return Page { notices, has_more: true }
-    }
+    @used += protocol.notice_line(notice).size
+    if @used > @room - protocol.runs_heading(false).size { return :full }
 
-    notices.push(notice)
-    if used <= room - protocol.runs_heading(true).size { fit_with_more = notices.size }
+    @notices.push(notice)
+    if @used <= @room - protocol.runs_heading(true).size { @fit_with_more = @notices.size }
   }
 
-  Page { notices, has_more: false }
+  :no_more
 }
