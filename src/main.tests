@@ -635,6 +635,25 @@ test "a hit paragraph is given ASK's reason, and drops off when the clock frees 
   })
 }
 
+test "a run is listed for the paragraphs that it kept, though a source was filed after its first cut" {
+  with_server(() => {
+    given(["12499 FILE live7 e1", "12500 FILE live7 e1=live7@12499/e1 e2"])
+    given(["13002 FILE recap a=memo@13001/x b"])
+    expect run("live7@12500 uk post") == "CLEAR live7@12500"
+    expect run("recap@13002 uk post WITHOUT a") == "CLEAR recap@13002"
+    given(["13001 FILE memo x=live7@12500/e1"])
+    expect run("recap@13002 us times") == "CLEAR recap@13002"
+    given(["13003 WITHDRAW live7/e1 * *"])
+    lines: List<Text> = ["live7@12500 uk post e1=withdrawn", "recap@13002 us times a=withdrawn"]
+    expect recalled("live7") == listing(lines)
+
+    expect run("recap@13002 uk post") == "CUT recap@13002 a=withdrawn"
+    power_loss()
+    start([])
+    expect recalled("live7/e1") == listing(lines)
+  })
+}
+
 test "runs are sorted by the bytes of each name in turn, and by the revision's number" {
   with_server(() => {
     given(["1 FILE s p", "9 FILE a p=s@1/p", "256 FILE a p=s@1/p", "10 FILE a p=s@1/p"])
@@ -1164,6 +1183,34 @@ test "when there's no room for items, the desk can still take back a ruling" {
     power_loss()
     start([])
     expect ask("report uk post") == "CUT report@1 p={noon} q=withdrawn"
+  })
+}
+
+test "if its indexes can't be finished, the server says so and answers without them" {
+  settings: List<Str> = [
+    "DESK_KEY=the desk's secret key",
+    "PUBLISHER_KEY=the publishers' secret key",
+  ]
+  scenarios.run(main, autostart: false, settings: settings, () => {
+    since = checkpoint()
+
+    // That's room to open a new store, but not for its reserve.
+    scenarios.main_host().edit_disk(disk => { disk.free_bytes = 100_000 })
+    _ = start_with("uk")
+    expect since.was_logged("the indexes aren't finished")
+
+    scenarios.main_host().edit_disk(disk => { disk.free_bytes = 1 << 40 })
+    expect becomes_true(
+      1m,
+      () => instruct(["1 FILE report p", "2 FILE story p=report@1/p"]) == "SAVED",
+    )
+    expect run("story@2 uk post") == "CLEAR story@2"
+    given(["3 WITHDRAW report * post"])
+    for _ in 0..2 {
+      expect ask("story uk post") == "CUT story@2 p=withdrawn"
+      expect recalled("report") == listing(["story@2 uk post p=withdrawn"])
+      _ = restart_with("uk")
+    }
   })
 }
 

@@ -63,6 +63,16 @@ def instruct(lines):
     expect(request, "SAVED")
 
 
+def record(runs):
+    for at in range(0, len(runs), 100):
+        with socket.socket(socket.AF_INET, socket.SOCK_DGRAM) as client:
+            client.settimeout(20)
+            for run in runs[at : at + 100]:
+                client.sendto(signed(PUBLISHER_KEY, "t", f"RUN {run}"), ADDRESS)
+            for _ in runs[at : at + 100]:
+                assert b" t CLEAR " in client.recv(MAX_DATAGRAM)
+
+
 def recalled(subject):
     """Returns the lines of all the pages."""
     found, after = [], ""

@@ -4,16 +4,6 @@
 from harness import *
 
 
-def record(runs):
-    for at in range(0, len(runs), 100):
-        with socket.socket(socket.AF_INET, socket.SOCK_DGRAM) as client:
-            client.settimeout(20)
-            for run in runs[at : at + 100]:
-                client.sendto(signed(PUBLISHER_KEY, "t", f"RUN {run}"), ADDRESS)
-            for _ in runs[at : at + 100]:
-                assert b" t CLEAR " in client.recv(MAX_DATAGRAM)
-
-
 def expect_quick_list(subject, *lines):
     """The best of five counts, since other scripts share the machine."""
     seconds = min(expect(f"RECALL {subject}", "\n".join(["RUNS", *lines])) for _ in range(5))
