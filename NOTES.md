@@ -25,10 +25,14 @@ None.
 10. Recording a run changes no answer to ASK, and gives a publisher no way to instruct.
 11. Taking back a ruling changes each answer to just what it would have been without that ruling.
 12. A CANCEL never removes a revision or a run.
+13. Publishers rushing to run a story never keep the desk from withdrawing it.
+14. A RECALL misses no run that's hit, however much else has run.
+15. A repeated RUN is stopped by whatever would stop a first one.
 
 ## Other rules
 The owner has decided these eight, and has accepted the limits that README.md gives, including those
-on RECALL and RUN. The two on CANCEL are new.
+on RECALL, RUN and CANCEL. New since then are the figures for paragraphs that a story doesn't use,
+for a RECALL among unrelated material, and for a rush.
 - The network is trusted. So signatures never expire, and publishers share one key, though one of
   them could forge a CLEAR to another.
 - A correction cuts what used the old text, until that's filed again from the corrected text, or the
@@ -53,8 +57,14 @@ The rest are the program's own.
 - A ruling that's been taken back keeps its number, so another instruction with it is a conflict. A
   repeat is confirmed, and listed if its subject isn't on file, but stays taken back.
 - A paragraph that's stopped for several reasons is given only one of them.
-- A request gets RETRY if it takes over 5 seconds, runs out of memory or meets a damaged file. A
-  disk that hangs on a read stops the whole server, which means silence.
+- A request gets RETRY if it waits 5 seconds to be begun on, takes over 5 seconds more, runs out of
+  memory or meets a damaged file. A disk that hangs on a read stops the whole server, which means
+  silence.
+- An ASK or a RUN waits in the publishers' line, even if the desk signed it. A datagram is dropped
+  if about 50,000 short ones are already waiting in its line.
+- A RUN that's cleared waits for the saves ahead of it, even if it's a repeat. So it gets RETRY
+  while one of those is stuck.
+- A warning names up to 10 dropped regions, and any more get further lines.
 - Instructions and runs are kept for good. When room is short, a DESK datagram with no FILE may use
   the store's reserve. Any other gets RETRY, and so does a RUN with something new to record. If not
   even the reserve can be written, they all get RETRY, and answers stay as they were.

@@ -51,7 +51,10 @@ client.py exits 0 for `CLEAR` and a plain `SAVED`, so `run story@3 uk post && pu
 
 For a `RECALL` it fetches every page, and prints `RUNS` once and then all the lines. It exits 0 if there are none, 3 if there are some, and 1 if any page can't be had.
 
-Data that was saved before there were runs or CANCELs still opens, and its rulings can be taken back. After that, an earlier build won't open it, so keep a copy if you may go back.
+### Keeping the data
+- **Set `DATA_THERE=1` after the first start.** The server then refuses to start if its data is missing. Without that, a mistyped `--data` starts an empty server, where a story that's filed again is `CLEAR`.
+- **Don't copy a running server's folder as a backup.** Most such copies won't open. Stop the server first.
+- **Data from any earlier build still opens.** The first start indexes it before printing `ready`, which took 6 seconds for 200 live blogs, 300,000 stories and as many rulings. If that can't finish, as on a full disk, the server logs a warning and gives the same answers more slowly, and goes on with it at the next start. An earlier build won't open the data afterwards, so keep a copy if you may go back.
 
 ## The protocol
 A request is one datagram of text, of up to 65,507 bytes, `SIGNATURE TAG REQUEST`, and its reply is `SIGNATURE TAG REPLY` and a newline.
@@ -74,12 +77,12 @@ A name has up to 64 lower-case letters, digits, `-`, `_`, `.` or `:`. A region h
 | `CUT item@revision paragraph=why …` | Waiting won't clear it, and it may run now only without those paragraphs. `why` is a time, `withdrawn`, `corrected`, or `missing` for a source that hasn't been filed. |
 | `UNKNOWN` | No such revision has been filed. |
 
-The desk can change a release time, so ask again when it comes.
+The desk can change a release time, so ask again when it comes. An ASK can be out of date by the time it's answered, so release only on a RUN.
 
 ### Recording a run
 `RUN item@revision region outlet` may be signed with either key. To run a cut version, add `WITHOUT paragraph …`. The reply is ASK's, judged only on the paragraphs that are kept. `CLEAR` means that the run is on disk, and any other reply but `RETRY` records nothing. ASK never records anything.
 
-A run is known by its revision, region and outlet. Another RUN of it is judged afresh, and if it's cleared, adds the paragraphs that it kept. Nothing removes a run or its paragraphs.
+A run is known by its revision, region and outlet. Another RUN of it is judged afresh, and is stopped by whatever would stop a first one, even a ruling that's saved while it's being judged. If it's cleared, adds the paragraphs that it kept. Nothing removes a run or its paragraphs.
 
 A missing `@revision`, or `WITHOUT` with no names, is refused as `syntax`. Leaving out a paragraph that the revision lacks, one twice, or all of them is refused as `paragraphs`.
 
@@ -126,20 +129,30 @@ Embargoes and lifts are one matter, and withdrawals and restorations another. Wh
 A *ruling* is an EMBARGO, LIFT, WITHDRAW, RESTORE or CORRECT. Once one is taken back, ASK, RUN and RECALL answer as if it had never been given, so whatever it had ended or replaced applies again. Runs that were recorded stay recorded. A CANCEL names just the item, even if the ruling was on one of its paragraphs. Taking a ruling back twice does no harm, and a FILE or a CANCEL can't be taken back.
 
 ## Limits
+- **A slow ASK can be out of date.** It answers for the moment that it began, so it can say `CLEAR` seconds after the desk was told that a withdrawal is `SAVED`. Publishers should release only on a RUN.
+- **A renamed region.** The server can't know that gb is what uk was, so an embargo or a withdrawal in uk holds nothing in gb until the desk gives it again. At each start, soon after `ready`, the server logs a warning that names each region which `--regions` lacks and which a saved EMBARGO or WITHDRAW names, even one since ended or taken back. It names no item.
+- **An embargo with a past time** frees its subject at once, and gets a plain `SAVED`. So a slip in the year ends the embargo that it replaces.
 - **A misspelt outlet.** Any name will do for an outlet, so a ruling that misspells one gets a plain `SAVED`, and does nothing for the outlet that was meant.
 - **A renamed paragraph.** One that's filed again under a new name escapes its own embargo or withdrawal, unless it gives the old one as a source.
 - **A number that's far too high** overrules later instructions until the desk goes past it, which it can't after the largest, 2⁶³ − 1. A ruling with any other number can be taken back, by a CANCEL with a higher one.
+- **A FILE numbered far too high** stays the latest revision, and can't be taken back. It's mended only by a CORRECT and a FILE with higher numbers.
+- **A mistyped CANCEL can take back a later ruling.** The CANCEL gets `SAVED unfiled`, but a ruling on that item that arrives later with that number gets a plain `SAVED`, and does nothing.
 - **A CANCEL of the wrong ruling** is mended only by giving that ruling again. It's then the newest, so a CORRECT also covers the revisions that were filed in between.
-- **Very many CANCELs.** They're held in memory as well as on disk. With a million, the server took 70 MB.
+- **Very many CANCELs.** They're held in memory as well as on disk. With a million, the server started in 40 MB.
 - **The size of an item's history.** Each question follows all of it afresh, at up to a million sources a second between all the publishers who are asking. So an item with much over 3 million always gets `RETRY`, and so do most of 100 who ask at once about a blog that grew to 500 entries, one in each revision. Each question also takes about 400 bytes a source, so set `STET_MEMORY`. A ruling on a paragraph that isn't on file is checked against the whole history too, which is several times faster. If that check can't finish, the ruling is saved but the reply is `RETRY`.
-- **The size of a RECALL.** Each page looks through the runs afresh, until it's full. With 100,000 runs of 20,000 items, each with one paragraph that draws on the subject, a page took under a second, even at 500 paragraphs an item. The work grows with the paragraphs that ran and draw on the subject without being hit: two million took 2 seconds and 900 MB, a million took 3.5 seconds where each item had a ruling of its own, and ten million got `RETRY`. A history in which every step has a ruling or several sources is followed again for each outlet that a ruling names, so a chain of 20,000 such items took 2.6 seconds for 300 such outlets.
-- **A RUN of an item that draws on very many others.** Its save checks their rulings once more, and the desk's instructions wait for that. It took 0.1 seconds for 50,000 items.
+- **Paragraphs that a story doesn't use** take no memory, but still take time, since each revision that it draws on is read whole. Quoting one entry from a blog of 500 entries and 1,200 revisions costs 0.04 seconds. A story that quoted 10 such blogs took 0.4 seconds and 60 MB, one with 80 took 3.4 seconds and 95 MB, and one with 120 got `RETRY`.
+- **The size of a RECALL.** Material that doesn't draw on the subject doesn't slow it, unless a great deal does draw on it. Then a page may take about twice as long as going through that. An alert's run was listed within a second beside 200 live blogs and 1,250,000 stories with 5 runs each. Each page is worked out afresh. With 100,000 runs of 20,000 items, each with one paragraph that draws on the subject, a page took under a second, even at 500 paragraphs an item. The work grows with the paragraphs that ran and draw on the subject without being hit: two million took 2 seconds and 900 MB, a million took 3.5 seconds where each item had a ruling of its own, and ten million got `RETRY`. A history in which every step has a ruling or several sources is followed again for each outlet that a ruling names, so a chain of 20,000 such items took 2.6 seconds for 300 such outlets. A RECALL keeps the subject's own revisions whole in memory, and any other that it has to go back to more than 8 times.
+- **A long blog's kill list can take minutes,** since each of its pages follows the whole blog again. One that 500 outlets had run took 3 minutes, and client.py prints nothing until it has them all.
+- **A rush of publishers** doesn't hold up DESK or RECALL, which have a line of their own. When 10,000 outlets with embargoes of their own ran a story within a second, all were answered at their first try, and the desk within 0.1 seconds. If a story is too slow to judge for so many, they get `RETRY`, and other publishers wait behind them. The line goes by a datagram's wording, so someone who floods the server with forged DESKs can still crowd it.
+- **A RUN of an item that draws on very many others.** Its save checks their rulings once more, and the desk's instructions wait for that. It took 0.1 seconds for 50,000 items, and the desk waited up to 0.3 seconds among 25 such RUNs.
 - **A log that's cut short after a crash.** If something truncates the store's log before the server starts again, its last confirmed save can be dropped with only a logged warning, since that looks like a write that never finished.
 
 ## What's proved
 A paragraph is *restricted* if it's unknown, embargoed, withdrawn or corrected, or if one of its sources is restricted. src/promises.stet defines that from the saved instructions, leaving out the rulings that have been taken back.
 
 These rules are about the answer that the server works out. Reading the request and writing the answer as text are only tested, and any request may get `RETRY` or no reply.
+
+The server finds rulings and sources through indexes of its own, and the rules below take it that those agree with the instructions. That's proved too: it's true of a new data folder and of one from before the indexes, and every save keeps it true. Building them changes no instruction or run.
 
 **Answers**
 - An item is cleared exactly when none of its paragraphs is restricted, so never while anything along any chain of its sources is. Otherwise the release time is the earliest one, and the paragraphs listed are exactly the restricted ones.
@@ -163,8 +176,8 @@ These rules are about the answer that the server works out. Reading the request 
 - CANCELs leave every revision and every run as it was.
 
 **Runs**
-- A RUN's answer is right in the same ways, for the paragraphs that it keeps. It's `CLEAR` only once they're all on file as run, either already or by a change that the store has accepted. A RUN that gets `WAIT`, `CUT` or `UNKNOWN` records nothing, and nor does ASK or RECALL.
-- No paragraph that a run keeps is restricted as it's recorded, whatever the desk has saved since it was judged.
+- A RUN's answer is right in the same ways, for the paragraphs that it keeps. It's `CLEAR` only once the store has accepted a change that leaves them all on file as run, even for a repeat. A RUN that gets `WAIT`, `CUT` or `UNKNOWN` records nothing, and nor does ASK or RECALL.
+- No paragraph that a run keeps is restricted at the moment of that change, whatever the desk has saved since it was judged. So a repeat is stopped just as a first RUN is.
 - Recording a run adds just the paragraphs that it kept. It changes no instruction, and nothing about what's restricted. No save removes a run or its paragraphs, and each save checks that too.
 
 **Recalls**
@@ -172,6 +185,9 @@ These rules are about the answer that the server works out. Reading the request 
 - A page skips no such run. Any that it leaves out is at or before the place given with `AFTER`, or else the page says `RUNS MORE` and the run comes after its last line.
 - If a ruling stops a paragraph of the subject, all that draws on it is hit. Nothing that may run is hit.
 - The reply is a bare `RUNS` only if the list is empty, and there's a list only if the subject is on file.
+
+**Dropped regions**
+- The regions found for the warning are exactly those that `--regions` lacks and a saved EMBARGO or WITHDRAW names. Logging them is only tested.
 
 **Signatures**
 - Instructions are saved, and runs are listed, only if their message passed the check against the desk's key. Nothing is sent except in reply to a datagram that passed with one of the two keys.
@@ -185,13 +201,15 @@ These rules are about the answer that the server works out. Reading the request 
 - Reading requests, loading the keys, and the rest of a reply's wording and its signature. Random requests have to read back as they were written.
 - That a question sees every instruction that was confirmed before it was asked, as does the check for unfiled subjects, and that those survive races, crashes and power failures.
 - That a RUN and a RECALL see every confirmed instruction and run, so that a RUN which races with a ruling is either stopped or on the desk's list, and that runs survive crashes and power failures.
-- Which cuts are refused, that a RUN isn't stopped for a ruling that doesn't reach it, and that it can't use the store's reserve.
+- Which cuts are refused, that a RUN isn't stopped for a ruling that doesn't reach it, that it can't use the store's reserve, and that a repeat is answered when there's no room to save.
 - That a page is as full as a datagram allows, that `AFTER` goes by the order of the lines, that paragraphs are in the revision's order, and that one with several reasons is given the same one as by ASK.
 - That after a CANCEL, a paragraph with several reasons is given the same one as if the ruling had never been given, and that a CANCEL is refused unless it names a number below its own.
 - That a stuck save gets `RETRY` at 5 seconds, and that rulings and CANCELs are still saved when there's no room for items. A question has the same deadline, as does the check for unfiled subjects, but one that long has only been tried by hand.
 - That a request gets `RETRY` if it runs out of memory or meets a damaged file.
+- That the desk gets through a rush of publishers, that unrelated material doesn't slow a RECALL, and that a story which quotes live blogs fits in little memory. slow/ticket.py has the last two at full size, and is run by hand.
+- That a data folder from before the indexes opens. Killing the server while it indexes one has only been tried by hand.
 - client.py, and its exit code for each kind of reply.
 - That the saved files are private, and that no name or key is logged.
 - Size: the built server is run on the largest datagrams, a chain of 50,000 sources, an item with 30,000 revisions and as many rulings, a live blog of 500 entries and 1,200 updates, and 2,000 misspelt rulings on those last two. Wide revisions mustn't take much longer than narrow ones with as many sources. RECALL is run on 100,000 runs of 20,000 items, with a ruling for each outlet and then a CANCEL of nearly all of those, and on the longest lines, the chain and a live blog. Neither it nor a RUN of that blog may hold up the desk.
 
-The tests also compare answers, their reasons, the lines reported as unfiled and each page of a RECALL with a plain model, after each delivery of randomly delayed and repeated instructions, CANCELs among them.
+The tests also compare answers, their reasons, the lines reported as unfiled and each page of a RECALL with a plain model, after each delivery of randomly delayed and repeated instructions, CANCELs among them, and with the indexes whole, half built or missing.
