@@ -82,7 +82,7 @@ The desk can change a release time, so ask again when it comes. An ASK can be ou
 ### Recording a run
 `RUN item@revision region outlet` may be signed with either key. To run a cut version, add `WITHOUT paragraph …`. The reply is ASK's, judged only on the paragraphs that are kept. `CLEAR` means that the run is on disk, and any other reply but `RETRY` records nothing. ASK never records anything.
 
-A run is known by its revision, region and outlet. Another RUN of it is judged afresh, and is stopped by whatever would stop a first one, even a ruling that's saved while it's being judged. If it's cleared, adds the paragraphs that it kept. Nothing removes a run or its paragraphs.
+A run is known by its revision, region and outlet. Another RUN of it is judged afresh, and is stopped by whatever would stop a first one, even a ruling that's saved while it's being judged. If it's cleared, it adds the paragraphs that it kept. Nothing removes a run or its paragraphs.
 
 A missing `@revision`, or `WITHOUT` with no names, is refused as `syntax`. Leaving out a paragraph that the revision lacks, one twice, or all of them is refused as `paragraphs`.
 
@@ -141,7 +141,7 @@ A *ruling* is an EMBARGO, LIFT, WITHDRAW, RESTORE or CORRECT. Once one is taken 
 - **Very many CANCELs.** They're held in memory as well as on disk. With a million, the server started in 40 MB.
 - **The size of an item's history.** Each question follows all of it afresh, at up to a million sources a second between all the publishers who are asking. So an item with much over 3 million always gets `RETRY`, and so do most of 100 who ask at once about a blog that grew to 500 entries, one in each revision. Each question also takes about 400 bytes a source, so set `STET_MEMORY`. A ruling on a paragraph that isn't on file is checked against the whole history too, which is several times faster. If that check can't finish, the ruling is saved but the reply is `RETRY`.
 - **Paragraphs that a story doesn't use** take no memory, but still take time, since each revision that it draws on is read whole. Quoting one entry from a blog of 500 entries and 1,200 revisions costs 0.04 seconds. A story that quoted 10 such blogs took 0.4 seconds and 60 MB, one with 80 took 3.4 seconds and 95 MB, and one with 120 got `RETRY`.
-- **The size of a RECALL.** Material that doesn't draw on the subject doesn't slow it, unless a great deal does draw on it. Then a page may take about twice as long as going through that. An alert's run was listed within a second beside 200 live blogs and 1,250,000 stories with 5 runs each. Each page is worked out afresh. With 100,000 runs of 20,000 items, each with one paragraph that draws on the subject, a page took under a second, even at 500 paragraphs an item. The work grows with the paragraphs that ran and draw on the subject without being hit: two million took 2 seconds and 900 MB, a million took 3.5 seconds where each item had a ruling of its own, and ten million got `RETRY`. A history in which every step has a ruling or several sources is followed again for each outlet that a ruling names, so a chain of 20,000 such items took 2.6 seconds for 300 such outlets. A RECALL keeps the subject's own revisions whole in memory, and any other that it has to go back to more than 8 times.
+- **The size of a RECALL.** Material that doesn't draw on the subject doesn't slow it, unless a great deal does draw on it. Then a page may take about twice as long as going through that. A revision is read whole if any of its paragraphs draws on the subject, and so are those of the subject's own item. An alert's run was listed within a second beside 200 live blogs and 1,250,000 stories with 5 runs each. Each page is worked out afresh. With 100,000 runs of 20,000 items, each with one paragraph that draws on the subject, a page took under a second, even at 500 paragraphs an item. The work grows with the paragraphs that ran and draw on the subject without being hit: two million took 2 seconds and 900 MB, a million took 3.5 seconds where each item had a ruling of its own, and ten million got `RETRY`. A history in which every step has a ruling or several sources is followed again for each outlet that a ruling names, so a chain of 20,000 such items took 2.6 seconds for 300 such outlets. A RECALL keeps the subject's own revisions whole in memory, and any other that it has to go back to more than 8 times.
 - **A long blog's kill list can take minutes,** since each of its pages follows the whole blog again. One that 500 outlets had run took 3 minutes, and client.py prints nothing until it has them all.
 - **A rush of publishers** doesn't hold up DESK or RECALL, which have a line of their own. When 10,000 outlets with embargoes of their own ran a story within a second, all were answered at their first try, and the desk within 0.1 seconds. If a story is too slow to judge for so many, they get `RETRY`, and other publishers wait behind them. The line goes by a datagram's wording, so someone who floods the server with forged DESKs can still crowd it.
 - **A RUN of an item that draws on very many others.** Its save checks their rulings once more, and the desk's instructions wait for that. It took 0.1 seconds for 50,000 items, and the desk waited up to 0.3 seconds among 25 such RUNs.

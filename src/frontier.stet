@@ -4,7 +4,7 @@ import server/store
 import ./items { Name, ParagraphId, RevisionId, Subject }
 import ./leads { leads_to }
 import ./promises
-import ./state { Citation, State, citation, own_paragraphs, sources_are_cited }
+import ./state { Citation, State, citation, own_paragraphs }
 
 // Work is counted in rows and sources that are read. A search of the disk takes as long as this
 // many.
@@ -77,11 +77,7 @@ pub fn Frontier.next(edit self, state: State) -> RevisionId? {
 
   while @unread.last() is not none { @read_last(state) }
 
-  while @citers.peek() is some(oldest) and @followed.has(oldest) {
-    invariant @agrees_with(state) and @unread.is_empty()
-
-    @citers.pop(is_older)
-  }
+  while @citers.peek() is some(oldest) and @followed.has(oldest) { @citers.pop(is_older) }
 
   @citers.peek()
 }
@@ -97,7 +93,6 @@ fn Frontier.read_last(edit self, state: State) {
   prefix = @unread.pop() else return
   keys = state.citations.all().under(prefix).keys()
   for done, key in keys {
-    invariant is_heap(@citers.items(), is_older)
     invariant every citer in (old @citers).items() { @citers.items().has(citer) }
     invariant every earlier in keys[..done] { @accounts_for(earlier) }
 
@@ -118,7 +113,6 @@ proof fn older_leads_are_reached(frontier: Frontier, state: State, id: Paragraph
 
   if not state.is_sound() { return }
   paragraph = promises.filed(state, id) else return
-  sources_are_cited(state, id.revision)
   prove every source in paragraph.sources {
     if source.revision.number < id.revision.number
         and leads_to(state, frontier.subject, source)

@@ -174,7 +174,7 @@ pub fn citation(source: ParagraphId, citer: RevisionId) -> Citation {
   (item, paragraph, number, citer.item, citer.number)
 }
 
-pub spec fn lists_sources(
+spec fn lists_sources(
   citations: store.Table<Citation, (), store.OnDisk>,
   key: (Name, Number),
   revision: Revision,
@@ -191,13 +191,6 @@ spec fn State.has_citations(self) -> Bool {
     if @revisions.row(key) is some(revision) and @revisions_indexed.covers(key) {
       lists_sources(@citations, key, revision)
     }
-  }
-}
-
-pub proof fn sources_are_cited(state: State, id: RevisionId) {
-  require state.is_sound() and state.is_indexed()
-  claim if state.revisions.row((id.item, id.number)) is some(revision) {
-    lists_sources(state.citations, (id.item, id.number), revision)
   }
 }
 

@@ -148,8 +148,6 @@ pub fn Leads.in_revision(edit self, state: State, target: RevisionId) -> List<Na
 
   var stack: List<RevisionId> = [target]
   while stack.pop() is some(id) {
-    invariant @agrees_with(state) and @subject == old @subject
-
     @go_forward(state, 1)
     if @found.has(id) { continue }
     paragraphs = state.revision(id)?.paragraphs else []

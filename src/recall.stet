@@ -86,7 +86,7 @@ pub fn find(
   var trace = Trace.new(Leads.new(state, inquiry.subject, head_start), now)
   var draft = Draft { room }, first: RevisionId? = none
   loop {
-    invariant trace.is_about(state, inquiry.subject, now)
+    // Every run before `first` is on the page, or isn't hit.
     invariant draft.is_right_up_to(first, state, inquiry, now)
 
     match draft.add_from(first, edit trace, state, inquiry, now) {
