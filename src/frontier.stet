@@ -69,7 +69,7 @@ pub fn Frontier.next(edit self, state: State) -> RevisionId? {
     if state.is_sound()
         and leads_to(state, @subject, id)
         and (if result is some(oldest) { id.revision.number < oldest.number }) {
-      promises.is_part_of(@subject, id) or @followed.has(id.revision)
+      @has_reached(id)
     }
   } by {
     older_leads_are_reached(self, state, id)

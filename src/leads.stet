@@ -26,8 +26,8 @@ pub type Leads {
   // In an older revision that hasn't been found, only the subject's own paragraphs lead to it.
   horizon: Number = 1,
 
-  // Once going forward has ended, this has each revision with a lead, in order. The subject's item
-  // is there just once, at number 1.
+  // Once going forward has ended, this has each revision with a lead, in order. Number 1 of the
+  // subject's item stands for all of that item's.
   stops: List<(Name, Number)>? = none,
 }
 

@@ -23,7 +23,7 @@ spec fn is_past(key: RunKey, bound: store.Prefix<RunKey>) -> Bool {
   not bound.follows(key) and not bound.covers(key)
 }
 
-// It can for the first two, case by case.
+// For a bound of two parts, it can do that case by case.
 proof fn past_is_greater(item: Name, number: Int, key: RunKey) {
   claim is_past(key, (item, number)) == ((key.0, key.1) > (item, number))
 
@@ -59,6 +59,7 @@ spec fn Page.accounts_for(self, run: RunId) -> Bool {
 }
 
 // Returns as many notices as fit in a reply of `room` bytes, or none if the subject isn't on file.
+// `head_start` changes only how they're found.
 pub fn find(
   state: State,
   inquiry: Inquiry,
