@@ -1,10 +1,11 @@
 #!/usr/bin/env python3
 # Runs the built server on long blogs and many stories, at the sizes that the desk has met. It takes
 # a few minutes, so it's run by hand, in an empty folder, with PROGRAM and PORT set.
-import os, sys
+import os, sys, time
+from concurrent.futures import ThreadPoolExecutor
 
 sys.path.insert(0, os.path.join(os.path.dirname(__file__), "..", "test"))
-from harness import *
+from harness import Server, blog, expect, instruct, record, run_steps
 
 ALERT = "RUNS\nalert@11004 uk post lead=withdrawn"
 
@@ -40,7 +41,7 @@ def source_filed_after_its_run():
 
 def repeat_that_is_overtaken():
     for n in range(1, 11):
-        instruct(blog(f"long{n}", 14001, 1200))
+        instruct(blog(f"long{n}", 1200, first=14001))
     seconds = expect("RUN long1@15200 uk post", "CLEAR long1@15200")
     with ThreadPoolExecutor(1) as pool:
         repeat = pool.submit(expect, "RUN long1@15200 uk post", "CUT long1@15200 e499=withdrawn")

@@ -1,7 +1,7 @@
 #!/usr/bin/env python3
 # Runs the built server, with little memory, on short stories that quote long live blogs. They're a
 # quarter as long as the ticket's, which slow/ticket.py has, and there's a quarter of the memory.
-from harness import *
+from harness import Server, blog, draw, expect, instruct, numbers, run_steps
 
 BLOGS, REVISIONS = [f"long{n}" for n in range(1, 11)], 300
 
@@ -43,7 +43,7 @@ def any_few_quotes(stories=3):
 
 with Server():
     for item in BLOGS:
-        instruct(blog(item, 1, REVISIONS))
+        instruct(blog(item, REVISIONS))
 
 with Server(STET_MEMORY="256M"):
     run_steps(roundup, any_few_quotes)

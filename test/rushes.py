@@ -1,6 +1,49 @@
 #!/usr/bin/env python3
 # Runs the built server while thousands of outlets send a RUN at once, and the desk withdraws it.
-from harness import *
+import select, time
+from concurrent.futures import ThreadPoolExecutor
+from harness import NOON, PAST, Request, Server, blog, chain, connect, draw, expect, instruct, numbers
+from harness import recalled, receive, run_steps
+
+
+def rush(texts, tries):
+    """Publishers send the requests within one second. Those that get RETRY or no reply send them again
+    7 seconds later. Returns the replies, with None for each publisher who gave up."""
+    requests = [Request(text) for text in texts]
+    waiting, replies = {request.tag: request for request in requests}, {}
+
+    # One socket's buffer wouldn't hold all the replies.
+    clients = [connect() for _ in range(50)]
+
+    def listen_until(end):
+        while len(replies) < len(requests) and time.monotonic() < end:
+            for client in select.select(clients, [], [], 0.001)[0]:
+                if reply := receive(client, waiting):
+                    tag, text = reply
+                    if text != "RETRY":
+                        replies[tag] = text
+
+    for _ in range(tries):
+        began = time.monotonic()
+        for n, request in enumerate(requests):
+            if request.tag not in replies:
+                listen_until(began + n / len(requests))
+                clients[n % len(clients)].send(request.datagram)
+        listen_until(began + 7)
+
+    for client in clients:
+        client.close()
+    return [replies.get(request.tag) for request in requests]
+
+
+def withdraw_in_rush(instruction, requests, tries=3):
+    """Gives the instruction at the end of a rush's first second, and returns the publishers' replies."""
+    with ThreadPoolExecutor(1) as pool:
+        replies = pool.submit(rush, requests, tries)
+        time.sleep(1)
+        seconds = expect(f"DESK\n{instruction}", "SAVED", within=1)
+        print(f"  the desk waited {seconds:.2f} s")
+        return replies.result()
 
 
 def embargo_for_each_outlet(count=10_000):
@@ -51,8 +94,8 @@ def rush_on_slow_story(item, number, count):
 
 
 def slow_stories():
-    instruct(blog("blog", 1, 200))
-    instruct(["1 FILE c1 p"] + [f"{n} FILE c{n} p=c{n - 1}@{n - 1}/p" for n in range(2, 20_001)])
+    instruct(blog("blog", 200))
+    instruct(chain(20_000))
     instruct(["1 FILE moved p"] + [f"{n} EMBARGO moved * * {PAST}" for n in range(2, 10_000)])
     for item, number in [("blog", 200), ("c20000", 20_000), ("moved", 1)]:
         # A few hundred can be judged in time, and so crowd the saves. More crowd the judging.

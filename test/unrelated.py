@@ -1,7 +1,7 @@
 #!/usr/bin/env python3
 # Runs the built server with a lot on file that has nothing to do with a RECALL's subject. There's
 # less than in the ticket, which slow/ticket.py has, so the time allowed is shorter too.
-from harness import *
+from harness import Server, blog, draw, expect, instruct, recalled, record, run_steps, send
 
 
 def expect_quick_list(subject, *lines):
@@ -15,7 +15,7 @@ def alert_among_blogs():
     record(["alert@11004 uk post"])
     instruct(["11005 WITHDRAW alert * *"])
     for n in range(20):
-        instruct(blog(f"live{n}", 1, 250))
+        instruct(blog(f"live{n}", 250))
         record([f"live{n}@250 uk post"])
     expect_quick_list("alert", "alert@11004 uk post lead=withdrawn")
 
@@ -54,7 +54,7 @@ def page_of_a_long_list():
     assert recalled("alert")[1:] == [f"{run} p=withdrawn" for run in runs]
 
     request = "RECALL alert AFTER copy@1 uk post"
-    page = send(DESK_KEY, request)
+    page = send(request)
     assert page.startswith("RUNS MORE") and min(expect(request, page) for _ in range(5)) < 0.1
 
 

@@ -7,8 +7,8 @@
 #   5 FILE other p                              10 WITHDRAW report/p uk *
 #                                               11 CORRECT report/p
 # and runs of alert@3 and other@5 by uk post, and of story@4 by us times, and WITHOUT a by uk sun.
-import tarfile
-from harness import *
+import os, tarfile
+from harness import NOON, Server, expect, recalled
 
 with tarfile.open(os.path.join(os.path.dirname(__file__), "before_indexes.tgz")) as archive:
     archive.extractall()
