@@ -1,70 +1,55 @@
 #!/usr/bin/env python3
-# Publishers write `client.py … && publish`, so its exit code has to be as safe as the reply. The
-# test runner sets PROGRAM and PORT.
-import hmac, os, socket, subprocess
+# Publishers write `client.py … && publish`, so its exit code has to be as safe as the reply.
+import socket
 from concurrent.futures import ThreadPoolExecutor
-
-CLIENT = os.path.join(os.path.dirname(__file__), "..", "client.py")
-ADDRESS = "127.0.0.1:" + os.environ["PORT"]
-DESK_KEY, PUBLISHER_KEY = "the desk's secret key", "the publishers' secret key"
-NINE = "2099-03-01T09:00:00.000Z"
+from harness import DESK_KEY, NOON, PUBLISHER_KEY, Server, run_client, sign
 
 
-def expect(key, lines, reply, code):
-    ran = subprocess.run([CLIENT, ADDRESS, *lines], env={**os.environ, "KEY": key}, capture_output=True, text=True)
-    assert (ran.stdout, ran.returncode) == (reply + "\n", code), ran
+def expect_printed(key, lines, reply, code):
+    got = run_client(key, *lines)
+    assert got == (reply + "\n", code), (lines, got)
 
 
 def with_the_server():
-    command = [os.environ["PROGRAM"], "--listen", ADDRESS, "--data", "data", "--regions", "uk,us,jp"]
-    keys = {"DESK_KEY": DESK_KEY, "PUBLISHER_KEY": PUBLISHER_KEY}
-    with subprocess.Popen(command, env={**os.environ, **keys}, stdout=subprocess.PIPE) as server:
-        try:
-            assert server.stdout.readline() == b"ready\n"
-            filed = ["1 FILE jobs summary", f"3 EMBARGO jobs us * {NINE}", "4 FILE story lead=jobs@1/summary"]
-            expect(DESK_KEY, ["DESK", *filed, "10 FILE trial lead name"], "SAVED", 0)
-            expect(PUBLISHER_KEY, ["ASK story uk post"], "CLEAR story@4", 0)
-            expect(PUBLISHER_KEY, ["ASK story us post"], f"WAIT story@4 {NINE} lead={NINE}", 3)
-            misspelt = ["30 WITHDRAW trail * *", "31 WITHDRAW trial/lead jp *", "32 CORRECT trial/nmae"]
-            expect(DESK_KEY, ["DESK", *misspelt], "SAVED unfiled 2 4", 3)
-            expect(PUBLISHER_KEY, ["ASK trial jp post"], "CUT trial@10 lead=withdrawn", 3)
-            expect(PUBLISHER_KEY, ["ASK nothing uk post"], "UNKNOWN", 3)
-            expect(PUBLISHER_KEY, ["ASK story gb post"], "REFUSED region line 1", 1)
-            expect(PUBLISHER_KEY, ["RUN trial@10 uk post"], "CLEAR trial@10", 0)
-            expect(PUBLISHER_KEY, ["RUN trial@10 jp post"], "CUT trial@10 lead=withdrawn", 3)
-            expect(DESK_KEY, ["RECALL trial"], "RUNS", 0)
-            expect(DESK_KEY, ["DESK", "33 CORRECT trial/name"], "SAVED", 0)
-            expect(DESK_KEY, ["RECALL trial"], "RUNS\ntrial@10 uk post name=corrected", 3)
-            expect(DESK_KEY, ["RECALL trial AFTER trial@10 uk post"], "RUNS", 0)
-            expect(DESK_KEY, ["RECALL trail"], "UNKNOWN", 3)
-            expect(PUBLISHER_KEY, ["RECALL trial"], "REFUSED denied line 1", 1)
-        finally:
-            server.kill()
-
-
-def sign(key, message):
-    return hmac.new(key.encode(), message, "sha256").hexdigest().encode()
+    with Server():
+        filed = ["1 FILE jobs summary", f"3 EMBARGO jobs us * {NOON}", "4 FILE story lead=jobs@1/summary"]
+        expect_printed(DESK_KEY, ["DESK", *filed, "10 FILE trial lead name"], "SAVED", 0)
+        expect_printed(PUBLISHER_KEY, ["ASK story uk post"], "CLEAR story@4", 0)
+        expect_printed(PUBLISHER_KEY, ["ASK story us post"], f"WAIT story@4 {NOON} lead={NOON}", 3)
+        misspelt = ["30 WITHDRAW trail * *", "31 WITHDRAW trial/lead jp *", "32 CORRECT trial/nmae"]
+        expect_printed(DESK_KEY, ["DESK", *misspelt], "SAVED unfiled 2 4", 3)
+        expect_printed(PUBLISHER_KEY, ["ASK trial jp post"], "CUT trial@10 lead=withdrawn", 3)
+        expect_printed(PUBLISHER_KEY, ["ASK nothing uk post"], "UNKNOWN", 3)
+        expect_printed(PUBLISHER_KEY, ["ASK story gb post"], "REFUSED region line 1", 1)
+        expect_printed(PUBLISHER_KEY, ["RUN trial@10 uk post"], "CLEAR trial@10", 0)
+        expect_printed(PUBLISHER_KEY, ["RUN trial@10 jp post"], "CUT trial@10 lead=withdrawn", 3)
+        expect_printed(DESK_KEY, ["RECALL trial"], "RUNS", 0)
+        expect_printed(DESK_KEY, ["DESK", "33 CORRECT trial/name"], "SAVED", 0)
+        expect_printed(DESK_KEY, ["RECALL trial"], "RUNS\ntrial@10 uk post name=corrected", 3)
+        expect_printed(DESK_KEY, ["RECALL trial AFTER trial@10 uk post"], "RUNS", 0)
+        expect_printed(DESK_KEY, ["RECALL trail"], "UNKNOWN", 3)
+        expect_printed(PUBLISHER_KEY, ["RECALL trial"], "REFUSED denied line 1", 1)
 
 
 def with_a_stand_in(reply, key=PUBLISHER_KEY, line="ASK story uk post", first_page=None):
     """Gives every request this reply, or none, and returns the client's output and exit code. With
     `first_page`, that's the reply to a request that has no AFTER."""
-    with socket.socket(socket.AF_INET, socket.SOCK_DGRAM) as server:
+    with socket.socket(socket.AF_INET, socket.SOCK_DGRAM) as server, ThreadPoolExecutor(1) as pool:
         server.bind(("127.0.0.1", 0))
         server.settimeout(0.05)
-        command = [CLIENT, "%s:%d" % server.getsockname(), line]
-        client = subprocess.Popen(command, env={**os.environ, "KEY": PUBLISHER_KEY}, stdout=subprocess.PIPE, text=True)
-        while client.poll() is None:
+        client = pool.submit(run_client, PUBLISHER_KEY, line, address=server.getsockname())
+        while not client.done():
             try:
                 request, sender = server.recvfrom(65535)
             except socket.timeout:
                 continue
-            signature, tag, _ = request.split(b" ", 2)
+            signature, tag, _ = request.decode().split(" ", 2)
             text = first_page if first_page and b"AFTER" not in request else reply
             if text is not None:
-                message = tag + f" {text}\n".encode()
-                server.sendto(sign(key, signature + b" " + message) + b" " + message, sender)
-        return client.communicate()[0], client.returncode
+                message = f"{tag} {text}\n"
+                reply_signature = sign(key, f"{signature} {message}")
+                server.sendto(f"{reply_signature} {message}".encode(), sender)
+        return client.result()
 
 
 def only_permission_exits_0():
@@ -72,7 +57,7 @@ def only_permission_exits_0():
     replies = {
         0: ["CLEAR story@4", "SAVED"],
         1: ["REFUSED conflict line 2", "REFUSED denied line 1"],
-        3: [f"WAIT story@4 {NINE} lead={NINE}", "CUT story@4 lead=missing", "UNKNOWN", "SAVED unfiled 2"]
+        3: [f"WAIT story@4 {NOON} lead={NOON}", "CUT story@4 lead=missing", "UNKNOWN", "SAVED unfiled 2"]
         + ["SAVED unchecked", "CLEARED story@4", "NOT CLEAR story@4", "UNSAVED", "HOLD story@4", "RUNS", ""],
     }
     with ThreadPoolExecutor() as pool:

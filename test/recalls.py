@@ -1,83 +1,20 @@
 #!/usr/bin/env python3
-# Runs the built server with lists that take several pages, and with 100,000 runs on file. The test
-# runner sets PROGRAM and PORT.
-import hmac, itertools, os, socket, subprocess, time
+# Runs the built server with lists that take several pages, and with 100,000 runs on file.
+import time
 from concurrent.futures import ThreadPoolExecutor
-
-CLIENT = os.path.join(os.path.dirname(__file__), "..", "client.py")
-ADDRESS = ("127.0.0.1", int(os.environ["PORT"]))
-KEYS = {"DESK_KEY": "the desk's secret key", "PUBLISHER_KEY": "the publishers' secret key"}
-MAX_DATAGRAM = 65507
-END = "9999-12-31T23:59:59.999999Z"
-numbers = itertools.count(1_000_000)
-
-
-def start():
-    command = [os.environ["PROGRAM"], "--listen", "%s:%d" % ADDRESS, "--data", "data", "--regions", "uk,us,jp"]
-    server = subprocess.Popen(command, env={**os.environ, **KEYS}, stdout=subprocess.PIPE)
-    assert server.stdout.readline() == b"ready\n"
-    return server
-
-
-def send_all(key, requests, tag="t"):
-    """Sends the requests at once, and returns their replies in any order."""
-    with socket.socket(socket.AF_INET, socket.SOCK_DGRAM) as client:
-        client.settimeout(20)
-        for request in requests:
-            message = f"{tag} {request}"
-            signature = hmac.new(KEYS[key].encode(), message.encode(), "sha256").hexdigest()
-            client.sendto(f"{signature} {message}".encode(), ADDRESS)
-        return [client.recv(MAX_DATAGRAM).decode().split(" ", 2)[2][:-1] for _ in requests]
-
-
-def desk(request, tag="t"):
-    return send_all("DESK_KEY", [request], tag)[0]
-
-
-def instruct(lines):
-    """Sends the lines in as few datagrams as they fit in."""
-    requests = ["DESK"]
-    for line in lines:
-        if len(requests[-1]) + 1 + len(line) > MAX_DATAGRAM - 67:
-            requests.append("DESK")
-        requests[-1] += "\n" + line
-    for request in requests:
-        assert desk(request) == "SAVED"
-
-
-def record(runs):
-    for at in range(0, len(runs), 100):
-        for reply in send_all("PUBLISHER_KEY", [f"RUN {run}" for run in runs[at : at + 100]]):
-            assert reply.startswith("CLEAR "), reply
-
-
-def pages(subject, tag="t"):
-    """Returns the lines of each page."""
-    found, after = [], ""
-    while True:
-        heading, *lines = desk(f"RECALL {subject}{after}", tag).split("\n")
-        found.append(lines)
-        if heading == "RUNS":
-            return found
-        assert heading == "RUNS MORE", heading
-        after = " AFTER " + " ".join(lines[-1].split()[:3])
-
-
-def client(request):
-    command = [CLIENT, "%s:%d" % ADDRESS, request]
-    ran = subprocess.run(command, env={**os.environ, "KEY": KEYS["DESK_KEY"]}, capture_output=True, text=True)
-    return ran.stdout.splitlines(), ran.returncode
+from harness import DESK_KEY, END, MAX_DATAGRAM, Server, blog, chain, instruct, numbers, pages, recalled
+from harness import record, run_client, run_steps, send
 
 
 def five_thousand_outlets():
     runs = [f"flash@110 jp o{n:04}" for n in range(5_000)]
     instruct(["110 FILE flash lead"])
     record(runs)
-    assert client("RECALL flash") == (["RUNS"], 0)
+    assert run_client(DESK_KEY, "RECALL flash") == ("RUNS\n", 0)
 
     instruct(["111 WITHDRAW flash * *"])
     lines = [f"{run} lead=withdrawn" for run in runs]
-    assert client("RECALL flash") == (["RUNS", *lines], 3)
+    assert run_client(DESK_KEY, "RECALL flash") == ("\n".join(["RUNS", *lines, ""]), 3)
 
     # Among these tags are one that leaves no byte to spare, and one that's a byte too long for that.
     for tag in ["t" * size for size in range(1, 33)]:
@@ -85,7 +22,7 @@ def five_thousand_outlets():
         full = fit("RUNS MORE")
         assert pages("flash", tag) == [lines[:full], lines[full : 2 * full], lines[2 * full :]]
         last = fit("RUNS")
-        assert desk(f"RECALL flash AFTER {runs[-last - 1]}", tag).split("\n") == ["RUNS", *lines[-last:]]
+        assert send(f"RECALL flash AFTER {runs[-last - 1]}", tag).split("\n") == ["RUNS", *lines[-last:]]
 
 
 def longest_lines():
@@ -112,7 +49,7 @@ def hundred_thousand_runs(items=20_000):
     instruct(["2 CORRECT scoop"])
     assert pages("scoop") == [[f"{run} quote=corrected" for n, run in enumerate(runs) if n // 5 % 100 == 0]]
     instruct(["2 WITHDRAW agency uk *"])
-    assert sum(pages("agency"), []) == [f"{run} lead=withdrawn" for run in runs if " uk " in run]
+    assert recalled("agency") == [f"{run} lead=withdrawn" for run in runs if " uk " in run]
 
     # The work mustn't be the outlets times their rulings.
     instruct(f"{3 + n} RESTORE agency uk {run.split()[2]}" for n, run in enumerate(runs[:-5]))
@@ -120,7 +57,7 @@ def hundred_thousand_runs(items=20_000):
 
     # Nor the rulings times the CANCELs. Only the first story's restorations are left.
     instruct(f"{next(numbers)} CANCEL agency {3 + n}" for n in range(5, len(runs) - 5))
-    assert sum(pages("agency"), []) == [f"{run} lead=withdrawn" for run in runs[5:] if " uk " in run]
+    assert recalled("agency") == [f"{run} lead=withdrawn" for run in runs[5:] if " uk " in run]
 
 
 def share_held_up(work):
@@ -130,7 +67,7 @@ def share_held_up(work):
         result = pool.submit(work)
         while not result.done():
             sent = time.monotonic()
-            instruct([f"{next(numbers)} LIFT blog/0 * *"])
+            instruct([f"{next(numbers)} LIFT blog/e0 * *"])
             waits.append(time.monotonic() - sent)
     result.result()
     return max(waits) / (time.monotonic() - began)
@@ -138,10 +75,7 @@ def share_held_up(work):
 
 def live_blog(updates=600, outlets=30):
     """Each update carries over all 500 entries, and the work mustn't be that times the outlets."""
-    instruct(["1 FILE blog " + " ".join(str(p) for p in range(500))])
-    for n in range(2, updates + 1):
-        instruct([f"{n} FILE blog " + " ".join(f"{p}=blog@{n - 1}/{p}" for p in range(500))])
-
+    instruct(blog("blog", updates))
     runs = [f"blog@{updates} uk o{n:02}" for n in range(outlets)]
 
     # The best of five counts, since other scripts share the machine.
@@ -151,30 +85,22 @@ def live_blog(updates=600, outlets=30):
 
     instruct([f"{next(numbers)} WITHDRAW blog * *"])
     instruct(f"{next(numbers)} RESTORE blog uk o{n:02}" for n in range(outlets - 1))
-    hit = " ".join(f"{p}=withdrawn" for p in range(500))
+    hit = " ".join(f"e{p}=withdrawn" for p in range(500))
     assert pages("blog") == [[f"{runs[-1]} {hit}"]]
     assert min(share_held_up(lambda: pages("blog")) for _ in range(5)) < 0.25
 
 
 def long_chain(length=50_000):
-    instruct(["1 FILE c1 p"] + [f"{n} FILE c{n} p=c{n - 1}@{n - 1}/p" for n in range(2, length + 1)])
+    instruct(chain(length))
     instruct(f"{length + 1} LIFT c{n} * *" for n in range(1, length + 1))
     record([f"c{length}@{length} uk post"])
     instruct(["2 CORRECT c1"])
     assert pages("c1") == [[f"c{length}@{length} uk post p=corrected"]]
 
 
-server = start()
-try:
-    for step in [five_thousand_outlets, longest_lines, hundred_thousand_runs, live_blog, long_chain]:
-        began = time.time()
-        step()
-        print(f"{step.__name__}: {time.time() - began:.2f} s")
-
+with Server():
+    run_steps(five_thousand_outlets, longest_lines, hundred_thousand_runs, live_blog, long_chain)
     listed = pages("flash")
-    server.kill()
-    server.wait()
-    server = start()
+
+with Server():
     assert pages("flash") == listed
-finally:
-    server.kill()
