@@ -206,7 +206,7 @@ The server finds rulings and sources through indexes of its own, and the rules b
 - That after a CANCEL, a paragraph with several reasons is given the same one as if the ruling had never been given, and that a CANCEL is refused unless it names a number below its own.
 - That a stuck save gets `RETRY` at 5 seconds, and that rulings and CANCELs are still saved when there's no room for items. A question has the same deadline, as does the check for unfiled subjects, but one that long has only been tried by hand.
 - That a request gets `RETRY` if it runs out of memory or meets a damaged file.
-- That the desk gets through a rush of publishers, that unrelated material doesn't slow a RECALL, and that a story which quotes live blogs fits in little memory. slow/ticket.py has the last two at full size, and is run by hand.
+- That the desk gets through a rush of publishers, that unrelated material doesn't slow a RECALL, and that a story which quotes live blogs fits in little memory. slow/full_size.py has the last two at full size, and is run by hand.
 - That a data folder from before the indexes opens. Killing the server while it indexes one has only been tried by hand.
 - client.py, and its exit code for each kind of reply.
 - That the saved files are private, and that no name or key is logged.

@@ -1,13 +1,14 @@
 #!/usr/bin/env python3
-# Runs the built server, with little memory, on short stories that quote long live blogs. They're a
-# quarter as long as the ticket's, which slow/ticket.py has, and there's a quarter of the memory.
+# Runs the built server, with little memory, on short stories that quote long live blogs. To be
+# quick, the blogs and the memory are both a quarter of what slow/full_size.py has.
 from harness import Server, blog, draw, expect, instruct, numbers, run_steps
 
 BLOGS, REVISIONS = [f"long{n}" for n in range(1, 11)], 300
 
 
-def roundup():
-    quotes = " ".join(f"q{n + 1}={item}@{REVISIONS}/e0" for n, item in enumerate(BLOGS))
+def roundup(revision=REVISIONS):
+    """A story quotes the first entry of each blog, as it stood in that revision."""
+    quotes = " ".join(f"q{n + 1}={item}@{revision}/e0" for n, item in enumerate(BLOGS))
     instruct([f"15202 FILE roundup {quotes}"])
     expect("ASK roundup uk post", "CLEAR roundup@15202")
     expect("RUN roundup@15202 uk post", "CLEAR roundup@15202")
@@ -41,9 +42,10 @@ def any_few_quotes(stories=3):
         expect(f"RECALL tip{n}", f"RUNS\nstory{n}@{number} uk post {hit}")
 
 
-with Server():
-    for item in BLOGS:
-        instruct(blog(item, REVISIONS))
+if __name__ == "__main__":
+    with Server():
+        for item in BLOGS:
+            instruct(blog(item, REVISIONS))
 
-with Server(STET_MEMORY="256M"):
-    run_steps(roundup, any_few_quotes)
+    with Server(STET_MEMORY="256M"):
+        run_steps(roundup, any_few_quotes)

@@ -1,6 +1,6 @@
 #!/usr/bin/env python3
 # Runs the built server with a lot on file that has nothing to do with a RECALL's subject. There's
-# less than in the ticket, which slow/ticket.py has, so the time allowed is shorter too.
+# less than slow/full_size.py has, so the time allowed is shorter too.
 from harness import Server, blog, draw, expect, instruct, recalled, record, run_steps, send
 
 

@@ -1,10 +1,11 @@
 #!/usr/bin/env python3
 # Runs the built server on long blogs and many stories, at the sizes that the desk has met. It takes
-# a few minutes, so it's run by hand, in an empty folder, with PROGRAM and PORT set.
+# about six minutes, so it's run by hand, in an empty folder, with PROGRAM and PORT set.
 import os, sys, time
 from concurrent.futures import ThreadPoolExecutor
 
 sys.path.insert(0, os.path.join(os.path.dirname(__file__), "..", "test"))
+from blogs import BLOGS, roundup
 from harness import Server, blog, expect, instruct, record, run_steps
 
 ALERT = "RUNS\nalert@11004 uk post lead=withdrawn"
@@ -40,8 +41,8 @@ def source_filed_after_its_run():
 
 
 def repeat_that_is_overtaken():
-    for n in range(1, 11):
-        instruct(blog(f"long{n}", 1200, first=14001))
+    for item in BLOGS:
+        instruct(blog(item, 1200, first=14001))
     seconds = expect("RUN long1@15200 uk post", "CLEAR long1@15200")
     with ThreadPoolExecutor(1) as pool:
         repeat = pool.submit(expect, "RUN long1@15200 uk post", "CUT long1@15200 e499=withdrawn")
@@ -49,15 +50,10 @@ def repeat_that_is_overtaken():
         instruct(["15201 WITHDRAW long1/e499 * *"])
         repeat.result()
     expect("RECALL long1", "RUNS\nlong1@15200 uk post e499=withdrawn")
-    instruct(["15202 FILE roundup " + " ".join(f"q{n}=long{n}@15200/e0" for n in range(1, 11))])
 
 
-def roundup():
-    expect("ASK roundup uk post", "CLEAR roundup@15202")
-    expect("RUN roundup@15202 uk post", "CLEAR roundup@15202")
-    instruct(["15203 CORRECT long3/e0"])
-    expect("ASK roundup uk post", "CUT roundup@15202 q3=corrected")
-    expect("RECALL long3", "RUNS\nroundup@15202 uk post q3=corrected")
+def roundup_of_long_blogs():
+    roundup(15200)
 
 
 with Server():
@@ -68,4 +64,4 @@ with Server():
     run_steps(source_filed_after_its_run, repeat_that_is_overtaken)
 
 with Server(STET_MEMORY="1G"):
-    run_steps(roundup)
+    run_steps(roundup_of_long_blogs)
