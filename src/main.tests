@@ -12,24 +12,28 @@ with scenarios
 
 const desk_key = "the desk's secret key"
 const publisher_key = "the publishers' secret key"
+const both_keys: List<Str> = ["DESK_KEY={desk_key}", "PUBLISHER_KEY={publisher_key}"]
 const flags = "--listen 127.0.0.1:8090 --data data --regions uk,us,jp"
 
+// The first two are later on the day that a test begins, and no test's clock reaches the others.
+const noon = "2027-03-01T12:00:00.000Z"
+const evening = "2027-03-01T18:00:00.000Z"
+const far_nine = "2099-03-01T09:00:00.000Z"
+const far_noon = "2099-03-01T12:00:00.000Z"
+const far_later = "2099-03-02T12:00:00.000Z"
+
 fn with_server(scene: fn()) {
-  var settings: List<Str> = [
-    "DESK_KEY=the desk's secret key",
-    "PUBLISHER_KEY=the publishers' secret key",
-  ]
-  settings.append(flags.words().list())
-  scenarios.run(main, settings: settings, scene)
+  scenarios.run(main, settings: both_keys + flags.words().list(), scene)
+}
+
+// For a scene that starts the server itself.
+fn with_keys(scene: fn()) {
+  scenarios.run(main, autostart: false, settings: both_keys, scene)
 }
 
 // For a scene that changes `--regions`.
 fn with_regions(regions: Str, scene: fn()) {
-  settings: List<Str> = [
-    "DESK_KEY=the desk's secret key",
-    "PUBLISHER_KEY=the publishers' secret key",
-  ]
-  scenarios.run(main, autostart: false, settings: settings, () => {
+  with_keys(() => {
     _ = start_with(regions)
     scene()
   })
@@ -123,9 +127,6 @@ test "a datagram may repeat one of its own instructions, but not contradict it" 
 }
 
 // ## Embargoes
-
-const noon = "2027-03-01T12:00:00.000Z"
-const evening = "2027-03-01T18:00:00.000Z"
 
 test "an embargo holds an item until its time" {
   with_server(() => {
@@ -258,9 +259,6 @@ test "a withdrawal outlasts a lift, a new revision, an older restoration and any
 }
 
 // ## A paragraph's own hold
-
-const far_nine = "2099-03-01T09:00:00.000Z"
-const far_noon = "2099-03-01T12:00:00.000Z"
 
 test "a paragraph's own embargo outlasts a shorter one, or a lift, on its whole item" {
   with_server(() => {
@@ -759,8 +757,6 @@ test "a repeated RUN isn't cleared before the first copy is on disk" {
 
 // ## Taking back a ruling
 
-const far_later = "2099-03-02T12:00:00.000Z"
-
 test "once a ruling is taken back, ASK, RUN and RECALL answer as if it had never been given" {
   with_server(() => {
     given([
@@ -1015,8 +1011,7 @@ test "the server won't start with a key that's missing or shared" {
 }
 
 test "the server won't start with a region that no request could name" {
-  settings: List<Str> = ["DESK_KEY=0123456789abcdef", "PUBLISHER_KEY=fedcba9876543210"]
-  scenarios.run(main, autostart: false, settings: settings, () => {
+  with_keys(() => {
     expect start_command("{flags},{each("", "UK", "*")}").wait_for_exit(5s) == 2
   })
 }
@@ -1187,11 +1182,7 @@ test "when there's no room for items, the desk can still take back a ruling" {
 }
 
 test "if its indexes can't be finished, the server says so and answers without them" {
-  settings: List<Str> = [
-    "DESK_KEY=the desk's secret key",
-    "PUBLISHER_KEY=the publishers' secret key",
-  ]
-  scenarios.run(main, autostart: false, settings: settings, () => {
+  with_keys(() => {
     since = checkpoint()
 
     // That's room to open a new store, but not for its reserve.
