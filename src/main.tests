@@ -450,16 +450,29 @@ test "a RUN gets ASK's answer for the paragraphs that it keeps, afresh each time
   })
 }
 
+test "a RUN has to name a revision that's on file and a region, and any WITHOUT needs a name" {
+  with_server(() => {
+    file_court_story()
+    expect run("wrap uk post") == "REFUSED syntax line 1"
+    expect run("wrap@99 uk post") == "UNKNOWN"
+    expect run("wrap@51 fr post") == "REFUSED region line 1"
+    expect run("wrap@51 uk post WITHOUT") == "REFUSED syntax line 1"
+  })
+}
+
 test "a RUN can't leave out a paragraph that its revision lacks, one twice, or all of them" {
   with_server(() => {
     file_court_story()
     given(["53 WITHDRAW court uk *", "100 FILE wrap lead who"])
+
+    // The withdrawal would stop it in the uk, and nothing would in the us.
+    region = each("uk", "us")
     for names in ["quote", "who who", "who quote", "who lead", "who who lead"] {
-      expect run("wrap@100 uk post WITHOUT {names}") == "REFUSED paragraphs line 1"
-      expect run("wrap@99 uk post WITHOUT {names}") == "UNKNOWN"
+      expect run("wrap@100 {region} post WITHOUT {names}") == "REFUSED paragraphs line 1"
+      expect run("wrap@99 {region} post WITHOUT {names}") == "UNKNOWN"
     }
 
-    expect run("photo@52 uk post WITHOUT caption") == "REFUSED paragraphs line 1"
+    expect run("photo@52 {region} post WITHOUT caption") == "REFUSED paragraphs line 1"
   })
 }
 
@@ -536,51 +549,117 @@ test "a repeated RUN is answered even when nothing at all can be saved" {
 
 // ## Recalls
 
-test "the desk is told who ran what it has since stopped, until that's freed" {
+// The post runs the story in two regions, in one of them twice, and the times runs the photo.
+fn run_court_story() {
+  file_court_story()
+  for audience in ["us post", "uk post", "uk post"] {
+    expect run("wrap@51 {audience}") == "CLEAR wrap@51"
+  }
+
+  expect run("photo@52 uk times") == "CLEAR photo@52"
+}
+
+// The list once the court's `name` has been withdrawn in the uk.
+const name_withdrawn: List<Text> = [
+  "photo@52 uk times caption=withdrawn",
+  "wrap@51 uk post who=withdrawn",
+]
+
+test "a RECALL lists each run that a withdrawal reaches, once, however indirectly it's reached" {
   with_server(() => {
-    file_court_story()
-    for audience in ["us post", "uk post", "uk post"] {
-      expect run("wrap@51 {audience}") == "CLEAR wrap@51"
-    }
-
-    expect ask("wrap uk herald") == "CLEAR wrap@51"
-    expect run("photo@52 uk times") == "CLEAR photo@52"
+    run_court_story()
     expect recalled("court") == "RUNS"
-
     given(["53 WITHDRAW court/name uk *"])
-    photo = "photo@52 uk times caption=withdrawn"
-    withdrawn = listing([photo, "wrap@51 uk post who=withdrawn"])
-    expect recalled("court/verdict") == "RUNS"
-    expect recalled("court") == withdrawn and recalled("wrap/who") == withdrawn
-    expect recalled("photo") == listing([photo])
+    expect recalled("court") == listing(name_withdrawn)
+  })
+}
 
-    // The herald never ran `who`, and the post already had.
+test "a RECALL's subject may be anywhere along a chain, and is hit only if it's restricted itself" {
+  with_server(() => {
+    run_court_story()
+    given(["53 WITHDRAW court/name uk *"])
+    expect recalled("wrap/who") == listing(name_withdrawn)
+    expect recalled("photo") == listing(name_withdrawn[..1])
+    expect recalled("court/verdict") == "RUNS"
+  })
+}
+
+test "an ASK records no run" {
+  with_server(() => {
+    run_court_story()
+    expect ask("wrap uk herald") == "CLEAR wrap@51"
+    given(["53 WITHDRAW court/name uk *"])
+    expect recalled("court") == listing(name_withdrawn)
+  })
+}
+
+test "a RUN that's stopped records nothing, and a cut neither adds nor removes what it leaves out" {
+  with_server(() => {
+    run_court_story()
+    given(["53 WITHDRAW court/name uk *"])
     expect run("wrap@51 uk herald") == "CUT wrap@51 who=withdrawn"
     expect run("wrap@51 uk herald WITHOUT who") == "CLEAR wrap@51"
     expect run("wrap@51 uk post WITHOUT who") == "CLEAR wrap@51"
-    expect recalled("court") == withdrawn
+    expect recalled("court") == listing(name_withdrawn)
+  })
+}
 
-    given(["54 EMBARGO court/verdict * * {far_noon}"])
-    expect run("wrap@51 uk sun WITHOUT who") == "WAIT wrap@51 {far_noon} lead={far_noon}"
-    expect recalled("court/name") == withdrawn
-    embargoed: List<Text> = [
-      photo,
-      "wrap@51 uk herald lead={far_noon}",
-      "wrap@51 uk post lead={far_noon} who=withdrawn",
-      "wrap@51 us post lead={far_noon}",
-    ]
-    expect recalled("court") == listing(embargoed)
-    expect recalled("court AFTER wrap@51 uk mail") == listing(embargoed[2..])
+// Stops both of the court's paragraphs, after the herald has run the story without one of them.
+fn stop_court_story() {
+  run_court_story()
+  given(["53 WITHDRAW court/name uk *"])
+  expect run("wrap@51 uk herald WITHOUT who") == "CLEAR wrap@51"
+  given(["54 EMBARGO court/verdict * * {far_noon}"])
+  expect run("wrap@51 uk sun WITHOUT who") == "WAIT wrap@51 {far_noon} lead={far_noon}"
+}
 
+const court_stopped: List<Text> = [
+  "photo@52 uk times caption=withdrawn",
+  "wrap@51 uk herald lead={far_noon}",
+  "wrap@51 uk post lead={far_noon} who=withdrawn",
+  "wrap@51 us post lead={far_noon}",
+]
+
+test "a line has just the paragraphs that ran and that the RECALL's own subject hits" {
+  with_server(() => {
+    stop_court_story()
+    expect recalled("court") == listing(court_stopped)
+    expect recalled("court/name") == listing(name_withdrawn)
+  })
+}
+
+test "the place after AFTER needn't be a run" {
+  with_server(() => {
+    stop_court_story()
+    expect recalled("court AFTER wrap@51 uk mail") == listing(court_stopped[2..])
+  })
+}
+
+test "runs drop off the list once a lift and a restoration free them" {
+  with_server(() => {
+    stop_court_story()
     given(["55 LIFT court/verdict * *", "56 RESTORE court/name * *"])
     expect recalled("court") == "RUNS"
-    expect run("wrap@51 uk herald") == "CLEAR wrap@51"
-    given([
-      "57 CORRECT court/name",
-      "58 FILE court verdict name",
-      "100 FILE wrap lead=court@58/verdict who=court@58/name",
-    ])
-    expect run("wrap@100 uk post") == "CLEAR wrap@100"
+  })
+}
+
+// Frees the story, and the herald runs the rest of it. Then the name is corrected, and the post
+// runs the new revision.
+fn correct_court_story() {
+  stop_court_story()
+  given(["55 LIFT court/verdict * *", "56 RESTORE court/name * *"])
+  expect run("wrap@51 uk herald") == "CLEAR wrap@51"
+  given([
+    "57 CORRECT court/name",
+    "58 FILE court verdict name",
+    "100 FILE wrap lead=court@58/verdict who=court@58/name",
+  ])
+  expect run("wrap@100 uk post") == "CLEAR wrap@100"
+}
+
+test "a correction hits all that ran the old text and none of the new, after a power failure too" {
+  with_server(() => {
+    correct_court_story()
     power_loss()
     start([])
     expect recalled("court/name") == listing([
@@ -589,29 +668,30 @@ test "the desk is told who ran what it has since stopped, until that's freed" {
       "wrap@51 uk post who=corrected",
       "wrap@51 us post who=corrected",
     ])
+  })
+}
 
+test "a withdrawal for one outlet hits its runs of every revision, and no other outlet's" {
+  with_server(() => {
+    correct_court_story()
     given(["101 WITHDRAW wrap/lead uk post"])
     expect recalled("wrap/lead")
       == listing(["wrap@51 uk post lead=withdrawn", "wrap@100 uk post lead=withdrawn"])
+  })
+}
 
-    for words in ["wrap uk post", "wrap@51 uk post WITHOUT"] {
-      expect run(words) == "REFUSED syntax line 1"
-    }
+test "a RECALL of an item or a paragraph that isn't on file gets UNKNOWN" {
+  with_server(() => {
+    run_court_story()
+    expect recalled(each("cuort", "court/nmae")) == "UNKNOWN"
+  })
+}
 
-    for words in [
-      "wrap@100 us post WITHOUT quote",
-      "wrap@100 us post WITHOUT who who",
-      "photo@52 us post WITHOUT caption",
-    ] {
-      expect run(words) == "REFUSED paragraphs line 1"
-    }
-
-    expect run("wrap@100 fr post") == "REFUSED region line 1"
-    expect run("wrap@99 uk post") == "UNKNOWN"
-    expect recalled("cuort") == "UNKNOWN" and recalled("court/nmae") == "UNKNOWN"
-    for subject in ["court", "cuort"] {
-      expect send("publisher", publisher_key, "RECALL {subject}") == "REFUSED denied line 1"
-    }
+test "a publisher may not RECALL, whether or not the subject is on file" {
+  with_server(() => {
+    run_court_story()
+    expect send("publisher", publisher_key, "RECALL {each("court", "cuort")}")
+      == "REFUSED denied line 1"
   })
 }
 
