@@ -837,59 +837,103 @@ test "a repeated RUN isn't cleared before the first copy is on disk" {
 
 // ## Taking back a ruling
 
-test "once a ruling is taken back, ASK, RUN and RECALL answer as if it had never been given" {
+fn run_digest() {
+  given(["120 FILE budget tax spend", "121 FILE digest lead=budget@120/tax more=budget@120/spend"])
+  expect run("digest@121 uk post") == "CLEAR digest@121"
+}
+
+test "once a correction is taken back, what it cut is clear, and drops off the desk's list" {
   with_server(() => {
-    given([
-      "120 FILE budget tax spend",
-      "121 FILE digest lead=budget@120/tax more=budget@120/spend",
-    ])
-    expect run("digest@121 uk post") == "CLEAR digest@121"
+    run_digest()
     given(["122 CORRECT budget/tax"])
     expect ask("digest uk post") == "CUT digest@121 lead=corrected"
     expect recalled("budget") == listing(["digest@121 uk post lead=corrected"])
     given(["123 CANCEL budget 122"])
     expect ask("digest uk post") == "CLEAR digest@121"
     expect recalled("budget") == "RUNS"
+  })
+}
 
-    // What a lift had ended applies again.
-    given([
-      "124 EMBARGO budget us * {far_noon}",
-      "125 EMBARGO budget jp * {far_later}",
-      "126 LIFT budget * *",
-    ])
-    expect run("digest@121 us times") == "CLEAR digest@121"
-    given(["127 CANCEL budget 126"])
+// The times runs the digest in the us, before the lift that freed it there is taken back.
+fn take_back_budget_lift() {
+  run_digest()
+  given([
+    "124 EMBARGO budget us * {far_noon}",
+    "125 EMBARGO budget jp * {far_later}",
+    "126 LIFT budget * *",
+  ])
+  expect run("digest@121 us times") == "CLEAR digest@121"
+  given(["127 CANCEL budget 126"])
+}
+
+test "once a lift is taken back, each embargo that it had ended applies again" {
+  with_server(() => {
+    take_back_budget_lift()
     expect ask("digest us times") == "WAIT digest@121 {far_noon} lead={far_noon} more={far_noon}"
     expect ask("digest jp times") == "WAIT digest@121 {far_later} lead={far_later} more={far_later}"
     expect ask("digest uk post") == "CLEAR digest@121"
     expect recalled("budget") == listing(["digest@121 us times lead={far_noon} more={far_noon}"])
+  })
+}
 
-    // So does what an embargo had replaced.
+test "once an embargo is taken back, the one that it had replaced applies again" {
+  with_server(() => {
+    take_back_budget_lift()
     given(["128 EMBARGO budget/spend us * {far_later}", "129 LIFT budget/tax us times"])
     expect ask("digest us times") == "WAIT digest@121 {far_later} more={far_later}"
     given(["130 CANCEL budget 128"])
     expect ask("digest us times") == "WAIT digest@121 {far_noon} more={far_noon}"
+  })
+}
 
+test "a CANCEL takes back just the correction that it names, and a second does no harm" {
+  with_server(() => {
+    run_digest()
     given(["131 CORRECT budget/tax", "132 CORRECT budget", "133 CANCEL budget 132"])
     expect ask("digest uk post") == "CUT digest@121 lead=corrected"
     given(["134 CANCEL budget 131", "135 CANCEL budget 131"])
     expect ask("digest uk post") == "CLEAR digest@121"
+  })
+}
 
-    given(["136 WITHDRAW digest/more uk *", "137 RESTORE digest/more uk *"])
-    given(["138 CANCEL digest 137"])
+// Goes on to take back a restoration. Returns what the desk's list for the digest should then be.
+fn take_back_digest_restoration() -> Text {
+  take_back_budget_lift()
+  given(["129 LIFT budget/tax us times"])
+  given(["136 WITHDRAW digest/more uk *", "137 RESTORE digest/more uk *"])
+  given(["138 CANCEL digest 137"])
+  listing(["digest@121 uk post more=withdrawn", "digest@121 us times more={far_noon}"])
+}
+
+test "once a restoration is taken back, the withdrawal applies again, after a power failure too" {
+  with_server(() => {
+    list = take_back_digest_restoration()
     power_loss()
     start([])
     expect run("digest@121 uk sun") == "CUT digest@121 more=withdrawn"
-    list = listing(["digest@121 uk post more=withdrawn", "digest@121 us times more={far_noon}"])
     expect recalled("digest") == list
+  })
+}
 
-    // These name a FILE, a CANCEL and another item's ruling.
+test "a CANCEL of a FILE, of a CANCEL or of another item's ruling is reported, and does nothing" {
+  with_server(() => {
+    list = take_back_digest_restoration()
     expect instruct(["139 CANCEL budget 120", "140 CANCEL budget 127", "141 CANCEL budget 136"])
       == "SAVED unfiled 2 3 4"
     expect recalled("digest") == list
+  })
+}
+
+test "a misspelt ruling can be taken back, though its item isn't on file" {
+  with_server(() => {
     expect instruct(["142 WITHDRAW bugdet * *"]) == "SAVED unfiled 2"
     given(["143 CANCEL bugdet 142"])
+  })
+}
 
+test "a CANCEL that's malformed, has another's number or comes from a publisher does nothing" {
+  with_server(() => {
+    list = take_back_digest_restoration()
     for (line, fault) in [
       ("144 CANCEL budget 144", "number"),
       ("144 CANCEL budget 200", "number"),
@@ -897,7 +941,7 @@ test "once a ruling is taken back, ASK, RUN and RECALL answer as if it had never
       ("144 CANCEL budget", "syntax"),
       ("144 CANCEL budget 124 125", "syntax"),
       ("144 CANCEL budget/tax 129", "name"),
-      ("135 CANCEL budget 124", "conflict"),
+      ("127 CANCEL budget 124", "conflict"),
     ] {
       expect instruct([line]) == "REFUSED {fault} line 2"
     }
