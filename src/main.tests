@@ -4,7 +4,7 @@ import codec
 import sha256
 import tasks
 import server/scenarios {
-  becomes_true, checkpoint, count_writes_containing, move_clock, power_loss, send_sigterm,
+  becomes_true, checkpoint, count_writes_containing, kill, move_clock, power_loss, send_sigterm,
   set_disk_fault, start, start_command, udp_connect_to, wait, write_bytes,
 }
 
@@ -161,6 +161,41 @@ test "a lift frees only its own region and outlet" {
     for audience in ["us post", "jp post", "jp times"] {
       expect ask("report {audience}") == "WAIT report@1 {noon} p={noon}"
     }
+  })
+}
+
+// An item's rulings are found another way once it has more than three.
+test "the newest ruling that reaches an outlet counts, whether its item has three or four" {
+  with_server(() => {
+    given([
+      "16030 FILE rates p",
+      "16031 LIFT rates uk post",
+      "16032 EMBARGO rates * * {far_noon}",
+      "16033 LIFT rates * times",
+    ])
+    has_fourth = each(false, true)
+    if has_fourth { given(["16034 EMBARGO rates us * {far_later}"]) }
+    expect ask("rates uk post") == "WAIT rates@16030 {far_noon} p={far_noon}"
+    expect ask("rates uk times") == "CLEAR rates@16030"
+    expect ask("rates us times")
+      == if has_fourth { "WAIT rates@16030 {far_later} p={far_later}" } else { "CLEAR rates@16030" }
+
+    given(["16035 CANCEL rates 16032"])
+    kill()
+    start([])
+    expect ask("rates uk post") == "CLEAR rates@16030"
+  })
+}
+
+test "a time is kept to the microsecond, and is given in UTC" {
+  with_server(() => {
+    (early, late) = ("2099-03-01T12:00:00.250Z", "2099-03-01T12:00:00.250001Z")
+    given([
+      "16040 FILE gdp p q",
+      "16041 EMBARGO gdp/p * * 2099-03-01T17:30:00.25+05:30",
+      "16042 EMBARGO gdp/q * * {late}",
+    ])
+    expect ask("gdp uk post") == "WAIT gdp@16040 {late} p={early} q={late}"
   })
 }
 
@@ -732,6 +767,67 @@ test "a run is listed for the paragraphs that it kept, though a source was filed
   })
 }
 
+test "a RECALL follows a paragraph that's carried over under a new name, from any place in the list" {
+  with_server(() => {
+    given([
+      "16001 FILE diary a b",
+      "16002 FILE diary c=diary@16001/a b=diary@16001/b",
+      "16003 FILE column x=diary@16002/c y=diary@16002/b",
+    ])
+    expect run("diary@16002 uk post") == "CLEAR diary@16002"
+    expect run("column@16003 uk post") == "CLEAR column@16003"
+    given(["16004 WITHDRAW diary/a * *"])
+    lines: List<Text> = ["column@16003 uk post x=withdrawn", "diary@16002 uk post c=withdrawn"]
+    expect recalled("diary/a") == listing(lines)
+    expect recalled("diary/a AFTER cup@1 jp sun") == listing(lines[1..])
+    expect recalled("diary/a AFTER diary@16002 uk post") == "RUNS"
+    expect recalled("diary/b") == "RUNS"
+  })
+}
+
+test "of two reasons, ASK and RECALL give a paragraph's own, or else its first source's" {
+  with_server(() => {
+    given([
+      "16010 FILE leak p q r",
+      "16011 FILE splash a=leak@16010/p,leak@16010/q b=leak@16010/q,leak@16010/p c=leak@16010/r d=leak@16010/p",
+    ])
+    expect run("splash@16011 uk post") == "CLEAR splash@16011"
+    given([
+      "16012 WITHDRAW leak/p * *",
+      "16013 CORRECT leak/q",
+      "16014 WITHDRAW leak/r * *",
+      "16015 CORRECT leak/r",
+      "16016 CORRECT splash/d",
+    ])
+    reasons = "a=withdrawn b=corrected c=withdrawn d=corrected"
+    expect ask("splash uk post") == "CUT splash@16011 {reasons}"
+    expect recalled("leak") == listing(["splash@16011 uk post {reasons}"])
+  })
+}
+
+test "a line keeps its revision's order, and lacks only a paragraph that every RUN left out" {
+  with_server(() => {
+    notes = List.filled_by(12, i => "n{i + 1}")
+    paragraphs = List.filled_by(12, i => "f{i + 1}=tip@16020/p,notes@16021/{notes[i]}")
+    given([
+      "16020 FILE tip p",
+      "16021 FILE notes {notes.join(" ")}",
+      "16022 FILE feature {paragraphs.join(" ")}",
+    ])
+    expect run("feature@16022 uk post WITHOUT f1 f2") == "CLEAR feature@16022"
+    expect run("feature@16022 uk post WITHOUT f2 f3") == "CLEAR feature@16022"
+    given([
+      "16023 EMBARGO tip * * {far_noon}",
+      "16024 EMBARGO notes/n11 * * {far_later}",
+      "16025 WITHDRAW notes/n12 * *",
+    ])
+    by_tip = [1, 3, 4, 5, 6, 7, 8, 9, 10].map(n => "f{n}={far_noon}").join(" ")
+    by_both = "f11={far_later} f12=withdrawn"
+    expect recalled("tip") == listing(["feature@16022 uk post {by_tip} {by_both}"])
+    expect recalled("notes") == listing(["feature@16022 uk post {by_both}"])
+  })
+}
+
 test "runs are sorted by the bytes of each name in turn, and by the revision's number" {
   with_server(() => {
     given(["1 FILE s p", "9 FILE a p=s@1/p", "256 FILE a p=s@1/p", "10 FILE a p=s@1/p"])
@@ -1082,6 +1178,32 @@ test "no region is left out of the warning, however many there are and however l
     given(["1 FILE story p", lines.join("\n")])
     warnings = restart_with("uk").join("\n")
     for name in names { expect warnings.count(name) == 1 }
+  })
+}
+
+// ## Wording
+
+test "an empty line refuses its whole datagram, but CR LF and extra spaces don't" {
+  with_server(() => {
+    given(["16040 FILE gdp p q", "16041 EMBARGO gdp * * {far_noon}"])
+    expect instruct(["16043 LIFT gdp/p * *", "", "16044 LIFT gdp/q * *"]) == "REFUSED syntax line 3"
+    expect ask("gdp uk post") == "WAIT gdp@16040 {far_noon} p={far_noon} q={far_noon}"
+    expect send("desk", desk_key, "DESK\r\n16043  LIFT gdp/p * *\r\n16044 LIFT gdp/q * *\r\n")
+      == "SAVED"
+    expect ask("gdp uk post") == "CLEAR gdp@16040"
+  })
+}
+
+test "of two faults, a paragraph's name is reported before a region, and a region before an item" {
+  with_server(() => {
+    expect instruct(["16043 LIFT gdp/P fr *"]) == "REFUSED name line 2"
+    expect instruct(["16043 LIFT Gdp fr *"]) == "REFUSED region line 2"
+  })
+}
+
+test "a RECALL's wording is checked before its key" {
+  with_server(() => {
+    expect send("desk", each(desk_key, publisher_key), "RECALL gdp/P") == "REFUSED name line 1"
   })
 }
 
