@@ -1,316 +1,21 @@
-// Compares the server's answers with a slow model's, for random desks and random deliveries. The
-// model is written from README.md, calls none of the server's code, and reads the instructions in
-// the order that the desk gave them.
+// Compares the server's answers with the model's, for random desks and random deliveries.
 import sim
+import ./clearance
+import ./model {
+  Citation, Publisher, Ran, Scope, Step, is_taken_back, right_confirmation, right_list,
+  right_replies, right_replies_for_latest,
+}
 import ./permits
 import ./protocol
+import ./random_desk {
+  all_items, all_outlets, all_paragraphs, all_regions, last_hour, random_cancel, random_scope,
+  random_step,
+}
 import ./recall
-import ./state { unindexed }
+import ./state { State, unindexed }
 import ./unfiled
 
-const all_items: List<Text> = ["report", "alert", "story"]
-const all_paragraphs: List<Text> = ["a", "b", "c"]
-const all_regions: List<Name> = ["uk", "us"]
-const all_outlets: List<Text> = ["post", "times"]
-const last_hour = 4  // Times are whole hours of 1970-01-01.
-
-data Citation { item: Text, number: Int, paragraph: Text }
-
-// "*" stands for all.
-data Scope { item: Text, paragraph: Text, region: Text, outlet: Text }
-
-// The desk's instructions are numbered from 1.
-type Step =
-  | file(item: Text, paragraphs: List<(Text, List<Citation>)>)
-  | embargo(Scope, hour: Int)
-  | lift(Scope)
-  | withdraw(Scope)
-  | restore(Scope)
-  | correct(Scope)
-  | cancel(item: Text, number: Int)
-  | delayed  // The server hasn't had this one yet.
-
-// ## The model
-
-data Publisher { region: Text, outlet: Text }
-
-fn Scope.includes(self, cited: Citation, publisher: Publisher) -> Bool {
-  @item == cited.item
-    and (@paragraph == "*" or @paragraph == cited.paragraph)
-    and (@region == "*" or @region == publisher.region)
-    and (@outlet == "*" or @outlet == publisher.outlet)
-}
-
-// Returns none unless it's a ruling.
-fn Step.scope(self) -> Scope? {
-  match self {
-    :embargo(scope, _) | :lift(scope) | :withdraw(scope) | :restore(scope) | :correct(scope) =>
-      scope
-    :file(_, _) | :cancel(_, _) | :delayed => none
-  }
-}
-
-fn is_taken_back(steps: [Step], index: Int) -> Bool {
-  steps[index].scope() is some(scope) and steps.has(:cancel(scope.item, index + 1))
-}
-
-// A paragraph's own holds, and those that it's under as part of its item. A ruling on the item
-// changes only the item's. One that names the paragraph sets its own, and frees it of the item's.
-data Holds {
-  own_release_hour: Int = 0,
-  item_release_hour: Int = 0,
-  is_withdrawn: Bool = false,
-  is_item_withdrawn: Bool = false,
-}
-
-fn Holds.set_release(edit self, scope: Scope, hour: Int) {
-  if scope.paragraph == "*" {
-    @item_release_hour = hour
-  } else {
-    @own_release_hour = hour
-    @item_release_hour = 0
-  }
-}
-
-fn Holds.set_withdrawn(edit self, scope: Scope, is_withdrawn: Bool) {
-  if scope.paragraph == "*" {
-    @is_item_withdrawn = is_withdrawn
-  } else {
-    @is_withdrawn = is_withdrawn
-    @is_item_withdrawn = false
-  }
-}
-
-// All that stops a paragraph, or anything that it draws on.
-data Obstacles { release_hour: Int = 0, reasons: Set<Text> = Set() }
-
-fn obstacles_to(steps: [Step], cited: Citation, publisher: Publisher) -> Obstacles {
-  missing = Obstacles { reasons: Set.of(["missing"]) }
-  :file(item, paragraphs) = steps[cited.number - 1] else return missing
-  if item != cited.item { return missing }
-  (_, sources) = paragraphs.first_where(((name, _)) => name == cited.paragraph) else return missing
-
-  var holds = Holds {}, found = Obstacles {}
-  for index, step in steps {
-    if is_taken_back(steps, index) { continue }
-    match step {
-      :embargo(scope, end) if scope.includes(cited, publisher) => holds.set_release(scope, end)
-      :lift(scope) if scope.includes(cited, publisher) => holds.set_release(scope, 0)
-      :withdraw(scope) if scope.includes(cited, publisher) => holds.set_withdrawn(scope, true)
-      :restore(scope) if scope.includes(cited, publisher) => holds.set_withdrawn(scope, false)
-      :correct(scope) if scope.includes(cited, publisher) and index >= cited.number =>
-        _ = found.reasons.add("corrected")
-      else => {}
-    }
-  }
-
-  found.release_hour = max(holds.own_release_hour, holds.item_release_hour)
-  if holds.is_withdrawn or holds.is_item_withdrawn { found.reasons.add("withdrawn") }
-
-  for source in sources {
-    inherited = obstacles_to(steps, source, publisher)
-    found.release_hour = max(found.release_hour, inherited.release_hour)
-    found.reasons.add_all(inherited.reasons)
-  }
-
-  found
-}
-
-// A paragraph that's stopped for several reasons may be given any one of them, so this returns
-// every reply that would be right.
-fn right_replies(
-  steps: [Step],
-  number: Int,
-  publisher: Publisher,
-  now: Int,
-  without: [Text] = [],
-) -> List<Text> {
-  :file(item, paragraphs) = steps[number - 1] else return ["UNKNOWN"]
-  var endings: List<Text> = [""], release_hour = now, is_cut = false
-  for (paragraph, _) in paragraphs {
-    if without.has(paragraph) { continue }
-    found = obstacles_to(steps, Citation { item, number, paragraph }, publisher)
-    if not found.reasons.is_empty() {
-      is_cut = true
-      endings = endings.flat_map(ending => found.reasons.map(why => "{ending} {paragraph}={why}"))
-    } else if found.release_hour > now {
-      release_hour = max(release_hour, found.release_hour)
-      endings = endings.map(ending => "{ending} {paragraph}={hour_text(found.release_hour)}")
-    }
-  }
-
-  endings.map(ending => {
-    if is_cut { return "CUT {item}@{number}{ending}" }
-    if release_hour == now { return "CLEAR {item}@{number}" }
-    "WAIT {item}@{number} {hour_text(release_hour)}{ending}"
-  })
-}
-
-fn right_replies_for_latest(
-  steps: [Step],
-  item: Str,
-  publisher: Publisher,
-  now: Int,
-) -> List<Text> {
-  index =
-    steps.find_last_where(step => step is :file(filed, _) and filed == item) else return ["UNKNOWN"]
-  right_replies(steps, index + 1, publisher, now)
-}
-
-fn is_on_file(steps: [Step], scope: Scope) -> Bool {
-  steps.any(
-    step => step is :file(item, paragraphs)
-      and item == scope.item
-      and (scope.paragraph == "*" or paragraphs.any(((name, _)) => name == scope.paragraph))
-  )
-}
-
-fn right_confirmation(arrived: [Step], datagram: [Step]) -> Text {
-  var lines = ""
-  for index, step in datagram {
-    match step {
-      :embargo(scope, _)
-        | :lift(scope)
-        | :withdraw(scope)
-        | :restore(scope)
-        | :correct(scope) => if not is_on_file(arrived, scope) { lines.add(" {index + 2}") }
-      :cancel(item, number) => if arrived[number - 1].scope()?.item != item {
-        lines.add(" {index + 2}")
-      }
-      :file(_, _) | :delayed => {}
-    }
-  }
-
-  if lines.is_empty() { "SAVED" } else { "SAVED unfiled{lines}" }
-}
-
-// The paragraphs that have run, by item, revision, region and outlet.
-type Ran = Map<(Text, Int, Text, Text), Set<Text>>
-
-fn is_hit(steps: [Step], subject: Scope, cited: Citation, publisher: Publisher, now: Int) -> Bool {
-  found = obstacles_to(steps, cited, publisher)
-  is_stopped = found.release_hour > now or not found.reasons.is_empty()
-  if subject.includes(cited, publisher) and is_stopped { return true }
-
-  :file(_, paragraphs) = steps[cited.number - 1] else panic("what has run is on file")
-  paragraphs.any(
-    ((name, sources)) => name == cited.paragraph
-      and sources.any(source => is_hit(steps, subject, source, publisher, now))
-  )
-}
-
-// `ask` gives the server's answer to a question, since the reasons have to be the same as ASK's.
-fn right_list(steps: [Step], ran: Ran, subject: Scope, now: Int, ask: fn(Str) -> Text) -> Text {
-  if not is_on_file(steps, subject) { return "UNKNOWN" }
-  var list = "RUNS"
-  for key in ran.keys().sorted() {
-    (item, number, region, outlet) = key
-    run = "{item}@{number} {region} {outlet}"
-    answer = ask("ASK {run}")
-    var hit = ""
-    for word in answer.words() {
-      (paragraph, some(_)) = word.cut('=') else continue
-      if ran[key].has(paragraph)
-          and is_hit(
-            steps,
-            subject,
-            Citation { item, number, paragraph },
-            Publisher { region, outlet },
-            now,
-          ) {
-        hit.add(" {word}")
-      }
-    }
-
-    if not hit.is_empty() { list.add("\n{run}{hit}") }
-  }
-
-  list
-}
-
-// ## A random desk
-
-fn random_scope() -> Scope {
-  Scope {
-    item: sim.one_of(all_items),
-    paragraph: if Sim.below(3) == 0 { "*" } else { sim.one_of(all_paragraphs) },
-    region: sim.one_of(["*", "uk", "us"]),
-    outlet: sim.one_of(["*", "*", "post", "times"]),
-  }
-}
-
-// Most sources are real, but some name a number that no revision has.
-fn random_sources(earlier: [Step]) -> List<Citation> {
-  var sources = List<Citation>()
-  for _ in 0..min(Sim.below(4), earlier.size) {
-    index = Sim.below(earlier.size)
-    paragraph = sim.one_of(all_paragraphs)
-    if earlier[index] is :file(item, _) {
-      sources.push(Citation { item, number: index + 1, paragraph })
-    } else if Sim.below(20) == 0 {
-      sources.push(Citation { item: "report", number: index + 1, paragraph })
-    }
-  }
-
-  sources
-}
-
-// Most name a ruling, but some name another kind of instruction, or the wrong item.
-fn random_cancel(earlier: [Step]) -> Step {
-  index = Sim.below(earlier.size)
-  item = match earlier[index] {
-    :file(filed, _) | :cancel(filed, _) => copy filed
-    step => step.scope()?.item else panic("it's a ruling")
-  }
-
-  :cancel(if Sim.below(6) == 0 { sim.one_of(all_items) } else { item }, index + 1)
-}
-
-fn random_step(earlier: [Step]) -> Step {
-  if not earlier.is_empty() and Sim.below(6) == 0 { return random_cancel(earlier) }
-
-  match Sim.below(16) {
-    0..=3 => :embargo(random_scope(), Sim.below(last_hour + 1))
-    4 | 5 => :lift(random_scope())
-    6 => :withdraw(random_scope())
-    7 => :restore(random_scope())
-    8 => :correct(Scope { ..random_scope(), region: "*", outlet: "*" })
-    else => {
-      names = all_paragraphs.first_items(if Sim.below(8) == 0 { 2 } else { 3 })
-      :file(sim.one_of(all_items), names.map(name => (copy name, random_sources(earlier))))
-    }
-  }
-}
-
-fn hour_text(hour: Int) -> Text { "1970-01-01T0{hour}:00:00.000Z" }
-
-fn Scope.subject(self) -> Text {
-  if @paragraph == "*" { @item } else { "{@item}/{@paragraph}" }
-}
-
-fn Scope.words(self) -> Text { "{@subject()} {@region} {@outlet}" }
-
-fn Step.words(self) -> Text {
-  match self {
-    :file(item, paragraphs) => {
-      words = paragraphs.map(((name, sources)) => {
-        cited = sources.map(source => "{source.item}@{source.number}/{source.paragraph}")
-        if cited.is_empty() { copy name } else { "{name}={cited.join(",")}" }
-      })
-
-      "FILE {item} {words.join(" ")}"
-    }
-    :embargo(scope, hour) => "EMBARGO {scope.words()} {hour_text(hour)}"
-    :lift(scope) => "LIFT {scope.words()}"
-    :withdraw(scope) => "WITHDRAW {scope.words()}"
-    :restore(scope) => "RESTORE {scope.words()}"
-    :correct(scope) => "CORRECT {scope.subject()}"
-    :cancel(item, number) => "CANCEL {item} {number}"
-    :delayed => panic("the desk gives no such instruction")
-  }
-}
-
-// ## The comparison
+// ## Answers and confirmations
 
 // Returns the reply. At times the server is upgraded first, and builds its indexes bit by bit.
 fn deliver(edit state: State, lines: Str) -> Text {
@@ -324,7 +29,7 @@ fn deliver(edit state: State, lines: Str) -> Text {
 
 fn actual_reply(state: State, request: Str, hour: Int) -> Text {
   :ask(question) = protocol.parse(request, all_regions) else panic("it's a question")
-  found = answer(state, question, Moment.epoch() + 1h * hour) else return "UNKNOWN"
+  found = clearance.answer(state, question, Moment.epoch() + 1h * hour) else return "UNKNOWN"
   protocol.answer_text(found)
 }
 
