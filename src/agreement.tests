@@ -2,7 +2,7 @@
 import sim
 import ./clearance
 import ./model {
-  Citation, Publisher, Ran, Scope, Step, is_taken_back, right_confirmation, right_list,
+  Passage, Publisher, Ran, Scope, Step, is_taken_back, right_confirmation, right_list,
   right_replies, right_replies_for_latest,
 }
 import ./permits
@@ -79,7 +79,7 @@ test "answers agree with the model, however instructions are delayed or repeated
 
 // A random desk seldom rules on one paragraph and on its item several times over.
 test "answers agree with the model where rulings on a paragraph and its item overlap" (_seed: Int) {
-  source = Citation { item: "report", number: 1, paragraph: "a" }
+  source = Passage { item: "report", number: 1, paragraph: "a" }
   var steps: List<Step> = [
     :file("report", [("a", []), ("b", [])]),
     :file("story", [("a", [source])]),
@@ -192,8 +192,9 @@ fn deliver_step(edit state: State, edit arrived: List<Step>, steps: [Step], inde
   arrived[index] = steps[index]
 }
 
-// The items arrive first, so that there's plenty that has run by the time the rulings do.
-fn compare_runs_throughout(steps: [Step]) {
+// Delivers just the items and tries some RUNs, so that plenty has run by the time the rulings
+// arrive. Returns the server's state, and the steps and runs that the model has seen.
+fn file_and_run(steps: [Step]) -> (State, List<Step>, Ran) {
   var state = State.new(), arrived = List.filled(steps.size, Step.delayed), ran = Ran()
   for index, step in steps {
     if step is :file(_, _) { deliver_step(edit state, edit arrived, steps, index) }
@@ -203,6 +204,11 @@ fn compare_runs_throughout(steps: [Step]) {
     try_run(edit state, edit arrived, edit ran, (_, _) => {})
   }
 
+  (state, arrived, ran)
+}
+
+fn compare_runs_throughout(steps: [Step]) {
+  var (state, arrived, ran) = file_and_run(steps)
   for _ in 0..steps.size {
     deliver_step(edit state, edit arrived, steps, Sim.below(steps.size))
     try_run(edit state, edit arrived, edit ran, (edit later, edit seen) => {
@@ -236,7 +242,7 @@ test "runs and recalls agree with the model where paragraphs are passed along" (
     paragraphs = all_paragraphs.map(name => {
       sources = List.filled_by(sim.one_of([1, 1, 1, 2]), _ => {
         (source, number) = sim.one_of(filed)
-        Citation { item: source, number, paragraph: sim.one_of([name, name, "a"]) }
+        Passage { item: source, number, paragraph: sim.one_of([name, name, "a"]) }
       })
 
       (copy name, sources)
@@ -273,21 +279,13 @@ fn all_replies(state: State, steps: [Step], audience: Str, hour: Int) -> List<Te
   replies
 }
 
-// The model allows any true reason, so this compares with a server that never had the slips.
+// The model allows any true reason, so this compares with a server that never had those rulings.
 test "each reply is word for word what it would be without the rulings taken back" (_seed: Int) {
   var steps = List<Step>()
   for _ in 0..=Sim.below(30) { steps.push(random_step(steps)) }
   for _ in 0..5 { steps.push(random_cancel(steps)) }
 
-  var state = State.new(), arrived = List.filled(steps.size, Step.delayed), ran = Ran()
-  for index, step in steps {
-    if step is :file(_, _) { deliver_step(edit state, edit arrived, steps, index) }
-  }
-
-  for _ in 0..40 {
-    try_run(edit state, edit arrived, edit ran, (_, _) => {})
-  }
-
+  var (state, _, _) = file_and_run(steps)
   var flawless = copy state
   for index, step in steps {
     line = "{index + 1} {step.words()}"

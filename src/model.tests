@@ -2,14 +2,15 @@
 // written from README.md, and reads the instructions in the order that the desk gave them. It must
 // import none of the server's code, or one mistake could change both.
 
-pub data Citation { item: Text, number: Int, paragraph: Text }
+// One paragraph as it stood in one revision.
+pub data Passage { item: Text, number: Int, paragraph: Text }
 
 // "*" stands for all.
 pub data Scope { item: Text, paragraph: Text, region: Text, outlet: Text }
 
 // The desk's instructions are numbered from 1.
 pub type Step =
-  | file(item: Text, paragraphs: List<(Text, List<Citation>)>)
+  | file(item: Text, paragraphs: List<(Text, List<Passage>)>)
   | embargo(Scope, hour: Int)
   | lift(Scope)
   | withdraw(Scope)
@@ -20,7 +21,7 @@ pub type Step =
 
 pub data Publisher { region: Text, outlet: Text }
 
-fn Scope.includes(self, cited: Citation, publisher: Publisher) -> Bool {
+fn Scope.includes(self, cited: Passage, publisher: Publisher) -> Bool {
   @item == cited.item
     and (@paragraph == "*" or @paragraph == cited.paragraph)
     and (@region == "*" or @region == publisher.region)
@@ -70,7 +71,7 @@ fn Holds.set_withdrawn(edit self, scope: Scope, is_withdrawn: Bool) {
 // All that stops a paragraph, or anything that it draws on.
 data Obstacles { release_hour: Int = 0, reasons: Set<Text> = Set() }
 
-fn obstacles_to(steps: [Step], cited: Citation, publisher: Publisher) -> Obstacles {
+fn obstacles_to(steps: [Step], cited: Passage, publisher: Publisher) -> Obstacles {
   missing = Obstacles { reasons: Set.of(["missing"]) }
   :file(item, paragraphs) = steps[cited.number - 1] else return missing
   if item != cited.item { return missing }
@@ -115,7 +116,7 @@ pub fn right_replies(
   var endings: List<Text> = [""], release_hour = now, is_cut = false
   for (paragraph, _) in paragraphs {
     if without.has(paragraph) { continue }
-    found = obstacles_to(steps, Citation { item, number, paragraph }, publisher)
+    found = obstacles_to(steps, Passage { item, number, paragraph }, publisher)
     if not found.reasons.is_empty() {
       is_cut = true
       endings = endings.flat_map(ending => found.reasons.map(why => "{ending} {paragraph}={why}"))
@@ -154,17 +155,12 @@ fn is_on_file(steps: [Step], scope: Scope) -> Bool {
 pub fn right_confirmation(arrived: [Step], datagram: [Step]) -> Text {
   var lines = ""
   for index, step in datagram {
-    match step {
-      :embargo(scope, _)
-        | :lift(scope)
-        | :withdraw(scope)
-        | :restore(scope)
-        | :correct(scope) => if not is_on_file(arrived, scope) { lines.add(" {index + 2}") }
-      :cancel(item, number) => if arrived[number - 1].scope()?.item != item {
-        lines.add(" {index + 2}")
-      }
-      :file(_, _) | :delayed => {}
+    is_unfiled = match step {
+      :cancel(item, number) => arrived[number - 1].scope()?.item != item
+      else => step.scope() is some(scope) and not is_on_file(arrived, scope)
     }
+
+    if is_unfiled { lines.add(" {index + 2}") }
   }
 
   if lines.is_empty() { "SAVED" } else { "SAVED unfiled{lines}" }
@@ -173,7 +169,7 @@ pub fn right_confirmation(arrived: [Step], datagram: [Step]) -> Text {
 // The paragraphs that have run, by item, revision, region and outlet.
 pub type Ran = Map<(Text, Int, Text, Text), Set<Text>>
 
-fn is_hit(steps: [Step], subject: Scope, cited: Citation, publisher: Publisher, now: Int) -> Bool {
+fn is_hit(steps: [Step], subject: Scope, cited: Passage, publisher: Publisher, now: Int) -> Bool {
   found = obstacles_to(steps, cited, publisher)
   is_stopped = found.release_hour > now or not found.reasons.is_empty()
   if subject.includes(cited, publisher) and is_stopped { return true }
@@ -200,7 +196,7 @@ pub fn right_list(steps: [Step], ran: Ran, subject: Scope, now: Int, ask: fn(Str
           and is_hit(
             steps,
             subject,
-            Citation { item, number, paragraph },
+            Passage { item, number, paragraph },
             Publisher { region, outlet },
             now,
           ) {

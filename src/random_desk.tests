@@ -1,7 +1,7 @@
 // Draws instructions for the model and the server. There are few names, so that they often overlap.
 import sim
 import ./items { Name }
-import ./model { Citation, Scope, Step }
+import ./model { Passage, Scope, Step }
 
 pub const all_items: List<Text> = ["report", "alert", "story"]
 pub const all_paragraphs: List<Text> = ["a", "b", "c"]
@@ -19,15 +19,15 @@ pub fn random_scope() -> Scope {
 }
 
 // Most sources are real, but some name a number that no revision has.
-fn random_sources(earlier: [Step]) -> List<Citation> {
-  var sources = List<Citation>()
+fn random_sources(earlier: [Step]) -> List<Passage> {
+  var sources = List<Passage>()
   for _ in 0..min(Sim.below(4), earlier.size) {
     index = Sim.below(earlier.size)
     paragraph = sim.one_of(all_paragraphs)
     if earlier[index] is :file(item, _) {
-      sources.push(Citation { item, number: index + 1, paragraph })
+      sources.push(Passage { item, number: index + 1, paragraph })
     } else if Sim.below(20) == 0 {
-      sources.push(Citation { item: "report", number: index + 1, paragraph })
+      sources.push(Passage { item: "report", number: index + 1, paragraph })
     }
   }
 
