@@ -230,11 +230,11 @@ pub proof fn own_hold_stands(
   time: Moment,
 ) {
   require chain.has(source) and every i in 1..chain.size { draws_on(state, chain[i - 1], chain[i]) }
-  require state.ruling(source.revision.item, number) == hold
+  require state.uncancelled_ruling(source.revision.item, number) == hold
   require hold.paragraph == source.name and concerns(hold, source, audience)
   require hold.action is :withdraw or (hold.action is :embargo(end) and time < end)
   require every later: Number {
-    if later > number and state.ruling(source.revision.item, later) is some(other) {
+    if later > number and state.uncancelled_ruling(source.revision.item, later) is some(other) {
       other.paragraph != source.name
         or not concerns(other, source, audience)
         or not is_about_the_same(other.action, hold.action)
@@ -387,9 +387,9 @@ spec fn lacks_only(flawless: State, state: State, place: (Name, Number)) -> Bool
   }
 }
 
-// **Slips.** After a CANCEL, what's restricted, the reasons that are true and what's hit are just
-// as they would be if its ruling had never been given. If there's no such ruling, or it had been
-// taken back already, then that means as they were.
+// **Cancellations.** After a CANCEL, what's restricted, the reasons that are true and what's hit
+// are just as they would be if its ruling had never been given. If there's no such ruling, or it
+// had been taken back already, then that means as they were.
 pub proof fn cancel_undoes_just_its_ruling(
   before: State,
   after: State,
@@ -414,16 +414,16 @@ pub proof fn cancel_undoes_just_its_ruling(
 }
 
 // A ruling that has been taken back changes nothing if it arrives late, or again.
-pub proof fn slip_stays_taken_back(
+pub proof fn cancelled_ruling_stays_cancelled(
   before: State,
   after: State,
-  slip: Instruction,
+  late: Instruction,
   id: ParagraphId,
   audience: Audience,
   time: Moment,
 ) {
-  require slip.order is :rule(_) and before.is_taken_back(slip.item, slip.number)
-  require after.has_recorded_all(before, [slip])
+  require late.order is :rule(_) and before.is_cancelled(late.item, late.number)
+  require after.has_recorded_all(before, [late])
   claim is_restricted(after, id, audience, time) == is_restricted(before, id, audience, time)
 
   same_restrictions(before, after, id, audience, time)

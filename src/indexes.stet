@@ -108,44 +108,54 @@ fn State.index_rulings(edit self, count: Size) {
   @rulings_indexed = :finished
 }
 
-// Returns the item's rulings that may concern the outlet, except those that have been taken back.
-// Thousands of other outlets may have rulings of their own.
-pub fn State.rulings_for(self, item: Name, outlet: Name) -> List<(Number, Ruling)> {
+// Returns at least those of the item's uncancelled rulings that concern the outlet. Thousands of
+// other outlets may have rulings of their own, and those aren't read.
+pub fn State.uncancelled_rulings_for_outlet(
+  self,
+  item: Name,
+  outlet: Name,
+) -> List<(Number, Ruling)> {
   claim if @is_sound() {
-    (every (number, ruling) in result { @ruling(item, number) == ruling })
+    (every (number, ruling) in result { @uncancelled_ruling(item, number) == ruling })
       and every number: Number {
-        if @ruling(item, number) is some(ruling) and (ruling.outlet else outlet) == outlet {
+        if @uncancelled_ruling(item, number) is some(ruling)
+            and (ruling.outlet else outlet) == outlet {
           result.has((number, ruling))
         }
       }
   }
 
-  if @rulings_indexed is not :finished { return @rulings_on(item) }
-  if @rulings_if_few(item) is some(given) { return @without_slips(item, given) }
+  if @rulings_indexed is not :finished { return @uncancelled_rulings(item) }
+  if @saved_rulings_if_few(item) is some(saved) { return @without_cancelled(item, saved) }
 
-  @without_slips(item, @rulings_under(item, every_outlet) + @rulings_under(item, outlet))
+  @without_cancelled(
+    item,
+    @saved_rulings_from_index(item, every_outlet) + @saved_rulings_from_index(item, outlet),
+  )
 }
 
-// Most items have only a few, and then one search of the disk is quicker than two.
-fn State.rulings_if_few(self, item: Name) -> List<(Number, Ruling)>? {
-  claim if result is some(given) { @was_given_just(item, given) }
+// Returns none if there are more than a few. Most items have no more, and then one search of the
+// rulings is quicker than two of the index.
+fn State.saved_rulings_if_few(self, item: Name) -> List<(Number, Ruling)>? {
+  claim if result is some(saved) { @are_saved_rulings(item, saved) }
 
-  var given = List<(Number, Ruling)>()
+  var saved = List<(Number, Ruling)>()
   for row in @rulings.all().under(item) {
     invariant every number: Number {
       if @rulings.row((item, number)) is some(ruling) {
-        given.has((number, ruling)) or _rest.rows_left().has((item, number))
+        saved.has((number, ruling)) or _rest.rows_left().has((item, number))
       }
     }
 
-    if given.size == few { return none }
-    given.push((row.key().1, row.value()))
+    if saved.size == few { return none }
+    saved.push((row.key().1, row.value()))
   }
 
-  given
+  saved
 }
 
-fn State.rulings_under(self, item: Name, outlet: Text) -> List<(Number, Ruling)> {
+// Returns just those that name this outlet, which may be `every_outlet`.
+fn State.saved_rulings_from_index(self, item: Name, outlet: Text) -> List<(Number, Ruling)> {
   claim every (number, ruling) in result {
     @rulings_by_outlet.row((item, outlet, number)) == ruling
   }

@@ -18,7 +18,7 @@ pub spec fn ruling_of(
   id: ParagraphId,
   audience: Audience,
 ) -> Ruling? {
-  ruling = state.ruling(id.revision.item, number) else return none
+  ruling = state.uncancelled_ruling(id.revision.item, number) else return none
   if concerns(ruling, id, audience) { ruling } else { none }
 }
 

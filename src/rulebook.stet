@@ -26,7 +26,7 @@ pub type Rulebook { by_scope: Map<Scope, Standing> }
 spec fn has_only_rulings(by_scope: Map<Scope, Standing>, state: State, item: Name) -> Bool {
   every scope, standing in by_scope {
     every matter, entry in standing.newest {
-      state.ruling(item, entry.0) == entry.1
+      state.uncancelled_ruling(item, entry.0) == entry.1
         and (entry.1.region, entry.1.outlet) == scope
         and matter_of(entry.1) == matter
     }
@@ -35,7 +35,7 @@ spec fn has_only_rulings(by_scope: Map<Scope, Standing>, state: State, item: Nam
 
 pub spec fn Rulebook.agrees_with(self, state: State, item: Name) -> Bool {
   has_only_rulings(@by_scope, state, item) and every number: Number {
-    if state.ruling(item, number) is some(ruling) {
+    if state.uncancelled_ruling(item, number) is some(ruling) {
       @by_scope.get((ruling.region, ruling.outlet)) is some(standing)
         and standing.is_up_to(matter_of(ruling), number)
     }
@@ -51,7 +51,7 @@ pub spec fn Rulebook.names_only(self, outlets: Set<Name>) -> Bool {
 pub fn Rulebook.read(state: State, item: Name) -> Rulebook {
   claim result.agrees_with(state, item)
 
-  all = state.rulings_on(item)
+  all = state.uncancelled_rulings(item)
   var by_scope = Map<Scope, Standing>()
   for done, (number, ruling) in all {
     invariant has_only_rulings(by_scope, state, item)

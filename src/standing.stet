@@ -22,12 +22,12 @@ pub fn reaches(ruling: Ruling, audience: Audience) -> Bool {
 
 pub spec fn Standing.agrees_with(self, state: State, item: Name, audience: Audience) -> Bool {
   (every matter, entry in @newest {
-    state.ruling(item, entry.0) == entry.1
+    state.uncancelled_ruling(item, entry.0) == entry.1
       and reaches(entry.1, audience)
       and matter_of(entry.1) == matter
   })
     and every number: Number {
-      if state.ruling(item, number) is some(ruling) and reaches(ruling, audience) {
+      if state.uncancelled_ruling(item, number) is some(ruling) and reaches(ruling, audience) {
         @newest.get(matter_of(ruling)) is some((highest, _)) and number <= highest
       }
     }
@@ -36,7 +36,7 @@ pub spec fn Standing.agrees_with(self, state: State, item: Name, audience: Audie
 pub fn Standing.read(state: State, item: Name, audience: Audience) -> Standing {
   claim if state.is_sound() { result.agrees_with(state, item, audience) }
 
-  all = state.rulings_for(item, audience.outlet)
+  all = state.uncancelled_rulings_for_outlet(item, audience.outlet)
   var standing = Standing.new()
   for done, (number, ruling) in all {
     invariant every (earlier, other) in all[..done] {
@@ -120,7 +120,7 @@ pub fn Standing.restriction_on(self, id: ParagraphId) -> Restriction {
 // Like `agrees_with`, but it may lack the rulings on the item's other paragraphs.
 pub spec fn Standing.agrees_on(self, state: State, id: ParagraphId, audience: Audience) -> Bool {
   (every matter, entry in @newest {
-    state.ruling(id.revision.item, entry.0) == entry.1
+    state.uncancelled_ruling(id.revision.item, entry.0) == entry.1
       and reaches(entry.1, audience)
       and matter_of(entry.1) == matter
   })

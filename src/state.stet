@@ -19,8 +19,8 @@ pub type State {
   pub readonly rulings: store.Table<(Name, Number), Ruling, store.OnDisk> = store.Table(),
   pub readonly runs: store.Table<RunKey, Run, store.OnDisk> = store.Table(),
 
-  // Slips are few, and every answer looks for them, so these are held in memory as well as saved.
-  pub readonly cancellations: store.Table<(Name, Number), Number, store.InMemory, Slips> =
+  // These are few, and every answer looks for them, so they're held in memory as well as saved.
+  pub readonly cancellations: store.Table<(Name, Number), Number, store.InMemory, ByRuling> =
     store.Table(),
 
   // The rest only repeats what's above, in other orders (indexes.stet).
@@ -31,9 +31,9 @@ pub type State {
 }
 
 // Finds a cancellation by the ruling that it takes back.
-pub data Slips { ruling: store.Index<(Name, Number)> }
+pub data ByRuling { ruling: store.Index<(Name, Number)> }
 
-pub Slips is store.Indexes<(Name, Number), Number> {
+pub ByRuling is store.Indexes<(Name, Number), Number> {
   fn add_keys(edit self, key: (Name, Number), taken_back: Number) {
     @ruling.add((key.0, taken_back))
   }
@@ -75,6 +75,8 @@ pub State is saved_state.Stored {
     }
   }
 }
+
+// ## Recording instructions
 
 pub spec fn State.instruction_at(self, key: (Name, Number)) -> Order? {
   if @revisions.row(key) is some(revision) { return :file(revision) }
@@ -184,6 +186,8 @@ pub fn State.record_all(edit self, instructions: [Instruction]) fails Conflict {
   }
 }
 
+// ## Revisions
+
 pub fn State.revision(self, id: RevisionId) -> Revision? {
   claim result == @revisions.row((id.item, id.number))
 
@@ -200,59 +204,66 @@ pub fn State.latest_number(self, item: Name) -> Number? {
   (try newest_first.next()).key().1
 }
 
-pub spec fn State.is_taken_back(self, item: Name, number: Number) -> Bool {
+// ## Rulings and cancellations
+// A ruling stays *saved* for good. It's *uncancelled* until the desk takes it back, and only the
+// uncancelled ones count in an answer.
+
+pub spec fn State.is_cancelled(self, item: Name, number: Number) -> Bool {
   any other: Number { @cancellations.row((item, other)) == number }
 }
 
-// The item's ruling with this number, unless the desk has taken it back.
-pub spec fn State.ruling(self, item: Name, number: Number) -> Ruling? {
-  if @is_taken_back(item, number) { none } else { @rulings.row((item, number)) }
+pub spec fn State.uncancelled_ruling(self, item: Name, number: Number) -> Ruling? {
+  if @is_cancelled(item, number) { none } else { @rulings.row((item, number)) }
 }
 
-pub spec fn State.has_just(self, item: Name, rulings: [(Number, Ruling)]) -> Bool {
-  (every (number, ruling) in rulings { @ruling(item, number) == ruling }) and every number: Number {
-    if @ruling(item, number) is some(ruling) { rulings.has((number, ruling)) }
-  }
-}
-
-// Leaves out those that have been taken back.
-pub fn State.rulings_on(self, item: Name) -> List<(Number, Ruling)> {
-  claim @has_just(item, result)
-
-  @without_slips(item, @rulings_given(item))
-}
-
-spec fn State.was_given_just(self, item: Name, given: [(Number, Ruling)]) -> Bool {
-  (every (number, ruling) in given { @rulings.row((item, number)) == ruling })
+// Whether these are all of the item's uncancelled rulings, and no others.
+pub spec fn State.are_uncancelled_rulings(self, item: Name, rulings: [(Number, Ruling)]) -> Bool {
+  (every (number, ruling) in rulings { @uncancelled_ruling(item, number) == ruling })
     and every number: Number {
-      if @rulings.row((item, number)) is some(ruling) { given.has((number, ruling)) }
+      if @uncancelled_ruling(item, number) is some(ruling) { rulings.has((number, ruling)) }
     }
 }
 
-fn State.rulings_given(self, item: Name) -> List<(Number, Ruling)> {
-  claim @was_given_just(item, result)
+pub fn State.uncancelled_rulings(self, item: Name) -> List<(Number, Ruling)> {
+  claim @are_uncancelled_rulings(item, result)
+
+  @without_cancelled(item, @saved_rulings(item))
+}
+
+// Whether these are all of the item's saved rulings, and no others.
+spec fn State.are_saved_rulings(self, item: Name, saved: [(Number, Ruling)]) -> Bool {
+  (every (number, ruling) in saved { @rulings.row((item, number)) == ruling })
+    and every number: Number {
+      if @rulings.row((item, number)) is some(ruling) { saved.has((number, ruling)) }
+    }
+}
+
+fn State.saved_rulings(self, item: Name) -> List<(Number, Ruling)> {
+  claim @are_saved_rulings(item, result)
 
   @rulings.all().under(item).to_list().map(((key, ruling)) => (key.1, ruling))
 }
 
-fn State.without_slips(
+fn State.without_cancelled(
   self,
   item: Name,
-  take given: List<(Number, Ruling)>,
+  take saved: List<(Number, Ruling)>,
 ) -> List<(Number, Ruling)> {
   claim every each: (Number, Ruling) {
-    result.has(each) == ((old given).has(each) and not @is_taken_back(item, each.0))
+    result.has(each) == ((old saved).has(each) and not @is_cancelled(item, each.0))
   }
 
-  given.retain(((number, _)) => not @has_cancellation_of(item, number))
-  given
+  saved.retain(((number, _)) => not @has_cancellation_of(item, number))
+  saved
 }
 
 fn State.has_cancellation_of(self, item: Name, number: Number) -> Bool {
-  claim result == @is_taken_back(item, number)
+  claim result == @is_cancelled(item, number)
 
   @cancellations.count_by(it => it.ruling, (item, number)) > 0
 }
+
+// ## Runs
 
 // Whether the run is on file, with this paragraph among those that ran.
 pub spec fn State.ran(self, id: RunId, paragraph: Name) -> Bool {
