@@ -101,7 +101,7 @@ pub fn answer(state: State, question: Question, now: Moment) -> Answer? {
   claim if result is some(found) {
     state.revisions.row((found.revision.item, found.revision.number))
         is some(Revision { paragraphs })
-      and if state.is_sound() { is_right(found, state, paragraphs, question.audience, now) }
+      and if state.indexes_agree() { is_right(found, state, paragraphs, question.audience, now) }
   }
 
   number = try (question.number else state.latest_number(question.item))
@@ -124,7 +124,7 @@ pub fn judge(
   proved require search.agrees_with(state)
   claim search.agrees_with(state) and search.audience == audience
   claim result.revision == id
-  claim if state.is_sound() { is_right(result, state, paragraphs, audience, now) }
+  claim if state.indexes_agree() { is_right(result, state, paragraphs, audience, now) }
   claim every paragraph in paragraphs {
     search.has_settled(ParagraphId { revision: id, name: paragraph.name })
   }
@@ -137,13 +137,13 @@ pub fn judge(
   var whole = Restriction.free, held = List<Held>()
   for done, paragraph in paragraphs {
     // The list is right for the paragraphs so far.
-    invariant if state.is_sound() {
+    invariant if state.indexes_agree() {
       lists_restricted(held, state, id, paragraphs[..done], audience, now)
     }
 
     // And `whole` lasts as long as any of them is restricted.
     invariant every time: Moment {
-      if state.is_sound() and time >= now {
+      if state.indexes_agree() and time >= now {
         whole.applies_at(time) == is_any_restricted(state, id, paragraphs[..done], audience, time)
       }
     }

@@ -35,7 +35,7 @@ spec fn Frontier.has_reached(self, id: ParagraphId) -> Bool {
 
 pub spec fn Frontier.agrees_with(self, state: State) -> Bool {
   is_heap(@citers.items(), is_older) and every source: ParagraphId, citer: RevisionId {
-    if state.is_sound()
+    if state.indexes_agree()
         and state.citations.row(citation(source, citer)) is not none
         and leads_to(state, @subject, source)
         and @has_reached(source) {
@@ -66,7 +66,7 @@ pub fn Frontier.next(edit self, state: State) -> RevisionId? {
 
   // Nothing older leads to the subject, but what it has already reached.
   claim every id: ParagraphId {
-    if state.is_sound()
+    if state.indexes_agree()
         and leads_to(state, @subject, id)
         and (if result is some(oldest) { id.revision.number < oldest.number }) {
       @has_reached(id)
@@ -103,7 +103,7 @@ fn Frontier.read_last(edit self, state: State) {
 
 proof fn older_leads_are_reached(frontier: Frontier, state: State, id: ParagraphId) {
   require frontier.agrees_with(state) and frontier.unread.is_empty() and state.is_indexed()
-  claim if state.is_sound()
+  claim if state.indexes_agree()
       and leads_to(state, frontier.subject, id)
       and (every citer in frontier.citers.items() { id.revision.number < citer.number }) {
     frontier.has_reached(id)
@@ -111,7 +111,7 @@ proof fn older_leads_are_reached(frontier: Frontier, state: State, id: Paragraph
 
   decreases id.revision.number
 
-  if not state.is_sound() { return }
+  if not state.indexes_agree() { return }
   paragraph = promises.filed(state, id) else return
   prove every source in paragraph.sources {
     if source.revision.number < id.revision.number
@@ -128,7 +128,7 @@ proof fn older_leads_are_reached(frontier: Frontier, state: State, id: Paragraph
 pub fn Frontier.follow(edit self, state: State, id: RevisionId, leading: [Name]) -> Int {
   proved require @agrees_with(state)
   proved require every name: Name {
-    if state.is_sound() and leads_to(state, @subject, ParagraphId { revision: id, name }) {
+    if state.indexes_agree() and leads_to(state, @subject, ParagraphId { revision: id, name }) {
       leading.has(name) or promises.is_part_of(@subject, ParagraphId { revision: id, name })
     }
   }

@@ -71,7 +71,7 @@ pub fn Trace.skip_from(self, state: State, id: RevisionId) -> RevisionId? {
   proved require @is_about(state, subject, @now)
   claim if result is some(next) { id.key() <= next.key() }
   claim every run: RunId, name: Name {
-    if state.is_sound()
+    if state.indexes_agree()
         and ran_and_is_hit(state, subject, run, name, @now)
         and id.key() <= run.revision.key() {
       result is some(next) and next.key() <= run.revision.key()
@@ -127,7 +127,7 @@ pub spec fn lists_hits(
   now: Moment,
 ) -> Bool {
   are_hits(hit, state, subject, run, now) and every name: Name {
-    if state.is_sound() and ran_and_is_hit(state, subject, run, name, now) {
+    if state.indexes_agree() and ran_and_is_hit(state, subject, run, name, now) {
       any held in hit { held.paragraph == name }
     }
   }
@@ -144,7 +144,7 @@ pub fn Trace.hits_in(edit self, state: State, id: RunId, run: Run) -> List<Held>
 
   names = @leads.in_revision(state, id.revision)
   prove every name: Name {
-    if state.is_sound() and ran_and_is_hit(state, subject, id, name, now) { names.has(name) }
+    if state.indexes_agree() and ran_and_is_hit(state, subject, id, name, now) { names.has(name) }
   } by {
     leads.only_leads_are_hit(
       state,

@@ -21,22 +21,23 @@ spec fn Progress.covers(self, key: (Name, Number)) -> Bool {
   }
 }
 
-// Whether the indexes agree with the instructions, as far as they've got. Every save keeps this
-// true, by State's rules.
-pub spec fn State.is_sound(self) -> Bool {
+// Whether the indexes agree with the instructions, as far as they've got. Many claims begin
+// `if state.indexes_agree()`. That excuses no real state, since it's true at first, by the proof
+// below, and every save keeps it true, by State's rules.
+pub spec fn State.indexes_agree(self) -> Bool {
   opaque
 
   @has_rulings_by_outlet() and @has_citations()
 }
 
 // A new store starts out that way, and so does one that was saved before there were indexes.
-pub proof fn unindexed_state_is_sound(saved: State) {
+pub proof fn indexes_agree_at_first(saved: State) {
   claim State {
     revisions: saved.revisions,
     rulings: saved.rulings,
     runs: saved.runs,
     cancellations: saved.cancellations,
-  }.is_sound()
+  }.indexes_agree()
 }
 
 pub spec fn State.has_same_record(self, other: State) -> Bool {
@@ -54,7 +55,7 @@ pub fn State.is_indexed(self) -> Bool {
 pub fn State.index_more(edit self, count: Size) {
   require count > 0
   claim @has_same_record(old self)
-  claim if (old self).is_sound() { @is_sound() }
+  claim if (old self).indexes_agree() { @indexes_agree() }
 
   if @rulings_indexed is not :finished {
     @index_rulings(count)
@@ -86,12 +87,12 @@ spec fn State.has_rulings_by_outlet(self) -> Bool {
 fn State.index_rulings(edit self, count: Size) {
   proved require @rulings_indexed is not :finished
   claim @has_same_record(old self)
-  claim if (old self).is_sound() { @is_sound() }
+  claim if (old self).indexes_agree() { @indexes_agree() }
 
   var done = 0
   for row in @rulings.all().after(@rulings_indexed.last()) {
     invariant @has_same_record(old self)
-    invariant if (old self).is_sound() { @is_sound() }
+    invariant if (old self).indexes_agree() { @indexes_agree() }
     invariant every key: (Name, Number) {
       if @rulings.row(key) is not none {
         @rulings_indexed.covers(key) != _rest.rows_left().has(key)
@@ -115,7 +116,7 @@ pub fn State.uncancelled_rulings_for_outlet(
   item: Name,
   outlet: Name,
 ) -> List<(Number, Ruling)> {
-  claim if @is_sound() {
+  claim if @indexes_agree() {
     (every (number, ruling) in result { @uncancelled_ruling(item, number) == ruling })
       and every number: Number {
         if @uncancelled_ruling(item, number) is some(ruling)
@@ -241,12 +242,12 @@ fn add_citations(
 fn State.index_revisions(edit self, count: Size) {
   proved require @revisions_indexed is not :finished
   claim @has_same_record(old self)
-  claim if (old self).is_sound() { @is_sound() }
+  claim if (old self).indexes_agree() { @indexes_agree() }
 
   var done = 0
   for row in @revisions.all().after(@revisions_indexed.last()) {
     invariant @has_same_record(old self)
-    invariant if (old self).is_sound() { @is_sound() }
+    invariant if (old self).indexes_agree() { @indexes_agree() }
     invariant every key: (Name, Number) {
       if @revisions.row(key) is not none {
         @revisions_indexed.covers(key) != _rest.rows_left().has(key)

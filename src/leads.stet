@@ -74,7 +74,9 @@ spec fn has_leads(
       promises.filed(state, ParagraphId { revision, name })?.sources == sources
     } else {
       promises.filed(state, ParagraphId { revision, name }) is none
-        or (if state.is_sound() { not leads_to(state, subject, ParagraphId { revision, name }) })
+        or (if state.indexes_agree() {
+          not leads_to(state, subject, ParagraphId { revision, name })
+        })
     }
   }
 }
@@ -90,7 +92,7 @@ pub spec fn Leads.agrees_with(self, state: State) -> Bool {
     and @frontier.subject == @subject
     and (every id in @frontier.followed { @found.has(id) })
     and (every id: ParagraphId {
-      if state.is_sound() and id.revision.number < @horizon and leads_to(state, @subject, id) {
+      if state.indexes_agree() and id.revision.number < @horizon and leads_to(state, @subject, id) {
         promises.is_part_of(@subject, id) or @found.has(id.revision)
       }
     })
@@ -99,7 +101,7 @@ pub spec fn Leads.agrees_with(self, state: State) -> Bool {
 
 spec fn are_stops(stops: [(Name, Number)], state: State, subject: Subject) -> Bool {
   stops.is_sorted() and stops.has((subject.item, 1)) and every id: ParagraphId {
-    if state.is_sound() and leads_to(state, subject, id) {
+    if state.indexes_agree() and leads_to(state, subject, id) {
       id.revision.item == subject.item or stops.has((id.revision.item, id.revision.number))
     }
   }
@@ -119,7 +121,9 @@ pub fn Leads.skip_from(self, state: State, id: RevisionId) -> RevisionId? {
   proved require @agrees_with(state)
   claim if result is some(next) { id.key() <= next.key() }
   claim every lead: ParagraphId {
-    if state.is_sound() and leads_to(state, @subject, lead) and id.key() <= lead.revision.key() {
+    if state.indexes_agree()
+        and leads_to(state, @subject, lead)
+        and id.key() <= lead.revision.key() {
       result is some(next) and next.key() <= lead.revision.key()
     }
   }
@@ -140,7 +144,7 @@ pub fn Leads.in_revision(edit self, state: State, target: RevisionId) -> List<Na
       not result.has(name)
     } else {
       result.has(name)
-        or (if state.is_sound() {
+        or (if state.indexes_agree() {
           not leads_to(state, @subject, ParagraphId { revision: target, name })
         })
     }
@@ -189,7 +193,7 @@ fn Leads.go_forward(edit self, state: State, more_credit: Int) {
 fn Leads.finish(edit self, state: State) {
   proved require @agrees_with(state)
   proved require every id: ParagraphId {
-    if state.is_sound() and leads_to(state, @subject, id) {
+    if state.indexes_agree() and leads_to(state, @subject, id) {
       promises.is_part_of(@subject, id) or @found.has(id.revision)
     }
   }

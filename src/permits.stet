@@ -43,7 +43,7 @@ pub fn judge(state: State, proposal: Proposal, now: Moment) -> Judgment? fails B
   }
 
   // The answer is ASK's, for the paragraphs that are kept.
-  claim if state.is_sound() and succeeds and result is some(found) {
+  claim if state.indexes_agree() and succeeds and result is some(found) {
     filed is some(whole)
       and found.answer.revision == id
       and clearance.is_right(
@@ -58,7 +58,7 @@ pub fn judge(state: State, proposal: Proposal, now: Moment) -> Judgment? fails B
   claim if succeeds and result is some(found) and found.permit is some(permit) {
     permit.run == proposal.run
       and permit.time == now
-      and (if state.is_sound() { permit.is_founded(state) })
+      and (if state.indexes_agree() { permit.is_founded(state) })
       and every name: Name { permit.without.has(name) == proposal.without.has(name) }
   }
 
@@ -76,7 +76,7 @@ pub fn judge(state: State, proposal: Proposal, now: Moment) -> Judgment? fails B
 
   basis = search.basis()
   prove every paragraph in kept {
-    if state.is_sound() {
+    if state.indexes_agree() {
       sources.rests_on(state, ParagraphId { revision: id, name: paragraph.name }, basis)
     }
   } by {
@@ -99,7 +99,10 @@ pub spec fn Permit.holds(self, state: State) -> Bool {
 // Records the run, unless a ruling that was saved since it was judged stops it. Revisions never
 // change, so their sources needn't be followed again. A repeat writes nothing, so it needs no room.
 pub fn record(edit state: State, permit: Permit) -> Bool {
-  claim if (old state).is_sound() { result == permit.holds(old state) and state.is_sound() }
+  claim if (old state).indexes_agree() {
+    result == permit.holds(old state) and state.indexes_agree()
+  }
+
   claim if result {
     state.has_recorded_run(old state, permit.run, permit.without)
   } else {

@@ -74,7 +74,7 @@ pub fn find(
   // **Recall.** No run that's hit is missed.
   claim if result is some(page) {
     every run: RunId, name: Name {
-      if state.is_sound()
+      if state.indexes_agree()
           and hits.ran_and_is_hit(state, inquiry.subject, run, name, now)
           and is_after(run, inquiry.after) {
         page.accounts_for(run)
@@ -112,7 +112,7 @@ spec fn is_before(run: RunId, first: RevisionId?) -> Bool {
 
 // Whether the desk is to be told of the run.
 spec fn is_due(run: RunId, state: State, inquiry: Inquiry, now: Moment) -> Bool {
-  state.is_sound()
+  state.indexes_agree()
     and is_after(run, inquiry.after)
     and any name: Name { hits.ran_and_is_hit(state, inquiry.subject, run, name, now) }
 }

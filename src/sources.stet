@@ -30,14 +30,14 @@ pub spec fn is_exact(
 
 spec fn Search.has_read(self, state: State) -> Bool {
   (every item, standing in @standings {
-    if state.is_sound() { standing.agrees_with(state, item, @audience) }
+    if state.indexes_agree() { standing.agrees_with(state, item, @audience) }
   }) and @history.agrees_with(state)
 }
 
 pub spec fn Search.agrees_with(self, state: State) -> Bool {
   @has_read(state)
     and (every id, restriction in @settled {
-      if state.is_sound() { is_exact(restriction, state, id, @audience) }
+      if state.indexes_agree() { is_exact(restriction, state, id, @audience) }
     })
     and @is_closed(state)
 }
@@ -69,7 +69,7 @@ pub fn Search.prepare_for(edit self, state: State, targets: [ParagraphId]) {
 pub fn Search.restriction_of(edit self, state: State, target: ParagraphId) -> Restriction {
   proved require @agrees_with(state)
   claim @agrees_with(state) and @audience == old @audience
-  claim if state.is_sound() { is_exact(result, state, target, @audience) }
+  claim if state.indexes_agree() { is_exact(result, state, target, @audience) }
   claim every id: ParagraphId {
     if id == target or (old self).has_settled(id) { @has_settled(id) }
   }
@@ -90,12 +90,12 @@ pub fn Search.restriction_of(edit self, state: State, target: ParagraphId) -> Re
       own = @own_restriction(state, id)
       var restriction = own
       for done, source in sources {
-        invariant if state.is_sound() and restriction is :barred(bar) {
+        invariant if state.indexes_agree() and restriction is :barred(bar) {
           promises.has_bar(state, id, @audience, bar)
         }
 
         invariant every time: Moment {
-          if state.is_sound() {
+          if state.indexes_agree() {
             restriction.applies_at(time)
               == (own.applies_at(time) or any earlier in sources[..done] {
                 promises.is_restricted(state, earlier, @audience, time)
@@ -183,7 +183,7 @@ pub proof fn clear_rests_on_basis(
 
 // Whether a ruling stops any of the paragraphs themselves, leaving their sources aside.
 pub fn is_any_ruled_out(state: State, ids: [ParagraphId], audience: Audience, now: Moment) -> Bool {
-  claim if state.is_sound() {
+  claim if state.indexes_agree() {
     result == any id in ids { promises.is_ruled_out(state, id, audience, now) }
   }
 
@@ -216,7 +216,7 @@ fn Search.sources_of(edit self, state: State, id: ParagraphId) -> List<Paragraph
 fn Search.own_restriction(edit self, state: State, id: ParagraphId) -> Restriction {
   proved require @has_read(state)
   claim @has_read(state) and @audience == old @audience and identical(@settled, old @settled)
-  claim if state.is_sound() { standing.is_own(result, state, id, @audience) }
+  claim if state.indexes_agree() { standing.is_own(result, state, id, @audience) }
 
   item = id.revision.item
   if not @standings.has(item) { @standings[item] = Standing.read(state, item, @audience) }

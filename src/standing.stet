@@ -34,7 +34,7 @@ pub spec fn Standing.agrees_with(self, state: State, item: Name, audience: Audie
 }
 
 pub fn Standing.read(state: State, item: Name, audience: Audience) -> Standing {
-  claim if state.is_sound() { result.agrees_with(state, item, audience) }
+  claim if state.indexes_agree() { result.agrees_with(state, item, audience) }
 
   all = state.uncancelled_rulings_for_outlet(item, audience.outlet)
   var standing = Standing.new()

@@ -70,9 +70,8 @@ pub State is saved_state.Stored {
     kept_runs_only_grow = tx.keeps_rule("no run or paragraph of one is removed", runs_only_grow)
     proved require kept_runs_only_grow
 
-    if not tx.skips_proof {
-      proved require if before.is_sound() { after.is_sound() }
-    }
+    // Checking this would take a read of every row, so unlike the rules above it's only proved.
+    proved require if before.indexes_agree() { after.indexes_agree() }
   }
 }
 
@@ -118,7 +117,7 @@ fn State.record(edit self, instruction: Instruction) -> Bool {
 
   claim result == (previous is none or previous == instruction.order)
   claim if result { @has_recorded(old self, instruction) } else { identical(self, old self) }
-  claim if (old self).is_sound() { @is_sound() }
+  claim if (old self).indexes_agree() { @indexes_agree() }
 
   key = (instruction.item, instruction.number)
   order = instruction.order
@@ -173,7 +172,7 @@ pub data Conflict { index: Size }
 // discard the change.
 pub fn State.record_all(edit self, instructions: [Instruction]) fails Conflict {
   claim if succeeds { @has_recorded_all(old self, instructions) }
-  claim if (old self).is_sound() { @is_sound() }
+  claim if (old self).indexes_agree() { @indexes_agree() }
   claim if fails Conflict { index } {
     index < instructions.size
       and (old self).conflicts_with(instructions[..index], instructions[index])
@@ -285,7 +284,7 @@ pub spec fn State.has_recorded_run(self, before: State, id: RunId, without: Set<
 // Records that every paragraph ran but those in `without`.
 pub fn State.record_run(edit self, id: RunId, without: Set<Name>) {
   claim @has_recorded_run(old self, id, without)
-  claim if (old self).is_sound() { @is_sound() }
+  claim if (old self).indexes_agree() { @indexes_agree() }
 
   run = @runs.get(id.key()) else return @runs.insert(id.key(), Run { left_out: without })
   additions = run.additions(without)

@@ -283,7 +283,7 @@ fn save_run(permit: Permit) -> Bool {
   slots.run_when_free_by_size("runs", permit.basis.size, max_paragraphs_in_line, forever, () => {
     database.change(rules.no_caller(), (state, _) => {
       claim if result {
-        (if (old state).is_sound() { permit.holds(old state) })
+        (if (old state).indexes_agree() { permit.holds(old state) })
           and state.has_recorded_run(old state, permit.run, permit.without)
       } else {
         identical(state, old state)
