@@ -99,8 +99,7 @@ pub fn answer(state: State, question: Question, now: Moment) -> Answer? {
   }
 
   claim if result is some(found) {
-    state.revisions.row((found.revision.item, found.revision.number))
-        is some(Revision { paragraphs })
+    state.revisions.row(found.revision.key()) is some(Revision { paragraphs })
       and if state.indexes_agree() { is_right(found, state, paragraphs, question.audience, now) }
   }
 

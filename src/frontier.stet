@@ -4,7 +4,7 @@ import server/store
 import ./items { Name, ParagraphId, RevisionId, Subject }
 import ./leads { leads_to }
 import ./promises
-import ./state { Citation, State, citation, own_paragraphs }
+import ./state { Citation, CitationKey, State, citation_key, own_paragraphs }
 
 // Work is counted in rows and sources that are read. A search of the disk takes as long as this
 // many.
@@ -12,7 +12,7 @@ pub const search_work = 20
 
 pub type Frontier {
   pub readonly subject: Subject,
-  unread: List<store.Prefix<Citation>> = [],  // citations that have been counted, but not read
+  unread: List<store.Prefix<CitationKey>> = [],  // citations that have been counted, but not read
   citers: Heap<RevisionId> = Heap(),
   pub readonly followed: Set<RevisionId> = Set(),
 }
@@ -20,8 +20,8 @@ pub type Frontier {
 fn is_older(a: RevisionId, b: RevisionId) -> Bool { a.number < b.number }
 
 // Whether the revision in this citation has been followed or will be, or needn't be.
-spec fn Frontier.accounts_for(self, key: Citation) -> Bool {
-  citer = RevisionId { item: key.3, number: key.4 }
+spec fn Frontier.accounts_for(self, key: CitationKey) -> Bool {
+  citer = Citation.of_key(key).citer
   @is_all_subject(citer)
     or @followed.has(citer)
     or @citers.items().has(citer)
@@ -36,10 +36,10 @@ spec fn Frontier.has_reached(self, id: ParagraphId) -> Bool {
 pub spec fn Frontier.agrees_with(self, state: State) -> Bool {
   is_heap(@citers.items(), is_older) and every source: ParagraphId, citer: RevisionId {
     if state.indexes_agree()
-        and state.citations.row(citation(source, citer)) is not none
+        and state.citations.row(citation_key(source, citer)) is not none
         and leads_to(state, @subject, source)
         and @has_reached(source) {
-      @accounts_for(citation(source, citer))
+      @accounts_for(citation_key(source, citer))
     }
   }
 }
@@ -86,17 +86,18 @@ fn Frontier.read_last(edit self, state: State) {
   proved require is_heap(@citers.items(), is_older)
   claim is_heap(@citers.items(), is_older)
   claim @subject == old @subject and identical(@followed, old @followed)
-  claim every key: Citation {
+  claim every key: CitationKey {
     if state.citations.row(key) is not none and (old self).accounts_for(key) { @accounts_for(key) }
   }
 
   prefix = @unread.pop() else return
   keys = state.citations.all().under(prefix).keys()
-  for done, key in keys {
+  spec all = keys
+  for done, key in take keys {
     invariant every citer in (old @citers).items() { @citers.items().has(citer) }
-    invariant every earlier in keys[..done] { @accounts_for(earlier) }
+    invariant every earlier in all[..done] { @accounts_for(earlier) }
 
-    citer = RevisionId { item: key.3, number: key.4 }
+    citer = Citation.of_key(key).citer
     if not @is_all_subject(citer) { @citers.push(citer, is_older) }
   }
 }
@@ -117,7 +118,7 @@ proof fn older_leads_are_reached(frontier: Frontier, state: State, id: Paragraph
     if source.revision.number < id.revision.number
         and leads_to(state, frontier.subject, source)
         and (every citer in frontier.citers.items() { id.revision.number < citer.number }) {
-      frontier.accounts_for(citation(source, id.revision))
+      frontier.accounts_for(citation_key(source, id.revision))
     }
   } by {
     older_leads_are_reached(frontier, state, source)
@@ -141,13 +142,10 @@ pub fn Frontier.follow(edit self, state: State, id: RevisionId, leading: [Name])
 
   var work = @count(state, (id.item, own_paragraphs, id.number))
   for done, name in leading {
-    invariant every key: Citation {
+    invariant every key: CitationKey {
       if state.citations.row(key) is not none
           and ((old self).accounts_for(key)
-            or (key.0 == id.item
-              and key.2 == id.number
-              and (key.1 == own_paragraphs
-                or any earlier in leading[..done] { key.1 == earlier }))) {
+            or cites_any(Citation.of_key(key), id, leading[..done])) {
         @accounts_for(key)
       }
     }
@@ -158,15 +156,20 @@ pub fn Frontier.follow(edit self, state: State, id: RevisionId, leading: [Name])
   work
 }
 
+spec fn cites_any(citation: Citation, id: RevisionId, names: [Name]) -> Bool {
+  citation.cited == id
+    and (citation.paragraph == own_paragraphs or any name in names { citation.paragraph == name })
+}
+
 // There's nothing to find out about such a revision, and its citations were read at the start.
 fn Frontier.is_all_subject(self, id: RevisionId) -> Bool {
   id.item == @subject.item and @subject.paragraph is none
 }
 
 // There may be millions, so they're counted first, and the caller can put off reading them.
-fn Frontier.count(edit self, state: State, prefix: store.Prefix<Citation>) -> Int {
+fn Frontier.count(edit self, state: State, prefix: store.Prefix<CitationKey>) -> Int {
   claim identical(self, Frontier { ..old self, unread: @unread })
-  claim every key: Citation {
+  claim every key: CitationKey {
     if state.citations.row(key) is not none
         and ((old self).accounts_for(key) or prefix.covers(key)) {
       @accounts_for(key)

@@ -172,62 +172,72 @@ fn State.saved_rulings_from_index(self, item: Name, outlet: Text) -> List<(Numbe
 
 // ## Citations
 
-// A source's item, paragraph and revision, and then the item and revision that draw on it.
-pub type Citation = (Name, Text, Number, Name, Number)
+// Says that the revision `citer` draws on a paragraph of the revision `cited`.
+pub data Citation { cited: RevisionId, paragraph: Text, citer: RevisionId }
+
+// A citation as it's saved. The store can search by the first parts of a tuple but not of a record,
+// and this order finds those of an item, of its paragraph, or of that paragraph in one revision.
+pub type CitationKey = (Name, Text, Number, Name, Number)
+
+pub fn Citation.of_key(take key: CitationKey) -> Citation {
+  (item, paragraph, number, citer_item, citer_number) = take key
+  Citation {
+    cited: RevisionId { item, number },
+    paragraph,
+    citer: RevisionId { item: citer_item, number: citer_number },
+  }
+}
 
 // A live blog carries over hundreds of paragraphs at a time. So where an item draws on itself, its
 // citation has this in place of the paragraph, and one row does for them all.
 pub const own_paragraphs = "*"
 
-pub fn citation(source: ParagraphId, citer: RevisionId) -> Citation {
+pub fn citation_key(source: ParagraphId, citer: RevisionId) -> CitationKey {
   RevisionId { item, number } = source.revision
   paragraph: Text = if item == citer.item { own_paragraphs } else { source.name }
   (item, paragraph, number, citer.item, citer.number)
 }
 
 spec fn lists_sources(
-  citations: store.Table<Citation, (), store.OnDisk>,
-  key: (Name, Number),
+  citations: store.Table<CitationKey, (), store.OnDisk>,
+  citer: RevisionId,
   revision: Revision,
 ) -> Bool {
   every paragraph in revision.paragraphs {
-    every source in paragraph.sources {
-      citations.row(citation(source, RevisionId { item: key.0, number: key.1 })) is not none
-    }
+    every source in paragraph.sources { citations.row(citation_key(source, citer)) is not none }
   }
 }
 
 spec fn State.has_citations(self) -> Bool {
   every key: (Name, Number) {
     if @revisions.row(key) is some(revision) and @revisions_indexed.covers(key) {
-      lists_sources(@citations, key, revision)
+      lists_sources(@citations, RevisionId.of_key(key), revision)
     }
   }
 }
 
 // Returns how many there are.
 fn add_citations(
-  edit citations: store.Table<Citation, (), store.OnDisk>,
-  key: (Name, Number),
+  edit citations: store.Table<CitationKey, (), store.OnDisk>,
+  citer: RevisionId,
   revision: Revision,
 ) -> Size {
-  claim lists_sources(citations, key, revision)
-  claim every other: Citation {
+  claim lists_sources(citations, citer, revision)
+  claim every other: CitationKey {
     if (old citations).row(other) is not none { citations.row(other) is not none }
   }
 
-  citer = RevisionId { item: key.0, number: key.1 }
-  var distinct = Set<Citation>()
+  var distinct = Set<CitationKey>()
   for done, paragraph in revision.paragraphs {
     invariant every earlier in revision.paragraphs[..done] {
-      every source in earlier.sources { distinct.has(citation(source, citer)) }
+      every source in earlier.sources { distinct.has(citation_key(source, citer)) }
     }
 
-    distinct.extend(paragraph.sources.map(source => citation(source, citer)))
+    distinct.extend(paragraph.sources.map(source => citation_key(source, citer)))
   }
 
   for each in distinct {
-    invariant every other: Citation {
+    invariant every other: CitationKey {
       if (old citations).row(other) is not none or (distinct.has(other) and not _rest.has(other)) {
         citations.row(other) is not none
       }
@@ -255,7 +265,7 @@ fn State.index_revisions(edit self, count: Size) {
     }
 
     if done >= count { return }
-    done += 1 + add_citations(edit @citations, row.key(), row.value())
+    done += 1 + add_citations(edit @citations, RevisionId.of_key(row.key()), row.value())
     @revisions_indexed = :through(row.key())
   }
 

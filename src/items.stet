@@ -17,7 +17,13 @@ pub type Number = Int where it >= 1
 
 pub data RevisionId { item: Name, number: Number }
 
+// A revision is saved under its key, and revisions are sorted by their keys.
 pub fn RevisionId.key(self) -> (Name, Number) { (@item, @number) }
+
+pub fn RevisionId.of_key(key: (Name, Number)) -> RevisionId {
+  (item, number) = key
+  RevisionId { item, number }
+}
 
 // One paragraph as it stood in one revision.
 pub data ParagraphId { revision: RevisionId, name: Name }

@@ -102,7 +102,7 @@ pub spec fn Leads.agrees_with(self, state: State) -> Bool {
 spec fn are_stops(stops: [(Name, Number)], state: State, subject: Subject) -> Bool {
   stops.is_sorted() and stops.has((subject.item, 1)) and every id: ParagraphId {
     if state.indexes_agree() and leads_to(state, subject, id) {
-      id.revision.item == subject.item or stops.has((id.revision.item, id.revision.number))
+      id.revision.item == subject.item or stops.has(id.revision.key())
     }
   }
 }
@@ -131,8 +131,7 @@ pub fn Leads.skip_from(self, state: State, id: RevisionId) -> RevisionId? {
   stops = @stops else return id
   if id.item == @subject.item { return id }
 
-  (item, number) = try stops.get(stops.partition_point(stop => stop < id.key()))
-  RevisionId { item, number }
+  RevisionId.of_key(try stops.get(stops.partition_point(stop => stop < id.key())))
 }
 
 // Returns those of the revision's paragraphs that lead to the subject, in its own order.
@@ -204,10 +203,10 @@ fn Leads.finish(edit self, state: State) {
   for id, leading in @found {
     invariant stops.has((@subject.item, 1))
     invariant every done, names in @found {
-      _rest.has(done) or names.is_empty() or stops.has((done.item, done.number))
+      _rest.has(done) or names.is_empty() or stops.has(done.key())
     }
 
-    if not leading.is_empty() { stops.push((id.item, id.number)) }
+    if not leading.is_empty() { stops.push(id.key()) }
   }
 
   stops.sort()
@@ -222,7 +221,7 @@ fn work_to_read(paragraphs: [Paragraph]) -> Int {
 // Finds the revision's leads, once those of its sources are known.
 fn Leads.settle(edit self, state: State, id: RevisionId, paragraphs: [Paragraph]) {
   proved require @agrees_with(state)
-  proved require paragraphs == (state.revisions.row((id.item, id.number))?.paragraphs else [])
+  proved require paragraphs == (state.revisions.row(id.key())?.paragraphs else [])
   proved require every paragraph in paragraphs {
     every source in paragraph.sources { source.revision.number >= id.number or @knows(source) }
   }

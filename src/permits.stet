@@ -21,7 +21,7 @@ pub data Judgment { answer: Answer, permit: Permit? }
 
 // Whether all that the run keeps, and all that that draws on, is in the permit's basis.
 pub spec fn Permit.is_founded(self, state: State) -> Bool {
-  state.revisions.row((@run.revision.item, @run.revision.number)) is some(revision)
+  state.revisions.row(@run.revision.key()) is some(revision)
     and every paragraph in revision.paragraphs {
       @without.has(paragraph.name)
         or sources.rests_on(
@@ -35,7 +35,7 @@ pub spec fn Permit.is_founded(self, state: State) -> Bool {
 // Returns none if no such revision has been filed.
 pub fn judge(state: State, proposal: Proposal, now: Moment) -> Judgment? fails BadCut {
   spec id = proposal.run.revision
-  spec filed = state.revisions.row((id.item, id.number))
+  spec filed = state.revisions.row(id.key())
 
   claim (succeeds and result is none) == (filed is none)
   claim if proposal.without.is_empty() and filed is some(whole) and whole.paragraphs.size > 0 {

@@ -94,6 +94,7 @@ pub proof fn older_is_ruled_out(
   claim if is_ruled_out(state, id, audience, time) { is_ruled_out(state, older, audience, time) }
 }
 
+// It spells out the key, so that a mistake in `RevisionId.key` would fail a proof.
 pub spec fn filed(state: State, id: ParagraphId) -> Paragraph? {
   revision = state.revisions.row((id.revision.item, id.revision.number)) else return none
   named(revision.paragraphs, id.name)

@@ -26,7 +26,7 @@ pub type State {
   // The rest only repeats what's above, in other orders (indexes.stet).
   rulings_by_outlet: store.Table<(Name, Text, Number), Ruling, store.OnDisk> = store.Table(),
   rulings_indexed: Progress = :not_begun,
-  pub readonly citations: store.Table<Citation, (), store.OnDisk> = store.Table(),
+  pub readonly citations: store.Table<CitationKey, (), store.OnDisk> = store.Table(),
   revisions_indexed: Progress = :not_begun,
 }
 
@@ -128,7 +128,7 @@ fn State.record(edit self, instruction: Instruction) -> Bool {
   match order {
     :file(revision) => {
       @revisions.insert(key, revision)
-      _ = add_citations(edit @citations, key, revision)
+      _ = add_citations(edit @citations, RevisionId.of_key(key), revision)
     }
     :rule(ruling) => {
       @rulings.insert(key, ruling)
@@ -188,9 +188,9 @@ pub fn State.record_all(edit self, instructions: [Instruction]) fails Conflict {
 // ## Revisions
 
 pub fn State.revision(self, id: RevisionId) -> Revision? {
-  claim result == @revisions.row((id.item, id.number))
+  claim result == @revisions.row(id.key())
 
-  @revisions.get((id.item, id.number))
+  @revisions.get(id.key())
 }
 
 pub fn State.latest_number(self, item: Name) -> Number? {
@@ -264,7 +264,8 @@ fn State.has_cancellation_of(self, item: Name, number: Number) -> Bool {
 
 // ## Runs
 
-// Whether the run is on file, with this paragraph among those that ran.
+// Whether the run is on file, with this paragraph among those that ran. It spells out the key,
+// so that a mistake in `RunId.key` would fail a proof.
 pub spec fn State.ran(self, id: RunId, paragraph: Name) -> Bool {
   @runs.row((id.revision.item, id.revision.number, id.audience.region, id.audience.outlet))
       is some(run)
