@@ -32,6 +32,15 @@ pub data ParagraphId { revision: RevisionId, name: Name }
 // filed before its own, so nothing can draw on itself.
 pub data Paragraph { name: Name, sources: List<ParagraphId> }
 
+// A search of a history ends only because sources are older, so it checks those that it reads.
+pub fn check_older(sources: [ParagraphId], citer: RevisionId) {
+  claim every source in sources { source.revision.number < citer.number }
+
+  if sources.any(source => source.revision.number >= citer.number) {
+    panic("a source that isn't older is refused when it's filed")
+  }
+}
+
 pub data Revision { paragraphs: List<Paragraph> }
 
 // An item, or one of its paragraphs, in any revision.

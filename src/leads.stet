@@ -266,11 +266,8 @@ fn Leads.unseen_sources(self, id: RevisionId, paragraphs: [Paragraph]) -> List<R
 
   var unseen = Set<RevisionId>()
   for paragraph in paragraphs {
+    items.check_older(paragraph.sources, id)
     for source in paragraph.sources {
-      if source.revision.number >= id.number {
-        panic("a source that isn't older is refused when it's filed")
-      }
-
       if not @knows(source) { unseen.add(source.revision) }
     }
   }

@@ -175,10 +175,7 @@ fn Outline.sources_of(edit self, state: State, leads: Leads, id: ParagraphId) ->
   found = leads.sources_of(id)
     else @history.sources_of(state, id)
     else panic("a paragraph with a missing source can't run")
-  if found.any(source => source.revision.number >= id.revision.number) {
-    panic("a source that isn't older is refused when it's filed")
-  }
-
+  items.check_older(found, id.revision)
   found
 }
 

@@ -67,8 +67,7 @@ pub fn find(
   room: Int,
   head_start: Int = leads.head_start,
 ) -> Page? {
-  claim (result is none)
-    == not unfiled.is_on_file(state, inquiry.subject.item, inquiry.subject.paragraph)
+  claim (result is none) == not unfiled.is_on_file(state, inquiry.subject)
   claim if result is some(page) { are_right(page.notices, state, inquiry, now) }
 
   // **Recall.** No run that's hit is missed.

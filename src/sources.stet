@@ -205,10 +205,7 @@ fn Search.sources_of(edit self, state: State, id: ParagraphId) -> List<Paragraph
   }
 
   sources = try @history.sources_of(state, id)
-  if sources.any(source => source.revision.number >= id.revision.number) {
-    panic("a source that isn't older is refused when it's filed")
-  }
-
+  items.check_older(sources, id.revision)
   sources
 }
 

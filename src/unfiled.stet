@@ -3,29 +3,31 @@
 import ./items { Name, Number, Revision, Subject }
 import ./state { Instruction, State }
 
-// A subject is a paragraph's name, or none for the whole item.
-spec fn has_subject(revision: Revision, subject: Name?) -> Bool {
-  subject is none or any paragraph in revision.paragraphs { paragraph.name == subject }
+// As in a Subject, a `paragraph` that's none stands for the whole item.
+spec fn includes(revision: Revision, paragraph: Name?) -> Bool {
+  paragraph is none or any each in revision.paragraphs { each.name == paragraph }
 }
 
 // An item is on file if it has any revision, and a paragraph if any revision of its item has it.
-pub spec fn is_on_file(state: State, item: Name, subject: Name?) -> Bool {
+pub spec fn is_on_file(state: State, subject: Subject) -> Bool {
   any number: Number {
-    state.revisions.row((item, number)) is some(revision) and has_subject(revision, subject)
+    state.revisions.row((subject.item, number)) is some(revision)
+      and includes(revision, subject.paragraph)
   }
 }
 
 pub spec fn is_unfiled(state: State, instruction: Instruction) -> Bool {
   match instruction.order {
     :file(_) => false
-    :rule(ruling) => not is_on_file(state, instruction.item, ruling.paragraph)
+    :rule(ruling) =>
+      not is_on_file(state, Subject { item: instruction.item, paragraph: ruling.paragraph })
     :cancel(number) => state.rulings.row((instruction.item, number)) is none
   }
 }
 
 // Whether the subject is on file.
 pub fn has(state: State, subject: Subject) -> Bool {
-  claim result == is_on_file(state, subject.item, subject.paragraph)
+  claim result == is_on_file(state, subject)
 
   not not_on_file(state, subject.item, Set.of([subject.paragraph])).has(subject.paragraph)
 }
@@ -47,7 +49,7 @@ pub fn find(state: State, instructions: [Instruction]) -> List<Size> {
   for done, instruction in instructions {
     invariant every earlier in instructions[..done] {
       if earlier.order is :rule(ruling) {
-        named.get(earlier.item) is some(subjects) and subjects.has(ruling.paragraph)
+        named.get(earlier.item) is some(paragraphs) and paragraphs.has(ruling.paragraph)
       }
     }
 
@@ -56,14 +58,15 @@ pub fn find(state: State, instructions: [Instruction]) -> List<Size> {
   }
 
   var absent = Map<Name, Set<Name?>>()
-  for item, subjects in named {
+  for item, paragraphs in named {
     invariant every done, unseen in absent {
-      named.get(done) is some(sought) and every subject: Name? {
-        unseen.has(subject) == (sought.has(subject) and not is_on_file(state, done, subject))
+      named.get(done) is some(sought) and every paragraph: Name? {
+        unseen.has(paragraph)
+          == (sought.has(paragraph) and not is_on_file(state, Subject { item: done, paragraph }))
       }
     }
 
-    absent[item] = not_on_file(state, item, subjects)
+    absent[item] = not_on_file(state, item, paragraphs)
   }
 
   var found = List<Size>()
@@ -88,41 +91,43 @@ pub fn find(state: State, instructions: [Instruction]) -> List<Size> {
 // Returns those of the item's paragraphs that aren't on file, where none stands for the item
 // itself. Most rulings are about the latest revision, so this begins there and stops as soon as it
 // can.
-fn not_on_file(state: State, item: Name, subjects: Set<Name?>) -> Set<Name?> {
-  claim every subject: Name? {
-    result.has(subject) == (subjects.has(subject) and not is_on_file(state, item, subject))
+fn not_on_file(state: State, item: Name, paragraphs: Set<Name?>) -> Set<Name?> {
+  claim every paragraph: Name? {
+    result.has(paragraph)
+      == (paragraphs.has(paragraph) and not is_on_file(state, Subject { item, paragraph }))
   }
 
-  var unseen = copy subjects
+  var unseen = copy paragraphs
   for row in state.revisions.all().under(item).reversed() {
-    invariant every subject: Name? {
-      if unseen.has(subject) {
-        subjects.has(subject)
+    invariant every paragraph: Name? {
+      if unseen.has(paragraph) {
+        paragraphs.has(paragraph)
       } else {
-        not subjects.has(subject) or is_on_file(state, item, subject)
+        not paragraphs.has(paragraph) or is_on_file(state, Subject { item, paragraph })
       }
     }
 
-    invariant every number: Number, subject: Name? {
+    invariant every number: Number, paragraph: Name? {
       if state.revisions.row((item, number)) is some(revision)
-          and unseen.has(subject)
-          and has_subject(revision, subject) {
+          and unseen.has(paragraph)
+          and includes(revision, paragraph) {
         _rest.rows_left().has((item, number))
       }
     }
 
-    remove_subjects(edit unseen, row.value())
+    remove_included(edit unseen, row.value())
     if unseen.is_empty() { break }
   }
 
   unseen
 }
 
-fn remove_subjects(edit subjects: Set<Name?>, revision: Revision) {
-  claim every subject: Name? {
-    subjects.has(subject) == ((old subjects).has(subject) and not has_subject(revision, subject))
+fn remove_included(edit paragraphs: Set<Name?>, revision: Revision) {
+  claim every paragraph: Name? {
+    paragraphs.has(paragraph)
+      == ((old paragraphs).has(paragraph) and not includes(revision, paragraph))
   }
 
-  subjects.swap_remove(none)
-  for paragraph in revision.paragraphs { subjects.swap_remove(paragraph.name) }
+  paragraphs.swap_remove(none)
+  for each in revision.paragraphs { paragraphs.swap_remove(each.name) }
 }
