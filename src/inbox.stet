@@ -1,12 +1,15 @@
-// Datagrams that have been received, but not yet begun on. The desk's and the publishers' wait in
+// Receives datagrams, and holds them until they're begun on. The desk's and the publishers' wait in
 // separate lines, so that no crowd of publishers can get in the desk's way.
 import net
 import tasks
+import ./protocol { max_datagram_size }
 import ./signatures { Role }
 
 // Each line holds about 50,000 short datagrams.
 const max_bytes = 8 << 20
 const overhead = 64  // bytes that a datagram takes beside its own
+
+const max_burst = 1_000  // datagrams that are received without a pause
 
 const mail_for_desk = tasks.Notify.new()
 const mail_for_publishers = tasks.Notify.new()
@@ -36,6 +39,29 @@ pub fn Lines.next(edit self, role: Role) -> Datagram? {
   datagram = try line.datagrams.pop_front()
   line.bytes -= datagram.size()
   datagram
+}
+
+// Returns once it's canceled or the socket fails.
+pub fn receive_all(socket: net.Socket) {
+  var bytes = List<u8>()
+  loop {
+    match Udp.receive(socket, edit bytes, max_datagram_size) {
+      :ok(_, sender) => post(sender, edit bytes)
+      :refused | :timed_out => {}
+      :closed | :canceled | :malformed => return
+    }
+
+    // Other work may run at each wait, and the system's buffer would overflow meanwhile.
+    for _ in 0..max_burst {
+      :ok(_, sender) = Udp.receive_now(socket, edit bytes, max_datagram_size) else break
+      post(sender, edit bytes)
+    }
+  }
+}
+
+fn post(sender: net.Peer, edit bytes: List<u8>) {
+  Inbox.add(Datagram { sender, bytes, received: Clock.monotonic() })
+  bytes.clear()
 }
 
 // Beginning on a request may take a millisecond. This lets other tasks run before each, or a crowd

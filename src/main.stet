@@ -10,6 +10,7 @@ import server/config
 import server/saved_state
 import server/saved_state_disk
 import ./items { Name }
+import ./replies
 import ./signatures { Keyring }
 import ./startup
 import ./state { database }
@@ -31,7 +32,14 @@ claim before talk.save(_) inside talk.handle_datagram {
 
 // **No signature, no reply.** A datagram is only ever sent in reply to one that was signed.
 
-claim never uses Udp except [Udp.listen, Udp.receive, Udp.receive_now, Udp.close, talk.Client.send]
+claim never uses Udp except [
+  Udp.listen,
+  Udp.receive,
+  Udp.receive_now,
+  Udp.close,
+  replies.Client.send,
+]
+
 claim before Udp.reply(_, _, _) inside talk.handle_datagram { Keyring.verify returned some(_) }
 
 fn parse_regions(list: Str) -> List<Name> {

@@ -8,6 +8,8 @@ import ./rulings { Action, Audience, Restriction, Ruling }
 import ./runs { RunId }
 import ./state { Instruction }
 
+pub const max_datagram_size = 65_507  // The most that UDP carries over IPv4.
+
 const max_tag_size = 32
 const tag_bytes = ascii_set_where(c => c is 'a'..='z' | 'A'..='Z' | '0'..='9' | '-' | '_')
 

@@ -1,4 +1,4 @@
-// Receives datagrams and replies to each. An instruction or a run is confirmed only once it's on
+// Replies to each datagram. An instruction or a run is confirmed only once it's on
 // disk, and an answer comes from what was on disk at one moment.
 import error
 import net
@@ -13,63 +13,29 @@ import ./items { Name }
 import ./permits { Judgment, Permit, Proposal }
 import ./protocol { Refusal }
 import ./recall { Inquiry, Page }
-import ./signatures { Keyring, Role, Signed }
+import ./replies { Client }
+import ./signatures { Keyring, Role }
 import ./state { Instruction, State, database }
 import ./unfiled
 
-const max_datagram_size = 65_507  // The most that UDP carries over IPv4.
-
 // A request that takes longer gets RETRY. A shutdown waits for those that have begun.
 const work_limit = 5s
-const reply_limit = 1s
 
-const max_burst = 1_000                // datagrams that are received without a pause
 const max_paragraphs_in_line = 50_000  // Checking that many takes about 0.1 seconds.
 
 pub data Settings { keyring: Keyring, regions: List<Name> }
-
-// All that it takes to reply to one request.
-data Client {
-  socket: read net.Socket,
-  address: net.Peer,
-  keyring: read Keyring,
-  signed: read Signed,
-  tag: Str,
-}
 
 // Serves until it's canceled or the socket fails. The desk and the publishers each have a pool of
 // tasks, and datagrams are received however busy those are.
 pub fn serve(socket: net.Socket, settings: Settings) {
   with Inbox = inbox.Lines.new() {
     tasks.cancel_when(
-      () => receive_all(socket),
+      () => inbox.receive_all(socket),
       () => {
         _ = tasks.map(Role.all, role => work_for(role, socket, settings))
       },
     )
   }
-}
-
-fn receive_all(socket: net.Socket) {
-  var bytes = List<u8>()
-  loop {
-    match Udp.receive(socket, edit bytes, max_datagram_size) {
-      :ok(_, sender) => post(sender, edit bytes)
-      :refused | :timed_out => {}
-      :closed | :canceled | :malformed => return
-    }
-
-    // Other work may run at each wait, and the system's buffer would overflow meanwhile.
-    for _ in 0..max_burst {
-      :ok(_, sender) = Udp.receive_now(socket, edit bytes, max_datagram_size) else break
-      post(sender, edit bytes)
-    }
-  }
-}
-
-fn post(sender: net.Peer, edit bytes: List<u8>) {
-  Inbox.add(Datagram { sender, bytes, received: Clock.monotonic() })
-  bytes.clear()
 }
 
 // Gives each datagram a task of its own.
@@ -115,34 +81,16 @@ fn handle_datagram(socket: net.Socket, settings: Settings, datagram: Datagram) {
   // A request that's stuck in a sync can't notice that its time is up, so a second task does.
   (text, has_replied) = tasks.race(
     () => reply_unless_stopped(signed.role, request, settings.regions, client.room()),
-    () => client.send_retry_at_deadline(),
+    () => send_retry_at_deadline(client),
   )
   if not has_replied { client.send(text) }
 }
 
 // Returns false, and sends nothing, if it's canceled first.
-fn Client.send_retry_at_deadline(self) -> Bool {
+fn send_retry_at_deadline(client: Client) -> Bool {
   if tasks.sleep(forever) is not :timed_out { return false }
-  @send("RETRY")
+  client.send("RETRY")
   true
-}
-
-// Returns how many bytes of text a reply can have, beside its signature, tag, spaces and newline.
-fn Client.room(self) -> Int {
-  max_datagram_size - signatures.signature_size - @tag.size - 3
-}
-
-fn Client.send(self, text: Str) {
-  claim before Udp.reply(_, _, bytes) {
-    any Keyring.sign_reply(_, _, line) returned some(reply) {
-      line == "{@tag} {text}\n" and bytes == reply.bytes
-    }
-  }
-
-  tasks.uncanceled(reply_limit, () => {
-    reply = @keyring.sign_reply(@signed, "{@tag} {text}\n") else return
-    _ = Udp.reply(@socket, @address, reply)
-  })
 }
 
 // The runtime stops work that runs out of memory, meets a damaged row or panics, and logs why. That
