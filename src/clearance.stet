@@ -107,11 +107,11 @@ pub fn answer(state: State, question: Question, now: Moment) -> Answer? {
   id = RevisionId { item: question.item, number }
   revision = try state.revision(id)
   var search = Search.new(question.audience)
-  judge(edit search, state, id, revision.paragraphs, now)
+  answer_for_paragraphs(edit search, state, id, revision.paragraphs, now)
 }
 
 // Returns the answer for just these paragraphs of a revision.
-pub fn judge(
+pub fn answer_for_paragraphs(
   edit search: Search,
   state: State,
   id: RevisionId,

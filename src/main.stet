@@ -11,6 +11,7 @@ import server/saved_state
 import server/saved_state_disk
 import ./items { Name }
 import ./replies
+import ./requests
 import ./signatures { Keyring }
 import ./startup
 import ./state { database }
@@ -24,9 +25,13 @@ data Options is cli.Cli {
 
 // **Only the desk instructs.** Nothing but a run is saved unless its datagram had the desk's
 // signature. An index only repeats what's saved.
-claim never uses saved_state.Database.change except [talk.save, talk.save_run, startup.index_more]
+claim never uses saved_state.Database.change except [
+  requests.save,
+  requests.save_run,
+  startup.index_more,
+]
 
-claim before talk.save(_) inside talk.handle_datagram {
+claim before requests.save(_) inside talk.handle_datagram {
   any Keyring.verify(_, _) returned some(signed) { signed.role is :desk }
 }
 

@@ -71,7 +71,7 @@ pub fn judge(state: State, proposal: Proposal, now: Moment) -> Judgment? fails B
   }
 
   var search = Search.new(run.audience)
-  answer = clearance.judge(edit search, state, run.revision, kept, now)
+  answer = clearance.answer_for_paragraphs(edit search, state, run.revision, kept, now)
   if answer.restriction is not :free { return Judgment { answer, permit: none } }
 
   basis = search.basis()
