@@ -1,10 +1,10 @@
 // Lists the runs that need a kill notice.
 import server/store
 import ./clearance { Held }
-import ./hits { Trace }
 import ./items { Name, RevisionId, Subject }
-import ./leads { Leads }
 import ./protocol
+import ./recall/hits { Trace }
+import ./recall/leads { Leads }
 import ./runs { RunId, RunKey }
 import ./state { State }
 import ./unfiled

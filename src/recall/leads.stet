@@ -5,11 +5,11 @@
 // subject. Once that has found all that draws on the subject, the other runs can be skipped.
 // Neither way would do alone, as there may be millions that draw on it, and a page needs only a
 // few.
-import ./frontier { Frontier, search_work }
-import ./items { Name, Number, Paragraph, ParagraphId, RevisionId, Subject }
-import ./promises
-import ./rulings { Audience }
-import ./state { State }
+import ../items { Name, Number, Paragraph, ParagraphId, RevisionId, Subject }
+import ../promises
+import ../rulings { Audience }
+import ../state { State }
+import ./forward { Frontier, search_work }
 
 // The sources of some of a revision's paragraphs.
 type SourcesByName = Map<Name, List<ParagraphId>>
@@ -157,7 +157,7 @@ pub fn Leads.in_revision(edit self, state: State, target: RevisionId) -> List<Na
     @credit += work_to_read(paragraphs)
     unseen = @unseen_sources(id, paragraphs)
     if unseen.is_empty() {
-      @settle(state, id, paragraphs)
+      @examine(state, id, paragraphs)
     } else {
       stack.push(id)
       stack.append(unseen)
@@ -182,7 +182,7 @@ fn Leads.go_forward(edit self, state: State, more_credit: Int) {
     if not @found.has(id) {
       paragraphs = state.revision(id)?.paragraphs else []
       @credit -= work_to_read(paragraphs)
-      @settle(state, id, paragraphs)
+      @examine(state, id, paragraphs)
     }
 
     @credit -= @frontier.follow(state, id, @found[id].keys())
@@ -219,7 +219,7 @@ fn work_to_read(paragraphs: [Paragraph]) -> Int {
 }
 
 // Finds the revision's leads, once those of its sources are known.
-fn Leads.settle(edit self, state: State, id: RevisionId, paragraphs: [Paragraph]) {
+fn Leads.examine(edit self, state: State, id: RevisionId, paragraphs: [Paragraph]) {
   proved require @agrees_with(state)
   proved require paragraphs == (state.revisions.row(id.key())?.paragraphs else [])
   proved require every paragraph in paragraphs {

@@ -1,15 +1,15 @@
 // Finds the paragraphs that are hit, because they are or draw on a restricted part of a subject.
-import ./clearance { Held }
-import ./items { Name, ParagraphId, RevisionId, Subject }
+import ../clearance { Held }
+import ../items { Name, ParagraphId, RevisionId, Subject }
+import ../promises
+import ../rulings { Audience, Restriction }
+import ../runs { Run, RunId }
+import ../sources
+import ../standing
+import ../state { State }
 import ./leads { Leads }
 import ./outline { Outline }
-import ./promises
 import ./rulebook { Group }
-import ./rulings { Audience, Restriction }
-import ./runs { Run, RunId }
-import ./sources
-import ./standing
-import ./state { State }
 
 // The restriction is what ASK would give, whether or not that comes from the subject.
 data Finding { restriction: Restriction, is_hit: Bool }
@@ -184,10 +184,17 @@ fn Trace.finding(edit self, state: State, id: ParagraphId, audience: Audience) -
   junction = @outline.stand_in(state, @leads, id)
     else return Finding { restriction: :free, is_hit: false }
   group = @outline.group_of(audience)
-  settle(edit @found.get_or_insert(group, Map()), state, @outline, junction, group, @now)
+  finding_at_junction(
+    edit @found.get_or_insert(group, Map()),
+    state,
+    @outline,
+    junction,
+    group,
+    @now,
+  )
 }
 
-fn settle(
+fn finding_at_junction(
   edit findings: Findings,
   state: State,
   outline: Outline,
@@ -205,12 +212,12 @@ fn settle(
   var stack: List<ParagraphId> = [target]
   while stack.pop() is some(id) {
     if findings.has(id) { continue }
-    unsettled = outline.junctions[id].filter(source => not findings.has(source))
-    if unsettled.is_empty() {
+    pending = outline.junctions[id].filter(source => not findings.has(source))
+    if pending.is_empty() {
       findings[id] = combine(findings, state, outline, id, group, now)
     } else {
       stack.push(id)
-      stack.append(unsettled)
+      stack.append(pending)
     }
   }
 

@@ -1,10 +1,10 @@
 // Goes forward from a subject, by the citations, to the revisions that draw on it. They come oldest
 // first, so each comes after all its sources that do.
 import server/store
-import ./items { Name, ParagraphId, RevisionId, Subject }
+import ../items { Name, ParagraphId, RevisionId, Subject }
+import ../promises
+import ../state { Citation, CitationKey, State, citation_key, own_paragraphs }
 import ./leads { leads_to }
-import ./promises
-import ./state { Citation, CitationKey, State, citation_key, own_paragraphs }
 
 // Work is counted in rows and sources that are read. A search of the disk takes as long as this
 // many.

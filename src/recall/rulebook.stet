@@ -1,9 +1,9 @@
 // The rulings on an item that still stand, for any audience. A RECALL may meet thousands of outlets
 // that each have a ruling, so it reads them once for all of those.
-import ./items { Name, Number, ParagraphId }
-import ./rulings { Audience }
-import ./standing { Standing, matter_of }
-import ./state { State }
+import ../items { Name, Number, ParagraphId }
+import ../rulings { Audience }
+import ../standing { Standing, matter_of }
+import ../state { State }
 
 // The audiences in a region that get the same answers. With no `outlet`, they're all the outlets
 // that no ruling names.

@@ -1,11 +1,11 @@
 // What a RECALL needs to know of a paragraph's history, which is read once for all audiences.
-import ./history { History }
-import ./items { Name, ParagraphId, RevisionId, Subject }
+import ../history { History }
+import ../items { Name, ParagraphId, RevisionId, Subject }
+import ../promises { has_bar, is_hit, is_restricted, is_ruled_out }
+import ../rulings { Audience, Bar }
+import ../state { State }
 import ./leads { Leads }
-import ./promises { has_bar, is_hit, is_restricted, is_ruled_out }
 import ./rulebook { Group, Rulebook }
-import ./rulings { Audience, Bar }
-import ./state { State }
 
 // Most paragraphs just pass on what they draw on, as a live blog's entry does from one update to
 // the next. Such a paragraph has a *stand-in*, which every audience would be told the same about,
@@ -99,13 +99,13 @@ pub fn Outline.stand_in(
 
     if @stand_ins.has(id) { continue }
     sources = @sources_of(state, leads, id)
-    unsettled = sources.filter(source => not @stand_ins.has(source))
-    if unsettled.is_empty() {
+    pending = sources.filter(source => not @stand_ins.has(source))
+    if pending.is_empty() {
       @read_rulings(state, id.revision.item)
-      @settle(state, id, @stand_ins_of(state, id, sources))
+      @choose_stand_in(state, id, @stand_ins_of(state, id, sources))
     } else {
       stack.push(id)
-      stack.append(unsettled)
+      stack.append(pending)
     }
   }
 
@@ -127,7 +127,12 @@ fn Outline.stand_ins_of(
   Set.of(sources.filter_map(source => @stand_ins[source])).into_list()
 }
 
-fn Outline.settle(edit self, state: State, id: ParagraphId, take below: List<ParagraphId>) {
+fn Outline.choose_stand_in(
+  edit self,
+  state: State,
+  id: ParagraphId,
+  take below: List<ParagraphId>,
+) {
   proved require @agrees_with(state) and joins(below, state, @subject, id)
   claim @agrees_with(state) and @subject == old @subject and identical(@outlets, old @outlets)
 
