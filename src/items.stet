@@ -25,6 +25,9 @@ pub fn RevisionId.of_key(key: (Name, Number)) -> RevisionId {
   RevisionId { item, number }
 }
 
+// Returns the place where an item's revisions begin, which needn't be one that was filed.
+pub fn RevisionId.start_of(item: Name) -> RevisionId { RevisionId { item, number: 1 } }
+
 // One paragraph as it stood in one revision.
 pub data ParagraphId { revision: RevisionId, name: Name }
 

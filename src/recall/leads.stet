@@ -22,13 +22,19 @@ pub type Leads {
   found: Map<RevisionId, SourcesByName> = Map(),
   frontier: Frontier,
   credit: Int,  // the work that going forward may still do
+  reach: Reach = :below(1),
+}
 
-  // In an older revision that hasn't been found, only the subject's own paragraphs lead to it.
-  horizon: Number = 1,
+// How far the search forward has got. It has found every revision with a lead that's numbered below
+// some number, or else every one of all, and then it has their keys in order. That leaves out the
+// subject's own paragraphs, which are leads in any revision and needn't be found.
+type Reach = below(Number) | all(List<(Name, Number)>)
 
-  // Once going forward has ended, this has each revision with a lead, in order. Number 1 of the
-  // subject's item stands for all of that item's.
-  stops: List<(Name, Number)>? = none,
+fn Reach.covers(self, revision: RevisionId) -> Bool {
+  match self {
+    :below(number) => revision.number < number
+    :all(_) => true
+  }
 }
 
 pub spec fn leads_to(state: State, subject: Subject, id: ParagraphId) -> Bool {
@@ -92,17 +98,17 @@ pub spec fn Leads.agrees_with(self, state: State) -> Bool {
     and @frontier.subject == @subject
     and (every id in @frontier.followed { @found.has(id) })
     and (every id: ParagraphId {
-      if state.indexes_agree() and id.revision.number < @horizon and leads_to(state, @subject, id) {
+      if state.indexes_agree() and @reach.covers(id.revision) and leads_to(state, @subject, id) {
         promises.is_part_of(@subject, id) or @found.has(id.revision)
       }
     })
-    and if @stops is some(stops) { are_stops(stops, state, @subject) }
+    and if @reach is :all(keys) { lists_leads(keys, state, @subject) }
 }
 
-spec fn are_stops(stops: [(Name, Number)], state: State, subject: Subject) -> Bool {
-  stops.is_sorted() and stops.has((subject.item, 1)) and every id: ParagraphId {
+spec fn lists_leads(keys: [(Name, Number)], state: State, subject: Subject) -> Bool {
+  keys.is_sorted() and every id: ParagraphId {
     if state.indexes_agree() and leads_to(state, subject, id) {
-      id.revision.item == subject.item or stops.has(id.revision.key())
+      id.revision.item == subject.item or keys.has(id.revision.key())
     }
   }
 }
@@ -128,10 +134,15 @@ pub fn Leads.skip_from(self, state: State, id: RevisionId) -> RevisionId? {
     }
   }
 
-  stops = @stops else return id
+  :all(keys) = @reach else return id
   if id.item == @subject.item { return id }
 
-  RevisionId.of_key(try stops.get(stops.partition_point(stop => stop < id.key())))
+  next = keys.get(keys.partition_point(key => key < id.key())).map(key => RevisionId.of_key(key))
+
+  // No revision of the subject's item may be skipped, whether or not it was found.
+  would_skip_subject =
+    id.item < @subject.item and (next is none or next is some(it) and it.item >= @subject.item)
+  if would_skip_subject { RevisionId.start_of(@subject.item) } else { next }
 }
 
 // Returns those of the revision's paragraphs that lead to the subject, in its own order.
@@ -171,14 +182,14 @@ fn Leads.go_forward(edit self, state: State, more_credit: Int) {
   proved require @agrees_with(state)
   claim @agrees_with(state) and @subject == old @subject
 
-  if @stops is not none or not state.is_indexed() { return }
+  if @reach is :all(_) or not state.is_indexed() { return }
 
   @credit += more_credit
   while @credit > 0 {
     invariant @agrees_with(state) and @subject == old @subject
 
     id = @frontier.next(state) else return @finish(state)
-    @horizon = id.number
+    @reach = :below(id.number)
     if not @found.has(id) {
       paragraphs = state.revision(id)?.paragraphs else []
       @credit -= work_to_read(paragraphs)
@@ -199,19 +210,17 @@ fn Leads.finish(edit self, state: State) {
 
   claim @agrees_with(state) and @subject == old @subject
 
-  var stops: List<(Name, Number)> = [(@subject.item, 1)]
+  var keys = List<(Name, Number)>()
   for id, leading in @found {
-    invariant stops.has((@subject.item, 1))
     invariant every done, names in @found {
-      _rest.has(done) or names.is_empty() or stops.has(done.key())
+      _rest.has(done) or names.is_empty() or keys.has(done.key())
     }
 
-    if not leading.is_empty() { stops.push(id.key()) }
+    if not leading.is_empty() { keys.push(id.key()) }
   }
 
-  stops.sort()
-  @stops = stops
-  @horizon = Int.max_value()
+  keys.sort()
+  @reach = :all(keys)
 }
 
 fn work_to_read(paragraphs: [Paragraph]) -> Int {
@@ -277,7 +286,7 @@ fn Leads.unseen_sources(self, id: RevisionId, paragraphs: [Paragraph]) -> List<R
 
 // Whether it's known yet if the paragraph leads to the subject.
 fn Leads.knows(self, id: ParagraphId) -> Bool {
-  id.revision.number < @horizon or @subject.covers(id) or @found.has(id.revision)
+  @reach.covers(id.revision) or @subject.covers(id) or @found.has(id.revision)
 }
 
 fn Leads.is_lead(self, id: RevisionId, paragraph: Paragraph) -> Bool {
