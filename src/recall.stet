@@ -3,8 +3,8 @@ import server/store
 import ./clearance { Held }
 import ./items { Name, RevisionId, Subject }
 import ./protocol
+import ./recall/finder { Finder }
 import ./recall/hits { Trace }
-import ./recall/leads { Leads }
 import ./runs { RunId, RunKey }
 import ./state { State }
 import ./unfiled
@@ -65,7 +65,7 @@ pub fn find(
   inquiry: Inquiry,
   now: Moment,
   room: Int,
-  head_start: Int = leads.head_start,
+  head_start: Int = finder.head_start,
 ) -> Page? {
   claim (result is none) == not unfiled.is_on_file(state, inquiry.subject)
   claim if result is some(page) { are_right(page.notices, state, inquiry, now) }
@@ -83,7 +83,7 @@ pub fn find(
 
   if not unfiled.has(state, inquiry.subject) { return none }
 
-  var trace = Trace.new(Leads.new(state, inquiry.subject, head_start), now)
+  var trace = Trace.new(Finder.new(state, inquiry.subject, head_start), now)
   var draft = Draft { room }, first: RevisionId? = none
   loop {
     // Every run before `first` is on the page, or isn't hit.

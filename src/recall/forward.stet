@@ -4,11 +4,7 @@ import server/store
 import ../items { Name, ParagraphId, RevisionId, Subject }
 import ../promises
 import ../state { Citation, CitationKey, State, citation_key, own_paragraphs }
-import ./leads { leads_to }
-
-// Work is counted in rows and sources that are read. A search of the disk takes as long as this
-// many.
-pub const search_work = 20
+import ./leads { Leads, leads_to, search_work, work_to_read }
 
 pub type Frontier {
   pub readonly subject: Subject,
@@ -33,7 +29,7 @@ spec fn Frontier.has_reached(self, id: ParagraphId) -> Bool {
   promises.is_part_of(@subject, id) or @followed.has(id.revision)
 }
 
-pub spec fn Frontier.agrees_with(self, state: State) -> Bool {
+spec fn Frontier.agrees_with(self, state: State) -> Bool {
   is_heap(@citers.items(), is_older) and every source: ParagraphId, citer: RevisionId {
     if state.indexes_agree()
         and state.citations.row(citation_key(source, citer)) is not none
@@ -42,6 +38,13 @@ pub spec fn Frontier.agrees_with(self, state: State) -> Bool {
       @accounts_for(citation_key(source, citer))
     }
   }
+}
+
+// Whether it's right, and all that it has followed is among what `leads` has examined.
+pub spec fn Frontier.goes_with(self, leads: Leads, state: State) -> Bool {
+  @agrees_with(state)
+    and @subject == leads.subject
+    and every id in @followed { leads.found.has(id) }
 }
 
 // Returns it with the work that it will take to read the subject's citations.
@@ -59,8 +62,30 @@ pub fn Frontier.new(state: State, subject: Subject) -> (Frontier, Int) {
   (frontier, work)
 }
 
+// Examines the oldest revision that's still to be followed, and goes on from its leads. If there's
+// none, then `leads` is complete. Returns the work that took.
+pub fn Frontier.step(edit self, edit leads: Leads, state: State) -> Int {
+  proved require leads.agrees_with(state) and @goes_with(leads, state) and state.is_indexed()
+  claim leads.agrees_with(state) and @goes_with(leads, state) and leads.subject == old leads.subject
+
+  id = @next(state) else {
+    leads.complete(state)
+    return 0
+  }
+
+  leads.reach_up_to(state, id.number)
+  var work = 0
+  if not leads.found.has(id) {
+    paragraphs = state.revision(id)?.paragraphs else []
+    work = work_to_read(paragraphs)
+    leads.examine(state, id, paragraphs)
+  }
+
+  work + @follow(state, id, leads.found[id].keys())
+}
+
 // Returns the oldest revision that's still to be followed, or none if they all have been.
-pub fn Frontier.next(edit self, state: State) -> RevisionId? {
+fn Frontier.next(edit self, state: State) -> RevisionId? {
   proved require @agrees_with(state) and state.is_indexed()
   claim @agrees_with(state) and @subject == old @subject and identical(@followed, old @followed)
 
@@ -126,7 +151,7 @@ proof fn older_leads_are_reached(frontier: Frontier, state: State, id: Paragraph
 }
 
 // Goes on from the revision's paragraphs that lead to the subject. Returns the work that takes.
-pub fn Frontier.follow(edit self, state: State, id: RevisionId, leading: [Name]) -> Int {
+fn Frontier.follow(edit self, state: State, id: RevisionId, leading: [Name]) -> Int {
   proved require @agrees_with(state)
   proved require every name: Name {
     if state.indexes_agree() and leads_to(state, @subject, ParagraphId { revision: id, name }) {

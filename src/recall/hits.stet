@@ -7,7 +7,8 @@ import ../runs { Run, RunId }
 import ../sources
 import ../standing
 import ../state { State }
-import ./leads { Leads }
+import ./finder { Finder }
+import ./leads
 import ./outline { Outline }
 import ./rulebook { Group }
 
@@ -18,7 +19,12 @@ data Finding { restriction: Restriction, is_hit: Bool }
 type Findings = Map<ParagraphId, Finding>
 
 // The work on one RECALL.
-pub type Trace { now: Moment, leads: Leads, outline: Outline, found: Map<Group, Findings> = Map() }
+pub type Trace {
+  now: Moment,
+  finder: Finder,
+  outline: Outline,
+  found: Map<Group, Findings> = Map(),
+}
 
 spec fn Finding.is_exact(
   self,
@@ -51,22 +57,22 @@ pub spec fn Trace.is_about(self, state: State, subject: Subject, now: Moment) ->
   opaque
 
   @now == now
-    and @leads.subject == subject
+    and @finder.leads.subject == subject
     and @outline.subject == subject
-    and @leads.agrees_with(state)
+    and @finder.agrees_with(state)
     and @outline.agrees_with(state)
     and every group, findings in @found {
       suit(findings, state, subject, group, @outline.outlets, now)
     }
 }
 
-pub fn Trace.new(take leads: Leads, now: Moment) -> Trace {
-  Trace { now, outline: Outline.new(leads.subject), leads }
+pub fn Trace.new(take finder: Finder, now: Moment) -> Trace {
+  Trace { now, outline: Outline.new(finder.leads.subject), finder }
 }
 
 // Returns the first revision from this one on whose runs may be hit, or none if no more can be.
 pub fn Trace.skip_from(self, state: State, id: RevisionId) -> RevisionId? {
-  spec subject = @leads.subject
+  spec subject = @finder.leads.subject
 
   proved require @is_about(state, subject, @now)
   claim if result is some(next) { id.key() <= next.key() }
@@ -86,7 +92,7 @@ pub fn Trace.skip_from(self, state: State, id: RevisionId) -> RevisionId? {
     )
   }
 
-  @leads.skip_from(state, id)
+  @finder.leads.skip_from(state, id)
 }
 
 // Whether it's one of the revision's paragraphs, and it ran, and it's hit.
@@ -135,14 +141,14 @@ pub spec fn lists_hits(
 
 // Returns the run's paragraphs that are hit, in the revision's order.
 pub fn Trace.hits_in(edit self, state: State, id: RunId, run: Run) -> List<Held> {
-  spec subject = old @leads.subject
+  spec subject = old @finder.leads.subject
   spec now = old @now
 
   proved require @is_about(state, subject, now) and state.runs.row(id.key()) == run
   claim @is_about(state, subject, now)
   claim lists_hits(result, state, subject, id, now)
 
-  names = @leads.in_revision(state, id.revision)
+  names = @finder.leads_in(state, id.revision)
   prove every name: Name {
     if state.indexes_agree() and ran_and_is_hit(state, subject, id, name, now) { names.has(name) }
   } by {
@@ -175,13 +181,13 @@ pub fn Trace.hits_in(edit self, state: State, id: RunId, run: Run) -> List<Held>
 }
 
 fn Trace.finding(edit self, state: State, id: ParagraphId, audience: Audience) -> Finding {
-  spec subject = old @leads.subject
+  spec subject = old @finder.leads.subject
   spec now = old @now
 
   proved require @is_about(state, subject, now)
   claim @is_about(state, subject, now) and result.is_exact(state, subject, id, audience, now)
 
-  junction = @outline.stand_in(state, @leads, id)
+  junction = @outline.stand_in(state, @finder.leads, id)
     else return Finding { restriction: :free, is_hit: false }
   group = @outline.group_of(audience)
   finding_at_junction(

@@ -1,27 +1,21 @@
-// Finds the paragraphs that lead to a subject, which means that they're part of it or draw on it.
-// It takes a revision at a time, and keeps nothing about its other paragraphs.
-//
-// It works back from each revision that has run, and does as much work going forward from the
-// subject. Once that has found all that draws on the subject, the other runs can be skipped.
-// Neither way would do alone, as there may be millions that draw on it, and a page needs only a
-// few.
+// What's known so far of the *leads*, which are the paragraphs that are part of a subject or draw
+// on it. A revision is *examined* whole, and nothing is kept about its other paragraphs.
+// backward.stet and forward.stet choose which revisions to examine.
 import ../items { Name, Number, Paragraph, ParagraphId, RevisionId, Subject }
 import ../promises
 import ../rulings { Audience }
 import ../state { State }
-import ./forward { Frontier, search_work }
 
 // The sources of some of a revision's paragraphs.
-type SourcesByName = Map<Name, List<ParagraphId>>
+pub type SourcesByName = Map<Name, List<ParagraphId>>
 
-// Going forward starts with this much work in hand, which is enough for most subjects.
-pub const head_start = 10_000
+// Work is counted in rows and sources that are read. A search of the disk takes as long as this
+// many.
+pub const search_work = 20
 
 pub type Leads {
   pub readonly subject: Subject,
-  found: Map<RevisionId, SourcesByName> = Map(),
-  frontier: Frontier,
-  credit: Int,  // the work that going forward may still do
+  pub readonly found: Map<RevisionId, SourcesByName> = Map(),  // the leads in each that's examined
   reach: Reach = :below(1),
 }
 
@@ -94,15 +88,19 @@ pub spec fn Leads.has_true_sources(self, state: State) -> Bool {
 
 pub spec fn Leads.agrees_with(self, state: State) -> Bool {
   @has_true_sources(state)
-    and @frontier.agrees_with(state)
-    and @frontier.subject == @subject
-    and (every id in @frontier.followed { @found.has(id) })
     and (every id: ParagraphId {
       if state.indexes_agree() and @reach.covers(id.revision) and leads_to(state, @subject, id) {
         promises.is_part_of(@subject, id) or @found.has(id.revision)
       }
     })
     and if @reach is :all(keys) { lists_leads(keys, state, @subject) }
+}
+
+// Whether it's about the same subject, and has examined all that `earlier` had.
+pub spec fn Leads.extends(self, earlier: Leads) -> Bool {
+  @subject == earlier.subject and every id: RevisionId {
+    if earlier.found.has(id) { @found.has(id) }
+  }
 }
 
 spec fn lists_leads(keys: [(Name, Number)], state: State, subject: Subject) -> Bool {
@@ -113,14 +111,10 @@ spec fn lists_leads(keys: [(Name, Number)], state: State, subject: Subject) -> B
   }
 }
 
-pub fn Leads.new(state: State, subject: Subject, credit: Int) -> Leads {
-  claim result.agrees_with(state) and result.subject == subject
+pub fn Leads.new(subject: Subject) -> Leads { Leads { subject } }
 
-  (frontier, work) = Frontier.new(state, subject)
-  var leads = Leads { subject, frontier, credit: credit - work }
-  leads.go_forward(state, 0)
-  leads
-}
+// Whether every revision with a lead has been found.
+pub fn Leads.is_complete(self) -> Bool { @reach is :all(_) }
 
 // Returns the first revision from this one on that may have a lead, or none if no more do.
 pub fn Leads.skip_from(self, state: State, id: RevisionId) -> RevisionId? {
@@ -145,62 +139,22 @@ pub fn Leads.skip_from(self, state: State, id: RevisionId) -> RevisionId? {
   if would_skip_subject { RevisionId.start_of(@subject.item) } else { next }
 }
 
-// Returns those of the revision's paragraphs that lead to the subject, in its own order.
-pub fn Leads.in_revision(edit self, state: State, target: RevisionId) -> List<Name> {
+// Notes that every revision with a lead has been found, of those numbered below this.
+pub fn Leads.reach_up_to(edit self, state: State, number: Number) {
   proved require @agrees_with(state)
-  claim @agrees_with(state) and @subject == old @subject
-  claim every name: Name {
-    if promises.filed(state, ParagraphId { revision: target, name }) is none {
-      not result.has(name)
-    } else {
-      result.has(name)
-        or (if state.indexes_agree() {
-          not leads_to(state, @subject, ParagraphId { revision: target, name })
-        })
+  proved require every id: ParagraphId {
+    if state.indexes_agree() and id.revision.number < number and leads_to(state, @subject, id) {
+      promises.is_part_of(@subject, id) or @found.has(id.revision)
     }
   }
 
-  var stack: List<RevisionId> = [target]
-  while stack.pop() is some(id) {
-    @go_forward(state, 1)
-    if @found.has(id) { continue }
-    paragraphs = state.revision(id)?.paragraphs else []
-    @credit += work_to_read(paragraphs)
-    unseen = @unseen_sources(id, paragraphs)
-    if unseen.is_empty() {
-      @examine(state, id, paragraphs)
-    } else {
-      stack.push(id)
-      stack.append(unseen)
-    }
-  }
+  claim @agrees_with(state) and @subject == old @subject and identical(@found, old @found)
 
-  @found[target].keys()
+  @reach = :below(number)
 }
 
-fn Leads.go_forward(edit self, state: State, more_credit: Int) {
-  proved require @agrees_with(state)
-  claim @agrees_with(state) and @subject == old @subject
-
-  if @reach is :all(_) or not state.is_indexed() { return }
-
-  @credit += more_credit
-  while @credit > 0 {
-    invariant @agrees_with(state) and @subject == old @subject
-
-    id = @frontier.next(state) else return @finish(state)
-    @reach = :below(id.number)
-    if not @found.has(id) {
-      paragraphs = state.revision(id)?.paragraphs else []
-      @credit -= work_to_read(paragraphs)
-      @examine(state, id, paragraphs)
-    }
-
-    @credit -= @frontier.follow(state, id, @found[id].keys())
-  }
-}
-
-fn Leads.finish(edit self, state: State) {
+// Notes that they've all been found.
+pub fn Leads.complete(edit self, state: State) {
   proved require @agrees_with(state)
   proved require every id: ParagraphId {
     if state.indexes_agree() and leads_to(state, @subject, id) {
@@ -208,7 +162,7 @@ fn Leads.finish(edit self, state: State) {
     }
   }
 
-  claim @agrees_with(state) and @subject == old @subject
+  claim @agrees_with(state) and @subject == old @subject and identical(@found, old @found)
 
   var keys = List<(Name, Number)>()
   for id, leading in @found {
@@ -223,12 +177,12 @@ fn Leads.finish(edit self, state: State) {
   @reach = :all(keys)
 }
 
-fn work_to_read(paragraphs: [Paragraph]) -> Int {
+pub fn work_to_read(paragraphs: [Paragraph]) -> Int {
   search_work + paragraphs.sum(paragraph => 1 + paragraph.sources.size)
 }
 
 // Finds the revision's leads, once those of its sources are known.
-fn Leads.examine(edit self, state: State, id: RevisionId, paragraphs: [Paragraph]) {
+pub fn Leads.examine(edit self, state: State, id: RevisionId, paragraphs: [Paragraph]) {
   proved require @agrees_with(state)
   proved require paragraphs == (state.revisions.row(id.key())?.paragraphs else [])
   proved require every paragraph in paragraphs {
@@ -236,7 +190,7 @@ fn Leads.examine(edit self, state: State, id: RevisionId, paragraphs: [Paragraph
   }
 
   claim @agrees_with(state) and @found.has(id)
-  claim identical(self, Leads { ..old self, found: @found })
+  claim identical(self, Leads { ..old self, found: @found }) and @extends(old self)
 
   names = Set.of(paragraphs.filter(paragraph => @is_lead(id, paragraph)).map(lead => lead.name))
   leading = sources_of_named(paragraphs, names)
@@ -265,27 +219,8 @@ pub fn Leads.sources_of(self, id: ParagraphId) -> List<ParagraphId>? {
   (try @found.get(id.revision)).get(id.name)
 }
 
-// Returns the revisions that have to be looked at before this one.
-fn Leads.unseen_sources(self, id: RevisionId, paragraphs: [Paragraph]) -> List<RevisionId> {
-  claim if result.is_empty() {
-    every paragraph in paragraphs {
-      every source in paragraph.sources { @knows(source) }
-    }
-  }
-
-  var unseen = Set<RevisionId>()
-  for paragraph in paragraphs {
-    items.check_older(paragraph.sources, id)
-    for source in paragraph.sources {
-      if not @knows(source) { unseen.add(source.revision) }
-    }
-  }
-
-  unseen.into_list()
-}
-
 // Whether it's known yet if the paragraph leads to the subject.
-fn Leads.knows(self, id: ParagraphId) -> Bool {
+pub fn Leads.knows(self, id: ParagraphId) -> Bool {
   @reach.covers(id.revision) or @subject.covers(id) or @found.has(id.revision)
 }
 
