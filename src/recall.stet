@@ -1,4 +1,17 @@
-// Lists the runs that need a kill notice.
+// Lists the runs that need a kill notice. This module goes through the runs in order and fills a
+// page. The modules in recall/ tell it which runs to skip, and which paragraphs of the rest are
+// hit. They work in three stages, and all that they learn is kept until the page is done.
+//
+// 1. Which paragraphs of a revision *lead* to the subject, by being part of it or drawing on it?
+//    Only those can be hit. leads.stet holds what's known. backward.stet adds to that by going from
+//    a run to its sources, and forward.stet by going from the subject to what cites it. finder.stet
+//    shares the work between them. Once going forward has ended, runs with no lead are skipped.
+// 2. What could restrict such a paragraph? outline.stet reduces its history to the few *junctions*
+//    that matter, and has a rulebook (rulebook.stet) of the rulings on each item in it. None of
+//    that depends on the region or the outlet.
+// 3. Is it hit for this run's region and outlet? hits.stet judges each junction once for each group
+//    of audiences that get the same answers. Its Trace holds all three stages, and is what this
+//    module asks.
 import server/store
 import ./clearance { Held }
 import ./items { Name, RevisionId, Subject }

@@ -19,10 +19,11 @@ pub type Leads {
   reach: Reach = :below(1),
 }
 
-// How far the search forward has got. It has found every revision with a lead that's numbered below
-// some number, or else every one of all, and then it has their keys in order. That leaves out the
-// subject's own paragraphs, which are leads in any revision and needn't be found.
-type Reach = below(Number) | all(List<(Name, Number)>)
+// Which of the revisions with a lead are sure to have been found, by going forward. The subject's
+// own paragraphs don't count here, since they're known to be leads in any revision.
+type Reach =
+  | below(Number)              // All those with a lower number have.
+  | all(List<(Name, Number)>)  // They all have, and these are their keys, in order.
 
 fn Reach.covers(self, revision: RevisionId) -> Bool {
   match self {
@@ -135,7 +136,7 @@ pub fn Leads.skip_from(self, state: State, id: RevisionId) -> RevisionId? {
 
   // No revision of the subject's item may be skipped, whether or not it was found.
   would_skip_subject =
-    id.item < @subject.item and (next is none or next is some(it) and it.item >= @subject.item)
+    id.item < @subject.item and (next is none or (next is some(it) and it.item >= @subject.item))
   if would_skip_subject { RevisionId.start_of(@subject.item) } else { next }
 }
 
