@@ -16,6 +16,9 @@ type Excerpt { sources: Map<Name, List<ParagraphId>?> = Map(), reads: Int = 0 }
 spec fn Excerpt.agrees_with(self, state: State, revision: RevisionId) -> Bool {
   every name, sources in @sources {
     sources == promises.filed(state, ParagraphId { revision, name })?.sources
+      and if sources is some(all) {
+        every source in all { source.revision.number < revision.number }
+      }
   }
 }
 
@@ -29,6 +32,9 @@ pub fn History.new(whole_item: Name? = none) -> History { History { whole_item }
 pub fn History.sources_of(edit self, state: State, id: ParagraphId) -> List<ParagraphId>? {
   proved require @agrees_with(state)
   claim @agrees_with(state) and result == promises.filed(state, id)?.sources
+  claim if result is some(sources) {
+    every source in sources { source.revision.number < id.revision.number }
+  }
 
   if @excerpts.get(id.revision) is some(excerpt) and excerpt.sources.get(id.name) is some(known) {
     return known
@@ -83,6 +89,7 @@ fn Excerpt.read(
       continue
     }
 
+    items.check_older(paragraph.sources, id)
     @sources[paragraph.name] = take paragraph.sources
   }
 

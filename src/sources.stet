@@ -80,7 +80,7 @@ pub fn Search.restriction_of(edit self, state: State, target: ParagraphId) -> Re
     invariant every earlier, _ in old @settled { @settled.has(earlier) }
 
     if @settled.has(id) { continue }
-    sources = @sources_of(state, id) else {
+    sources = @history.sources_of(state, id) else {
       @settled[id] = :barred(:missing)
       continue
     }
@@ -193,20 +193,6 @@ pub fn is_any_ruled_out(state: State, ids: [ParagraphId], audience: Audience, no
   }
 
   false
-}
-
-// Returns none if the paragraph hasn't been filed.
-fn Search.sources_of(edit self, state: State, id: ParagraphId) -> List<ParagraphId>? {
-  proved require @has_read(state)
-  claim @has_read(state) and @audience == old @audience and identical(@settled, old @settled)
-  claim result == promises.filed(state, id)?.sources
-  claim if result is some(sources) {
-    every source in sources { source.revision.number < id.revision.number }
-  }
-
-  sources = try @history.sources_of(state, id)
-  items.check_older(sources, id.revision)
-  sources
 }
 
 // Returns the restriction on the paragraph itself, leaving its sources aside.

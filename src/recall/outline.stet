@@ -177,11 +177,12 @@ fn Outline.sources_of(edit self, state: State, leads: Leads, id: ParagraphId) ->
   claim promises.filed(state, id)?.sources == result
   claim every source in result { source.revision.number < id.revision.number }
 
-  found = leads.sources_of(id)
-    else @history.sources_of(state, id)
-    else panic("a paragraph with a missing source can't run")
-  items.check_older(found, id.revision)
-  found
+  if leads.sources_of(id) is some(found) {
+    items.check_older(found, id.revision)
+    return found
+  }
+
+  @history.sources_of(state, id) else panic("a paragraph with a missing source can't run")
 }
 
 fn Outline.read_rulings(edit self, state: State, item: Name) {
