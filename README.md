@@ -1,24 +1,35 @@
 # May This Story Run
 
-A UDP server that says whether a news item may be published in a region, by an outlet, now. It follows the item's sources paragraph by paragraph, and applies the desk's embargoes, lifts, corrections and withdrawals. It answers with permission, the earliest release time, or the paragraphs that would have to be removed. It also records what publishers have run, and tells the desk who needs a kill notice. It never sees an item's text.
+This is a UDP server that tells a newswire's publishers whether a story may be published now.
 
-## Running it
-Build it with `stet build`. It needs two different keys, of at least 16 bytes each.
+Stories often reuse material that was supplied under an embargo, or that's later corrected or withdrawn. The news *desk* tells the server which paragraphs each item has and which earlier paragraphs they draw on, and gives it each embargo, lift, correction and withdrawal. Just before release, a *publisher* asks about an item, for its region and outlet. The server follows the item's sources, and answers with permission, the earliest release time, or the paragraphs that would have to be removed. It also records what publishers have run, so that it can tell the desk who needs a kill notice. It never sees an item's text.
 
+## An example
+You need `stet`, Python 3 and `openssl`. Run these commands in one shell, in this folder, before it has a folder named data. The lines that begin with `#` show what's printed.
+
+Build the server and start it, with one key for the desk and another for the publishers. It also logs that it has no data yet and no backup, which [Keeping the data](#keeping-the-data) explains.
+
+    stet build
     export DESK_KEY=$(openssl rand -hex 16) PUBLISHER_KEY=$(openssl rand -hex 16)
     tmp/main --listen 127.0.0.1:7400 --data data --regions uk,us,jp &
+    # ready
 
-Once it prints `ready`, client.py can talk to it:
+client.py signs a request, sends it and prints the reply. These functions use it for the four kinds of request.
 
     desk() { KEY=$DESK_KEY ./client.py 127.0.0.1:7400 DESK "$@"; }
     ask() { KEY=$PUBLISHER_KEY ./client.py 127.0.0.1:7400 "ASK $*"; }
     run() { KEY=$PUBLISHER_KEY ./client.py 127.0.0.1:7400 "RUN $*"; }
     recall() { KEY=$DESK_KEY ./client.py 127.0.0.1:7400 "RECALL $*"; }
 
+The desk numbers its instructions. It files a report with two paragraphs, and puts one of them under embargo. Then it files a story whose `lead` draws on that paragraph. `report@1` is the revision of the report that instruction 1 filed.
+
     desk '1 FILE report summary figures' '2 EMBARGO report/figures * * 2099-03-01T12:00:00Z'
     # SAVED
     desk '3 FILE story lead=report@1/figures context=report@1/summary quote'
     # SAVED
+
+An outlet named `post` asks about the story in the uk, and has to wait because of the lead. Once the desk lifts the embargo there, the story is clear.
+
     ask story uk post
     # WAIT story@3 2099-03-01T12:00:00.000Z lead=2099-03-01T12:00:00.000Z
     # (exit code 3)
@@ -26,10 +37,16 @@ Once it prints `ready`, client.py can talk to it:
     # SAVED
     ask story uk post
     # CLEAR story@3
+
+To publish, an outlet sends a RUN, which checks again and records that the story ran. In the us, where the embargo still holds, the `times` runs a cut version.
+
     run story@3 uk post
     # CLEAR story@3
     run story@3 us times WITHOUT lead context
     # CLEAR story@3
+
+The desk now corrects the report's summary. The story can no longer run whole, and a RECALL says who has already run the wrong text.
+
     desk '5 CORRECT report/summary' '6 FILE report summary figures'
     # SAVED
     ask story us post
@@ -39,6 +56,9 @@ Once it prints `ready`, client.py can talk to it:
     # RUNS
     # story@3 uk post context=corrected
     # (exit code 3)
+
+The desk is warned when it names an item that isn't on file, and it can take back a ruling by its number. The last command stops the server.
+
     desk '7 WITHDRAW stroy * *'
     # SAVED unfiled 2
     # (exit code 3)
@@ -46,15 +66,52 @@ Once it prints `ready`, client.py can talk to it:
     # SAVED
     recall report
     # RUNS
+    kill $!
+
+## What's proved, in short
+Stet's compiler proves these rules for every input, about the answers that the server works out:
+- An item is cleared exactly when it's on file with all its sources, and nothing in it or behind it is embargoed, withdrawn or corrected. Otherwise the release time is the earliest one, and just the right paragraphs are listed.
+- A lift for one region or outlet changes nothing for another, and a late or repeated instruction never undoes a newer one.
+- After a CANCEL, the same paragraphs are restricted as if its ruling had never been given.
+- A RUN is cleared only once it's recorded, and a RECALL skips no recorded run that its subject has stopped.
+- Only a request that passed the check against the desk's key can save an instruction or list runs.
+
+Other things are only tested. The main ones are reading requests and writing replies as text, that a good request gets an answer at all, that what was confirmed survives races and crashes, the server's speed and memory, and client.py. [What's proved](#whats-proved) has both lists in full. No proof protects against a mistake in what the desk sends, so read [the slips that can let a stopped story run](#slips-that-can-let-a-stopped-story-run) too.
+
+## A map of the source
+| Where | What it does |
+|-|-|
+| src/main.stet, startup.stet | They read the settings, open the data and build its indexes. |
+| src/inbox.stet, talk.stet, replies.stet, signatures.stet | They receive datagrams, keep the deadlines, and check and make signatures. |
+| src/protocol.stet | It reads requests and words replies. |
+| src/requests.stet | It carries out ASK, RUN, RECALL and DESK. **Start here.** |
+| src/items.stet, rulings.stet, runs.stet | They define what's saved. |
+| src/state.stet, indexes.stet, unfiled.stet | They hold the saved tables, and find what isn't on file. |
+| src/clearance.stet, sources.stet, history.stet, standing.stet | They work out an answer, by following the sources and the rulings on each. |
+| src/permits.stet | It judges a RUN, and checks it again as it's saved. |
+| src/recall.stet, src/recall/ | They find the runs for a RECALL. The top of recall.stet says how they fit together. |
+| src/promises.stet, guarantees.stet | They define "restricted" for the proofs, and prove that it keeps the rules. |
+| src/main.tests | It tests the whole server, on a simulated network, disk and clock. |
+| src/model.tests, random_desk.tests, agreement.tests | They compare the server with a slow, plain model. |
+| test/, slow/ | These scripts run the built server, and harness.py has their helpers. |
+
+NOTES.md has the rules that a change has to keep, and AGENTS.md says how to check one.
+
+## Running it
+The server needs the three flags in the example, and two different keys of at least 16 bytes each, in `DESK_KEY` and `PUBLISHER_KEY`. It prints `ready` once it's listening.
 
 client.py exits 0 for `CLEAR` and a plain `SAVED`, so `run story@3 uk post && publish` is safe. It exits 3 for `WAIT`, `CUT`, `UNKNOWN` and `SAVED unfiled`, and 1 for a refusal or no answer.
 
-For a `RECALL` it fetches every page, and prints `RUNS` once and then all the lines. It exits 0 if there are none, 3 if there are some, and 1 if any page can't be had.
+For a `RECALL` it fetches every page, and prints `RUNS` once and then all the lines. It exits 0 if there are none, and 3 if there are some or the subject is `UNKNOWN`. If any page can't be had, it prints none of the list and exits 1.
 
 ### Keeping the data
 - **Set `DATA_THERE=1` after the first start.** The server then refuses to start if its data is missing. Without that, a mistyped `--data` starts an empty server, where a story that's filed again is `CLEAR`.
+- **Decide how to back it up.** At each start, a line in the log says `backup: the server doesn't know of any backup outside this machine`. Nothing is wrong, but the server makes no backups itself, and the line asks you to do one of two things.
+  - Use Stet's backup tool. After `stet release --verify`, `stet deploy backup` writes out/backup, which can copy a running server's data. Send the copies to another machine with `out/backup send`, and set `BACKUP_SENT` to the folder where that writes its receipt. The server then warns if there's no receipt, or if the newest backup is over 26 hours old. The tool needs a full copy of Stet, and hasn't been tried with this server.
+  - Or set `BACKUP_SENT=none`, if you make backups some other way or need none. That only removes the line.
 - **Don't copy a running server's folder as a backup.** Most such copies won't open. Stop the server first.
-- **Data from any earlier build still opens.** The first start indexes it before printing `ready`, which took 6 seconds for 200 live blogs, 300,000 stories and as many rulings. If that can't finish, as on a full disk, the server logs a warning and gives the same answers more slowly, and goes on with it at the next start. An earlier build won't open the data afterwards, so keep a copy if you may go back.
+- **Data from any earlier build still opens.** The first start indexes it before printing `ready`, which took 6 seconds for 200 live blogs, 300,000 stories and as many rulings. If that can't finish, as on a full disk, the server logs a warning and gives the same answers more slowly, and goes on with it at the next start. A build from before the indexes won't open the data afterwards, so keep a copy if you may go back.
+- **The data is private.** The machine's other users can't read its files, and no item's name or key is logged.
 
 ## The protocol
 A request is one datagram of text, of up to 65,507 bytes, `SIGNATURE TAG REQUEST`, and its reply is `SIGNATURE TAG REPLY` and a newline.
@@ -107,7 +164,7 @@ A line has only the hit paragraphs, in the revision's order, each with the time 
 
 Lines are in ascending order, and `DESK` is line 1, as for `REFUSED`. An item is on file if it has any revision, and a paragraph if any revision of its item has it. A CANCEL is listed if its item has no ruling with that number, whether or not the item is on file. That's judged once the whole datagram is saved, and afresh for a repeat.
 
-Each begins with a number, which the desk makes higher for each instruction that it gives. Gaps are fine. It's those numbers that say which is newer, and never the order of arrival.
+Each begins with a number, which the desk makes higher for each instruction that it gives. Gaps are fine. It's those numbers that say which is newer, and never the order of arrival. A number is refused as a `conflict` only if a different instruction about the same item has it.
 
 | Instruction | Effect |
 |-|-|
@@ -129,23 +186,35 @@ Embargoes and lifts are one matter, and withdrawals and restorations another. Wh
 A *ruling* is an EMBARGO, LIFT, WITHDRAW, RESTORE or CORRECT. Once one is taken back, ASK, RUN and RECALL answer as if it had never been given, so whatever it had ended or replaced applies again. Runs that were recorded stay recorded. A CANCEL names just the item, even if the ruling was on one of its paragraphs. Taking a ruling back twice does no harm, and a FILE or a CANCEL can't be taken back.
 
 ## Limits
+
+### Slips that can let a stopped story run
 - **A slow ASK can be out of date.** It answers for the moment that it began, so it can say `CLEAR` seconds after the desk was told that a withdrawal is `SAVED`. Publishers should release only on a RUN.
-- **A renamed region.** The server can't know that gb is what uk was, so an embargo or a withdrawal in uk holds nothing in gb until the desk gives it again. At each start, soon after `ready`, the server logs a warning that names each region which `--regions` lacks and which a saved EMBARGO or WITHDRAW names, even one since ended or taken back. It names no item.
 - **An embargo with a past time** frees its subject at once, and gets a plain `SAVED`. So a slip in the year ends the embargo that it replaces.
 - **A misspelt outlet.** Any name will do for an outlet, so a ruling that misspells one gets a plain `SAVED`, and does nothing for the outlet that was meant.
 - **A renamed paragraph.** One that's filed again under a new name escapes its own embargo or withdrawal, unless it gives the old one as a source.
+- **A renamed region.** The server can't know that gb is what uk was, so an embargo or a withdrawal in uk holds nothing in gb until the desk gives it again. At each start, soon after `ready`, the server logs a warning that names each region which `--regions` lacks and which a saved EMBARGO or WITHDRAW names, even one since ended or taken back. It names no item.
 - **A number that's far too high** overrules later instructions until the desk goes past it, which it can't after the largest, 2⁶³ − 1. A ruling with any other number can be taken back, by a CANCEL with a higher one.
 - **A FILE numbered far too high** stays the latest revision, and can't be taken back. It's mended only by a CORRECT and a FILE with higher numbers.
 - **A mistyped CANCEL can take back a later ruling.** The CANCEL gets `SAVED unfiled`, but a ruling on that item that arrives later with that number gets a plain `SAVED`, and does nothing.
 - **A CANCEL of the wrong ruling** is mended only by giving that ruling again. It's then the newest, so a CORRECT also covers the revisions that were filed in between.
-- **Very many CANCELs.** They're held in memory as well as on disk. With a million, the server started in 40 MB.
-- **The size of an item's history.** Each question follows all of it afresh, at up to a million sources a second between all the publishers who are asking. So an item with much over 3 million always gets `RETRY`, and so do most of 100 who ask at once about a blog that grew to 500 entries, one in each revision. Each question also takes about 400 bytes a source, so set `STET_MEMORY`. A ruling on a paragraph that isn't on file is checked against the whole history too, which is several times faster. If that check can't finish, the ruling is saved but the reply is `RETRY`.
-- **Paragraphs that a story doesn't use** take no memory, but still take time, since each revision that it draws on is read whole. Quoting one entry from a blog of 500 entries and 1,200 revisions costs 0.04 seconds. A story that quoted 10 such blogs took 0.4 seconds and 60 MB, one with 80 took 3.4 seconds and 95 MB, and one with 120 got `RETRY`.
-- **The size of a RECALL.** Material that doesn't draw on the subject doesn't slow it, unless a great deal does draw on it. Then a page may take about twice as long as going through that. A revision is read whole if any of its paragraphs draws on the subject, and so are those of the subject's own item. An alert's run was listed within a second beside 200 live blogs and 1,250,000 stories with 5 runs each. Each page is worked out afresh. With 100,000 runs of 20,000 items, each with one paragraph that draws on the subject, a page took under a second, even at 500 paragraphs an item. The work grows with the paragraphs that ran and draw on the subject without being hit: two million took 2 seconds and 900 MB, a million took 3.5 seconds where each item had a ruling of its own, and ten million got `RETRY`. A history in which every step has a ruling or several sources is followed again for each outlet that a ruling names, so a chain of 20,000 such items took 2.6 seconds for 300 such outlets. A RECALL keeps the subject's own revisions whole in memory, and any other that it has to go back to more than 8 times.
-- **A long blog's kill list can take minutes,** since each of its pages follows the whole blog again. One that 500 outlets had run took 3 minutes, and client.py prints nothing until it has them all.
-- **A rush of publishers** doesn't hold up DESK or RECALL, which have a line of their own. When 10,000 outlets with embargoes of their own ran a story within a second, all were answered at their first try, and the desk within 0.1 seconds. If a story is too slow to judge for so many, they get `RETRY`, and other publishers wait behind them. The line goes by a datagram's wording, so someone who floods the server with forged DESKs can still crowd it.
-- **A RUN of an item that draws on very many others.** Its save checks their rulings once more, and the desk's instructions wait for that. It took 0.1 seconds for 50,000 items, and the desk waited up to 0.3 seconds among 25 such RUNs.
 - **A log that's cut short after a crash.** If something truncates the store's log before the server starts again, its last confirmed save can be dropped with only a logged warning, since that looks like a write that never finished.
+- **A mistyped `--data`** starts an empty server, unless `DATA_THERE=1` is set.
+
+### Limits on size
+A request that takes over 5 seconds or runs out of memory gets `RETRY`, so none of these gives a wrong answer.
+
+- **The size of an item's history.** Each question follows all of it afresh, at up to a million sources a second between all the publishers who are asking. So an item with much over 3 million always gets `RETRY`, and so do most of 100 who ask at once about a blog that grew to 500 entries, one in each revision. Each question also takes about 400 bytes a source, so set `STET_MEMORY`. A ruling on a paragraph that isn't on file is checked against the whole history too, which is several times faster. If that check can't finish, the ruling is saved and in force, but the reply is `RETRY`.
+- **Paragraphs that a story doesn't use** take no memory, but still take time, since each revision that it draws on is read whole. Quoting one entry from a blog of 500 entries and 1,200 revisions costs 0.04 seconds. A story that quoted 10 such blogs took 0.4 seconds and 60 MB, one with 80 took 3.4 seconds and 95 MB, and one with 120 got `RETRY`.
+- **A RUN of an item that draws on very many others.** Its save checks their rulings once more, and the desk's instructions wait for that. It took 0.1 seconds for 50,000 items, and the desk waited up to 0.3 seconds among 25 such RUNs.
+- **A rush of publishers** doesn't hold up DESK or RECALL, which have a line of their own. When 10,000 outlets with embargoes of their own ran a story within a second, all were answered at their first try, and the desk within 0.1 seconds. If a story is too slow to judge for so many, they get `RETRY`, and other publishers wait behind them. The line goes by a datagram's wording, so someone who floods the server with forged DESKs can still crowd it.
+- **The size of a RECALL.** Each page is worked out afresh, and its cost depends on how much draws on the subject.
+  - Other material doesn't slow it, or at worst about doubles its time. An alert's run was listed within a second beside 200 live blogs and 1,250,000 stories.
+  - With 100,000 runs of 20,000 items that each draw on the subject, a page took under a second.
+  - The work grows with the paragraphs that ran and draw on the subject without being hit. Two million took 2 seconds and 900 MB, and ten million got `RETRY`.
+  - It's slower where those items have rulings of their own. A history in which every step has a ruling or several sources is followed again for each outlet that a ruling names.
+  - A revision is read whole if any of its paragraphs draws on the subject. The subject's own revisions are kept whole in memory, and so is any other that's needed many times.
+- **A long blog's kill list can take minutes,** since each of its pages follows the whole blog again. One that 500 outlets had run took 3 minutes, and client.py prints nothing until it has them all.
+- **Very many CANCELs.** They're held in memory as well as on disk. With a million, the server started in 40 MB.
 
 ## What's proved
 A paragraph is *restricted* if it's unknown, embargoed, withdrawn or corrected, or if one of its sources is restricted. src/promises.stet defines that from the saved instructions, leaving out the rulings that have been taken back.

@@ -1,21 +1,17 @@
 #!/bin/bash
-# Runs README.md's example through client.py, and compares the replies and exit codes with those
-# that it shows.
+# Runs README.md's example, and compares what's printed and the exit codes with those that it shows.
+# The server has been built already, so that one command is left out.
 set -e
 project=$(dirname "$0")/..
-export DESK_KEY="the desk's secret key" PUBLISHER_KEY="the publishers' secret key"
 
-mkfifo output
-"$PROGRAM" --listen "127.0.0.1:$PORT" --data data --regions uk,us,jp > output &
-trap "kill $!" EXIT
-read -r _ < output
-
-sed -n "/^    desk() /,/^## /s/^    //p" "$project/README.md" | sed "s/:7400/:$PORT/" > example
+sed -n "/^## An example/,/^## /s/^    //p" "$project/README.md" | sed "s/:7400/:$PORT/" > example
+mkdir tmp
+ln -s "$PROGRAM" tmp/main
 cp "$project/client.py" .
 bash > replies << END
 trap 'echo "(exit code \$?)"' ERR
-$(cat example)
-exit 0
+trap 'kill \$! 2> /dev/null || true' EXIT
+$(grep -vx "stet build" example)
 END
 [ -s replies ]
 sed -n 's/^# //p' example | diff - replies
