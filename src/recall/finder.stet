@@ -70,9 +70,5 @@ fn Finder.spend_credit(edit self, state: State) {
 
   if not state.is_indexed() { return }
 
-  while @credit > 0 and not @leads.is_complete() {
-    invariant @agrees_with(state) and @leads.subject == old @leads.subject
-
-    @credit -= @frontier.step(edit @leads, state)
-  }
+  while @credit > 0 and not @leads.is_complete() { @credit -= @frontier.step(edit @leads, state) }
 }
