@@ -1,6 +1,6 @@
 #!/usr/bin/env python3
 # Runs the built server on long blogs and many stories, at the sizes that the desk has met. It takes
-# about six minutes, so it's run by hand, in an empty folder, with PROGRAM and PORT set.
+# about ten minutes, so it's run by hand, in an empty folder, with PROGRAM and PORT set.
 import os, sys, time
 from concurrent.futures import ThreadPoolExecutor
 
